@@ -33,6 +33,10 @@ pub fn Filters.accepts(self, variant: Variant) -> Bool {
     and @words.all(word => word.is_in(variant))
 }
 
+pub fn Filters.without_ticks_on(self, attribute: Size) -> Filters {
+  Filters { ..self, ticks: @ticks.filter(tick => tick.attribute != attribute) }
+}
+
 fn Filters.accepts_price(self, variant: Variant) -> Bool {
   limit = @max_price else return true
   variant.price <= limit
