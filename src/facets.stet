@@ -91,7 +91,7 @@ fn count_values(products: [Product], filters: Filters, attribute: Size) -> Tally
       == any product in products { comes_in(product, filters, Choice { attribute, value }) }
   }
 
-  others = filters.without_ticks_on(attribute)
+  others = filters.without([:ticks(attribute)])
   var tally = Tally {}
   for at, product in products {
     invariant every value: Size {

@@ -6,6 +6,9 @@ pub data Word { typed: Text, key: Text }
 
 pub data Filters { words: List<Word> = [], ticks: List<Choice> = [], max_price: Money? = none }
 
+// One filter that can be dropped by itself: a word, all the ticks on an attribute, or the limit.
+pub type Filter = word(Word) | ticks(attribute: Size) | max_price
+
 // The rule that every claim about a search is stated in. It takes the parts of a Filters, so that a
 // claim can speak of one with a part changed.
 pub spec fn satisfies(variant: Variant, words: [Word], ticks: [Choice], max_price: Money?) -> Bool {
@@ -33,8 +36,50 @@ pub fn Filters.accepts(self, variant: Variant) -> Bool {
     and @words.all(word => word.is_in(variant))
 }
 
-pub fn Filters.without_ticks_on(self, attribute: Size) -> Filters {
-  Filters { ..self, ticks: @ticks.filter(tick => tick.attribute != attribute) }
+pub spec fn Filters.is_active(self, filter: Filter) -> Bool {
+  match filter {
+    :word(word) => @words.has(word)
+    :ticks(attribute) => any tick in @ticks { tick.attribute == attribute }
+    :max_price => @max_price is not none
+  }
+}
+
+pub fn Filters.active(self) -> List<Filter> {
+  claim every filter: Filter { result.has(filter) == @is_active(filter) }
+
+  var active = List<Filter>()
+  for word in @words { active.push(:word(word)) }
+  for tick in @ticks { active.push_unique(:ticks(tick.attribute)) }
+  if @max_price is not none { active.push(:max_price) }
+  active
+}
+
+pub fn Filters.without(self, dropped: [Filter]) -> Filters {
+  // Those filters go, the others stay, and nothing that matched is lost.
+  claim every filter: Filter {
+    result.is_active(filter) == (@is_active(filter) and not dropped.has(filter))
+  }
+
+  claim every variant: Variant {
+    if satisfies(variant, @words, @ticks, @max_price) {
+      satisfies(variant, result.words, result.ticks, result.max_price)
+    }
+  }
+
+  Filters {
+    words: @words.filter(word => not dropped.has(:word(word))),
+    ticks: @ticks.filter(tick => not dropped.has(:ticks(tick.attribute))),
+    max_price: if dropped.has(:max_price) { none } else { @max_price },
+  }
+}
+
+// Returns whether the variant gets past one of the active filters, whatever its stock.
+pub fn Filters.passes(self, filter: Filter, variant: Variant) -> Bool {
+  match filter {
+    :word(word) => word.is_in(variant)
+    :ticks(attribute) => @has_tick_for(variant, attribute)
+    :max_price => @accepts_price(variant)
+  }
 }
 
 fn Filters.accepts_price(self, variant: Variant) -> Bool {

@@ -1,0 +1,156 @@
+// What loosening the filters would bring back, for when nothing matches.
+import ./catalog { Money, Product }
+import ./filters { Filter, Filters }
+import ./listing { Listing, list_matches, match_count }
+
+// How many ways of dropping several filters at once are suggested.
+const max_combinations = 5
+
+pub type Change = drop(List<Filter>) | raise_limit(Money)
+
+// `listings` is what the change brings back.
+pub data Suggestion { change: Change, listings: List<Listing> }
+
+pub fn Change.applied_to(self, filters: Filters) -> Filters {
+  match self {
+    :drop(dropped) => filters.without(dropped)
+    :raise_limit(price) => Filters { ..filters, max_price: price }
+  }
+}
+
+// Returns a suggestion for each filter, even one that brings nothing back, with the most products
+// first.
+pub fn suggestions(products: [Product], filters: Filters) -> List<Suggestion> {
+  claim every suggestion in result {
+    suggestion.listings == list_matches(products, suggestion.change.applied_to(filters))
+  }
+
+  claim every filter: Filter {
+    if filters.is_active(filter) {
+      any suggestion in result { suggestion.change is :drop([dropped]) and dropped == filter }
+    }
+  }
+
+  claim every suggestion in result { suggestion.listings.size <= result[0].listings.size }
+
+  // She's never left at a dead end while the shop has something to sell.
+  claim if has_stock(products) { result.size > 0 and result[0].listings.size > 0 }
+
+  changes = changes_to_try(products, filters)
+  prove every change in changes {
+    if change is :drop(dropped) and lets_in(products, filters, dropped) {
+      match_count(products, change.applied_to(filters)) > 0
+    }
+  } by {
+    dropping_helps(products, filters, change)
+  }
+
+  rank(products, filters, changes)
+}
+
+fn changes_to_try(products: [Product], filters: Filters) -> List<Change> {
+  claim every filter: Filter {
+    if filters.is_active(filter) {
+      any change in result { change is :drop([dropped]) and dropped == filter }
+    }
+  }
+
+  claim if has_stock(products) {
+    any change in result {
+      change is :drop(dropped) and lets_in(products, filters, dropped)
+    }
+  }
+
+  var changes = List<Change>()
+  if lowest_price_over_limit(products, filters) is some(price) { changes.push(:raise_limit(price)) }
+  changes.append(filters.active().map(filter => Change.drop([filter])))
+
+  // A set of one is among the single filters already.
+  combinations = fewest_to_drop(products, filters).filter(dropped => dropped.size != 1)
+  changes + combinations.map(dropped => Change.drop(dropped))
+}
+
+fn rank(products: [Product], filters: Filters, changes: [Change]) -> List<Suggestion> {
+  claim every change in changes {
+    any suggestion in result { suggestion.change == change }
+  }
+
+  claim every suggestion in result {
+    suggestion.listings == list_matches(products, suggestion.change.applied_to(filters))
+      and suggestion.listings.size == match_count(products, suggestion.change.applied_to(filters))
+      and suggestion.listings.size <= result[0].listings.size
+  }
+
+  var found = changes.map(change => {
+    Suggestion { change, listings: list_matches(products, change.applied_to(filters)) }
+  })
+
+  found.sort_by(suggestion => -suggestion.listings.size)
+  found
+}
+
+// Returns the lowest price among the variants that only the limit rules out.
+fn lowest_price_over_limit(products: [Product], filters: Filters) -> Money? {
+  limit = try filters.max_price
+  others = filters.without([:max_price])
+  var lowest: Money? = none
+  for product in products {
+    for variant in product.variants {
+      if variant.price > limit and others.accepts(variant) {
+        lowest = min(variant.price, lowest else variant.price)
+      }
+    }
+  }
+
+  lowest
+}
+
+// Returns the first few of the smallest sets of filters that stand between her and a variant in
+// stock.
+fn fewest_to_drop(products: [Product], filters: Filters) -> List<List<Filter>> {
+  claim every dropped in result { lets_in(products, filters, dropped) }
+  claim every dropped in result {
+    every filter in dropped { filters.is_active(filter) }
+  }
+
+  claim if has_stock(products) { result.size > 0 }
+
+  active = filters.active()
+  var smallest = List<List<Filter>>()
+  for product in products {
+    for variant in product.variants {
+      if variant.stock == 0 { continue }
+      failed = active.filter(filter => not filters.passes(filter, variant))
+      if smallest.is_empty() or failed.size < smallest[0].size {
+        smallest = [failed]
+      } else if failed.size == smallest[0].size and smallest.size < max_combinations {
+        smallest.push_unique(failed)
+      }
+    }
+  }
+
+  smallest
+}
+
+pub spec fn has_stock(products: [Product]) -> Bool {
+  any product in products {
+    any variant in product.variants { variant.stock > 0 }
+  }
+}
+
+// Some variant in stock passes all the filters that aren't dropped.
+spec fn lets_in(products: [Product], filters: Filters, dropped: [Filter]) -> Bool {
+  any product in products {
+    any variant in product.variants {
+      variant.stock > 0 and every filter: Filter {
+        if filters.is_active(filter) and not dropped.has(filter) { filters.passes(filter, variant) }
+      }
+    }
+  }
+}
+
+proof fn dropping_helps(products: [Product], filters: Filters, change: Change) {
+  claim if change is :drop(dropped) and lets_in(products, filters, dropped) {
+    match_count(products, change.applied_to(filters)) > 0
+  }
+}
