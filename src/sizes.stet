@@ -1,0 +1,71 @@
+// The order of sizes, and the different ways of writing one.
+import unicode
+
+// From the smallest up, with the spellings of each.
+const lettered: List<List<Text>> = [
+  ["xxxs", "3xs"],
+  ["xxs", "2xs"],
+  ["xs", "x-small", "extra small"],
+  ["s", "small"],
+  ["m", "medium"],
+  ["l", "large"],
+  ["xl", "x-large", "extra large"],
+  ["xxl", "2xl", "xx-large"],
+  ["xxxl", "3xl", "xxx-large"],
+  ["xxxxl", "4xl"],
+  ["xxxxxl", "5xl"],
+]
+
+fn lettered_position(label: Str) -> Size? {
+  key = unicode.name_key(label)
+  lettered.find_where(spellings => spellings.has(key))
+}
+
+// Two labels with the same key are the same size, as "M" and "Medium" are.
+pub fn key(label: Str) -> Text {
+  position = lettered_position(label) else return unicode.name_key(label)
+  lettered[position][0]
+}
+
+// Returns the words that find a size when they're typed. "Extra large" isn't among them, since
+// "large" would then find it too.
+pub fn search_words(label: Str) -> Text {
+  position = lettered_position(label) else return label
+  lettered[position].filter(spelling => not spelling.has(' ') and not spelling.has('-')).join(" ")
+}
+
+// Lettered sizes come first, and then the others in natural order.
+pub fn sort_key(label: Str) -> (Int, List<Piece>) {
+  position = lettered_position(label) else return (lettered.size, natural_key(label))
+  (position, [])
+}
+
+// Some text and the number that follows it, as the length of its whole part and then its digits.
+pub type Piece = (Text, Int, Text)
+
+// Sorts alphabetically, but by the value of each number, so that "EU 9.5" is before "EU 10".
+pub fn natural_key(label: Str) -> List<Piece> {
+  var pieces = List<Piece>(), text = "", digits = ""
+  for char in unicode.name_key(label).chars {
+    is_point = char is '.' | ',' and not digits.is_empty() and not digits.has('.')
+    if char.is_digit() or is_point {
+      digits.push_char(if is_point { '.' } else { char })
+      continue
+    }
+
+    if not digits.is_empty() {
+      pieces.push(piece(text, digits))
+      (text, digits) = ("", "")
+    }
+
+    text.push_char(char)
+  }
+
+  pieces.push(piece(text, digits))
+  pieces
+}
+
+fn piece(text: Str, digits: Str) -> Piece {
+  number = digits[digits.skip(0, "0")..]
+  (text, number.find_or_end('.'), number)
+}

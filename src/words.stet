@@ -1,0 +1,36 @@
+// How typed words are found. A variant's search text and a word's key are both lower-case words
+// with a space before each, so a key is in the text exactly when it begins one of the words there.
+import text_search
+import unicode
+import ./filters { Word }
+
+// Splits what's in the search box. Repeats and bare punctuation aren't filters, and are left out.
+pub fn parse(query: Str) -> List<Word> {
+  var words = List<Word>(), seen = Set<Text>()
+  for typed in unicode.words(query) {
+    key = searchable(typed)
+    if not key.is_empty() and seen.add(key) { words.push(Word { typed, key }) }
+  }
+
+  words
+}
+
+// The line breaks keep a word such as "t-shirt" from being found across two fields.
+pub fn search_text(fields: [Text]) -> Text { fields.map(field => searchable(field)).join("\n") }
+
+fn searchable(text: Str) -> Text {
+  var result = "", is_in_word = false
+  for char in text_search.fold(text).chars {
+    // "Men's" is one word.
+    if char is '\'' | '’' { continue }
+
+    is_word_char = unicode.is_letter(char) or unicode.is_digit(char)
+
+    // Chinese and Japanese have no spaces, so any of their characters may begin a word.
+    if is_word_char and (not is_in_word or unicode.char_width(char) == 2) { result.push(' ') }
+    if is_word_char { result.push_char(char) }
+    is_in_word = is_word_char
+  }
+
+  result
+}
