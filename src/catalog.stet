@@ -2,6 +2,10 @@
 
 pub type Money = Decimal(2)
 
+// Every catalog's attributes begin with these two, and any others describe a whole product.
+pub const size_attribute = 0
+pub const color_attribute = 1
+
 pub data Catalog { attributes: List<Attribute>, products: List<Product> }
 
 // Something to tick, such as size, color or brand. Its `labels` are in the order that they're
@@ -22,3 +26,22 @@ pub data Variant {
 
 // One label of one attribute, such as the color blue, given by their positions.
 pub data Choice { attribute: Size, value: Size }
+
+// Reads a price such as 89, 89.5, 89,50 or $89.50. A third decimal place is refused even if it's 0,
+// since 1.250 and 1,250 mean over a thousand to some people.
+pub fn parse_price(text: Str) -> Money? {
+  number = text.trim_prefix("$").trim_prefix("€").trim_prefix("£").replace(",", ".")
+  if not number.bytes.all(byte => byte.is_digit() or byte == '.') { return none }
+  if number.cut('.').1 is some(decimals) and decimals.size > 2 { return none }
+  Money.read(number)
+}
+
+test "a price may have a currency sign, and either decimal mark" {
+  expect parse_price(each("89.5", "89,50", "$89.50", "€89,5", "089.50")) == 89.50
+  expect parse_price(each("89", "89.")) == 89
+}
+
+test "what's negative, ambiguous or too large isn't a price" {
+  expect parse_price(each("", ".", "-1", "1e3", "1,250", "1.250", "1,250.00", "ten")) is none
+  expect parse_price("9".repeat(20)) is none
+}

@@ -1,0 +1,113 @@
+// Reads the CSV file, in which each row is a variant, and checks every cell.
+import csv
+import unicode
+import ./catalog { Money, parse_price }
+
+// `detail_names` are the headings of the columns that describe a product, such as its brand.
+pub data Sheet { detail_names: List<Text>, rows: List<Row> }
+
+pub data Row {
+  line: Size,
+  product: Text,
+  size: Text,
+  color: Text,
+  price: Money,
+  stock: Size,
+  sku: Text,
+  description: Text,
+  details: List<Text>,
+}
+
+pub data Invalid { line: Size, problem: Problem }
+
+pub type Problem =
+  | not_csv(csv.ErrorKind)
+  | missing_column(Text)
+  | unnamed_column
+  | no_product_name
+  | bad_price(Text)
+  | bad_stock(Text)
+
+pub fn Problem.message(self) -> LogLine {
+  match self {
+    :not_csv(kind) => "{kind.message()}"
+    :missing_column(name) => "there's no {name} column"
+    :unnamed_column => "this row has a cell in a column that has no heading"
+    :no_product_name => "the product has no name"
+    :bad_price(cell) => "the price should look like 89.50, but is {cell}"
+    :bad_stock(cell) => "the stock should be a whole number, 0 or more, but is {cell}"
+  }
+}
+
+const required_columns: List<Text> = ["product", "size", "color", "price", "stock"]
+const optional_columns: List<Text> = ["sku", "description"]
+
+pub fn read(text: Str) -> Sheet {
+  read_rows(text) catch csv.ParseError(e) {
+    fail Invalid { line: e.line, problem: :not_csv(e.kind) }
+  }
+}
+
+fn read_rows(text: Str) -> Sheet {
+  var reader = csv.named_reader(text, csv.guess_separator(text))
+  headings = reader.names.map(name => tidy(name))
+  reader.rename_columns(name => column_key(name))
+  for name in required_columns {
+    if not reader.names.has(name) {
+      fail Invalid { line: reader.line, problem: :missing_column(name) }
+    }
+  }
+
+  var detail_columns = List<Size>()
+  for column, name in reader.names {
+    is_known = required_columns.has(name) or optional_columns.has(name)
+    if not is_known and not name.is_empty() { detail_columns.push(column) }
+  }
+
+  var rows = List<Row>()
+  while reader.next() {
+    // A spreadsheet saves a blank row as a line of separators.
+    if reader.row.all(cell => cell.is_blank()) { continue }
+
+    rows.push(read_row(reader, detail_columns) catch problem {
+      fail Invalid { line: reader.line, problem }
+    })
+  }
+
+  Sheet { detail_names: detail_columns.map(column => headings[column]), rows }
+}
+
+fn read_row(reader: csv.Reader, detail_columns: [Size]) -> Row {
+  for column, name in reader.names {
+    if name.is_empty() and not reader.row[column].is_blank() { fail Problem.unnamed_column }
+  }
+
+  product = cell(reader, "product")
+  if product.is_empty() { fail Problem.no_product_name }
+  price = cell(reader, "price")
+  stock = cell(reader, "stock")
+  Row {
+    line: reader.line,
+    product,
+    size: cell(reader, "size"),
+    color: cell(reader, "color"),
+    price: parse_price(price) else fail Problem.bad_price(price),
+    stock: parse_stock(stock) else fail Problem.bad_stock(stock),
+    sku: cell(reader, "sku"),
+    description: cell(reader, "description"),
+    details: detail_columns.map(column => tidy(reader.row[column])),
+  }
+}
+
+// An optional column that the file lacks reads as blank.
+fn cell(reader: csv.Reader, column: Str) -> Text { tidy(reader.get(column) else "") }
+
+fn parse_stock(text: Str) -> Size? { Size.of(try text.to_int()) }
+
+fn column_key(heading: Str) -> Text {
+  key = unicode.name_key(tidy(heading))
+  if key == "colour" { "color" } else { key }
+}
+
+// Trims a cell, and puts it on one line.
+fn tidy(text: Str) -> Text { unicode.words(text).join(" ") }

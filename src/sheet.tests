@@ -1,0 +1,60 @@
+const header = "product,size,color,price,stock\n"
+
+// Returns the line and the message with which a file is refused.
+fn refusal(text: Str) -> Text {
+  _ = read(text) catch e { return "{e.line}: {e.problem.message().unquoted()}" }
+  "accepted"
+}
+
+test "columns may be in any order and case, and others are details" {
+  sheet =
+    read("Stock, Brand ,Colour,SKU,Price,Size,Product\n3,Fjell,Blue,J1,89.5,M,\" Rain\n Jacket\"")
+  expect sheet.detail_names == ["Brand"]
+  expect sheet.rows == [
+    Row {
+      line: 2,
+      product: "Rain Jacket",
+      size: "M",
+      color: "Blue",
+      price: 89.50,
+      stock: 3,
+      sku: "J1",
+      description: "",
+      details: ["Fjell"],
+    },
+  ]
+}
+
+test "a spreadsheet's semicolons, byte-order mark and blank rows and columns are read" {
+  sheet = read("\u{feff}product;size;color;price;stock;\r\n;;;;;\r\nHat;M;Red;12,50;1;\r\n")
+  expect sheet.detail_names.is_empty()
+  expect sheet.rows.map(row => (row.line, row.price)) == [(3, 12.50)]
+}
+
+test "a file without the right columns is refused" {
+  expect refusal("") == "1: there's no product column"
+  expect refusal("product,size,color,price\n") == "1: there's no stock column"
+  expect read("product,size,color,Colour,price,stock\n") fails Invalid {
+    line: 1,
+    problem: :not_csv(:duplicate_column),
+  }
+
+  expect refusal("product,size,color,price,stock,\nHat,M,Red,5,1,wool")
+    == "2: this row has a cell in a column that has no heading"
+}
+
+test "a bad row is refused with its line" {
+  good = "{header}Hat,M,Red,5,1\n"
+  expect refusal(good) == "accepted"
+  expect refusal("{good} ,M,Red,5,1") == "3: the product has no name"
+  expect refusal("{good}Hat,L,Red,-5,1") == "3: the price should look like 89.50, but is -5"
+  expect refusal("{good}Hat,L,Red,5,-1")
+    == "3: the stock should be a whole number, 0 or more, but is -1"
+  expect read("{good}Hat,L,Red,5,") fails Invalid { line: 3, problem: :bad_stock("") }
+  expect read("{good}Hat,L,Red,5,50,1") fails Invalid {
+    line: 3,
+    problem: :not_csv(:wrong_cell_count),
+  }
+}
+
+test "no text causes a panic" (text: Text) { _ = refusal(each(text, header + text)) }
