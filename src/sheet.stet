@@ -27,6 +27,8 @@ pub type Problem =
   | no_product_name
   | bad_price(Text)
   | bad_stock(Text)
+  | repeated_variant(first_line: Size)
+  | differs_in_product(column: Text)
 
 pub fn Problem.message(self) -> LogLine {
   match self {
@@ -36,6 +38,8 @@ pub fn Problem.message(self) -> LogLine {
     :no_product_name => "the product has no name"
     :bad_price(cell) => "the price should look like 89.50, but is {cell}"
     :bad_stock(cell) => "the stock should be a whole number, 0 or more, but is {cell}"
+    :repeated_variant(first_line) => "line {first_line} already has this product, size and color"
+    :differs_in_product(column) => "an earlier row gives this product a different {column}"
   }
 }
 

@@ -1,0 +1,115 @@
+// Turns a file's rows into a catalog.
+import unicode
+import ./catalog { Attribute, Catalog, Product, Variant }
+import ./sheet { Invalid, Row, Sheet }
+import ./sizes
+import ./words
+
+// How a blank cell is shown, as for the size of something that has none.
+const blank_label = "(none)"
+
+// The rows of one product, and what they say about it as a whole.
+type Group { name: Text, description: Text = "", details: List<Text>, rows: List<Row> = [] }
+
+// An attribute, and the position of the label for each way that the file spells one.
+type Column { attribute: Attribute, positions: Map<Text, Size> }
+
+pub fn from_csv(text: Str) -> Catalog {
+  Sheet { detail_names, rows } = sheet.read(text)
+  size_column = column("Size", rows.map(row => row.size), sizes.key, sizes.sort_key)
+  color_column = plain_column("Color", rows.map(row => row.color))
+  groups = group_by_product(rows, detail_names)
+
+  var columns: List<Column> = [size_column, color_column]
+  for at, name in detail_names {
+    columns.push(plain_column(name, groups.map(group => group.details[at])))
+  }
+
+  Catalog {
+    attributes: columns.map(each_column => each_column.attribute),
+    products: groups.map(group => product(group, columns)),
+  }
+}
+
+fn group_by_product(take rows: List<Row>, detail_names: [Text]) -> List<Group> {
+  var groups = Map<Text, Group>()
+  for row in take rows {
+    edit group = groups.get_or_insert_by(unicode.name_key(row.product), () => {
+      Group { name: row.product, details: row.details }
+    })
+
+    merge(edit group.description, row.description, "description", row.line)
+    for at, name in detail_names {
+      merge(edit group.details[at], row.details[at], name, row.line)
+    }
+
+    group.rows.push(row)
+  }
+
+  groups.values()
+}
+
+// What describes a product need only be on one of its rows, but two rows can't disagree. If they
+// do, they may well be two products with one name, which mustn't be counted as one.
+fn merge(edit known: Text, cell: Str, heading: Str, line: Size) {
+  if cell.is_empty() or cell == known { return }
+  if known.is_empty() {
+    known = cell
+  } else if unicode.name_key(known) != unicode.name_key(cell) {
+    fail Invalid { line, problem: :differs_in_product(heading) }
+  }
+}
+
+fn plain_column(name: Str, cells: [Text]) -> Column {
+  column(name, cells, unicode.name_key, sizes.natural_key)
+}
+
+// Cells that have the same `key` share a label, which is the first of their spellings.
+fn column<K: Ordered + Owned>(
+  name: Str,
+  cells: [Text],
+  key: fn(Str) -> Text,
+  sort_key: fn(Str) -> K,
+) -> Column {
+  var spellings = Map<Text, List<Text>>()
+  for spelling in Set.of(cells) { spellings.get_or_insert(key(spelling), []).push(spelling) }
+
+  var sorted = spellings.values().map(same => (same[0].is_empty(), sort_key(same[0]), same))
+  sorted.sort()
+
+  var labels = List<Text>(), positions = Map<Text, Size>()
+  for position, (is_blank, _, same) in sorted {
+    labels.push(if is_blank { blank_label } else { same[0] })
+    for spelling in same { positions[spelling] = position }
+  }
+
+  Column { attribute: Attribute { name, labels }, positions }
+}
+
+fn product(group: Group, columns: [Column]) -> Product {
+  product_text = words.search_text([group.name, group.description] + group.details)
+  var variants = List<Variant>(), first_lines = Map<List<Size>, Size>()
+  for row in group.rows {
+    cells: List<Text> = [row.size, row.color] + group.details
+    values = List.filled_by(columns.size, at => {
+      columns[at].positions.get(cells[at]) else panic("a column is made from these cells")
+    })
+
+    if first_lines.get(values) is some(first_line) {
+      fail Invalid { line: row.line, problem: :repeated_variant(first_line) }
+    }
+
+    first_lines[values] = row.line
+
+    own_text = words.search_text([row.color, sizes.search_words(row.size), row.sku])
+    variants.push(Variant {
+      values,
+      price: row.price,
+      stock: row.stock,
+      sku: row.sku,
+      search_text: "{own_text}\n{product_text}",
+    })
+  }
+
+  Product { name: group.name, description: group.description, variants }
+}

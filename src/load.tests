@@ -1,0 +1,56 @@
+import ./filters { Filters }
+import ./listing
+
+const header = "product,size,color,price,stock,brand,description,sku\n"
+
+const shop = """
+  Rain Jacket,L,red,90,1,,,RJ-7
+  Cap,,Blue,10,5,,,
+  rain jacket,Medium,Red,80,0,Fjell,Taped seams,
+  Rain Jacket,M,Blue,85,2,FJELL,,
+  """
+
+fn found(query: Str) -> List<Text> {
+  loaded = from_csv(header + shop)
+  listing.list_matches(loaded.products, Filters { words: words.parse(query) }).map(each_listing => {
+    "{loaded.products[each_listing.product].name} {each_listing.prices.low}"
+  })
+}
+
+test "spellings of a label are merged, and labels are sorted with blanks last" {
+  expect from_csv(header + shop).attributes == [
+    Attribute { name: "Size", labels: ["Medium", "L", "(none)"] },
+    Attribute { name: "Color", labels: ["Blue", "red"] },
+    Attribute { name: "brand", labels: ["Fjell", "(none)"] },
+  ]
+}
+
+test "a product's rows needn't be together, and share its details" {
+  [jacket, cap] = from_csv(header + shop).products else panic("there are two products")
+  expect (jacket.name, jacket.description, cap.name) == ("Rain Jacket", "Taped seams", "Cap")
+  expect jacket.variants.map(variant => (variant.values, variant.price, variant.stock))
+    == [([1, 1, 0], 90, 1), ([0, 1, 0], 80, 0), ([0, 0, 0], 85, 2)]
+}
+
+test "words find a product's own text, or one variant's color, size and SKU" {
+  expect found("fjell taped jacket") == ["Rain Jacket 85.00"]
+  expect found("blue rain jacket medium") == ["Rain Jacket 85.00"]
+  expect found("rj-7") == ["Rain Jacket 90.00"]
+  expect found(each("blue large", "red medium", "blue rj-7")).is_empty()
+}
+
+test "a variant can't be given twice, however it's spelled" {
+  expect from_csv("{header}{shop}\nRAIN JACKET,medium,blue,1,1,,,") fails Invalid {
+    line: 6,
+    problem: :repeated_variant(5),
+  }
+}
+
+test "rows of one product can't disagree about it" {
+  expect from_csv("{header}{shop}\nRain Jacket,S,Blue,1,1,Other,,") fails Invalid {
+    line: 6,
+    problem: :differs_in_product("brand"),
+  }
+}
+
+test "a file may have no products" { expect from_csv(header).products.is_empty() }
