@@ -27,6 +27,10 @@ pub data Variant {
 // One label of one attribute, such as the color blue, given by their positions.
 pub data Choice { attribute: Size, value: Size }
 
+pub fn Catalog.label(self, attribute: Size, value: Size) -> Str {
+  @attributes[attribute].labels[value]
+}
+
 // Reads a price such as 89, 89.5, 89,50 or $89.50. A third decimal place is refused even if it's 0,
 // since 1.250 and 1,250 mean over a thousand to some people.
 pub fn parse_price(text: Str) -> Money? {

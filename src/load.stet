@@ -90,7 +90,8 @@ fn product(group: Group, columns: [Column]) -> Product {
   product_text = words.search_text([group.name, group.description] + group.details)
   var variants = List<Variant>(), first_lines = Map<List<Size>, Size>()
   for row in group.rows {
-    cells: List<Text> = [row.size, row.color] + group.details
+    var cells: List<Text> = [row.size, row.color]
+    cells.extend(group.details)
     values = List.filled_by(columns.size, at => {
       columns[at].positions.get(cells[at]) else panic("a column is made from these cells")
     })
