@@ -1,15 +1,37 @@
 // The search in progress: what has been typed and ticked, and what that finds. This module knows
 // nothing about the screen.
 import unicode
-import ./catalog { Catalog, Product, parse_price }
+import ./catalog { Catalog, Choice, Product, parse_price }
+import ./facets { Offer, count_after_tick }
 import ./filters { Filters }
-import ./listing { Listing, list_matches }
+import ./listing { Listing, is_exact_range, list_matches, match_count }
 import ./words
 
-pub data Results { listings: List<Listing> }
+// `offers` has a list for each attribute.
+pub data Results { listings: List<Listing>, offers: List<List<Offer>> }
+
+spec fn Results.are_exact(self, products: [Product], filters: Filters) -> Bool {
+  @listings.size == match_count(products, filters)
+    and (every listing in @listings {
+      listing.product < products.size
+        and is_exact_range(listing.prices, products[listing.product], filters)
+    })
+    and (every offers in @offers {
+      every offer in offers {
+        offer.count == count_after_tick(products, filters, offer.choice)
+      }
+    })
+}
 
 fn search(catalog: Catalog, filters: Filters) -> Results {
-  Results { listings: list_matches(catalog.products, filters) }
+  claim result.are_exact(catalog.products, filters)
+
+  listings = list_matches(catalog.products, filters)
+  offers = List.filled_by(catalog.attributes.size, attribute => {
+    facets.offers(catalog.products, filters, attribute, catalog.attributes[attribute].labels.size)
+  })
+
+  Results { listings, offers }
 }
 
 // The large parts are Frozen because the event loop copies its state at each key.
@@ -22,6 +44,7 @@ pub type App {
 }
   // What's shown is never left over from earlier filters.
   claim @results.value == search(@catalog.value, @filters)
+  claim @results.are_exact(@catalog.products, @filters)
 
 pub fn App.new(take catalog: Catalog) -> App {
   filters = Filters {}
@@ -46,6 +69,23 @@ pub fn App.set_price_text(edit self, text: Str) {
 }
 
 pub fn App.has_bad_price(self) -> Bool { @filters.max_price is none and not @price_text.is_blank() }
+
+pub fn App.toggle(edit self, choice: Choice) {
+  claim @filters.ticks.has(choice) == not (old @filters.ticks).has(choice)
+
+  // The count that was beside the choice is the number of products that ticking it gives.
+  claim every offers in (old @results).offers {
+    every offer in offers {
+      if offer.choice == choice and @filters.ticks.has(choice) {
+        @results.listings.size == offer.count
+      }
+    }
+  }
+
+  var ticks = copy @filters.ticks
+  if ticks.has(choice) { ticks.retain(tick => tick != choice) } else { ticks.push(choice) }
+  @set_filters(Filters { ..@filters, ticks })
+}
 
 pub fn App.clear(edit self) {
   (@query, @price_text) = ("", "")

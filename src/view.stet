@@ -2,11 +2,12 @@
 import extra/term_ui as ui
 import extra/tui { Style }
 import ./app { App }
+import ./choice_columns { ChoiceColumns }
 import ./filters { Filters }
 import ./wording
 
 // The search, and where the assistant is in it. `selected` is a position in the results.
-pub type Screen { app: App, selected: Size = 0 }
+pub type Screen { app: App, columns: ChoiceColumns = ChoiceColumns.new(), selected: Size = 0 }
 
 pub fn Screen.new(take app: App) -> Screen { Screen { app } }
 
@@ -22,41 +23,65 @@ const product_columns = [
 pub fn show(edit screen: Screen) {
   filters_before: Filters = screen.app.filters
   ui.row(() => {
-    search_box(edit screen.app)
-    price_box(edit screen.app)
+    search_box(edit screen)
+    price_box(edit screen)
   })
+
+  screen.columns.show(edit screen.app)
 
   product_list(edit screen)
 
-  if ui.is_pressed(:char('r'), mods: :ctrl, help: "reset") {
+  if ui.is_pressed(:char('r'), mods: :ctrl) {
     screen.app.clear()
     ui.focus("search")
   }
 
-  if ui.is_pressed(:char('q'), mods: :ctrl, help: "quit") { ui.quit() }
+  if ui.is_pressed(:char('q'), mods: :ctrl) { ui.quit() }
   ui.on_event(event => type_into_search(edit screen.app, event))
-  ui.key_help()
+  ui.label(help(), style: ui.theme().muted)
 
   if screen.app.filters != filters_before { screen.selected = 0 }
 }
 
-fn search_box(edit app: App) {
+fn help() -> Text {
+  keys = if ui.has_focus("search") or ui.has_focus("price") {
+    "Tab next · ↓ choices · Enter products"
+  } else if ui.has_focus("results") {
+    "Shift-Tab choices · Esc search"
+  } else {
+    "Space tick · ←→ column · Tab products · Esc search"
+  }
+
+  " {keys} · ^R reset · ^Q quit"
+}
+
+fn search_box(edit screen: Screen) {
   ui.panel("Search", width: :fill, () => {
-    var query = copy app.query
-    if ui.text_input("search", edit query, placeholder: "blue rain jacket") { ui.focus("results") }
-    if query != app.query { app.set_query(query) }
+    var query = copy screen.app.query
+    if ui.text_input("search", edit query, placeholder: "a name, color, size or SKU") {
+      ui.focus("results")
+    }
+
+    if query != screen.app.query { screen.app.set_query(query) }
+    box_keys(screen.columns)
   })
 }
 
-fn price_box(edit app: App) {
-  title = if app.has_bad_price() { "Not a price" } else { "Max price" }
-  ui.panel(title, width: :fixed(18), () => {
-    ui.column(style: if app.has_bad_price() { warning } else { Style {} }, () => {
-      var text = copy app.price_text
+fn price_box(edit screen: Screen) {
+  is_bad = screen.app.has_bad_price()
+  ui.panel(if is_bad { "Not a price" } else { "Max price" }, width: :fixed(20), () => {
+    ui.column(style: if is_bad { warning } else { Style {} }, () => {
+      var text = copy screen.app.price_text
       if ui.text_input("price", edit text, placeholder: "any") { ui.focus("results") }
-      if text != app.price_text { app.set_price_text(text) }
+      if text != screen.app.price_text { screen.app.set_price_text(text) }
     })
+
+    box_keys(screen.columns)
   })
+}
+
+fn box_keys(columns: ChoiceColumns) {
+  if ui.is_pressed(:down) { columns.focus() }
 }
 
 // A letter or a digit that's typed in a list starts another word in the search box, so none of them
@@ -80,6 +105,7 @@ fn product_list(edit screen: Screen) {
   listings = app.results.listings
   title = "{listings.size} of {app.catalog.products.size.with_noun("product", "products")}"
   ui.panel(title, height: :fill, () => {
+    if ui.is_pressed(:tab, mods: :shift) { screen.columns.focus() }
     screen.selected = ui.table_list(
       "results",
       product_columns,

@@ -2,6 +2,8 @@
 import ./load
 
 const down = "\x1b[B"
+const right = "\x1b[C"
+const left = "\x1b[D"
 const escape = "\x1b"
 const reset = "\x12"
 
@@ -77,4 +79,45 @@ test "Ctrl-R starts again for the next customer" {
 
 test "a control character in the file isn't sent to the terminal" {
   expect not text_after([], shop.replace("Fleece", "\x1b[2J")).has('\x1b')
+}
+
+test "each remaining choice has its count, and the rest are hidden" {
+  text = text_after(["blue"])
+  expect text.contains("[ ] S 1 ") and text.contains("[ ] M 2 ") and not text.contains("[ ] L")
+}
+
+test "ticking a size and a color lists the products that have that combination" {
+  text = text_after([down, down, " ", right, " "])
+  expect text.contains("[x] M") and text.contains("[x] Blue") and text.contains("2 of 3 products")
+  expect not text.contains("Harbor")
+}
+
+test "a second color shows the total that it gives, and what it adds" {
+  keys = [down, down, " ", right, " "]
+  expect text_after(keys).contains("[ ] Red (+1) 3 ")
+  expect text_after([down, down, " ", right, " ", down, " "]).contains("3 of 3 products")
+}
+
+test "ticking again unticks" {
+  expect text_after([down, " ", "\r", escape]) == text_after([])
+}
+
+test "the cursor stays on its choice when others disappear" {
+  expect selection_after([down, right, down, down, left, down, " ", right]) == "[ ] Red 1"
+}
+
+test "a click ticks a choice" {
+  expect text_after(["\x1b[<0;30;6M\x1b[<0;30;6m"]).contains("[x] Green")
+}
+
+test "attributes that don't fit across the screen are reached with Right" {
+  narrow = (40, 24)
+  expect not frame_after([down], size: narrow).text().contains("Fjell")
+  expect frame_after([down, right, right, " "], size: narrow).text().contains("[x] Fjell")
+  expect frame_after([down, right, right, left, left, " "], size: narrow).text().contains("[x] S")
+}
+
+test "Tab goes from any column to the products, and Shift-Tab comes back" {
+  expect selection_after([down, "\t"]).starts_with("Harbor")
+  expect selection_after([down, right, "\t", "\x1b[Z"]) == "[ ] Blue 3"
 }
