@@ -5,10 +5,17 @@ import ./catalog { Catalog, Choice, Product, parse_price }
 import ./facets { Offer, count_after_tick }
 import ./filters { Filters }
 import ./listing { Listing, is_exact_range, list_matches, match_count }
+import ./loosening { Suggestion }
 import ./words
 
-// `offers` has a list for each attribute.
-pub data Results { listings: List<Listing>, offers: List<List<Offer>> }
+pub data Results {
+  listings: List<Listing>,
+  // A list for each attribute.
+  offers: List<List<Offer>>,
+  // These two are only filled in when there are no listings.
+  suggestions: List<Suggestion> = [],
+  sold_out: List<Size> = [],
+}
 
 spec fn Results.are_exact(self, products: [Product], filters: Filters) -> Bool {
   @listings.size == match_count(products, filters)
@@ -21,6 +28,12 @@ spec fn Results.are_exact(self, products: [Product], filters: Filters) -> Bool {
         offer.count == count_after_tick(products, filters, offer.choice)
       }
     })
+    and (every suggestion in @suggestions {
+      suggestion.listings.size == match_count(products, suggestion.filters)
+    })
+    and (if @listings.size == 0 and loosening.has_stock(products) {
+      @suggestions.size > 0 and @suggestions[0].listings.size > 0
+    })
 }
 
 fn search(catalog: Catalog, filters: Filters) -> Results {
@@ -31,7 +44,14 @@ fn search(catalog: Catalog, filters: Filters) -> Results {
     facets.offers(catalog.products, filters, attribute, catalog.attributes[attribute].labels.size)
   })
 
-  Results { listings, offers }
+  if not listings.is_empty() { return Results { listings, offers } }
+
+  Results {
+    listings,
+    offers,
+    suggestions: loosening.suggestions(catalog.products, filters),
+    sold_out: loosening.sold_out(catalog.products, filters),
+  }
 }
 
 // The large parts are Frozen because the event loop copies its state at each key.
@@ -85,6 +105,20 @@ pub fn App.toggle(edit self, choice: Choice) {
   var ticks = copy @filters.ticks
   if ticks.has(choice) { ticks.retain(tick => tick != choice) } else { ticks.push(choice) }
   @set_filters(Filters { ..@filters, ticks })
+}
+
+// Follows the suggestion at this position, and rewrites the boxes that it changes.
+pub fn App.loosen(edit self, position: Size) {
+  require position < @results.suggestions.size
+  claim @results.listings.size == (old @results).suggestions[position].listings.size
+
+  loosened = @results.suggestions[position].filters
+  if loosened.words != @filters.words { @query = loosened.words.map(word => word.typed).join(" ") }
+  if loosened.max_price != @filters.max_price {
+    @price_text = if loosened.max_price is some(limit) { "{limit}" } else { "" }
+  }
+
+  @set_filters(loosened)
 }
 
 pub fn App.clear(edit self) {

@@ -8,10 +8,10 @@ const max_combinations = 5
 
 pub type Change = drop(List<Filter>) | raise_limit(Money)
 
-// `listings` is what the change brings back.
-pub data Suggestion { change: Change, listings: List<Listing> }
+// `filters` are the filters after the change, and `listings` is what they bring back.
+pub data Suggestion { change: Change, filters: Filters, listings: List<Listing> }
 
-pub fn Change.applied_to(self, filters: Filters) -> Filters {
+fn Change.applied_to(self, filters: Filters) -> Filters {
   match self {
     :drop(dropped) => filters.without(dropped)
     :raise_limit(price) => Filters { ..filters, max_price: price }
@@ -22,7 +22,8 @@ pub fn Change.applied_to(self, filters: Filters) -> Filters {
 // first.
 pub fn suggestions(products: [Product], filters: Filters) -> List<Suggestion> {
   claim every suggestion in result {
-    suggestion.listings == list_matches(products, suggestion.change.applied_to(filters))
+    suggestion.filters == suggestion.change.applied_to(filters)
+      and suggestion.listings == list_matches(products, suggestion.filters)
   }
 
   claim every filter: Filter {
@@ -46,6 +47,21 @@ pub fn suggestions(products: [Product], filters: Filters) -> List<Suggestion> {
   }
 
   rank(products, filters, changes)
+}
+
+// Returns the positions of the products that have a variant that only its stock rules out.
+pub fn sold_out(products: [Product], filters: Filters) -> List<Size> {
+  active = filters.active()
+  var positions = List<Size>()
+  for at, product in products {
+    would_fit = product.variants.any(variant => {
+      variant.stock == 0 and active.all(filter => filters.passes(filter, variant))
+    })
+
+    if would_fit { positions.push(at) }
+  }
+
+  positions
 }
 
 fn changes_to_try(products: [Product], filters: Filters) -> List<Change> {
@@ -76,13 +92,15 @@ fn rank(products: [Product], filters: Filters, changes: [Change]) -> List<Sugges
   }
 
   claim every suggestion in result {
-    suggestion.listings == list_matches(products, suggestion.change.applied_to(filters))
-      and suggestion.listings.size == match_count(products, suggestion.change.applied_to(filters))
+    suggestion.filters == suggestion.change.applied_to(filters)
+      and suggestion.listings == list_matches(products, suggestion.filters)
+      and suggestion.listings.size == match_count(products, suggestion.filters)
       and suggestion.listings.size <= result[0].listings.size
   }
 
   var found = changes.map(change => {
-    Suggestion { change, listings: list_matches(products, change.applied_to(filters)) }
+    loosened = change.applied_to(filters)
+    Suggestion { change, filters: loosened, listings: list_matches(products, loosened) }
   })
 
   found.sort_by(suggestion => -suggestion.listings.size)

@@ -38,6 +38,6 @@ test "if no one filter is to blame, the fewest that are get dropped together" {
 test "nothing comes back if everything is sold out" {
   products = [product("hat", [(small, blue, 5, 0)])]
   expect suggestions(products, Filters { ticks: [blue] })
-    == [Suggestion { change: :drop([color]), listings: [] }]
+    == [Suggestion { change: :drop([color]), filters: Filters {}, listings: [] }]
   expect suggestions([], Filters {}).is_empty()
 }

@@ -4,6 +4,7 @@ import extra/tui { Style }
 import ./app { App }
 import ./choice_columns { ChoiceColumns }
 import ./filters { Filters }
+import ./loosening { Suggestion }
 import ./wording
 
 // The search, and where the assistant is in it. `selected` is a position in the results.
@@ -12,6 +13,7 @@ pub type Screen { app: App, columns: ChoiceColumns = ChoiceColumns.new(), select
 pub fn Screen.new(take app: App) -> Screen { Screen { app } }
 
 const warning = Style { color: :red, bold: true }
+const best = Style { color: :green, bold: true }
 
 const product_columns = [
   ui.TableColumn { title: "Product", width: :weighted(4) },
@@ -29,7 +31,7 @@ pub fn show(edit screen: Screen) {
 
   screen.columns.show(edit screen.app)
 
-  product_list(edit screen)
+  results_panel(edit screen)
 
   if ui.is_pressed(:char('r'), mods: :ctrl) {
     screen.app.clear()
@@ -38,18 +40,19 @@ pub fn show(edit screen: Screen) {
 
   if ui.is_pressed(:char('q'), mods: :ctrl) { ui.quit() }
   ui.on_event(event => type_into_search(edit screen.app, event))
-  ui.label(help(), style: ui.theme().muted)
+  ui.label(help(screen.app), style: ui.theme().muted)
 
   if screen.app.filters != filters_before { screen.selected = 0 }
 }
 
-fn help() -> Text {
+fn help(app: App) -> Text {
   keys = if ui.has_focus("search") or ui.has_focus("price") {
-    "Tab next · ↓ choices · Enter products"
+    "Tab next · ↓ choices · Enter results"
   } else if ui.has_focus("results") {
-    "Shift-Tab choices · Esc search"
+    action = if app.results.listings.is_empty() { "loosen" } else { "open" }
+    "Enter {action} · Shift-Tab choices · Esc search"
   } else {
-    "Space tick · ←→ column · Tab products · Esc search"
+    "Space tick · ←→ column · Tab results · Esc search"
   }
 
   " {keys} · ^R reset · ^Q quit"
@@ -100,25 +103,71 @@ fn type_into_search(edit app: App, event: tui.Event) -> Bool {
   true
 }
 
+fn results_panel(edit screen: Screen) {
+  count = screen.app.results.listings.size
+  title = "{count} of {wording.product_count(screen.app.catalog.products.size)}"
+  ui.panel(title, height: :fill, () => {
+    if ui.is_pressed(:tab, mods: :shift) { screen.columns.focus() }
+    if count > 0 { product_list(edit screen) } else { suggestion_list(edit screen) }
+  })
+}
+
 fn product_list(edit screen: Screen) {
   app = screen.app
   listings = app.results.listings
-  title = "{listings.size} of {app.catalog.products.size.with_noun("product", "products")}"
-  ui.panel(title, height: :fill, () => {
-    if ui.is_pressed(:tab, mods: :shift) { screen.columns.focus() }
-    screen.selected = ui.table_list(
-      "results",
-      product_columns,
-      listings.size,
-      screen.selected,
-      (row, column) => {
-        product = app.listed_product(row)
-        match column {
-          0 => ui.label(product.name)
-          1 => ui.label(wording.price_range(listings[row].prices), align: :right)
-          else => ui.label(" {wording.matching_variants(app.catalog.value, product, app.filters)}")
-        }
-      },
+  screen.selected = ui.table_list(
+    "results",
+    product_columns,
+    listings.size,
+    screen.selected,
+    (row, column) => {
+      product = app.listed_product(row)
+      match column {
+        0 => ui.label(product.name)
+        1 => ui.label(wording.price_range(listings[row].prices), align: :right)
+        else => ui.label(" {wording.matching_variants(app.catalog.value, product, app.filters)}")
+      }
+    },
+  )
+}
+
+fn suggestion_list(edit screen: Screen) {
+  app = screen.app
+  suggestions = app.results.suggestions
+  ui.label(why_nothing_fits(app), style: Style { color: :yellow })
+  if not suggestions.is_empty() { ui.label("Loosening a filter would bring back:") }
+  screen.selected = ui.list("results", suggestions.size, screen.selected, row => {
+    suggestion_row(app, suggestions[row], is_best: row == 0)
+  })
+
+  if screen.selected < suggestions.size and ui.is_pressed(:enter) {
+    screen.app.loosen(screen.selected)
+  }
+}
+
+fn suggestion_row(app: App, suggestion: Suggestion, is_best: Bool) {
+  Suggestion { change, listings, .. } = suggestion
+  muted = ui.theme().muted
+  style = if listings.is_empty() { muted } else if is_best { best } else { Style {} }
+  ui.row(style: style, () => {
+    // The count comes first, so that a narrow screen cuts off the names and not that.
+    ui.label(wording.product_count(listings.size), align: :right, width: :fixed(15))
+    ui.styled_text(
+      runs: [
+        tui.Run { text: "  {wording.change(app.catalog.value, app.filters, change)}" },
+        tui.Run {
+          text: "  {wording.names_with_prices(app.catalog.value, listings)}",
+          style: muted,
+        },
+      ],
+      wraps: false,
+      width: :fill,
     )
   })
+}
+
+fn why_nothing_fits(app: App) -> Text {
+  if app.catalog.products.is_empty() { return "The file has no products." }
+  if app.results.sold_out.is_empty() { return "Nothing fits." }
+  "Nothing in stock fits. Sold out: {wording.product_names(app.catalog.value, app.results.sold_out)}"
 }

@@ -121,3 +121,34 @@ test "Tab goes from any column to the products, and Shift-Tab comes back" {
   expect selection_after([down, "\t"]).starts_with("Harbor")
   expect selection_after([down, right, "\t", "\x1b[Z"]) == "[ ] Blue 3"
 }
+
+test "when nothing fits, each filter is shown with what loosening it brings back" {
+  text = text_after(["rain blue medium\t100"])
+  expect text.contains("Nothing in stock fits. Sold out: Harbor Rain Jacket")
+  expect text.contains("1 product Raise the max price to 160.00 Summit Rain Jacket 160.00")
+  expect text.contains("1 product Drop “rain” Fleece 40.00")
+  expect text.contains("1 product Drop “blue” Harbor Rain Jacket 90.00")
+  expect text.contains("1 product Drop “medium” Harbor Rain Jacket 80.00")
+  expect text.contains("1 product Drop the max price Summit Rain Jacket 160.00")
+}
+
+test "Enter follows a suggestion, and the boxes show the change" {
+  raised = text_after(["rain blue medium\t100\r\r"])
+  expect raised.contains("│160.00 │") and raised.contains("Summit Rain Jacket 160.00 Blue M")
+  dropped = text_after(["Rain blue Medium\t100\r", down, down, "\r"])
+  expect dropped.contains("│Rain Medium │") and dropped.contains("Harbor Rain Jacket 90.00 Red M")
+}
+
+test "ticks are named, and filters are dropped together if no one is enough" {
+  keys = [down, " ", right, " ", "green fleece\r"]
+  expect text_after(keys).contains("Nothing fits.")
+  expect text_after(keys).contains("1 product Drop “green” and “fleece” Harbor")
+  expect text_after(keys).contains("0 products Drop Size: S")
+}
+
+test "an empty file, or one that's sold out, says so" {
+  header = "product,size,color,price,stock\n"
+  keys = [down, " ", right, " \t\r\r"]
+  expect text_after(keys, header).contains("The file has no products.")
+  expect text_after(keys, "{header}Hat,M,Red,5,0").contains("Nothing in stock fits. Sold out: Hat")
+}

@@ -1,7 +1,11 @@
 // How the catalog's values are put into words.
 import ./catalog { Catalog, Product, color_attribute, size_attribute }
-import ./filters { Filters }
-import ./listing { PriceRange }
+import ./filters { Filter, Filters }
+import ./listing { Listing, PriceRange }
+import ./loosening { Change }
+
+// No terminal is wide enough for a row that names more products than this.
+const max_names = 50
 
 pub fn price_range(prices: PriceRange) -> Text {
   if prices.low == prices.high { "{prices.low}" } else { "{prices.low}–{prices.high}" }
@@ -29,4 +33,40 @@ pub fn matching_variants(catalog: Catalog, product: Product, filters: Filters) -
   }
 
   text
+}
+
+pub fn product_count(count: Int) -> Text { count.with_noun("product", "products") }
+
+pub fn product_names(catalog: Catalog, positions: [Size]) -> Text {
+  positions.first_items(max_names).map(at => catalog.products[at].name).join(", ")
+}
+
+pub fn names_with_prices(catalog: Catalog, listings: [Listing]) -> Text {
+  named = listings.first_items(max_names).map(listing => {
+    "{catalog.products[listing.product].name} {price_range(listing.prices)}"
+  })
+
+  named.join(", ")
+}
+
+pub fn change(catalog: Catalog, filters: Filters, suggested: Change) -> Text {
+  match suggested {
+    :raise_limit(price) => "Raise the max price to {price}"
+    :drop(dropped) => {
+      names = dropped.map(filter => filter_name(catalog, filters, filter))
+      "Drop {names.join(" and ")}"
+    }
+  }
+}
+
+fn filter_name(catalog: Catalog, filters: Filters, filter: Filter) -> Text {
+  match filter {
+    :word(word) => "“{word.typed}”"
+    :max_price => "the max price"
+    :ticks(attribute) => {
+      ticks = filters.ticks.filter(tick => tick.attribute == attribute)
+      labels = ticks.map(tick => Text(catalog.label(attribute, tick.value)))
+      "{catalog.attributes[attribute].name}: {labels.join("/")}"
+    }
+  }
 }
