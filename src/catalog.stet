@@ -6,6 +6,9 @@ pub type Money = Decimal(2)
 pub const size_attribute = 0
 pub const color_attribute = 1
 
+// The label for a blank cell, as for the size of something that has none.
+pub const blank_label = "(none)"
+
 pub data Catalog { attributes: List<Attribute>, products: List<Product> }
 
 // Something to tick, such as size, color or brand. Its `labels` are in the order that they're

@@ -1,12 +1,9 @@
 // Turns a file's rows into a catalog.
 import unicode
-import ./catalog { Attribute, Catalog, Product, Variant }
+import ./catalog { Attribute, Catalog, Product, Variant, blank_label }
 import ./sheet { Invalid, Row, Sheet }
 import ./sizes
 import ./words
-
-// How a blank cell is shown, as for the size of something that has none.
-const blank_label = "(none)"
 
 // The rows of one product, and what they say about it as a whole.
 type Group { name: Text, description: Text = "", details: List<Text>, rows: List<Row> = [] }

@@ -5,10 +5,16 @@ import ./app { App }
 import ./choice_columns { ChoiceColumns }
 import ./filters { Filters }
 import ./loosening { Suggestion }
+import ./product_view { ProductView }
 import ./wording
 
 // The search, and where the assistant is in it. `selected` is a position in the results.
-pub type Screen { app: App, columns: ChoiceColumns = ChoiceColumns.new(), selected: Size = 0 }
+pub type Screen {
+  app: App,
+  columns: ChoiceColumns = ChoiceColumns.new(),
+  selected: Size = 0,
+  opened: ProductView? = none,
+}
 
 pub fn Screen.new(take app: App) -> Screen { Screen { app } }
 
@@ -33,23 +39,37 @@ pub fn show(edit screen: Screen) {
 
   results_panel(edit screen)
 
-  if ui.is_pressed(:char('r'), mods: :ctrl) {
-    screen.app.clear()
-    ui.focus("search")
-  }
+  if edit screen.opened is some(opened) and not opened.show(screen.app) { screen.opened = none }
 
-  if ui.is_pressed(:char('q'), mods: :ctrl) { ui.quit() }
+  ui.intercept_keys(event => global_key(edit screen, event))
   ui.on_event(event => type_into_search(edit screen.app, event))
-  ui.label(help(screen.app), style: ui.theme().muted)
+  ui.label(help(screen), style: ui.theme().muted)
 
   if screen.app.filters != filters_before { screen.selected = 0 }
 }
 
-fn help(app: App) -> Text {
-  keys = if ui.has_focus("search") or ui.has_focus("price") {
+// These work everywhere, even while a product is open.
+fn global_key(edit screen: Screen, event: tui.Event) -> Bool {
+  match event {
+    :key(:char('q'), :ctrl) => ui.quit()
+    :key(:char('r'), :ctrl) => {
+      screen.app.clear()
+      screen.opened = none
+      ui.focus("search")
+    }
+    else => return false
+  }
+
+  true
+}
+
+fn help(screen: Screen) -> Text {
+  keys = if screen.opened is not none {
+    "Arrows move · Esc close"
+  } else if ui.has_focus("search") or ui.has_focus("price") {
     "Tab next · ↓ choices · Enter results"
   } else if ui.has_focus("results") {
-    action = if app.results.listings.is_empty() { "loosen" } else { "open" }
+    action = if screen.app.results.listings.is_empty() { "loosen" } else { "open" }
     "Enter {action} · Shift-Tab choices · Esc search"
   } else {
     "Space tick · ←→ column · Tab results · Esc search"
@@ -129,6 +149,10 @@ fn product_list(edit screen: Screen) {
       }
     },
   )
+
+  if ui.is_pressed(:enter) {
+    screen.opened = ProductView.open(app, listings[screen.selected])
+  }
 }
 
 fn suggestion_list(edit screen: Screen) {

@@ -152,3 +152,37 @@ test "an empty file, or one that's sold out, says so" {
   expect text_after(keys, header).contains("The file has no products.")
   expect text_after(keys, "{header}Hat,M,Red,5,0").contains("Nothing in stock fits. Sold out: Hat")
 }
+
+test "opening a product shows every size and color, and marks what matches" {
+  text = text_after(["red\t90\r\r"])
+  expect text.contains("Fjell · Taped seams") and text.contains("Price of what matches: 90.00 ")
+  expect text.contains("│ Blue Red │") and not text.contains("Space tick")
+  expect text.contains("│ S 80.00 ×1 – │")
+  expect text.contains("│ M sold out ✓ 90.00 ×2 │")
+  expect text.contains("│ L – 95.00 ×7 │")
+}
+
+test "the grid's cursor starts on a match, and describes each cell" {
+  expect text_after(["red\r\r"]).contains("Red, M: 90.00, 2 in stock, SKU H3")
+  expect text_after(["red\r\r", left, left]).contains("Blue, M: 85.00, sold out, SKU H2")
+  expect text_after(["red\r\r", left, down, down]).contains("Blue, L: not carried")
+}
+
+test "closing a product goes back to its row, and Ctrl-R to a new search" {
+  expect selection_after(["\r", down, "\r", escape]).starts_with("Summit")
+  expect text_after(["red\r\r", reset]) == text_after([])
+}
+
+test "a grid that's larger than the screen is paged" {
+  var file = "product,size,color,price,stock\n"
+  for size in 1..=40 {
+    for color in 1..=12 {
+      file.add("Sock,{size},Shade {color},{size}.{color.zero_pad(2)},1\n")
+    }
+  }
+
+  first = text_after(["\r\r"], file)
+  expect first.contains("↓ → Shade 1 ") and first.contains("Shade 1, 1: 1.01, 1 in stock")
+  last = text_after(["\r\r", down.repeat(50), right.repeat(20)], file)
+  expect last.contains("↑ ←") and last.contains("✓ 40.12 ×1")
+}

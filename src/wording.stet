@@ -1,5 +1,5 @@
 // How the catalog's values are put into words.
-import ./catalog { Catalog, Product, color_attribute, size_attribute }
+import ./catalog { Catalog, Product, blank_label, color_attribute, size_attribute }
 import ./filters { Filter, Filters }
 import ./listing { Listing, PriceRange }
 import ./loosening { Change }
@@ -33,6 +33,18 @@ pub fn matching_variants(catalog: Catalog, product: Product, filters: Filters) -
   }
 
   text
+}
+
+// Returns a product's details, such as its brand, and its description.
+pub fn about(catalog: Catalog, product: Product) -> Text {
+  var parts = List<Text>()
+  for attribute in color_attribute + 1..catalog.attributes.size {
+    label = catalog.label(attribute, product.variants[0].values[attribute])
+    if label != blank_label { parts.push(label) }
+  }
+
+  if not product.description.is_empty() { parts.push(product.description) }
+  parts.join(" · ")
 }
 
 pub fn product_count(count: Int) -> Text { count.with_noun("product", "products") }
