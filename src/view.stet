@@ -125,7 +125,11 @@ fn type_into_search(edit app: App, event: tui.Event) -> Bool {
 
 fn results_panel(edit screen: Screen) {
   count = screen.app.results.listings.size
-  title = "{count} of {wording.product_count(screen.app.catalog.products.size)}"
+  var title = "{count} of {wording.product_count(screen.app.catalog.products.size)}"
+  for ticks in wording.ticks_summary(screen.app.catalog.value, screen.app.filters) {
+    title.add(" · {ticks}")
+  }
+
   ui.panel(title, height: :fill, () => {
     if ui.is_pressed(:tab, mods: :shift) { screen.columns.focus() }
     if count > 0 { product_list(edit screen) } else { suggestion_list(edit screen) }

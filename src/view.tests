@@ -186,3 +186,8 @@ test "a grid that's larger than the screen is paged" {
   last = text_after(["\r\r", down.repeat(50), right.repeat(20)], file)
   expect last.contains("↑ ←") and last.contains("✓ 40.12 ×1")
 }
+
+test "the title above the products names every tick" {
+  expect text_after([down, " ", down, " ", right, " "])
+    .contains("3 of 3 products · Size: S/M · Color: Blue ")
+}

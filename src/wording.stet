@@ -71,6 +71,12 @@ pub fn change(catalog: Catalog, filters: Filters, suggested: Change) -> Text {
   }
 }
 
+// Names every tick, since some may be scrolled out of sight.
+pub fn ticks_summary(catalog: Catalog, filters: Filters) -> List<Text> {
+  ticked = filters.active().filter(filter => filter is :ticks(_))
+  ticked.map(filter => filter_name(catalog, filters, filter))
+}
+
 fn filter_name(catalog: Catalog, filters: Filters, filter: Filter) -> Text {
   match filter {
     :word(word) => "“{word.typed}”"
