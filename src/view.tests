@@ -191,3 +191,24 @@ test "the title above the products names every tick" {
   expect text_after([down, " ", down, " ", right, " "])
     .contains("3 of 3 products · Size: S/M · Color: Blue ")
 }
+
+type Extent = Int where 0 <= it <= 100
+
+test "no keys or clicks cause a panic, on a screen of any size" (
+  choices: List<u8>,
+  columns: Extent,
+  rows: Extent,
+) {
+  var screen = Screen.new(App.new(load.from_csv(shop))), session = ui.Session.new((columns, rows))
+  _ = render(edit session, edit screen)
+  for choice in choices.first_items(40) {
+    events = session.active_events()
+    if choice % 8 == 7 {
+      session.send_keys(["r", "9", "$", reset, escape][choice % 5])
+    } else {
+      session.send_event(events[choice % events.size])
+    }
+
+    _ = render(edit session, edit screen)
+  }
+}

@@ -1,0 +1,181 @@
+// Runs whole searches, from the file's text on, beside a slow model that's written from the spec
+// and calls none of the program's code.
+import ./grid { Grid }
+import ./load
+
+// With so few values, generated rows and steps often meet.
+type Name = coat | hat | vest
+type Fit = small | medium | large
+type Hue = blue | green | red
+type Price = Int where 1 <= it <= 4
+type Stock = Int where 0 <= it <= 2
+
+data Item { name: Name, size: Fit, color: Hue, price: Price, stock: Stock }
+
+type Term = name(Name) | size(Fit) | color(Hue)
+type Step = tick_size(Fit) | tick_color(Hue) | search(List<Term>) | limit(Price?) | loosen(u8)
+
+data Request {
+  words: List<Text> = [],
+  sizes: List<Text> = [],
+  colors: List<Text> = [],
+  limit: Int? = none,
+}
+
+fn Request.fits(self, item: Item) -> Bool {
+  texts: List<Text> = [item.name.name, item.size.name, item.color.name]
+  item.stock > 0
+    and @words.all(word => texts.has(word))
+    and (@sizes.is_empty() or @sizes.has(item.size.name))
+    and (@colors.is_empty() or @colors.has(item.color.name))
+    and item.price <= (@limit else item.price)
+}
+
+// Returns a sorted line for each product that matches, with its price range.
+fn Request.answer(self, items: [Item]) -> List<Text> {
+  Name.all.filter_map(name => {
+    prices = items.filter(item => item.name == name and @fits(item)).map(item => item.price)
+    "{name.name} {try prices.min()}.00 {try prices.max()}.00"
+  })
+}
+
+fn Request.toggled(self, attribute: Size, label: Text) -> Request {
+  var next = copy self
+  edit ticks = if attribute == 0 { next.sizes } else { next.colors }
+  if ticks.has(label) { ticks.retain(tick => tick != label) } else { ticks.push(label) }
+  next
+}
+
+fn Request.loosened(self, change: loosening.Change) -> Request {
+  var next = copy self
+  match change {
+    :raise_limit(price) => next.limit = price.to_int(:down)
+    :drop(dropped) => for filter in dropped {
+      match filter {
+        :word(word) => next.words.retain(typed => typed != word.typed)
+        :ticks(0) => next.sizes.clear()
+        :ticks(_) => next.colors.clear()
+        :max_price => next.limit = none
+      }
+    }
+  }
+
+  next
+}
+
+fn lines(app: App, listings: [Listing]) -> List<Text> {
+  unsorted = listings.map(listing => {
+    "{app.catalog.products[listing.product].name} {listing.prices.low} {listing.prices.high}"
+  })
+
+  unsorted.sorted()
+}
+
+// Keeps the first item of each product, size and color, since a file with two is refused.
+fn distinct(items: [Item]) -> List<Item> {
+  var seen = Set<(Name, Fit, Hue)>()
+  items.filter(item => seen.add((item.name, item.size, item.color)))
+}
+
+fn open(items: [Item]) -> App {
+  rows = items.map(item => {
+    "{item.name.name},{item.size.name},{item.color.name},{item.price},{item.stock}\n"
+  })
+
+  App.new(load.from_csv("product,size,color,price,stock\n{rows.join("")}"))
+}
+
+fn toggle_label(edit app: App, edit request: Request, attribute: Size, label: Text) {
+  value = app.catalog.attributes[attribute].labels.find(label) else return
+  app.toggle(Choice { attribute, value })
+  request = request.toggled(attribute, label)
+}
+
+fn take_step(edit app: App, edit request: Request, step: Step) {
+  match step {
+    :tick_size(size) => toggle_label(edit app, edit request, 0, size.name)
+    :tick_color(color) => toggle_label(edit app, edit request, 1, color.name)
+    :search(terms) => {
+      request.words = terms.map(term => Text(match term {
+        :name(name) => name.name
+        :size(size) => size.name
+        :color(color) => color.name
+      }))
+
+      app.set_query(request.words.join(" "))
+    }
+    :limit(limit) => {
+      request.limit = limit
+      app.set_price_text(if limit is some(price) { "{price}" } else { "" })
+    }
+    :loosen(pick) => if app.results.suggestions.size > 0 {
+      position = pick % app.results.suggestions.size
+      request = request.loosened(app.results.suggestions[position].change)
+      app.loosen(position)
+    }
+  }
+}
+
+fn check_counts(app: App, request: Request, items: [Item], attribute: Size) {
+  ticks = if attribute == 0 { request.sizes } else { request.colors }
+  for value, label in app.catalog.attributes[attribute].labels {
+    if ticks.has(label) { continue }
+
+    after = request.toggled(attribute, label)
+    remains =
+      items.any(item => after.fits(item) and [item.size.name, item.color.name][attribute] == label)
+    offer = app.results.offers[attribute].first_where(shown => shown.choice.value == value)
+    expect offer?.count == if remains { after.answer(items).size } else { none }
+  }
+}
+
+fn check_suggestions(app: App, request: Request, items: [Item]) {
+  for suggestion in app.results.suggestions {
+    expect lines(app, suggestion.listings) == request.loosened(suggestion.change).answer(items)
+  }
+
+  // The limit is raised to the lowest price that brings something back, if there is one.
+  raised = app.results.suggestions.filter_map(suggestion => {
+    if suggestion.change is :raise_limit(price) { price.to_int(:down) } else { none }
+  })
+
+  enough = [1, 2, 3, 4].filter(limit => Request { ..request, limit }.answer(items).size > 0)
+  expect raised == enough.first_items(1)
+}
+
+test "every search agrees with the model" (generated: List<Item>, steps: List<Step>) {
+  items = distinct(generated)
+  var app = open(items), request = Request {}
+  for step in steps {
+    take_step(edit app, edit request, step)
+    expect lines(app, app.results.listings) == request.answer(items)
+    for attribute in 0..2 { check_counts(app, request, items, attribute) }
+    if app.results.listings.is_empty() { check_suggestions(app, request, items) }
+
+    // The boxes always say what the filters are.
+    expect words.parse(app.query) == app.filters.words
+    expect parse_price(app.price_text) == app.filters.max_price
+  }
+}
+
+test "the grids hold exactly the file's rows" (generated: List<Item>) {
+  items = distinct(generated)
+  loaded = open(items).catalog
+  var cells = List<Text>()
+  for product in loaded.products {
+    grid = Grid.of(product)
+    for row, size in grid.sizes {
+      for column, color in grid.colors {
+        variant = grid.at(row, column) else continue
+        place = "{product.name} {loaded.label(0, size)} {loaded.label(1, color)}"
+        cells.push("{place} {variant.price} {variant.stock}")
+      }
+    }
+  }
+
+  rows = items.map(item => {
+    "{item.name.name} {item.size.name} {item.color.name} {item.price}.00 {item.stock}"
+  })
+
+  expect cells.sorted() == rows.sorted()
+}
