@@ -91,9 +91,10 @@ fn offer_row(app: App, offer: Offer) {
 
     // Beside a ticked blue, "Red 7" alone would read as seven red products.
     if app.filters.ticks.any(tick => tick.attribute == choice.attribute) {
-      ui.label("(+{offer.count - app.results.listings.size})", style: ui.theme().muted)
+      gain = offer.count - app.results.listings.size
+      ui.label("(+{gain.with_commas()})", style: ui.theme().muted)
     }
 
-    ui.label("{offer.count}")
+    ui.label(offer.count.with_commas())
   })
 }

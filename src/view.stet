@@ -125,7 +125,7 @@ fn type_into_search(edit app: App, event: tui.Event) -> Bool {
 
 fn results_panel(edit screen: Screen) {
   count = screen.app.results.listings.size
-  var title = "{count} of {wording.product_count(screen.app.catalog.products.size)}"
+  var title = "{count.with_commas()} of {wording.product_count(screen.app.catalog.products.size)}"
   for ticks in wording.ticks_summary(screen.app.catalog.value, screen.app.filters) {
     title.add(" · {ticks}")
   }
@@ -179,7 +179,7 @@ fn suggestion_row(app: App, suggestion: Suggestion, is_best: Bool) {
   style = if listings.is_empty() { muted } else if is_best { best } else { Style {} }
   ui.row(style: style, () => {
     // The count comes first, so that a narrow screen cuts off the names and not that.
-    ui.label(wording.product_count(listings.size), align: :right, width: :fixed(15))
+    ui.label(wording.product_count(listings.size), align: :right, width: :fixed(16))
     ui.styled_text(
       runs: [
         tui.Run { text: "  {wording.change(app.catalog.value, app.filters, change)}" },
