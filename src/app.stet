@@ -19,6 +19,7 @@ pub data Results {
 
 spec fn Results.are_exact(self, products: [Product], filters: Filters) -> Bool {
   @listings.size == match_count(products, filters)
+    and (every i in 1..@listings.size { @listings[i - 1].product < @listings[i].product })
     and (every listing in @listings {
       listing.product < products.size
         and is_exact_range(listing.prices, products[listing.product], filters)

@@ -135,8 +135,13 @@ fn fewest_to_drop(products: [Product], filters: Filters) -> List<List<Filter>> {
 
   active = filters.active()
   var smallest = List<List<Filter>>()
-  for product in products {
-    for variant in product.variants {
+  for at, product in products {
+    invariant if has_stock(products[..at]) { smallest.size > 0 }
+
+    for index, variant in product.variants {
+      invariant if has_stock(products[..at]) { smallest.size > 0 }
+      invariant every done in product.variants[..index] { done.stock == 0 or smallest.size > 0 }
+
       if variant.stock == 0 { continue }
       failed = active.filter(filter => not filters.passes(filter, variant))
       if smallest.is_empty() or failed.size < smallest[0].size {
