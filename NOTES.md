@@ -19,3 +19,26 @@
 5. A product's grid shows each of its variants under its own size and color, with its own price and
    stock.
 6. A file is loaded whole or refused with the line that's wrong. No row is dropped or guessed at.
+
+## Other rules
+- A typed word matches the start of any word in a variant's color, size or SKU, or in its product's
+  name, description or other columns. Case, accents and punctuation don't matter. So "blue" also
+  finds "Blue Ridge Jacket" in red, while a tick is exact.
+- Text in the price box that isn't a price sets no limit, and the box says "Not a price".
+- A choice is hidden if no variant that has it would match. A ticked one stays, with no count.
+- Products are listed in the file's order. Sizes go from XXXS to 5XL, and then the rest, like all
+  other choices, go alphabetically with numbers by value.
+- Suggestions are ordered by how many products they bring back. Each word is a filter, and so are
+  all the ticks in one column together.
+- The max price can be dropped, or raised to the lowest price that brings something back.
+- If no one filter is enough to drop, up to five of the smallest sets that are enough are suggested.
+- When nothing fits, products that would fit but for their stock are named as sold out. They can't
+  be opened.
+- A product is known by its name, so two products need two names. Names and labels that differ only
+  in case or spacing are the same, and so are spellings of a size, such as "M" and "Medium".
+- A file is refused if it gives a product's size and color twice, or if a product's rows disagree in
+  a column other than size, color, price, stock and sku. The exit code is then 1.
+- A price has at most two decimals, after a point or a comma, and no thousands separator. A leading
+  $, € or £ is ignored. Stock is a whole number, 0 or more.
+- Cells may be separated by commas, semicolons, tabs or bars. A heading may say "colour". A blank
+  size, color or other attribute is the choice "(none)".
