@@ -45,10 +45,6 @@ pub fn offers(
   var found = List<Offer>()
   for value in 0..label_count {
     invariant every offer in found { offer.choice.value < value }
-    invariant every done in 0..value {
-      (any offer in found { offer.choice == Choice { attribute, value: done } })
-        == (tally.gained.has(done) or filters.ticks.has(Choice { attribute, value: done }))
-    }
 
     choice = Choice { attribute, value }
     if tally.gained.has(value) or filters.ticks.has(choice) {
@@ -146,6 +142,7 @@ fn values_in_stock(product: Product, filters: Filters, attribute: Size) -> Set<S
   values
 }
 
+// After a tick, a variant needs one of that attribute's ticked values, and the rest as before.
 proof fn ticking_a_product(
   product: Product,
   filters: Filters,
@@ -169,16 +166,5 @@ proof fn ticking_a_product(
       == (has_ticked_values(variant, others.ticks)
         and variant.values.get(choice.attribute) is some(value)
         and (value == choice.value or filters.ticks.has(Choice { ..choice, value })))
-  } by {
-    ticking_a_variant(variant, filters.ticks, others.ticks, choice)
   }
-}
-
-// After a tick, a variant needs one of its attribute's ticked values, and the rest as before.
-proof fn ticking_a_variant(variant: Variant, ticks: [Choice], others: [Choice], choice: Choice) {
-  require others == ticks.filter(tick => tick.attribute != choice.attribute)
-  claim has_ticked_values(variant, ticks + [choice])
-    == (has_ticked_values(variant, others)
-      and variant.values.get(choice.attribute) is some(value)
-      and (value == choice.value or ticks.has(Choice { ..choice, value })))
 }

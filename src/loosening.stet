@@ -136,9 +136,11 @@ fn fewest_to_drop(products: [Product], filters: Filters) -> List<List<Filter>> {
   active = filters.active()
   var smallest = List<List<Filter>>()
   for at, product in products {
+    // The first variant in stock gives a set,
     invariant if has_stock(products[..at]) { smallest.size > 0 }
 
     for index, variant in product.variants {
+      // and a set is only ever replaced by another.
       invariant if has_stock(products[..at]) { smallest.size > 0 }
       invariant every done in product.variants[..index] { done.stock == 0 or smallest.size > 0 }
 
