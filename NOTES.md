@@ -24,6 +24,8 @@
 - A typed word matches the start of any word in a variant's color, size or SKU, or in its product's
   name, description or other columns. Case, accents and punctuation don't matter. So "blue" also
   finds "Blue Ridge Jacket" in red, while a tick is exact.
+- "Small", "medium" and "large" find S, M and L. A size such as "extra large" or "x-large" counts as
+  one word, and finds XL.
 - Text in the price box that isn't a price sets no limit, and the box says "Not a price".
 - A choice is hidden if no variant that has it would match. A ticked one stays, with no count.
 - Products are listed in the file's order. Sizes go from XXXS to 5XL, and then the rest, like all

@@ -11,8 +11,8 @@ type Group { name: Text, description: Text = "", details: List<Text>, rows: List
 // An attribute, and the position of the label for each way that the file spells one.
 type Column { attribute: Attribute, positions: Map<Text, Size> }
 
-pub fn from_csv(text: Str) -> Catalog {
-  Sheet { detail_names, rows } = sheet.read(text)
+pub fn from_csv(file: [u8]) -> Catalog {
+  Sheet { detail_names, rows } = sheet.read(file)
   size_column = column("Size", rows.map(row => row.size), sizes.key, sizes.sort_key)
   color_column = plain_column("Color", rows.map(row => row.color))
   groups = group_by_product(rows, detail_names)

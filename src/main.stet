@@ -35,7 +35,7 @@ fn run_on_screen(edit state: Screen) -> ui.Ending {
 
 fn main() -> u8 {
   options = cli.read<Options>("catalog") catch e { return cli.report(e) }
-  loaded = load.from_csv(io.read_text(options.file.path())) catch e {
+  loaded = load.from_csv(io.read(options.file.path())) catch e {
     return match e {
       io.Error(problem) => io.report(1, "catalog: {problem}")
       sheet.Invalid(invalid) => {

@@ -21,6 +21,7 @@ pub data Row {
 pub data Invalid { line: Size, problem: Problem }
 
 pub type Problem =
+  | not_utf8
   | not_csv(csv.ErrorKind)
   | missing_column(Text)
   | unnamed_column
@@ -32,6 +33,7 @@ pub type Problem =
 
 pub fn Problem.message(self) -> LogLine {
   match self {
+    :not_utf8 => "this isn't UTF-8 text, so save the file as CSV UTF-8"
     :not_csv(kind) => "{kind.message()}"
     :missing_column(name) => "there's no {name} column"
     :unnamed_column => "this row has a cell in a column that has no heading"
@@ -46,7 +48,13 @@ pub fn Problem.message(self) -> LogLine {
 const required_columns: List<Text> = ["product", "size", "color", "price", "stock"]
 const optional_columns: List<Text> = ["sku", "description"]
 
-pub fn read(text: Str) -> Sheet {
+pub fn read(file: [u8]) -> Sheet {
+  text = file.utf8() else {
+    index = file.split('\n').list().find_where(line => line.utf8() is none)
+      else panic("no character contains a line break's byte")
+    fail Invalid { line: index + 1, problem: :not_utf8 }
+  }
+
   read_rows(text) catch csv.ParseError(e) {
     fail Invalid { line: e.line, problem: :not_csv(e.kind) }
   }

@@ -57,4 +57,9 @@ test "a bad row is refused with its line" {
   }
 }
 
+test "a file in another encoding is refused with the first line that shows it" {
+  latin_1 = concat(["{header}Hat,M,Red,5,1\nHat,M,", [0xc9], "cru,5,1\n"])
+  expect read(latin_1) fails Invalid { line: 3, problem: :not_utf8 }
+}
+
 test "no text causes a panic" (text: Text) { _ = refusal(each(text, header + text)) }

@@ -27,11 +27,19 @@ pub fn key(label: Str) -> Text {
   lettered[position][0]
 }
 
-// Returns the words that find a size when they're typed. "Extra large" isn't among them, since
-// "large" would then find it too.
+// Returns the one word for a size that's spelled in two parts, such as "xl" for "Extra Large".
+pub fn abbreviation(spelling: Str) -> Text? {
+  if is_one_word(spelling) { return none }
+  lettered[try lettered_position(spelling)][0]
+}
+
+fn is_one_word(spelling: Str) -> Bool { not spelling.has(' ') and not spelling.has('-') }
+
+// Returns the words that find a size. "Extra large" isn't among them, since "large" would then find
+// it too, so that's searched for by its abbreviation.
 pub fn search_words(label: Str) -> Text {
   position = lettered_position(label) else return label
-  lettered[position].filter(spelling => not spelling.has(' ') and not spelling.has('-')).join(" ")
+  lettered[position].filter(spelling => is_one_word(spelling)).join(" ")
 }
 
 // Lettered sizes come first, and then the others in natural order.

@@ -3,16 +3,31 @@
 import text_search
 import unicode
 import ./filters { Word }
+import ./sizes
 
 // Splits what's in the search box. Repeats and bare punctuation aren't filters, and are left out.
 pub fn parse(query: Str) -> List<Word> {
   var words = List<Word>(), seen = Set<Text>()
-  for typed in unicode.words(query) {
-    key = searchable(typed)
+  for typed in split(query) {
+    key = searchable(sizes.abbreviation(typed) else typed)
     if not key.is_empty() and seen.add(key) { words.push(Word { typed, key }) }
   }
 
   words
+}
+
+// Splits at spaces, except inside a size such as "extra large".
+fn split(query: Str) -> List<Text> {
+  var parts = List<Text>()
+  for word in unicode.words(query) {
+    if edit parts.last() is some(last) and sizes.abbreviation("{last} {word}") is not none {
+      last.add(" {word}")
+    } else {
+      parts.push(word)
+    }
+  }
+
+  parts
 }
 
 // The line breaks keep a word such as "t-shirt" from being found across two fields.

@@ -21,3 +21,10 @@ test "a word is found inside text that has no spaces" {
 test "repeats and bare punctuation aren't words" {
   expect parse(" Blue - blue  hat ").map(word => word.typed) == ["Blue", "hat"]
 }
+
+test "a size in two parts is one word, and isn't mistaken for its second part" {
+  expect parse("red Extra Large hat").map(word => word.typed) == ["red", "Extra Large", "hat"]
+  query = each("extra large", "X-Large", "xl")
+  expect finds(query, [sizes.search_words("Extra Large")])
+  expect not finds(query, [sizes.search_words("Large")])
+}
