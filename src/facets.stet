@@ -151,7 +151,10 @@ proof fn ticking_a_product(
   choice: Choice,
 ) {
   require others.words == filters.words and others.max_price == filters.max_price
-  require others.ticks == filters.ticks.filter(tick => tick.attribute != choice.attribute)
+  require every tick: Choice {
+    others.ticks.has(tick) == (filters.ticks.has(tick) and tick.attribute != choice.attribute)
+  }
+
   require every value: Size {
     values.has(value) == has_value(product, others, choice.attribute, value)
   }

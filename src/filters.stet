@@ -60,6 +60,10 @@ pub fn Filters.without(self, dropped: [Filter]) -> Filters {
     result.is_active(filter) == (@is_active(filter) and not dropped.has(filter))
   }
 
+  claim every tick: Choice {
+    result.ticks.has(tick) == (@ticks.has(tick) and not dropped.has(:ticks(tick.attribute)))
+  }
+
   claim every variant: Variant {
     if satisfies(variant, @words, @ticks, @max_price) {
       satisfies(variant, result.words, result.ticks, result.max_price)
