@@ -142,7 +142,7 @@ fn values_in_stock(product: Product, filters: Filters, attribute: Size) -> Set<S
   values
 }
 
-// After a tick, a variant needs one of that attribute's ticked values, and the rest as before.
+// The values that a product has under the other filters decide whether it matches after a tick.
 proof fn ticking_a_product(
   product: Product,
   filters: Filters,
@@ -164,6 +164,7 @@ proof fn ticking_a_product(
     == (values.has(choice.value)
       or any value in values { filters.ticks.has(Choice { ..choice, value }) })
 
+  // After a tick, a variant needs one of that attribute's ticked values, and the rest as before.
   prove every variant in product.variants {
     has_ticked_values(variant, filters.ticks + [choice])
       == (has_ticked_values(variant, others.ticks)
