@@ -192,6 +192,79 @@ test "the title above the products names every tick" {
     .contains("3 of 3 products · Size: S/M · Color: Blue ")
 }
 
+const outdoor_file: [u8] = embed "../examples/outdoor.csv"
+
+// The example shop, on a screen that's wide enough to cut nothing off.
+fn outdoor_after(groups: [Str]) -> Text {
+  file = outdoor_file.utf8() else panic("the example is UTF-8")
+  squeezed(frame_after(groups, file, (120, 30)).text())
+}
+
+test "a typed size lists, prices and counts that size alone" {
+  text = outdoor_after(["blue rain jacket s"])
+  expect text.contains(" 1 of 12 products") and text.contains("Harbor Rain Jacket 89.00 Blue S │")
+  expect text.contains("│[ ] S 1")
+    and not text.contains(each("[ ] XS", "[ ] M ", "[ ] L", "[ ] XL"))
+}
+
+test "a typed size is one filter in the suggestions and the sold-out line" {
+  text = outdoor_after(["black jacket s"])
+  expect text.contains(" 0 of 12 products")
+  expect text.contains("Sold out: Summit Rain Jacket, Ridge Down Jacket │")
+  expect text.contains(
+    "2 products Drop “black” Harbor Rain Jacket 69.00–89.00, Alder Fleece Jacket 69.00 │"
+  )
+  expect text.contains("2 products Drop “s” Summit Rain Jacket 189.00, Ridge Down Jacket 219.00 │")
+  expect text.contains("1 product Drop “jacket” Harbor Rain Pants 55.00 │")
+}
+
+test "a typed size isn't looked for in SKUs" {
+  text = outdoor_after(["boots 10"])
+  expect text.contains(" 2 of 12 products")
+  expect text.contains("Scree Hiking Boots 149.00 Brown 10 │")
+  expect text.contains("Puddle Rain Boots 39.95 Green 10 · Yellow 10 │")
+}
+
+test "a size may be typed in any spelling, and only that size is marked in the grid" {
+  query = each("red jacket l", "Red Jacket LARGE", "red jacket l,")
+  text = outdoor_after([query])
+  expect text.contains(" 2 of 12 products") and text.contains("Harbor Rain Jacket 69.00 Red L │")
+  expect text.contains("Ridge Down Jacket 219.00 Red L │")
+
+  // The other mark is in the grid's legend.
+  grid = outdoor_after([query, "\r\r"])
+  expect grid.contains("│ L 89.00 ×3 ✓ 69.00 ×8 │") and grid.count("✓") == 2
+}
+
+test "a word that isn't a whole size still finds the start of a name or a SKU" {
+  (query, row) = each(
+    ("su", "Summit Rain Jacket 189.00 Black M, L · Blue M, L │"),
+    ("1010", "Scree Hiking Boots 149.00 Brown 8, 9, 10 │"),
+    ("1001-red-m", "Harbor Rain Jacket 69.00 Red M │"),
+  )
+
+  text = outdoor_after([query])
+  expect text.contains(" 1 of 12 products") and text.contains(row)
+}
+
+test "a size that's sold out doesn't find a longer one" {
+  file = "product,size,color,price,stock\nTrail Shoe,9,Brown,80,0\nTrail Shoe,9.5,Brown,85,2"
+  expect text_after(["shoe 9"], file).contains("Nothing in stock fits. Sold out: Trail Shoe │")
+  expect text_after(["shoe 9.5"], file).contains("Trail Shoe 85.00 Brown 9.5 │")
+}
+
+test "a word in a product's name is a size if the file has that size" {
+  pack_alone = "product,size,color,price,stock\nSmall Pack,One size,Red,30,1\n"
+  file = "{pack_alone}Tee,S,Red,10,1"
+  small = text_after(["small"], file)
+  expect small.contains(" 1 of 2 products") and small.contains("Tee 10.00 Red S │")
+
+  both = text_after(["small pack"], file)
+  expect both.contains(" 0 of 2 products")
+  expect both.contains("1 product Drop “small” Small Pack 30.00 │")
+  expect text_after(["small pack"], pack_alone).contains("Small Pack 30.00 Red One size │")
+}
+
 type Extent = Int where 0 <= it <= 100
 
 test "no keys or clicks cause a panic, on a screen of any size" (
