@@ -3,30 +3,74 @@
 import ./grid { Grid }
 import ./load
 
-// With so few values, generated rows and steps often meet.
-type Name = coat | hat | vest
-type Fit = small | medium | large
+// With so few values, generated rows and steps often meet. Some sizes begin a word in a name, or in
+// another size.
+table Name | label: Str {
+  coat     | "long coat"
+  hat      | "merino hat 90"
+  vest     | "small vest"
+}
+
+// `text` is what a word that isn't a size is looked for in.
+table Fit         | label: Str | short: Str | long: Str | text: Str {
+  small           | "S"        | "s"        | "small"   | "s small"
+  medium          | "Medium"   | "m"        | "medium"  | "m medium"
+  large           | "L"        | "l"        | "large"   | "l large"
+  medium_tall     | "M/Tall"   | "m/tall"   | "m-tall"  | "m tall"
+  nine            | "9"        | "9"        | "(9)"     | "9"
+  nine_and_a_half | "9.5"      | "9.5"      | "9,5"     | "9 5"
+}
+
 type Hue = blue | green | red
 type Price = Int where 1 <= it <= 4
 type Stock = Int where 0 <= it <= 2
 
 data Item { name: Name, size: Fit, color: Hue, price: Price, stock: Stock }
 
-type Term = name(Name) | size(Fit) | color(Hue)
+type Spelling = short | long | shouted
+type Term = name(Name) | size(Fit, Spelling) | color(Hue)
 type Step = tick_size(Fit) | tick_color(Hue) | search(List<Term>) | limit(Price?) | loosen(u8)
 
+// What a typed word asks for.
+type Wish = size(Fit) | start(Text)
+
+fn Term.typed(self) -> Text {
+  match self {
+    :name(name) => name.name
+    :color(color) => color.name
+    :size(size, :short) => size.short
+    :size(size, :long) => size.long
+    :size(size, :shouted) => "{size.long.upper_ascii()},"
+  }
+}
+
+// A word is a size only if some row has that size, in stock or not.
+fn Term.wish(self, items: [Item]) -> Wish {
+  if self is :size(size, _) and items.any(item => item.size == size) { return :size(size) }
+  punctuation = ascii_set("/-.,()")
+  :start(@typed().lower_ascii().split_in(punctuation).list().join(" ").trim())
+}
+
+fn Wish.is_met_by(self, item: Item) -> Bool {
+  match self {
+    :size(size) => item.size == size
+    :start(start) => {
+      [item.name.label, item.size.text, item.color.name].any(text => " {text}".contains(" {start}"))
+    }
+  }
+}
+
 data Request {
-  words: List<Text> = [],
+  words: List<(Text, Wish)> = [],
   sizes: List<Text> = [],
   colors: List<Text> = [],
   limit: Int? = none,
 }
 
 fn Request.fits(self, item: Item) -> Bool {
-  texts: List<Text> = [item.name.name, item.size.name, item.color.name]
   item.stock > 0
-    and @words.all(word => texts.has(word))
-    and (@sizes.is_empty() or @sizes.has(item.size.name))
+    and @words.all(((_, wish)) => wish.is_met_by(item))
+    and (@sizes.is_empty() or @sizes.has(item.size.label))
     and (@colors.is_empty() or @colors.has(item.color.name))
     and item.price <= (@limit else item.price)
 }
@@ -35,7 +79,7 @@ fn Request.fits(self, item: Item) -> Bool {
 fn Request.answer(self, items: [Item]) -> List<Text> {
   Name.all.filter_map(name => {
     prices = items.filter(item => item.name == name and @fits(item)).map(item => item.price)
-    "{name.name} {try prices.min()}.00 {try prices.max()}.00"
+    "{name.label} {try prices.min()}.00 {try prices.max()}.00"
   })
 }
 
@@ -52,7 +96,11 @@ fn Request.loosened(self, change: loosening.Change) -> Request {
     :raise_limit(price) => next.limit = price.to_int(:down)
     :drop(dropped) => for filter in dropped {
       match filter {
-        :word(word) => next.words.retain(typed => typed != word.typed)
+        :word(word) => {
+          (_, dropped_wish) = @words.first_where(((typed, _)) => typed == word.typed)
+            else panic("only a word that was typed can be dropped")
+          next.words.retain(((_, wish)) => wish != dropped_wish)
+        }
         :ticks(0) => next.sizes.clear()
         :ticks(_) => next.colors.clear()
         :max_price => next.limit = none
@@ -79,7 +127,7 @@ fn distinct(items: [Item]) -> List<Item> {
 
 fn open(items: [Item]) -> App {
   rows = items.map(item => {
-    "{item.name.name},{item.size.name},{item.color.name},{item.price},{item.stock}\n"
+    "{item.name.label},{item.size.label},{item.color.name},{item.price},{item.stock}\n"
   })
 
   App.new(load.from_csv("product,size,color,price,stock\n{rows.join("")}"))
@@ -91,18 +139,13 @@ fn toggle_label(edit app: App, edit request: Request, attribute: Size, label: Te
   request = request.toggled(attribute, label)
 }
 
-fn take_step(edit app: App, edit request: Request, step: Step) {
+fn take_step(edit app: App, edit request: Request, step: Step, items: [Item]) {
   match step {
-    :tick_size(size) => toggle_label(edit app, edit request, 0, size.name)
+    :tick_size(size) => toggle_label(edit app, edit request, 0, size.label)
     :tick_color(color) => toggle_label(edit app, edit request, 1, color.name)
     :search(terms) => {
-      request.words = terms.map(term => Text(match term {
-        :name(name) => name.name
-        :size(size) => size.name
-        :color(color) => color.name
-      }))
-
-      app.set_query(request.words.join(" "))
+      request.words = terms.map(term => (term.typed(), term.wish(items)))
+      app.set_query(terms.map(term => term.typed()).join(" "))
     }
     :limit(limit) => {
       request.limit = limit
@@ -123,7 +166,7 @@ fn check_counts(app: App, request: Request, items: [Item], attribute: Size) {
 
     after = request.toggled(attribute, label)
     remains =
-      items.any(item => after.fits(item) and [item.size.name, item.color.name][attribute] == label)
+      items.any(item => after.fits(item) and [item.size.label, item.color.name][attribute] == label)
     offer = app.results.offers[attribute].first_where(shown => shown.choice.value == value)
     expect offer?.count == if remains { after.answer(items).size } else { none }
   }
@@ -143,19 +186,37 @@ fn check_suggestions(app: App, request: Request, items: [Item]) {
   expect raised == enough.first_items(1)
 }
 
-test "every search agrees with the model" (generated: List<Item>, steps: List<Step>) {
-  items = distinct(generated)
+fn check_sold_out(app: App, request: Request, items: [Item]) {
+  sold_out = items.filter(item => item.stock == 0 and request.fits(Item { ..item, stock: 1 }))
+  expect Set.of(app.results.sold_out.map(at => app.catalog.products[at].name))
+    == Set.of(sold_out.map(item => Text(item.name.label)))
+}
+
+fn check_steps(items: [Item], steps: [Step]) {
   var app = open(items), request = Request {}
   for step in steps {
-    take_step(edit app, edit request, step)
+    take_step(edit app, edit request, step, items)
     expect lines(app, app.results.listings) == request.answer(items)
     for attribute in 0..2 { check_counts(app, request, items, attribute) }
-    if app.results.listings.is_empty() { check_suggestions(app, request, items) }
+    if app.results.listings.is_empty() {
+      check_suggestions(app, request, items)
+      check_sold_out(app, request, items)
+    }
 
     // The boxes always say what the filters are.
     expect words.parse(app.query) == app.filters.words
     expect parse_price(app.price_text) == app.filters.max_price
   }
+}
+
+test "every search agrees with the model" (generated: List<Item>, steps: List<Step>) {
+  check_steps(distinct(generated), steps)
+}
+
+// Few generated searches are short enough to list anything, so this tries each size by itself.
+test "every spelling of every size agrees with the model" (generated: List<Item>, size: Fit) {
+  steps = Spelling.all.map(spelling => Step.search([:size(size, spelling)]))
+  check_steps(distinct(generated), steps)
 }
 
 test "the grids hold exactly the file's rows" (generated: List<Item>) {
@@ -174,7 +235,7 @@ test "the grids hold exactly the file's rows" (generated: List<Item>) {
   }
 
   rows = items.map(item => {
-    "{item.name.name} {item.size.name} {item.color.name} {item.price}.00 {item.stock}"
+    "{item.name.label} {item.size.label} {item.color.name} {item.price}.00 {item.stock}"
   })
 
   expect cells.sorted() == rows.sorted()
