@@ -80,7 +80,7 @@ fn App.set_filters(edit self, take filters: Filters) {
 
 pub fn App.set_query(edit self, query: Str) {
   @query = query
-  @set_filters(Filters { ..@filters, words: words.parse(query) })
+  @set_filters(Filters { ..@filters, words: words.parse(query, @catalog.size_names) })
 }
 
 // Text that isn't a price sets no limit, and `has_bad_price` reports it.

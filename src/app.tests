@@ -204,7 +204,7 @@ fn check_steps(items: [Item], steps: [Step]) {
     }
 
     // The boxes always say what the filters are.
-    expect words.parse(app.query) == app.filters.words
+    expect words.parse(app.query, app.catalog.size_names) == app.filters.words
     expect parse_price(app.price_text) == app.filters.max_price
   }
 }

@@ -1,4 +1,5 @@
 // What the shop sells: products, their variants, and the attributes that tell variants apart.
+import ./size_names { SizeNames }
 
 pub type Money = Decimal(2)
 
@@ -9,7 +10,7 @@ pub const color_attribute = 1
 // The label for a blank cell, as for the size of something that has none.
 pub const blank_label = "(none)"
 
-pub data Catalog { attributes: List<Attribute>, products: List<Product> }
+pub data Catalog { attributes: List<Attribute>, products: List<Product>, size_names: SizeNames }
 
 // Something to tick, such as size, color or brand. Its `labels` are in the order that they're
 // shown.

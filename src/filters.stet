@@ -1,8 +1,11 @@
 // What the assistant has asked for, and whether a variant is that.
-import ./catalog { Choice, Money, Variant }
+import ./catalog { Choice, Money, Variant, size_attribute }
 
-// A word in the search box. Its `key` is the form that's looked for in a variant's search text.
-pub data Word { typed: Text, key: Text }
+// A word in the search box.
+pub data Word { typed: Text, meaning: Meaning }
+
+// A word names one of the catalog's sizes, or else is a key to look for in a variant's search text.
+pub type Meaning = size(value: Size) | text(key: Text)
 
 pub data Filters { words: List<Word> = [], ticks: List<Choice> = [], max_price: Money? = none }
 
@@ -14,7 +17,12 @@ pub type Filter = word(Word) | ticks(attribute: Size) | max_price
 pub spec fn satisfies(variant: Variant, words: [Word], ticks: [Choice], max_price: Money?) -> Bool {
   variant.stock > 0
     and (if max_price is some(limit) { variant.price <= limit })
-    and (every word in words { variant.search_text.contains(word.key) })
+    and (every word in words {
+      match word.meaning {
+        :size(value) => variant.values.get(size_attribute) == value
+        :text(key) => variant.search_text.contains(key)
+      }
+    })
     and has_ticked_values(variant, ticks)
 }
 
@@ -33,7 +41,7 @@ pub fn Filters.accepts(self, variant: Variant) -> Bool {
   variant.stock > 0
     and @accepts_price(variant)
     and @ticks.all(tick => @has_tick_for(variant, tick.attribute))
-    and @words.all(word => word.is_in(variant))
+    and @words.all(word => word.finds(variant))
 }
 
 pub spec fn Filters.is_active(self, filter: Filter) -> Bool {
@@ -80,7 +88,7 @@ pub fn Filters.without(self, dropped: [Filter]) -> Filters {
 // Returns whether the variant gets past one of the active filters, whatever its stock.
 pub fn Filters.passes(self, filter: Filter, variant: Variant) -> Bool {
   match filter {
-    :word(word) => word.is_in(variant)
+    :word(word) => word.finds(variant)
     :ticks(attribute) => @has_tick_for(variant, attribute)
     :max_price => @accepts_price(variant)
   }
@@ -96,4 +104,9 @@ fn Filters.has_tick_for(self, variant: Variant, attribute: Size) -> Bool {
   @ticks.has(Choice { attribute, value })
 }
 
-fn Word.is_in(self, variant: Variant) -> Bool { variant.search_text.contains(@key) }
+fn Word.finds(self, variant: Variant) -> Bool {
+  match @meaning {
+    :size(value) => variant.values.get(size_attribute) == value
+    :text(key) => variant.search_text.contains(key)
+  }
+}

@@ -2,6 +2,7 @@
 import unicode
 import ./catalog { Attribute, Catalog, Product, Variant, blank_label }
 import ./sheet { Invalid, Row, Sheet }
+import ./size_names { SizeNames }
 import ./sizes
 import ./words
 
@@ -25,6 +26,7 @@ pub fn from_csv(file: [u8]) -> Catalog {
   Catalog {
     attributes: columns.map(each_column => each_column.attribute),
     products: groups.map(group => product(group, columns)),
+    size_names: SizeNames.of(size_column.attribute.labels),
   }
 }
 

@@ -12,7 +12,8 @@ const shop = """
 
 fn found(query: Str) -> List<Text> {
   loaded = from_csv(header + shop)
-  listing.list_matches(loaded.products, Filters { words: words.parse(query) }).map(each_listing => {
+  filters = Filters { words: words.parse(query, loaded.size_names) }
+  listing.list_matches(loaded.products, filters).map(each_listing => {
     "{loaded.products[each_listing.product].name} {each_listing.prices.low}"
   })
 }

@@ -18,13 +18,19 @@ const lettered: List<List<Text>> = [
 
 fn lettered_position(label: Str) -> Size? {
   key = unicode.name_key(label)
-  lettered.find_where(spellings => spellings.has(key))
+  lettered.find_where(size => size.has(key))
 }
 
 // Two labels with the same key are the same size, as "M" and "Medium" are.
 pub fn key(label: Str) -> Text {
   position = lettered_position(label) else return unicode.name_key(label)
   lettered[position][0]
+}
+
+// Returns every way that's known to write a size, in lower case.
+pub fn spellings(label: Str) -> List<Text> {
+  position = lettered_position(label) else return [unicode.name_key(label)]
+  lettered[position]
 }
 
 // Returns the one word for a size that's spelled in two parts, such as "xl" for "Extra Large".

@@ -1,19 +1,27 @@
-// How typed words are found. A variant's search text and a word's key are both lower-case words
-// with a space before each, so a key is in the text exactly when it begins one of the words there.
+// How typed words are found. One that names a size stands for that size, and any other has a key.
+// A variant's search text and a key are both lower-case words with a space before each, so a key is
+// in the text exactly when it begins one of the words there.
 import text_search
 import unicode
-import ./filters { Word }
+import ./filters { Meaning, Word }
+import ./size_names { SizeNames }
 import ./sizes
 
 // Splits what's in the search box. Repeats and bare punctuation aren't filters, and are left out.
-pub fn parse(query: Str) -> List<Word> {
-  var words = List<Word>(), seen = Set<Text>()
+pub fn parse(query: Str, names: SizeNames) -> List<Word> {
+  var words = List<Word>(), seen = Set<Meaning>()
   for typed in split(query) {
-    key = searchable(sizes.abbreviation(typed) else typed)
-    if not key.is_empty() and seen.add(key) { words.push(Word { typed, key }) }
+    meaning = meaning_of(typed, names) else continue
+    if seen.add(meaning) { words.push(Word { typed, meaning }) }
   }
 
   words
+}
+
+fn meaning_of(typed: Str, names: SizeNames) -> Meaning? {
+  if names.find(typed) is some(value) { return :size(value) }
+  key = searchable(sizes.abbreviation(typed) else typed)
+  if key.is_empty() { none } else { :text(key) }
 }
 
 // Splits at spaces, except inside a size such as "extra large".
@@ -33,7 +41,7 @@ fn split(query: Str) -> List<Text> {
 // The line breaks keep a word such as "t-shirt" from being found across two fields.
 pub fn search_text(fields: [Text]) -> Text { fields.map(field => searchable(field)).join("\n") }
 
-fn searchable(text: Str) -> Text {
+pub fn searchable(text: Str) -> Text {
   var result = "", is_in_word = false
   for char in text_search.fold(text).chars {
     // "Men's" is one word.

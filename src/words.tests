@@ -1,5 +1,12 @@
 fn finds(query: Str, fields: [Text]) -> Bool {
-  parse(query).all(word => search_text(fields).contains(word.key))
+  parse(query, SizeNames.of([])).all(word => {
+    word.meaning is :text(key) and search_text(fields).contains(key)
+  })
+}
+
+// Returns the words of a query, in a catalog that has these sizes.
+fn typed_words(query: Str, labels: [Text] = []) -> List<Text> {
+  parse(query, SizeNames.of(labels)).map(word => word.typed)
 }
 
 test "a word finds the words that begin with it" {
@@ -19,11 +26,12 @@ test "a word is found inside text that has no spaces" {
 }
 
 test "repeats and bare punctuation aren't words" {
-  expect parse(" Blue - blue  hat ").map(word => word.typed) == ["Blue", "hat"]
+  expect typed_words(" Blue - blue  hat ") == ["Blue", "hat"]
+  expect typed_words("l hat Large", ["L"]) == ["l", "hat"]
 }
 
 test "a size in two parts is one word, and isn't mistaken for its second part" {
-  expect parse("red Extra Large hat").map(word => word.typed) == ["red", "Extra Large", "hat"]
+  expect typed_words("red Extra Large hat") == ["red", "Extra Large", "hat"]
   query = each("extra large", "X-Large", "xl")
   expect finds(query, [sizes.search_words("Extra Large")])
   expect not finds(query, [sizes.search_words("Large")])
