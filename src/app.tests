@@ -240,3 +240,30 @@ test "the grids hold exactly the file's rows" (generated: List<Item>) {
 
   expect cells.sorted() == rows.sorted()
 }
+
+// Sizes that are made of these often begin one another, or differ only in punctuation.
+table SizePart | text: Str {
+  nine         | "9"
+  five         | "5"
+  half         | "½"
+  eu           | "EU"
+  point        | "."
+  slash        | "/"
+  plus         | "+"
+  space        | " "
+}
+
+test "a size that's typed as its column shows it finds that size alone" (
+  generated: List<List<SizePart>>,
+) {
+  rows = generated.map(parts => parts.first_items(4).map(part => part.text).join(""))
+  var file = "product,size,color,price,stock\n"
+  for at, size in rows { file.add("Shoe {at},{size},Red,1,1\n") }
+
+  var app = App.new(load.from_csv(file))
+  for value, label in copy app.catalog.attributes[0].labels {
+    if label == catalog.blank_label or label.trim_chars(ascii_set("./+ ")).is_empty() { continue }
+    app.set_query("shoe {label} red")
+    expect app.results.offers[0].map(offer => offer.choice.value) == [value]
+  }
+}

@@ -8,18 +8,23 @@ import ./words
 type Spelling { text: Text, value: Size }
 
 // Spellings that differ only in punctuation or accents share a key.
-pub type SizeNames { by_key: Map<Text, List<Spelling>> }
+pub type SizeNames {
+  by_key: Map<Text, List<Spelling>>,
+  // The most parts that a size can be typed in, which is with a space after each character.
+  pub readonly max_parts: Size,
+}
 
 pub fn SizeNames.of(labels: [Text]) -> SizeNames {
-  var by_key = Map<Text, List<Spelling>>()
+  var by_key = Map<Text, List<Spelling>>(), max_parts = 0
   for value, label in labels {
     if label == blank_label or key(label).is_empty() { continue }
     for text in sizes.spellings(label) {
       by_key.get_or_insert(key(text), []).push(Spelling { text, value })
+      max_parts = max(max_parts, text.char_count())
     }
   }
 
-  SizeNames { by_key }
+  SizeNames { by_key, max_parts }
 }
 
 // Returns the position of the size that `typed` is the whole of. Where only punctuation tells two
@@ -32,6 +37,15 @@ pub fn SizeNames.find(self, typed: Str) -> Size? {
   })
 
   nearest?.value
+}
+
+// Returns whether these parts of a query make up one size, as "EU" and "42" may. Bare punctuation
+// comes between two words, unless it's the size's own, as in "S / M".
+pub fn SizeNames.has_in_parts(self, parts: [Str]) -> Bool {
+  alike = @by_key.get(key(parts.join(" "))) else return false
+  unspaced = unicode.name_key(parts.join(""))
+  parts.all(part => not key(part).is_empty())
+    or alike.any(spelling => spelling.text.replace(" ", "") == unspaced)
 }
 
 // A search skips a numeral such as ½, but 9½ isn't the size 9.

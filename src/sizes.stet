@@ -16,6 +16,9 @@ const lettered: List<List<Text>> = [
   ["xxxxxl", "5xl"],
 ]
 
+// None of those spellings has more parts between spaces than this.
+pub const max_parts = 2
+
 fn lettered_position(label: Str) -> Size? {
   key = unicode.name_key(label)
   lettered.find_where(size => size.has(key))

@@ -10,7 +10,7 @@ import ./sizes
 // Splits what's in the search box. Repeats and bare punctuation aren't filters, and are left out.
 pub fn parse(query: Str, names: SizeNames) -> List<Word> {
   var words = List<Word>(), seen = Set<Meaning>()
-  for typed in split(query) {
+  for typed in split(query, names) {
     meaning = meaning_of(typed, names) else continue
     if seen.add(meaning) { words.push(Word { typed, meaning }) }
   }
@@ -24,18 +24,22 @@ fn meaning_of(typed: Str, names: SizeNames) -> Meaning? {
   if key.is_empty() { none } else { :text(key) }
 }
 
-// Splits at spaces, except inside a size such as "extra large".
-fn split(query: Str) -> List<Text> {
-  var parts = List<Text>()
-  for word in unicode.words(query) {
-    if edit parts.last() is some(last) and sizes.abbreviation("{last} {word}") is not none {
-      last.add(" {word}")
-    } else {
-      parts.push(word)
-    }
+// Splits at spaces, except inside a size such as "extra large" or "EU 42". The longest size wins.
+fn split(query: Str, names: SizeNames) -> List<Text> {
+  parts = unicode.words(query)
+  var found = List<Text>(), start = 0
+  while start < parts.size {
+    var count = min(parts.size - start, max(names.max_parts, sizes.max_parts))
+    while count > 1 and not is_one_size(parts[start..start + count], names) { count -= 1 }
+    found.push(parts[start..start + count].join(" "))
+    start += count
   }
 
-  parts
+  found
+}
+
+fn is_one_size(parts: [Str], names: SizeNames) -> Bool {
+  names.has_in_parts(parts) or sizes.abbreviation(parts.join(" ")) is not none
 }
 
 // The line breaks keep a word such as "t-shirt" from being found across two fields.

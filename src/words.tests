@@ -36,3 +36,15 @@ test "a size in two parts is one word, and isn't mistaken for its second part" {
   expect finds(query, [sizes.search_words("Extra Large")])
   expect not finds(query, [sizes.search_words("Large")])
 }
+
+test "any of the file's sizes may be typed in parts, and the longest wins" {
+  labels: List<Text> = ["L", "XL", "42", "EU 42", "EU 42 Wide", "S/M", "One size"]
+  expect typed_words("eu 42 hat 42 One Size", labels) == ["eu 42", "hat", "42", "One Size"]
+  expect typed_words("eu 42 wide eu 43", labels) == ["eu 42 wide", "eu", "43"]
+  size = each("extra large,", "x large", "s / m")
+  expect typed_words("red {size} hat", labels) == ["red", size, "hat"]
+}
+
+test "bare punctuation doesn't join a size that has none" {
+  expect typed_words("hat - l - eu - 42", ["L", "EU 42"]) == ["hat", "l", "eu", "42"]
+}
