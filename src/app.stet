@@ -114,7 +114,10 @@ pub fn App.loosen(edit self, position: Size) {
   claim @results.listings.size == (old @results).suggestions[position].listings.size
 
   loosened = @results.suggestions[position].filters
-  if loosened.words != @filters.words { @query = loosened.words.map(word => word.typed).join(" ") }
+  if loosened.words != @filters.words {
+    @query = words.query_for(loosened.words, @catalog.size_names)
+  }
+
   if loosened.max_price != @filters.max_price {
     @price_text = if loosened.max_price is some(limit) { "{limit}" } else { "" }
   }

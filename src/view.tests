@@ -265,6 +265,12 @@ test "a word in a product's name is a size if the file has that size" {
   expect text_after(["small pack"], pack_alone).contains("Small Pack 30.00 Red One size │")
 }
 
+test "dropping a word doesn't leave the box naming a size that isn't a filter" {
+  file = "product,size,color,price,stock\nExtra Warm Hat,L,Blue,5,1\nCap,XL,Green,5,1"
+  text = text_after(["extra red large\r\r"], file)
+  expect text.contains("│extra · large │") and text.contains("Extra Warm Hat 5.00 Blue L │")
+}
+
 type Extent = Int where 0 <= it <= 100
 
 test "no keys or clicks cause a panic, on a screen of any size" (

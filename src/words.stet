@@ -18,6 +18,13 @@ pub fn parse(query: Str, names: SizeNames) -> List<Word> {
   words
 }
 
+// Writes words for the search box. They're set apart if they would otherwise be read as one size,
+// as "extra" and "large" would once a word between them has been dropped.
+pub fn query_for(words: List<Word>, names: SizeNames) -> Text {
+  typed = words.map(word => word.typed)
+  typed.join(if parse(typed.join(" "), names) == words { " " } else { " · " })
+}
+
 fn meaning_of(typed: Str, names: SizeNames) -> Meaning? {
   if names.find(typed) is some(value) { return :size(value) }
   key = searchable(sizes.abbreviation(typed) else typed)

@@ -48,3 +48,18 @@ test "any of the file's sizes may be typed in parts, and the longest wins" {
 test "bare punctuation doesn't join a size that has none" {
   expect typed_words("hat - l - eu - 42", ["L", "EU 42"]) == ["hat", "l", "eu", "42"]
 }
+
+type Part = extra | large | eu | nine | red
+
+test "words that are written back read the same, whichever were dropped" (
+  parts: List<(Part, Bool)>,
+) {
+  names = SizeNames.of(["L", "XL", "EU nine", "nine", "nine/large"])
+  all = parse(parts.map(((part, _)) => part.name).join(" "), names)
+  var kept = List<Word>()
+  for at, word in all {
+    if parts[at].1 { kept.push(word) }
+  }
+
+  expect parse(query_for(kept, names), names) == kept
+}
