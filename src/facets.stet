@@ -1,5 +1,5 @@
 // The choices that remain for an attribute, and how many products each would give.
-import ./catalog { Choice, Product, Variant }
+import ./catalog { Choice, Product, Variant, size_attribute }
 import ./filters { Filters, has_ticked_values, satisfies }
 import ./listing { matches }
 
@@ -40,6 +40,15 @@ pub fn offers(
 
   // No choice that she can tick leads to an empty list.
   claim every offer in result { filters.ticks.has(offer.choice) or offer.count > 0 }
+
+  // Once a size is typed, no other size is offered.
+  claim every word in filters.words {
+    if attribute == size_attribute and word.meaning is :size(size) {
+      every offer in result {
+        filters.ticks.has(offer.choice) or offer.choice.value == size
+      }
+    }
+  }
 
   tally = count_values(products, filters, attribute)
   var found = List<Offer>()

@@ -1,5 +1,5 @@
 // The products that match, each with the price range of its matching variants.
-import ./catalog { Choice, Money, Product }
+import ./catalog { Choice, Money, Product, size_attribute }
 import ./filters { Filters, Word, satisfies }
 
 pub data PriceRange { low: Money, high: Money }
@@ -28,6 +28,12 @@ pub spec fn is_exact_range(prices: PriceRange, product: Product, filters: Filter
     and (any variant in product.variants {
       satisfies(variant, words, ticks, max_price) and variant.price == prices.high
     })
+}
+
+spec fn sells_size_at(product: Product, size: Size, price: Money) -> Bool {
+  any variant in product.variants {
+    variant.values.get(size_attribute) == size and variant.stock > 0 and variant.price == price
+  }
 }
 
 // Returns none if the product doesn't match.
@@ -63,6 +69,16 @@ pub fn list_matches(products: [Product], filters: Filters) -> List<Listing> {
 
   claim every listing in result {
     any variant in products[listing.product].variants { variant.stock > 0 }
+  }
+
+  // Once a size is typed, each price that's quoted is one that it's on the shelf at.
+  claim every word in filters.words {
+    if word.meaning is :size(size) {
+      every listing in result {
+        sells_size_at(products[listing.product], size, listing.prices.low)
+          and sells_size_at(products[listing.product], size, listing.prices.high)
+      }
+    }
   }
 
   var listings = List<Listing>()

@@ -146,6 +146,8 @@ fn fewest_to_drop(products: [Product], filters: Filters) -> List<List<Filter>> {
 
       if variant.stock == 0 { continue }
       failed = active.filter(filter => not filters.passes(filter, variant))
+      prove lets_in(products, filters, failed)  // This variant gets in once those are dropped.
+
       if smallest.is_empty() or failed.size < smallest[0].size {
         smallest = [failed]
       } else if failed.size == smallest[0].size and smallest.size < max_combinations {
