@@ -53,6 +53,7 @@ fn main() {
     ("\t49", "Raise the max price to 50.00"),
     ("\r\x1b[B\r", " 1 of 10,000 products"),  // Dropping the limit is the first suggestion.
     ("\r", "Blue, M: 50.00, 2 in stock"),
+    ("\x12blue m", " 100 of 10,000 products"),  // Every product has a "Maker", which m isn't.
   ]
   for (keys, expected) in steps {
     terminal.add(keys.bytes)
