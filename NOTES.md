@@ -1,12 +1,11 @@
 # Notes
 
 ## Open questions about the spec
-- **Is a price that equals the limit "under" it?** Here it is: a customer with 100 to spend can buy
-  at 100.00. The box is called "Max price" to say so.
-- **Can two colors be ticked at once?** Here they can, and either one will do. The count beside a
-  second color is then the whole number of products after ticking it, not the number in that color.
-- **What does the file look like?** The spec doesn't say. It's a CSV file with a row for each
-  variant, since that's what a spreadsheet or a till can export.
+- **Is `eu 42`, typed with its space, the size "EU 42"?** Here it is, and it's one filter, as
+  `extra large` is. As two words it would find EU 42.5 too.
+- **Which size is meant if two of the file's sizes differ only in punctuation?** Here it's the one
+  that was typed, so `10` doesn't find 10+. But then `9.5` doesn't find a row that says 9,5 in a
+  file that has both, which the Size column also shows as two sizes.
 
 ## Rules that must always hold
 1. A product is listed exactly when one single variant of it is in stock and satisfies every filter.
@@ -19,13 +18,19 @@
 5. A product's grid shows each of its variants under its own size and color, with its own price and
    stock.
 6. A file is loaded whole or refused with the line that's wrong. No row is dropped or guessed at.
+7. When I type a size, every product listed is in stock in that very size, in a variant that fits my
+   other filters. Its price range, and every count, then covers that size alone.
 
 ## Other rules
-- A typed word matches the start of any word in a variant's color, size or SKU, or in its product's
-  name, description or other columns. Case, accents and punctuation don't matter. So "blue" also
-  finds "Blue Ridge Jacket" in red, while a tick is exact.
-- "Small", "medium" and "large" find S, M and L. A size such as "extra large" or "x-large" counts as
-  one word, and finds XL.
+- A typed word that doesn't name a size matches the start of any word in a variant's color, size or
+  SKU, or in its product's name, description or other columns. Case, accents and punctuation don't
+  matter. So "blue" also finds "Blue Ridge Jacket" in red, while a tick is exact.
+- "Small", "medium" and "large" are spellings of S, M and L, and "extra large" and "x-large" of XL.
+  Two spellings of one of the file's sizes are one filter. A blank size can't be typed.
+- If typed words could be read as a shorter size or a longer one, such as "8" or "8 Wide", they're
+  the longer. Punctuation that stands alone comes between words, unless it's the size's own.
+- If dropping a word would leave two others reading as one size, the box has "·" between its words.
+- A price that equals the max price fits.
 - Text in the price box that isn't a price sets no limit, and the box says "Not a price".
 - A choice is hidden if no variant that has it would match. A ticked one stays, with no count.
 - Products are listed in the file's order. Sizes go from XXXS to 5XL, and then the rest, like all

@@ -25,6 +25,17 @@ Enter again to open the Harbor Rain Jacket's grid.
 Two ticks in one column mean either. So once Blue is ticked, `Red (+3) 6` says that ticking Red too
 gives 6 products, which is 3 more than now.
 
+## Typing a size
+A word names a size when it's the whole of a size that some row of the file has, in stock or not. It
+then finds that size and nothing else, so `9` doesn't find 9.5, and `m` doesn't find S/M. Any
+spelling will do, such as `l` or `large`, and case and punctuation don't matter. Every other word
+finds the words that begin with it. There are two limits:
+
+- The catalog can't know that `small` was meant as part of a name. If the file has the size S,
+  `small pack` only finds a Small Pack that comes in S.
+- A part of a size doesn't name it. `42` isn't the size "EU 42", but an ordinary word, which finds
+  EU 42.5 and the SKU 4210 too. Type `eu 42`.
+
 ## The file
 It's a UTF-8 CSV file with a row for each variant, and it's only read.
 
@@ -44,12 +55,15 @@ For any loaded catalog and any filters, the search gives these results:
 - The count for an unticked choice is the number of products listed after ticking it, and is never 0.
 - A price range covers every matching variant, and each of its ends is the price of one. It never
   goes over the max price.
+- Once a word has been read as a size, every product listed is in stock in that size, its prices and
+  the counts cover that size alone, and no other size is offered unless it's already ticked.
 - Each filter has a suggestion to drop it. Following a suggestion lists the number of products that
   it promised, and the first brings something back if anything at all is in stock.
 - The results are always those of the current filters.
 
 ## What's only tested
-Reading the file, turning the two boxes into filters, which words find which text, the grid, the
-"Sold out" line, and all of the drawing and keys are only tested. So is that a suggestion raises the
-max price no further, or drops no more filters together, than it has to. Generated searches are
-compared with a slow model, and a script searches 120,000 variants in the built program.
+Reading the file, turning the two boxes into filters, which words name a size or find which text,
+the grid, the "Sold out" line, and all of the drawing and keys are only tested. So is that a
+suggestion raises the max price no further, or drops no more filters together, than it has to.
+Generated searches are compared with a slow model, and a script searches 120,000 variants in the
+built program.
