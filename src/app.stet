@@ -1,10 +1,10 @@
 // The search in progress: what has been typed and ticked, and what that finds. This module knows
 // nothing about the screen.
 import unicode
-import ./catalog { Catalog, Choice, Product, parse_price }
-import ./facets { Offer, count_after_tick }
+import ./catalog { Catalog, Choice, Product, parse_price, size_attribute }
+import ./facets { Offer, are_exact_offers }
 import ./filters { Filters }
-import ./listing { Listing, is_exact_range, list_matches, match_count }
+import ./listing { Listing, is_exact_list, list_matches, match_count, sells_size_at }
 import ./loosening { Suggestion }
 import ./words
 
@@ -17,17 +17,13 @@ pub data Results {
   sold_out: List<Size> = [],
 }
 
-spec fn Results.are_exact(self, products: [Product], filters: Filters) -> Bool {
-  @listings.size == match_count(products, filters)
-    and (every i in 1..@listings.size { @listings[i - 1].product < @listings[i].product })
-    and (every listing in @listings {
-      listing.product < products.size
-        and is_exact_range(listing.prices, products[listing.product], filters)
-    })
-    and (every offers in @offers {
-      every offer in offers {
-        offer.count == count_after_tick(products, filters, offer.choice)
-      }
+// All that a search has to give. App claims it of the results that it holds.
+spec fn Results.are_exact(self, catalog: Catalog, filters: Filters) -> Bool {
+  Catalog { attributes, products, .. } = catalog
+  is_exact_list(@listings, products, filters)
+    and @offers.size == attributes.size
+    and (every attribute, offers in @offers {
+      are_exact_offers(offers, products, filters, attribute, attributes[attribute].labels.size)
     })
     and (every suggestion in @suggestions {
       suggestion.listings.size == match_count(products, suggestion.filters)
@@ -37,8 +33,34 @@ spec fn Results.are_exact(self, products: [Product], filters: Filters) -> Bool {
     })
 }
 
+// What would let the customer down, worded without the rules that `are_exact` is made of.
+spec fn Results.mislead_nobody(self, products: [Product], filters: Filters) -> Bool {
+  (every offers in @offers {
+    every offer in offers { filters.ticks.has(offer.choice) or offer.count > 0 }
+  })
+    and (if filters.max_price is some(limit) {
+      every listing in @listings { listing.prices.high <= limit }
+    })
+    and (every word in filters.words {
+      if word.meaning is :size(size) { @cover_one_size(products, filters.ticks, size) }
+    })
+}
+
+// Each quoted price is one that the size is on the shelf at, and no other size can be ticked.
+spec fn Results.cover_one_size(self, products: [Product], ticks: [Choice], size: Size) -> Bool {
+  (every listing in @listings {
+    listing.product < products.size
+      and sells_size_at(products[listing.product], size, listing.prices.low)
+      and sells_size_at(products[listing.product], size, listing.prices.high)
+  })
+    and (if @offers.get(size_attribute) is some(offers) {
+      every offer in offers { ticks.has(offer.choice) or offer.choice.value == size }
+    })
+}
+
 fn search(catalog: Catalog, filters: Filters) -> Results {
-  claim result.are_exact(catalog.products, filters)
+  claim result.are_exact(catalog, filters)
+  claim result.mislead_nobody(catalog.products, filters)
 
   listings = list_matches(catalog.products, filters)
   offers = List.filled_by(catalog.attributes.size, attribute => {
@@ -65,7 +87,8 @@ pub type App {
 }
   // What's shown is never left over from earlier filters.
   claim @results.value == search(@catalog.value, @filters)
-  claim @results.are_exact(@catalog.products, @filters)
+  claim @results.are_exact(@catalog.value, @filters)
+  claim @results.mislead_nobody(@catalog.products, @filters)
 
 pub fn App.new(take catalog: Catalog) -> App {
   filters = Filters {}

@@ -20,23 +20,36 @@ pub spec fn comes_in(product: Product, filters: Filters, choice: Choice) -> Bool
   }
 }
 
-// Returns the choices of one attribute that are ticked, or that some product still comes in.
+// The offers are the attribute's choices that are ticked, or that some product still comes in. Each
+// is there once, in the labels' order, with its count.
+pub spec fn are_exact_offers(
+  offered: [Offer],
+  products: [Product],
+  filters: Filters,
+  attribute: Size,
+  label_count: Size,
+) -> Bool {
+  (every offer in offered {
+    offer.choice.attribute == attribute
+      and offer.choice.value < label_count
+      and offer.count == count_after_tick(products, filters, offer.choice)
+  })
+    and (every i in 1..offered.size { offered[i - 1].choice.value < offered[i].choice.value })
+    and (every value in 0..label_count {
+      choice = Choice { attribute, value }
+      (any offer in offered { offer.choice == choice })
+        == (filters.ticks.has(choice)
+          or any product in products { comes_in(product, filters, choice) })
+    })
+}
+
 pub fn offers(
   products: [Product],
   filters: Filters,
   attribute: Size,
   label_count: Size,
 ) -> List<Offer> {
-  claim every offer in result {
-    offer.count == count_after_tick(products, filters, offer.choice)
-  }
-
-  claim every value in 0..label_count {
-    choice = Choice { attribute, value }
-    (any offer in result { offer.choice == choice })
-      == (filters.ticks.has(choice)
-        or any product in products { comes_in(product, filters, choice) })
-  }
+  claim are_exact_offers(result, products, filters, attribute, label_count)
 
   // No choice that she can tick leads to an empty list.
   claim every offer in result { filters.ticks.has(offer.choice) or offer.count > 0 }

@@ -30,7 +30,7 @@ pub spec fn is_exact_range(prices: PriceRange, product: Product, filters: Filter
     })
 }
 
-spec fn sells_size_at(product: Product, size: Size, price: Money) -> Bool {
+pub spec fn sells_size_at(product: Product, size: Size, price: Money) -> Bool {
   any variant in product.variants {
     variant.values.get(size_attribute) == size and variant.stock > 0 and variant.price == price
   }
@@ -48,19 +48,22 @@ pub fn price_range(product: Product, filters: Filters) -> PriceRange? {
   PriceRange { low: try prices.min(), high: try prices.max() }
 }
 
-// Lists each matching product once, in the catalog's order.
-pub fn list_matches(products: [Product], filters: Filters) -> List<Listing> {
-  claim result.size == match_count(products, filters)
-  claim every i in 1..result.size { result[i - 1].product < result[i].product }
-  claim every listing in result {
-    listing.product < products.size
-      and is_exact_range(listing.prices, products[listing.product], filters)
-  }
+// Each matching product is listed once, in the catalog's order, with its own range.
+pub spec fn is_exact_list(listings: [Listing], products: [Product], filters: Filters) -> Bool {
+  listings.size == match_count(products, filters)
+    and (every i in 1..listings.size { listings[i - 1].product < listings[i].product })
+    and (every listing in listings {
+      listing.product < products.size
+        and is_exact_range(listing.prices, products[listing.product], filters)
+    })
+    and (every at, product in products {
+      matches(product, filters.words, filters.ticks, filters.max_price)
+        == any listing in listings { listing.product == at }
+    })
+}
 
-  claim every at, product in products {
-    matches(product, filters.words, filters.ticks, filters.max_price)
-      == any listing in result { listing.product == at }
-  }
+pub fn list_matches(products: [Product], filters: Filters) -> List<Listing> {
+  claim is_exact_list(result, products, filters)
 
   // The customer is never quoted more than their limit, or offered a product that's sold out.
   claim if filters.max_price is some(limit) {
