@@ -4,8 +4,8 @@ import unicode
 import ./catalog { Catalog, Choice, Product, parse_price, size_attribute }
 import ./facets { Offer, are_exact_offers }
 import ./filters { Filters }
-import ./listing { Listing, is_exact_list, list_matches, match_count, sells_size_at }
-import ./loosening { Suggestion }
+import ./listing { Listing, is_exact_list, list_matches, sells_size_at }
+import ./loosening { Suggestion, are_exact_suggestions }
 import ./words
 
 pub data Results {
@@ -25,8 +25,10 @@ spec fn Results.are_exact(self, catalog: Catalog, filters: Filters) -> Bool {
     and (every attribute, offers in @offers {
       are_exact_offers(offers, products, filters, attribute, attributes[attribute].labels.size)
     })
-    and (every suggestion in @suggestions {
-      suggestion.listings.size == match_count(products, suggestion.filters)
+    and (if @listings.size == 0 {
+      are_exact_suggestions(@suggestions, products, filters)
+    } else {
+      @suggestions.size == 0
     })
     and (if @listings.size == 0 and loosening.has_stock(products) {
       @suggestions.size > 0 and @suggestions[0].listings.size > 0

@@ -1,7 +1,7 @@
 // What loosening the filters would bring back, for when nothing matches.
-import ./catalog { Money, Product }
-import ./filters { Filter, Filters }
-import ./listing { Listing, list_matches, match_count }
+import ./catalog { Choice, Money, Product }
+import ./filters { Filter, Filters, Word }
+import ./listing { Listing, is_exact_list, list_matches, match_count }
 
 // How many ways of dropping several filters at once are suggested.
 const max_combinations = 5
@@ -12,27 +12,60 @@ pub type Change = drop(List<Filter>) | raise_limit(Money)
 pub data Suggestion { change: Change, filters: Filters, listings: List<Listing> }
 
 fn Change.applied_to(self, filters: Filters) -> Filters {
+  claim @leads_to(filters, result)
+
   match self {
     :drop(dropped) => filters.without(dropped)
     :raise_limit(price) => Filters { ..filters, max_price: price }
   }
 }
 
-// Returns a suggestion for each filter, even one that brings nothing back, with the most products
-// first.
+// `after` differs from `before` by this change, and in no other way.
+spec fn Change.leads_to(self, before: Filters, after: Filters) -> Bool {
+  match self {
+    :drop(dropped) => {
+      (every word: Word {
+        after.words.has(word) == (before.words.has(word) and not dropped.has(:word(word)))
+      })
+        and (every tick: Choice {
+          after.ticks.has(tick)
+            == (before.ticks.has(tick) and not dropped.has(:ticks(tick.attribute)))
+        })
+        and after.max_price == if dropped.has(:max_price) { none } else { before.max_price }
+    }
+    :raise_limit(price) => {
+      after.words == before.words and after.ticks == before.ticks and after.max_price == price
+    }
+  }
+}
+
+// Each filter has a suggestion, even one that brings nothing back. Each lists just what its change
+// gives, and those with the most products come first.
+pub spec fn are_exact_suggestions(
+  suggested: [Suggestion],
+  products: [Product],
+  filters: Filters,
+) -> Bool {
+  (every suggestion in suggested {
+    suggestion.change.leads_to(filters, suggestion.filters)
+      and is_exact_list(suggestion.listings, products, suggestion.filters)
+  })
+    and (every filter: Filter {
+      if filters.is_active(filter) {
+        any suggestion in suggested { suggestion.change is :drop([dropped]) and dropped == filter }
+      }
+    })
+    and (every at, suggestion in suggested {
+      every earlier in suggested[..at] { suggestion.listings.size <= earlier.listings.size }
+    })
+}
+
 pub fn suggestions(products: [Product], filters: Filters) -> List<Suggestion> {
+  claim are_exact_suggestions(result, products, filters)
   claim every suggestion in result {
     suggestion.filters == suggestion.change.applied_to(filters)
       and suggestion.listings == list_matches(products, suggestion.filters)
   }
-
-  claim every filter: Filter {
-    if filters.is_active(filter) {
-      any suggestion in result { suggestion.change is :drop([dropped]) and dropped == filter }
-    }
-  }
-
-  claim every suggestion in result { suggestion.listings.size <= result[0].listings.size }
 
   // She's never left at a dead end while the shop has something to sell.
   claim if has_stock(products) { result.size > 0 and result[0].listings.size > 0 }
@@ -94,8 +127,12 @@ fn rank(products: [Product], filters: Filters, changes: [Change]) -> List<Sugges
   claim every suggestion in result {
     suggestion.filters == suggestion.change.applied_to(filters)
       and suggestion.listings == list_matches(products, suggestion.filters)
-      and suggestion.listings.size == match_count(products, suggestion.filters)
-      and suggestion.listings.size <= result[0].listings.size
+      and suggestion.change.leads_to(filters, suggestion.filters)
+      and is_exact_list(suggestion.listings, products, suggestion.filters)
+  }
+
+  claim every at, suggestion in result {
+    every earlier in result[..at] { suggestion.listings.size <= earlier.listings.size }
   }
 
   var found = changes.map(change => {
