@@ -91,8 +91,11 @@ pub type App {
   claim @results.value == search(@catalog.value, @filters)
   claim @results.are_exact(@catalog.value, @filters)
   claim @results.mislead_nobody(@catalog.products, @filters)
+  claim every method { identical(@catalog, old @catalog) }
 
 pub fn App.new(take catalog: Catalog) -> App {
+  claim identical(result.catalog.value, catalog) and result.filters == Filters {}
+
   filters = Filters {}
   results = search(catalog, filters)
   App { catalog: Frozen.of(catalog), filters, results: Frozen.of(results) }
@@ -104,12 +107,16 @@ fn App.set_filters(edit self, take filters: Filters) {
 }
 
 pub fn App.set_query(edit self, query: Str) {
+  claim @filters.ticks == (old @filters).ticks and @filters.max_price == (old @filters).max_price
+
   @query = query
   @set_filters(Filters { ..@filters, words: words.parse(query, @catalog.size_names) })
 }
 
 // Text that isn't a price sets no limit, and `has_bad_price` reports it.
 pub fn App.set_price_text(edit self, text: Str) {
+  claim @filters.words == (old @filters).words and @filters.ticks == (old @filters).ticks
+
   @price_text = text
   @set_filters(Filters { ..@filters, max_price: parse_price(unicode.trim(text)) })
 }
@@ -117,7 +124,12 @@ pub fn App.set_price_text(edit self, text: Str) {
 pub fn App.has_bad_price(self) -> Bool { @filters.max_price is none and not @price_text.is_blank() }
 
 pub fn App.toggle(edit self, choice: Choice) {
-  claim @filters.ticks.has(choice) == not (old @filters.ticks).has(choice)
+  claim @filters.ticks.has(choice) == not (old @filters).ticks.has(choice)
+  claim every other: Choice {
+    other == choice or @filters.ticks.has(other) == (old @filters).ticks.has(other)
+  }
+
+  claim @filters.words == (old @filters).words and @filters.max_price == (old @filters).max_price
 
   // The count that was beside the choice is the number of products that ticking it gives.
   claim every offers in (old @results).offers {
@@ -136,7 +148,9 @@ pub fn App.toggle(edit self, choice: Choice) {
 // Follows the suggestion at this position, and rewrites the boxes that it changes.
 pub fn App.loosen(edit self, position: Size) {
   require position < @results.suggestions.size
+  claim @filters == (old @results).suggestions[position].filters
   claim @results.listings.size == (old @results).suggestions[position].listings.size
+  claim is_exact_list((old @results).suggestions[position].listings, @catalog.products, @filters)
 
   loosened = @results.suggestions[position].filters
   if loosened.words != @filters.words {
@@ -151,6 +165,8 @@ pub fn App.loosen(edit self, position: Size) {
 }
 
 pub fn App.clear(edit self) {
+  claim @filters == Filters {}
+
   (@query, @price_text) = ("", "")
   @set_filters(Filters {})
 }
