@@ -5,7 +5,7 @@ import ./catalog { Catalog, Choice, Product, parse_price, size_attribute }
 import ./facets { Offer, are_exact_offers }
 import ./filters { Filters }
 import ./listing { Listing, is_exact_list, list_matches, sells_size_at }
-import ./loosening { Suggestion, are_exact_suggestions }
+import ./loosening { Suggestion, are_exact_suggestions, are_the_sold_out }
 import ./words
 
 pub data Results {
@@ -27,8 +27,9 @@ spec fn Results.are_exact(self, catalog: Catalog, filters: Filters) -> Bool {
     })
     and (if @listings.size == 0 {
       are_exact_suggestions(@suggestions, products, filters)
+        and are_the_sold_out(@sold_out, products, filters)
     } else {
-      @suggestions.size == 0
+      @suggestions.size == 0 and @sold_out.size == 0
     })
     and (if @listings.size == 0 and loosening.has_stock(products) {
       @suggestions.size > 0 and @suggestions[0].listings.size > 0

@@ -87,6 +87,15 @@ pub fn Filters.without(self, dropped: [Filter]) -> Filters {
 
 // Returns whether the variant gets past one of the active filters, whatever its stock.
 pub fn Filters.passes(self, filter: Filter, variant: Variant) -> Bool {
+  spec restocked = Variant { ..variant, stock: 1 }
+  claim result == match filter {
+    :word(word) => satisfies(restocked, [word], [], none)
+    :ticks(attribute) => any tick in @ticks {
+      tick.attribute == attribute and variant.values.get(attribute) == tick.value
+    }
+    :max_price => satisfies(restocked, [], [], @max_price)
+  }
+
   match filter {
     :word(word) => word.finds(variant)
     :ticks(attribute) => @has_tick_for(variant, attribute)

@@ -1,6 +1,6 @@
 // What loosening the filters would bring back, for when nothing matches.
-import ./catalog { Choice, Money, Product }
-import ./filters { Filter, Filters, Word }
+import ./catalog { Choice, Money, Product, Variant }
+import ./filters { Filter, Filters, Word, satisfies }
 import ./listing { Listing, is_exact_list, list_matches, match_count }
 
 // How many ways of dropping several filters at once are suggested.
@@ -82,14 +82,39 @@ pub fn suggestions(products: [Product], filters: Filters) -> List<Suggestion> {
   rank(products, filters, changes)
 }
 
-// Returns the positions of the products that have a variant that only its stock rules out.
+// The variant would match if it were in stock.
+spec fn would_satisfy(variant: Variant, filters: Filters) -> Bool {
+  satisfies(Variant { ..variant, stock: 1 }, filters.words, filters.ticks, filters.max_price)
+}
+
+spec fn is_sold_out(product: Product, filters: Filters) -> Bool {
+  any variant in product.variants { variant.stock == 0 and would_satisfy(variant, filters) }
+}
+
+pub spec fn are_the_sold_out(positions: [Size], products: [Product], filters: Filters) -> Bool {
+  (every at in positions { at < products.size })
+    and (every i in 1..positions.size { positions[i - 1] < positions[i] })
+    and (every at, product in products { positions.has(at) == is_sold_out(product, filters) })
+}
+
 pub fn sold_out(products: [Product], filters: Filters) -> List<Size> {
+  claim are_the_sold_out(result, products, filters)
+
   active = filters.active()
   var positions = List<Size>()
   for at, product in products {
+    invariant are_the_sold_out(positions, products[..at], filters)
+
     would_fit = product.variants.any(variant => {
       variant.stock == 0 and active.all(filter => filters.passes(filter, variant))
     })
+
+    prove every variant in product.variants {
+      (every filter in active { filters.passes(filter, variant) })
+        == would_satisfy(variant, filters)
+    } by {
+      passing_every_filter(variant, filters, active)
+    }
 
     if would_fit { positions.push(at) }
   }
@@ -217,4 +242,14 @@ proof fn dropping_helps(products: [Product], filters: Filters, change: Change) {
   claim if change is :drop(dropped) and lets_in(products, filters, dropped) {
     match_count(products, change.applied_to(filters)) > 0
   }
+}
+
+proof fn passing_every_filter(variant: Variant, filters: Filters, active: [Filter]) {
+  require every filter: Filter { active.has(filter) == filters.is_active(filter) }
+  claim (every filter in active { filters.passes(filter, variant) })
+    == would_satisfy(variant, filters)
+
+  prove every word in filters.words { active.has(:word(word)) }
+  prove every tick in filters.ticks { active.has(:ticks(tick.attribute)) }
+  prove active.has(:max_price) == (filters.max_price is not none)
 }
