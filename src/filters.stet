@@ -54,9 +54,10 @@ pub spec fn Filters.is_active(self, filter: Filter) -> Bool {
 
 pub fn Filters.active(self) -> List<Filter> {
   claim every filter: Filter { result.has(filter) == @is_active(filter) }
+  claim result.all_distinct(filter => filter)
 
   var active = List<Filter>()
-  for word in @words { active.push(:word(word)) }
+  for word in @words { active.push_unique(:word(word)) }
   for tick in @ticks { active.push_unique(:ticks(tick.attribute)) }
   if @max_price is not none { active.push(:max_price) }
   active

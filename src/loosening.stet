@@ -39,6 +39,18 @@ spec fn Change.leads_to(self, before: Filters, after: Filters) -> Bool {
   }
 }
 
+// The limit is raised no further, and no more filters are dropped together, than it takes to bring
+// something back.
+spec fn Change.is_least(self, products: [Product], filters: Filters) -> Bool {
+  match self {
+    :raise_limit(price) => is_lowest_over_limit(price, products, filters)
+    :drop(dropped) => {
+      (every filter in dropped { filters.is_active(filter) })
+        and (dropped.size == 1 or is_fewest(dropped, products, filters))
+    }
+  }
+}
+
 // Each filter has a suggestion, even one that brings nothing back. Each lists just what its change
 // gives, and those with the most products come first.
 pub spec fn are_exact_suggestions(
@@ -48,8 +60,12 @@ pub spec fn are_exact_suggestions(
 ) -> Bool {
   (every suggestion in suggested {
     suggestion.change.leads_to(filters, suggestion.filters)
+      and suggestion.change.is_least(products, filters)
       and is_exact_list(suggestion.listings, products, suggestion.filters)
   })
+    and (if has_over_limit(products, filters) {
+      any suggestion in suggested { suggestion.change is :raise_limit(_) }
+    })
     and (every filter: Filter {
       if filters.is_active(filter) {
         any suggestion in suggested { suggestion.change is :drop([dropped]) and dropped == filter }
@@ -123,6 +139,11 @@ pub fn sold_out(products: [Product], filters: Filters) -> List<Size> {
 }
 
 fn changes_to_try(products: [Product], filters: Filters) -> List<Change> {
+  claim every change in result { change.is_least(products, filters) }
+  claim if has_over_limit(products, filters) {
+    any change in result { change is :raise_limit(_) }
+  }
+
   claim every filter: Filter {
     if filters.is_active(filter) {
       any change in result { change is :drop([dropped]) and dropped == filter }
@@ -149,6 +170,8 @@ fn rank(products: [Product], filters: Filters, changes: [Change]) -> List<Sugges
     any suggestion in result { suggestion.change == change }
   }
 
+  claim every suggestion in result { changes.has(suggestion.change) }
+
   claim every suggestion in result {
     suggestion.filters == suggestion.change.applied_to(filters)
       and suggestion.listings == list_matches(products, suggestion.filters)
@@ -169,13 +192,53 @@ fn rank(products: [Product], filters: Filters, changes: [Change]) -> List<Sugges
   found
 }
 
-// Returns the lowest price among the variants that only the limit rules out.
+// Only the limit rules the variant out.
+spec fn is_over_limit(variant: Variant, filters: Filters) -> Bool {
+  filters.max_price is some(limit)
+    and variant.price > limit
+    and satisfies(variant, filters.words, filters.ticks, none)
+}
+
+spec fn has_over_limit(products: [Product], filters: Filters) -> Bool {
+  any product in products {
+    any variant in product.variants { is_over_limit(variant, filters) }
+  }
+}
+
+spec fn has_price_over_limit(price: Money, products: [Product], filters: Filters) -> Bool {
+  any product in products {
+    any variant in product.variants { is_over_limit(variant, filters) and variant.price == price }
+  }
+}
+
+// None of these variants that's over the limit costs less than `lowest`.
+spec fn undercuts(lowest: Money?, variants: [Variant], filters: Filters) -> Bool {
+  every variant in variants {
+    if is_over_limit(variant, filters) { lowest is some(price) and price <= variant.price }
+  }
+}
+
+spec fn is_lowest_over_limit(price: Money, products: [Product], filters: Filters) -> Bool {
+  has_price_over_limit(price, products, filters)
+    and every product in products { undercuts(price, product.variants, filters) }
+}
+
 fn lowest_price_over_limit(products: [Product], filters: Filters) -> Money? {
+  claim (result is not none) == has_over_limit(products, filters)
+  claim if result is some(price) { is_lowest_over_limit(price, products, filters) }
+
   limit = try filters.max_price
   others = filters.without([:max_price])
   var lowest: Money? = none
-  for product in products {
-    for variant in product.variants {
+  for at, product in products {
+    invariant if lowest is some(price) { has_price_over_limit(price, products, filters) }
+    invariant every done in products[..at] { undercuts(lowest, done.variants, filters) }
+
+    for index, variant in product.variants {
+      invariant if lowest is some(price) { has_price_over_limit(price, products, filters) }
+      invariant every done in products[..at] { undercuts(lowest, done.variants, filters) }
+      invariant undercuts(lowest, product.variants[..index], filters)
+
       if variant.price > limit and others.accepts(variant) {
         lowest = min(variant.price, lowest else variant.price)
       }
@@ -188,7 +251,7 @@ fn lowest_price_over_limit(products: [Product], filters: Filters) -> Money? {
 // Returns the first few of the smallest sets of filters that stand between her and a variant in
 // stock.
 fn fewest_to_drop(products: [Product], filters: Filters) -> List<List<Filter>> {
-  claim every dropped in result { lets_in(products, filters, dropped) }
+  claim every dropped in result { is_fewest(dropped, products, filters) }
   claim every dropped in result {
     every filter in dropped { filters.is_active(filter) }
   }
@@ -198,13 +261,24 @@ fn fewest_to_drop(products: [Product], filters: Filters) -> List<List<Filter>> {
   active = filters.active()
   var smallest = List<List<Filter>>()
   for at, product in products {
-    // The first variant in stock gives a set,
-    invariant if has_stock(products[..at]) { smallest.size > 0 }
+    invariant every dropped in smallest {
+      dropped.size == smallest[0].size and lets_in(products, filters, dropped)
+    }
+
+    invariant every done in products[..at] {
+      need_as_many(done.variants, filters, active, smallest)
+    }
 
     for index, variant in product.variants {
-      // and a set is only ever replaced by another.
-      invariant if has_stock(products[..at]) { smallest.size > 0 }
-      invariant every done in product.variants[..index] { done.stock == 0 or smallest.size > 0 }
+      invariant every dropped in smallest {
+        dropped.size == smallest[0].size and lets_in(products, filters, dropped)
+      }
+
+      invariant every done in products[..at] {
+        need_as_many(done.variants, filters, active, smallest)
+      }
+
+      invariant need_as_many(product.variants[..index], filters, active, smallest)
 
       if variant.stock == 0 { continue }
       failed = active.filter(filter => not filters.passes(filter, variant))
@@ -218,7 +292,31 @@ fn fewest_to_drop(products: [Product], filters: Filters) -> List<List<Filter>> {
     }
   }
 
+  prove every other: List<Filter> {
+    if lets_in(products, filters, other) { smallest.size > 0 and smallest[0].size <= other.size }
+  } by {
+    fewer_are_not_enough(products, filters, active, smallest, other)
+  }
+
   smallest
+}
+
+spec fn failure_count(variant: Variant, filters: Filters, active: [Filter]) -> Int {
+  active.filter(filter => not filters.passes(filter, variant)).size
+}
+
+// Each of these variants that's in stock fails at least as many filters as the first set has.
+spec fn need_as_many(
+  variants: [Variant],
+  filters: Filters,
+  active: [Filter],
+  sets: [List<Filter>],
+) -> Bool {
+  every variant in variants {
+    if variant.stock > 0 {
+      sets.size > 0 and sets[0].size <= failure_count(variant, filters, active)
+    }
+  }
 }
 
 pub spec fn has_stock(products: [Product]) -> Bool {
@@ -227,14 +325,23 @@ pub spec fn has_stock(products: [Product]) -> Bool {
   }
 }
 
-// Some variant in stock passes all the filters that aren't dropped.
+// The variant passes all the filters that aren't dropped.
+spec fn gets_past(variant: Variant, filters: Filters, dropped: [Filter]) -> Bool {
+  every filter: Filter {
+    if filters.is_active(filter) and not dropped.has(filter) { filters.passes(filter, variant) }
+  }
+}
+
 spec fn lets_in(products: [Product], filters: Filters, dropped: [Filter]) -> Bool {
   any product in products {
-    any variant in product.variants {
-      variant.stock > 0 and every filter: Filter {
-        if filters.is_active(filter) and not dropped.has(filter) { filters.passes(filter, variant) }
-      }
-    }
+    any variant in product.variants { variant.stock > 0 and gets_past(variant, filters, dropped) }
+  }
+}
+
+// Dropping these filters lets a variant in, and dropping fewer, whichever they are, doesn't.
+spec fn is_fewest(dropped: [Filter], products: [Product], filters: Filters) -> Bool {
+  lets_in(products, filters, dropped) and every other: List<Filter> {
+    if lets_in(products, filters, other) { dropped.size <= other.size }
   }
 }
 
@@ -252,4 +359,30 @@ proof fn passing_every_filter(variant: Variant, filters: Filters, active: [Filte
   prove every word in filters.words { active.has(:word(word)) }
   prove every tick in filters.ticks { active.has(:ticks(tick.attribute)) }
   prove active.has(:max_price) == (filters.max_price is not none)
+}
+
+// A variant only gets in once every filter that it fails has been dropped.
+proof fn fewer_are_not_enough(
+  products: [Product],
+  filters: Filters,
+  active: [Filter],
+  sets: [List<Filter>],
+  dropped: [Filter],
+) {
+  require active.all_distinct(filter => filter),
+    every filter in active { filters.is_active(filter) }
+  require every product in products { need_as_many(product.variants, filters, active, sets) }
+  claim if lets_in(products, filters, dropped) { sets.size > 0 and sets[0].size <= dropped.size }
+
+  prove every variant: Variant {
+    if gets_past(variant, filters, dropped) {
+      failure_count(variant, filters, active) <= dropped.size
+    }
+  } by {
+    pigeonhole(
+      active.filter(filter => not filters.passes(filter, variant)),
+      filter => filter,
+      dropped,
+    )
+  }
 }
