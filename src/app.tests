@@ -1,23 +1,29 @@
 // Runs whole searches, from the file's text on, beside the slow model.
 import ./grid { Grid }
 import ./load
-import ./model { Fit, Hue, Item, Name, Price, Request, Spelling, Term, distinct }
+import ./model { Column, Field, Fit, Found, Item, Price, Request, Shop, Spelling, Term, Tick }
 
-type Step = tick_size(Fit) | tick_color(Hue) | search(List<Term>) | limit(Price?) | loosen(u8)
+type Step =
+  | tick(Column, u8)
+  | search(List<Term>)
+  | describe(row: u8, List<Field>)
+  | limit(Price?)
+  | loosen(u8)
+  | clear
 
-fn Request.loosened(self, change: loosening.Change) -> Request {
-  var next = copy self
+fn price_of(money: catalog.Money) -> Price {
+  Price.all.first_where(price => price.shown == "{money}")
+    else panic("no row has the price {money}")
+}
+
+fn loosened(request: Request, change: loosening.Change) -> Request {
+  var next = copy request
   match change {
-    :raise_limit(price) => next.limit = price.to_int(:down)
+    :raise_limit(price) => next.limit = price_of(price)
     :drop(dropped) => for filter in dropped {
       match filter {
-        :word(word) => {
-          (_, dropped_wish) = @words.first_where(((typed, _)) => typed == word.typed)
-            else panic("only a word that was typed can be dropped")
-          next.words.retain(((_, wish)) => wish != dropped_wish)
-        }
-        :ticks(0) => next.sizes.clear()
-        :ticks(_) => next.colors.clear()
+        :word(word) => next.words.retain(other => other.typed != word.typed)
+        :ticks(attribute) => next.ticks.retain(tick => tick.column != Column.all[attribute])
         :max_price => next.limit = none
       }
     }
@@ -26,90 +32,84 @@ fn Request.loosened(self, change: loosening.Change) -> Request {
   next
 }
 
-fn lines(app: App, listings: [Listing]) -> List<Text> {
-  unsorted = listings.map(listing => {
-    "{app.catalog.products[listing.product].name} {listing.prices.low} {listing.prices.high}"
+fn check_listings(app: App, listings: [Listing], expected: [Found]) {
+  listed = listings.map(listing => {
+    prices = (price_of(listing.prices.low), price_of(listing.prices.high))
+    (app.catalog.products[listing.product].name, prices)
   })
 
-  unsorted.sorted()
+  expect listed == expected.map(found => (Text(found.name.label), found.prices()))
 }
 
-fn open(items: [Item]) -> App {
-  rows = items.map(item => {
-    "{item.name.label},{item.size.label},{item.color.name},{item.price},{item.stock}\n"
-  })
-
-  App.new(load.from_csv("product,size,color,price,stock\n{rows.join("")}"))
+fn type_terms(edit app: App, edit request: Request, shop: Shop, terms: [Term]) {
+  request = request.searching(shop, terms)
+  app.set_query(terms.map(term => term.typed()).join(" "))
 }
 
-fn toggle_label(edit app: App, edit request: Request, attribute: Size, label: Text) {
-  value = app.catalog.attributes[attribute].labels.find(label) else return
-  app.toggle(Choice { attribute, value })
-  request = request.toggled(attribute, label)
-}
-
-fn take_step(edit app: App, edit request: Request, step: Step, items: [Item]) {
+fn take_step(edit app: App, edit request: Request, shop: Shop, step: Step) {
   match step {
-    :tick_size(size) => toggle_label(edit app, edit request, 0, size.label)
-    :tick_color(color) => toggle_label(edit app, edit request, 1, color.name)
-    :search(terms) => {
-      request.words = terms.map(term => (term.typed(), term.wish(items)))
-      app.set_query(terms.map(term => term.typed()).join(" "))
+    :tick(column, pick) => {
+      labels = app.catalog.attributes[Int(column)].labels
+      if labels.is_empty() { return }
+      value = pick % labels.size
+      request = request.toggled(Tick { column, label: labels[value] })
+      app.toggle(Choice { attribute: Int(column), value })
     }
+    :search(terms) => type_terms(edit app, edit request, shop, terms)
+    :describe(row, fields) => type_terms(edit app, edit request, shop, shop.describe(row, fields))
     :limit(limit) => {
       request.limit = limit
-      app.set_price_text(if limit is some(price) { "{price}" } else { "" })
+      app.set_price_text(limit?.cell else "")
     }
     :loosen(pick) => if app.results.suggestions.size > 0 {
       position = pick % app.results.suggestions.size
-      request = request.loosened(app.results.suggestions[position].change)
+      request = loosened(request, app.results.suggestions[position].change)
       app.loosen(position)
+    }
+    :clear => {
+      request = Request {}
+      app.clear()
     }
   }
 }
 
-fn check_counts(app: App, request: Request, items: [Item], attribute: Size) {
-  ticks = if attribute == 0 { request.sizes } else { request.colors }
-  for value, label in app.catalog.attributes[attribute].labels {
-    if ticks.has(label) { continue }
+fn check_choices(app: App, request: Request, shop: Shop) {
+  expect app.catalog.attributes.map(attribute => attribute.name)
+    == Column.all.map(column => Text(column.title))
+  for attribute, column in Column.all {
+    offered = app.results.offers[attribute].map(offer => {
+      count: Int? = if app.filters.ticks.has(offer.choice) { none } else { offer.count }
+      (Text(app.catalog.label(attribute, offer.choice.value)), count)
+    })
 
-    after = request.toggled(attribute, label)
-    remains =
-      items.any(item => after.fits(item) and [item.size.label, item.color.name][attribute] == label)
-    offer = app.results.offers[attribute].first_where(shown => shown.choice.value == value)
-    expect offer?.count == if remains { after.answer(items).size } else { none }
+    expect offered == request.choices(shop, column)
   }
 }
 
-fn check_suggestions(app: App, request: Request, items: [Item]) {
+fn check_suggestions(app: App, request: Request, shop: Shop) {
   for suggestion in app.results.suggestions {
-    expect lines(app, suggestion.listings) == request.loosened(suggestion.change).answer(items)
+    check_listings(app, suggestion.listings, loosened(request, suggestion.change).answer(shop))
   }
 
   // The limit is raised to the lowest price that brings something back, if there is one.
   raised = app.results.suggestions.filter_map(suggestion => {
-    if suggestion.change is :raise_limit(price) { price.to_int(:down) } else { none }
+    if suggestion.change is :raise_limit(price) { price_of(price) } else { none }
   })
 
-  enough = [1, 2, 3, 4].filter(limit => Request { ..request, limit }.answer(items).size > 0)
+  enough = Price.all.filter(limit => Request { ..request, limit }.answer(shop).size > 0)
   expect raised == enough.first_items(1)
 }
 
-fn check_sold_out(app: App, request: Request, items: [Item]) {
-  sold_out = items.filter(item => item.stock == 0 and request.fits(Item { ..item, stock: 1 }))
-  expect Set.of(app.results.sold_out.map(at => app.catalog.products[at].name))
-    == Set.of(sold_out.map(item => Text(item.name.label)))
-}
-
-fn check_steps(items: [Item], steps: [Step]) {
-  var app = open(items), request = Request {}
+fn check_steps(shop: Shop, steps: [Step]) {
+  var app = App.new(load.from_csv(shop.file)), request = Request {}
   for step in steps {
-    take_step(edit app, edit request, step, items)
-    expect lines(app, app.results.listings) == request.answer(items)
-    for attribute in 0..2 { check_counts(app, request, items, attribute) }
+    take_step(edit app, edit request, shop, step)
+    check_listings(app, app.results.listings, request.answer(shop))
+    check_choices(app, request, shop)
     if app.results.listings.is_empty() {
-      check_suggestions(app, request, items)
-      check_sold_out(app, request, items)
+      check_suggestions(app, request, shop)
+      expect app.results.sold_out.map(at => app.catalog.products[at].name)
+        == request.sold_out(shop).map(name => Text(name.label))
     }
 
     // The boxes always say what the filters are.
@@ -119,18 +119,22 @@ fn check_steps(items: [Item], steps: [Step]) {
 }
 
 test "every search agrees with the model" (generated: List<Item>, steps: List<Step>) {
-  check_steps(distinct(generated), steps)
+  check_steps(Shop.of(generated), steps)
 }
 
 // Few generated searches are short enough to list anything, so this tries each size by itself.
 test "every spelling of every size agrees with the model" (generated: List<Item>, size: Fit) {
   steps = Spelling.all.map(spelling => Step.search([:size(size, spelling)]))
-  check_steps(distinct(generated), steps)
+  check_steps(Shop.of(generated), steps)
+}
+
+test "each word by itself agrees with the model" (generated: List<Item>, terms: List<Term>) {
+  check_steps(Shop.of(generated), terms.map(term => Step.search([term])))
 }
 
 test "the grids hold exactly the file's rows" (generated: List<Item>) {
-  items = distinct(generated)
-  loaded = open(items).catalog
+  shop = Shop.of(generated)
+  loaded = load.from_csv(shop.file)
   var cells = List<Text>()
   for product in loaded.products {
     grid = Grid.of(product)
@@ -138,13 +142,14 @@ test "the grids hold exactly the file's rows" (generated: List<Item>) {
       for column, color in grid.colors {
         variant = grid.at(row, column) else continue
         place = "{product.name} {loaded.label(0, size)} {loaded.label(1, color)}"
-        cells.push("{place} {variant.price} {variant.stock}")
+        cells.push("{place} {variant.price} {variant.stock} {variant.sku}")
       }
     }
   }
 
-  rows = items.map(item => {
-    "{item.name.label} {item.size.label} {item.color.name} {item.price}.00 {item.stock}"
+  rows = shop.items.map(item => {
+    place = "{item.name.label} {item.label(:size)} {item.label(:color)}"
+    "{place} {item.price.shown} {item.stock} {item.sku.cell}"
   })
 
   expect cells.sorted() == rows.sorted()
