@@ -16,20 +16,15 @@ fn price_of(money: catalog.Money) -> Price {
     else panic("no row has the price {money}")
 }
 
-fn loosened(request: Request, change: loosening.Change) -> Request {
-  var next = copy request
+fn modeled(change: loosening.Change) -> model.Change {
   match change {
-    :raise_limit(price) => next.limit = price_of(price)
-    :drop(dropped) => for filter in dropped {
-      match filter {
-        :word(word) => next.words.retain(other => other.typed != word.typed)
-        :ticks(attribute) => next.ticks.retain(tick => tick.column != Column.all[attribute])
-        :max_price => next.limit = none
-      }
-    }
+    :raise_limit(price) => :raise_limit(price_of(price))
+    :drop(dropped) => :drop(dropped.map(filter => match filter {
+      :word(word) => model.Filter.word(word.typed)
+      :ticks(attribute) => model.Filter.ticks(Column.all[attribute])
+      :max_price => model.Filter.limit
+    }))
   }
-
-  next
 }
 
 fn check_listings(app: App, listings: [Listing], expected: [Found]) {
@@ -63,7 +58,7 @@ fn take_step(edit app: App, edit request: Request, shop: Shop, step: Step) {
     }
     :loosen(pick) => if app.results.suggestions.size > 0 {
       position = pick % app.results.suggestions.size
-      request = loosened(request, app.results.suggestions[position].change)
+      request = request.changed(modeled(app.results.suggestions[position].change))
       app.loosen(position)
     }
     :clear => {
@@ -87,17 +82,12 @@ fn check_choices(app: App, request: Request, shop: Shop) {
 }
 
 fn check_suggestions(app: App, request: Request, shop: Shop) {
-  for suggestion in app.results.suggestions {
-    check_listings(app, suggestion.listings, loosened(request, suggestion.change).answer(shop))
+  suggestions = app.results.suggestions
+  request.check_suggested(shop, suggestions.map(suggestion => modeled(suggestion.change)))
+  for suggestion in suggestions {
+    after = request.changed(modeled(suggestion.change))
+    check_listings(app, suggestion.listings, after.answer(shop))
   }
-
-  // The limit is raised to the lowest price that brings something back, if there is one.
-  raised = app.results.suggestions.filter_map(suggestion => {
-    if suggestion.change is :raise_limit(price) { price_of(price) } else { none }
-  })
-
-  enough = Price.all.filter(limit => Request { ..request, limit }.answer(shop).size > 0)
-  expect raised == enough.first_items(1)
 }
 
 fn check_steps(shop: Shop, steps: [Step]) {
@@ -130,6 +120,34 @@ test "every spelling of every size agrees with the model" (generated: List<Item>
 
 test "each word by itself agrees with the model" (generated: List<Item>, terms: List<Term>) {
   check_steps(Shop.of(generated), terms.map(term => Step.search([term])))
+}
+
+test "no more than five combinations are suggested, as in the model" {
+  base = Item {
+    name: :coat,
+    size: :large,
+    color: :blank,
+    price: :low,
+    stock: 1,
+    sku: :blank,
+    brand: :blank,
+    fabric: :blank,
+    description: :blank,
+  }
+
+  // Each row has two of the four things that are asked for, which makes six pairs.
+  shop = Shop.of([
+    Item { ..base, size: :small, color: :blue },
+    Item { ..base, size: :small, sku: :a },
+    Item { ..base, size: :small, name: :hat },
+    Item { ..base, color: :blue, sku: :a },
+    Item { ..base, color: :blue, name: :hat },
+    Item { ..base, sku: :a, name: :hat },
+  ])
+
+  terms: List<Term> = [:size(:small, :short), :color(:blue), :sku(:a), :name(:hat)]
+  expect Request {}.searching(shop, terms).smallest_combinations(shop).size == 6
+  check_steps(shop, [:search(terms)])
 }
 
 test "the grids hold exactly the file's rows" (generated: List<Item>) {

@@ -284,3 +284,55 @@ pub fn Request.searching(self, shop: Shop, terms: [Term]) -> Request {
   words = terms.map(term => Word { typed: term.typed(), wish: term.wish(shop) })
   Request { ..self, words: words.filter(word => not word.typed.is_empty() and seen.add(word.wish)) }
 }
+
+pub type Filter = word(typed: Text) | ticks(Column) | limit
+pub type Change = drop(List<Filter>) | raise_limit(Price)
+
+pub fn Request.filters(self) -> List<Filter> {
+  var filters = @words.map(word => Filter.word(word.typed))
+  for tick in @ticks { filters.push_unique(:ticks(tick.column)) }
+  if @limit is not none { filters.push(:limit) }
+  filters
+}
+
+pub fn Request.changed(self, change: Change) -> Request {
+  match change {
+    :raise_limit(limit) => Request { ..self, limit }
+    :drop(dropped) => Request {
+      words: @words.filter(word => not dropped.has(:word(word.typed))),
+      ticks: @ticks.filter(tick => not dropped.has(:ticks(tick.column))),
+      limit: if dropped.has(:limit) { none } else { @limit },
+    }
+  }
+}
+
+// When nothing fits, all of these are suggested.
+pub fn Request.single_changes(self, shop: Shop) -> List<Change> {
+  raises = Price.all.map(price => Change.raise_limit(price))
+  enough = raises.filter(raise => not @changed(raise).answer(shop).is_empty())
+  enough.first_items(1) + @filters().map(filter => Change.drop([filter]))
+}
+
+// Up to five of these are suggested too. There are none if one filter is enough to drop.
+pub fn Request.smallest_combinations(self, shop: Shop) -> List<Change> {
+  filters = @filters()
+  alone = filters.map(kept => (kept, @changed(:drop(filters.filter(other => other != kept)))))
+  in_the_way = shop.items.filter(item => item.stock > 0).map(item => {
+    alone.filter(((_, request)) => not request.fits(item)).map(((filter, _)) => filter)
+  })
+
+  fewest = in_the_way.map(set => set.size).min() else return []
+  smallest = in_the_way.filter(set => set.size == fewest and fewest > 1)
+  Set.of(smallest).keys().map(set => Change.drop(set))
+}
+
+// The spec doesn't say how ties are ordered, or which five combinations are chosen.
+pub fn Request.check_suggested(self, shop: Shop, suggested: [Change]) {
+  singles = @single_changes(shop)
+  combinations = @smallest_combinations(shop)
+  expect singles.all(change => suggested.has(change))
+  expect suggested.all(change => singles.has(change) or combinations.has(change))
+  expect suggested.size == singles.size + min(combinations.size, 5)
+  expect Set.of(suggested).size == suggested.size
+  expect suggested.map(change => -@changed(change).answer(shop).size).is_sorted()
+}
