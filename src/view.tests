@@ -1,11 +1,6 @@
 // A Session runs the view with no terminal.
+import ./counter { down, escape, left, reset, right, squeezed }
 import ./load
-
-const down = "\x1b[B"
-const right = "\x1b[C"
-const left = "\x1b[D"
-const escape = "\x1b"
-const reset = "\x12"
 
 const shop = """
   product,size,color,price,stock,sku,Brand,description
@@ -39,8 +34,6 @@ fn text_after(groups: [Str], file: Str = shop) -> Text {
 }
 
 fn selection_after(groups: [Str]) -> Text { squeezed(ui.highlighted_text(frame_after(groups))) }
-
-fn squeezed(text: Str) -> Text { text.words().list().join(" ") }
 
 test "each product is shown with the prices and combinations that are in stock" {
   text = text_after([])

@@ -1,0 +1,80 @@
+// The whole program as the assistant has it, for tests that only press keys and read the screen.
+import extra/term_ui as ui
+import extra/tui
+import ./app { App }
+import ./load
+import ./view { Screen }
+
+pub const down = "\x1b[B"
+pub const right = "\x1b[C"
+pub const left = "\x1b[D"
+pub const home = "\x1b[H"
+pub const escape = "\x1b"
+pub const reset = "\x12"
+
+// End, and then Ctrl-U.
+pub const clear_box = "\x1b[F\x15"
+
+pub type Counter { screen: Screen, session: ui.Session, pub readonly frame: tui.Frame }
+
+pub fn Counter.new(file: Str, size: (Int, Int)) -> Counter {
+  var counter = Counter {
+    screen: Screen.new(App.new(load.from_csv(file))),
+    session: ui.Session.new(size),
+    frame: tui.Frame.new(size),
+  }
+
+  counter.press("")
+  counter
+}
+
+pub fn Counter.press(edit self, keys: Str) {
+  @session.send_keys(keys)
+  @frame =
+    @session.render((edit provider) => with ui.View = edit provider { view.show(edit @screen) })
+}
+
+pub fn Counter.click(edit self, column: Int, row: Int) {
+  @press("\x1b[<0;{column + 1};{row + 1}M\x1b[<0;{column + 1};{row + 1}m")
+}
+
+// What's inside a border. `left` and `top` are where its first row starts on the screen, and `rows`
+// leaves out the blank ones at the end.
+pub data Panel { title: Text, left: Size, top: Size, width: Size, rows: List<Text> }
+
+// Returns the panels whose top edges aren't covered, from the top left.
+pub fn Counter.panels(self) -> List<Panel> {
+  lines = @frame.text().lines().map(line => line.char_list())
+  var panels = List<Panel>()
+  for y, line in lines {
+    for x, char in line {
+      if char != '╭' { continue }
+      width = line[x + 1..].find('╮') else continue
+      var rows = List<Text>()
+      for below in lines[y + 1..] {
+        if below.get(x) != '│' { break }
+        rows.push(text_of(below[x + 1..x + 1 + width]).trim_end())
+      }
+
+      while rows.last() is some("") { _ = rows.pop() }
+      title = text_of(line[x + 1..x + 1 + width]).replace("─", "").trim()
+      panels.push(Panel { title, left: x + 1, top: y + 1, width, rows })
+    }
+  }
+
+  panels
+}
+
+// Returns what a row has from one column of the screen up to another, without spaces around it.
+pub fn between(row: Str, start: Int, end: Int) -> Text {
+  chars = row.char_list()
+  text_of(chars[min(start, chars.size)..min(end, chars.size)]).trim()
+}
+
+fn text_of(chars: [Char]) -> Text {
+  var text = ""
+  for char in chars { text.push_char(char) }
+  text
+}
+
+pub fn squeezed(text: Str) -> Text { text.words().list().join(" ") }
