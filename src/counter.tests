@@ -5,6 +5,7 @@ import ./app { App }
 import ./load
 import ./view { Screen }
 
+pub const up = "\x1b[A"
 pub const down = "\x1b[B"
 pub const right = "\x1b[C"
 pub const left = "\x1b[D"
@@ -63,6 +64,11 @@ pub fn Counter.panels(self) -> List<Panel> {
   }
 
   panels
+}
+
+// Returns the window that's open over the other panels.
+pub fn Counter.window(self, title: Str) -> Panel {
+  @panels().first_where(panel => panel.title == title) else panic("{title} isn't open")
 }
 
 // Returns what a row has from one column of the screen up to another, without spaces around it.

@@ -233,6 +233,11 @@ pub fn Found.prices(self) -> (Price, Price) {
   (prices[0], prices[prices.size - 1])
 }
 
+pub fn Found.price_range(self) -> Text {
+  (low, high) = @prices()
+  if low == high { low.shown } else { "{low.shown}–{high.shown}" }
+}
+
 pub fn Request.fits(self, item: Item) -> Bool {
   item.stock > 0
     and Int(item.price) <= Int(@limit else item.price)

@@ -3,6 +3,7 @@ import extra/tui
 import ./counter {
   Counter, Panel, between, clear_box, down, escape, home, left, reset, right, squeezed,
 }
+import ./grid_model { Grid }
 import ./model { Change, Column, Field, Filter, Found, Item, Price, Request, Shop, Term, Tick }
 
 // There's a row for every choice, and for every suggestion that this many words can have.
@@ -41,7 +42,11 @@ fn Visit.take_step(edit self, step: Step) {
       @counter.press(escape)
       @counter.press("\t{clear_box}{@price}")
     }
-    :choose_result(pick) => if @request.answer(@shop).is_empty() { @loosen(pick) }
+    :choose_result(pick) => if @request.answer(@shop).is_empty() {
+      @loosen(pick)
+    } else {
+      @open(pick)
+    }
     :clear => {
       (@request, @query, @price) = (Request {}, "", "")
       @counter.press(reset)
@@ -74,6 +79,16 @@ fn Visit.tick(edit self, column: Column, pick: u8, way: Way) {
 fn Visit.enter_result(edit self, row: Size) {
   @counter.press(escape)
   @counter.press("\r{home}{down.repeat(row)}\r")
+}
+
+fn Visit.open(edit self, pick: u8) {
+  answer = @request.answer(@shop)
+  row = pick % answer.size
+  @enter_result(row)
+  grid = Grid.of(@shop, answer[row])
+  page = grid.check_window(@counter, grid.start())
+  expect page.sizes == grid.sizes and page.colors == grid.colors
+  @counter.press(escape)
 }
 
 fn Visit.loosen(edit self, pick: u8) {
@@ -174,12 +189,7 @@ fn products(count: Int) -> Text {
   if count == 1 { "1 product" } else { "{count} products" }
 }
 
-fn with_prices(found: Found) -> Text { "{found.name.label} {price_range(found)}" }
-
-fn price_range(found: Found) -> Text {
-  (low, high) = found.prices()
-  if low == high { low.shown } else { "{low.shown}–{high.shown}" }
-}
+fn with_prices(found: Found) -> Text { "{found.name.label} {found.price_range()}" }
 
 fn in_stock(found: Found) -> Text {
   by_color = Column.color.labels().filter_map(color => {
