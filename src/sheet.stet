@@ -61,7 +61,7 @@ pub fn read(file: [u8]) -> Sheet {
 }
 
 fn read_rows(text: Str) -> Sheet {
-  var reader = csv.named_reader(text, csv.guess_separator(text))
+  var reader = csv.named_reader(text, separator_of(text))
   headings = reader.names.map(name => tidy(name))
   reader.rename_columns(name => column_key(name))
   for name in required_columns {
@@ -87,6 +87,20 @@ fn read_rows(text: Str) -> Sheet {
   }
 
   Sheet { detail_names: detail_columns.map(column => headings[column]), rows }
+}
+
+// The headings decide, and a guess from the rows only breaks a tie. One bad row can mislead the
+// guess, and the file would then be refused for headings that are right.
+fn separator_of(text: Str) -> csv.Separator {
+  guessed = csv.guess_separator(text)
+  separators: List<csv.Separator> = [guessed, ',', ';', '\t', '|']
+  separators.max_by(separator => required_headings_found(text, separator)) else guessed
+}
+
+fn required_headings_found(text: Str, separator: csv.Separator) -> Int {
+  var reader = csv.reader(text, separator)
+  _ = reader.next() catch _ { return 0 }
+  reader.row.count(heading => required_columns.has(column_key(heading)))
 }
 
 fn read_row(reader: csv.Reader, detail_columns: [Size]) -> Row {

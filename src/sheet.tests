@@ -57,6 +57,18 @@ test "a bad row is refused with its line" {
   }
 }
 
+test "a bad row doesn't make the commas in other rows pass for the separator" {
+  file = """
+    product|size|color|price|stock|description
+    Winter stock
+    Hat|M|Red|5|1|light, warm
+    Cap|M|Red|5|1|light, cool
+    """
+
+  expect read(file) fails Invalid { line: 2, problem: :not_csv(:wrong_cell_count) }
+  expect refusal(file.replace("stock|", "count|")) == "1: there's no stock column"
+}
+
 test "a file in another encoding is refused with the first line that shows it" {
   latin_1 = concat(["{header}Hat,M,Red,5,1\nHat,M,", [0xc9], "cru,5,1\n"])
   expect read(latin_1) fails Invalid { line: 3, problem: :not_utf8 }
