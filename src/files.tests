@@ -258,7 +258,30 @@ test "a bad row among good ones is refused with its line" (
   first_line = file.add_cells(cells)
   file.add(after)
 
-  // A row may take several lines. If one character is at fault, it's that character's line.
+  // A row may take several lines. If one character is at fault, its line is given too.
   line = if file.bytes.find_bytes("wine") is some(at) { file.line_at(at) } else { first_line }
-  expect refusal(file) == Invalid { line, problem }
+  expect refusal(file) == match problem {
+    :not_csv(kind) if line > first_line => Invalid {
+      line: first_line,
+      problem: :runs_on(line, kind),
+    }
+    else => Invalid { line, problem }
+  }
+}
+
+// The quote takes in all that follows, up to the next one, which may be in a good row.
+test "a quote that's never closed is refused with its own row's line" (
+  layout: Layout,
+  before: List<Entry>,
+  row: Row,
+  after: List<Entry>,
+) {
+  var file = File(layout)
+  file.add(before)
+  var cells = file.cells(row)
+  cells[Int(Column.color)] = copy "\"Red".bytes
+  line = file.add_cells(cells)
+  file.add(after)
+  invalid = refusal(file) else panic("it was loaded")
+  expect invalid.line == line and invalid.problem is :not_csv(_) | :runs_on(_, _)
 }

@@ -23,6 +23,7 @@ pub data Invalid { line: Size, problem: Problem }
 pub type Problem =
   | not_utf8
   | not_csv(csv.ErrorKind)
+  | runs_on(last_line: Size, kind: csv.ErrorKind)
   | missing_column(Text)
   | unnamed_column
   | no_product_name
@@ -35,6 +36,7 @@ pub fn Problem.message(self) -> LogLine {
   match self {
     :not_utf8 => "this isn't UTF-8 text, so save the file as CSV UTF-8"
     :not_csv(kind) => "{kind.message()}"
+    :runs_on(last_line, kind) => "a quoted cell runs on to line {last_line}, where {kind.message()}"
     :missing_column(name) => "there's no {name} column"
     :unnamed_column => "this row has a cell in a column that has no heading"
     :no_product_name => "the product has no name"
@@ -55,13 +57,27 @@ pub fn read(file: [u8]) -> Sheet {
     fail Invalid { line: index + 1, problem: :not_utf8 }
   }
 
-  read_rows(text) catch csv.ParseError(e) {
-    fail Invalid { line: e.line, problem: :not_csv(e.kind) }
-  }
+  separator = separator_of(text)
+  read_rows(text, separator) catch csv.ParseError(e) { fail not_csv(text, separator, e) }
 }
 
-fn read_rows(text: Str) -> Sheet {
-  var reader = csv.named_reader(text, separator_of(text))
+// A quote that's never closed takes in the rows below it, and only shows at the next quote, which
+// may be in a good row. So this reads the text again, to name the line that the bad row starts on.
+fn not_csv(text: Str, separator: csv.Separator, found: csv.ParseError) -> Invalid {
+  var reader = csv.reader(text, separator)
+  {
+    while reader.next() {}
+  } catch e {
+    if e == found and reader.line < e.line {
+      return Invalid { line: reader.line, problem: :runs_on(e.line, e.kind) }
+    }
+  }
+
+  Invalid { line: found.line, problem: :not_csv(found.kind) }
+}
+
+fn read_rows(text: Str, separator: csv.Separator) -> Sheet {
+  var reader = csv.named_reader(text, separator)
   headings = reader.names.map(name => tidy(name))
   reader.rename_columns(name => column_key(name))
   for name in required_columns {

@@ -69,6 +69,14 @@ test "a bad row doesn't make the commas in other rows pass for the separator" {
   expect refusal(file.replace("stock|", "count|")) == "1: there's no stock column"
 }
 
+test "a quote that's never closed is blamed on its own row, and not on the next that has one" {
+  below = "Cap,M,Red,5,1\n\"Scarf, long\",M,Red,5,1\n"
+  message = "a quoted cell runs on to line 4, where there's text after a cell's closing quote"
+  expect refusal("{header}Hat,M,\"Red,5,1\n{below}") == "2: {message}"
+  expect refusal("\nproduct,size,\"color,price,stock\n{below}") == "2: {message}"
+  expect refusal("{header}Hat,M,\"Red,5,1\nCap,M,Red,5,1\n") == "2: a quote isn't closed"
+}
+
 test "a file in another encoding is refused with the first line that shows it" {
   latin_1 = concat(["{header}Hat,M,Red,5,1\nHat,M,", [0xc9], "cru,5,1\n"])
   expect read(latin_1) fails Invalid { line: 3, problem: :not_utf8 }
