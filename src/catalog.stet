@@ -49,6 +49,12 @@ test "a price may have a currency sign, and either decimal mark" {
   expect parse_price(each("89", "89.")) == 89
 }
 
+test "a price is read to the cent" (whole: u32, number: u8) {
+  cents = (Int(number) % 100).zero_pad(2)
+  price = parse_price("{each("", "£")}{whole}{each(".", ",")}{cents}") else panic("it's a price")
+  expect "{price}" == "{whole}.{cents}"
+}
+
 test "what's negative, ambiguous or too large isn't a price" {
   expect parse_price(each("", ".", "-1", "1e3", "1,250", "1.250", "1,250.00", "ten")) is none
   expect parse_price("9".repeat(20)) is none

@@ -285,3 +285,35 @@ test "a quote that's never closed is refused with its own row's line" (
   invalid = refusal(file) else panic("it was loaded")
   expect invalid.line == line and invalid.problem is :not_csv(_) | :runs_on(_, _)
 }
+
+type Clash = same_variant | other_description | other_detail
+
+test "a row that clashes with an earlier one is refused with its line" (
+  layout: Layout,
+  before: List<Entry>,
+  first: Row,
+  between: List<Entry>,
+  second: Row,
+  clash: Clash,
+  after: List<Entry>,
+) {
+  var file = File(layout)
+  file.add(before)
+  size = "eu  {file.variants.size}"
+  first_line = file.add_row(Row { ..first, has_details: true })
+  file.add(between)
+
+  // Names that differ only in case or spacing are the same.
+  var cells = file.cells(second)
+  cells[Int(Column.product)] = file.written(" {first.name.name.upper_ascii()}")
+  (column, cell, problem) = match clash {
+    :same_variant => (Column.size, size, Problem.repeated_variant(first_line))
+    :other_description => (Column.description, "Cool", Problem.differs_in_product("description"))
+    :other_detail => (Column.detail, "Nord", Problem.differs_in_product(layout.heading.loaded))
+  }
+
+  cells[Int(column)] = file.written(cell)
+  line = file.add_cells(cells)
+  file.add(after)
+  expect refusal(file) == Invalid { line, problem }
+}

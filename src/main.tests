@@ -56,3 +56,20 @@ test "a bad row is reported with its line, before the screen opens" {
   expect main() == 1 and Stdout.out.is_empty()
   expect Log.lines == ["catalog: shop.csv, line 3: the price should look like 89.50, but is cheap"]
 }
+
+test "a row that clashes with another, or isn't UTF-8, is reported in words" {
+  run_as_written()
+  (row, message) = each(
+    (concat(["Hat,M,Red,5,1,"]), "line 2 already has this product, size and color"),
+    (concat(["Hat,L,Red,5,1,Nord"]), "an earlier row gives this product a different brand"),
+    (
+      concat(["Hat,L,Ros", [0xe9], ",5,1,"]),
+      "this isn't UTF-8 text, so save the file as CSV UTF-8",
+    ),
+  )
+
+  Fs.files["shop.csv"] =
+    concat(["product,size,color,price,stock,brand\nHat,M,Red,5,1,Fjell\n", row])
+  expect main() == 1 and Stdout.out.is_empty()
+  expect Log.lines == ["catalog: shop.csv, line 3: {message}"]
+}
