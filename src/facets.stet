@@ -66,8 +66,6 @@ pub fn offers(
   tally = count_values(products, filters, attribute)
   var found = List<Offer>()
   for value in 0..label_count {
-    invariant every offer in found { offer.choice.value < value }
-
     choice = Choice { attribute, value }
     if tally.gained.has(value) or filters.ticks.has(choice) {
       found.push(Offer { choice, count: tally.kept + (tally.gained.get(value) else 0) })

@@ -119,8 +119,6 @@ pub fn sold_out(products: [Product], filters: Filters) -> List<Size> {
   active = filters.active()
   var positions = List<Size>()
   for at, product in products {
-    invariant are_the_sold_out(positions, products[..at], filters)
-
     would_fit = product.variants.any(variant => {
       variant.stock == 0 and active.all(filter => filters.passes(filter, variant))
     })
@@ -236,7 +234,6 @@ fn lowest_price_over_limit(products: [Product], filters: Filters) -> Money? {
 
     for index, variant in product.variants {
       invariant if lowest is some(price) { has_price_over_limit(price, products, filters) }
-      invariant every done in products[..at] { undercuts(lowest, done.variants, filters) }
       invariant undercuts(lowest, product.variants[..index], filters)
 
       if variant.price > limit and others.accepts(variant) {
@@ -261,25 +258,17 @@ fn fewest_to_drop(products: [Product], filters: Filters) -> List<List<Filter>> {
   active = filters.active()
   var smallest = List<List<Filter>>()
   for at, product in products {
+    // The sets are all enough, and all of one size,
     invariant every dropped in smallest {
       dropped.size == smallest[0].size and lets_in(products, filters, dropped)
     }
 
+    // and no variant so far needs a smaller one.
     invariant every done in products[..at] {
       need_as_many(done.variants, filters, active, smallest)
     }
 
-    for index, variant in product.variants {
-      invariant every dropped in smallest {
-        dropped.size == smallest[0].size and lets_in(products, filters, dropped)
-      }
-
-      invariant every done in products[..at] {
-        need_as_many(done.variants, filters, active, smallest)
-      }
-
-      invariant need_as_many(product.variants[..index], filters, active, smallest)
-
+    for variant in product.variants {
       if variant.stock == 0 { continue }
       failed = active.filter(filter => not filters.passes(filter, variant))
       prove lets_in(products, filters, failed)  // This variant gets in once those are dropped.
