@@ -1,4 +1,6 @@
 // What loosening the filters would bring back, for when nothing matches.
+part proofs/loosening
+
 import ./catalog { Choice, Money, Product, Variant }
 import ./filters { Filter, Filters, Word, satisfies }
 import ./listing { Listing, is_exact_list, list_matches, match_count }
@@ -290,24 +292,6 @@ fn fewest_to_drop(products: [Product], filters: Filters) -> List<List<Filter>> {
   smallest
 }
 
-spec fn failure_count(variant: Variant, filters: Filters, active: [Filter]) -> Int {
-  active.filter(filter => not filters.passes(filter, variant)).size
-}
-
-// Each of these variants that's in stock fails at least as many filters as the first set has.
-spec fn need_as_many(
-  variants: [Variant],
-  filters: Filters,
-  active: [Filter],
-  sets: [List<Filter>],
-) -> Bool {
-  every variant in variants {
-    if variant.stock > 0 {
-      sets.size > 0 and sets[0].size <= failure_count(variant, filters, active)
-    }
-  }
-}
-
 pub spec fn has_stock(products: [Product]) -> Bool {
   any product in products {
     any variant in product.variants { variant.stock > 0 }
@@ -331,47 +315,5 @@ spec fn lets_in(products: [Product], filters: Filters, dropped: [Filter]) -> Boo
 spec fn is_fewest(dropped: [Filter], products: [Product], filters: Filters) -> Bool {
   lets_in(products, filters, dropped) and every other: List<Filter> {
     if lets_in(products, filters, other) { dropped.size <= other.size }
-  }
-}
-
-proof fn dropping_helps(products: [Product], filters: Filters, change: Change) {
-  claim if change is :drop(dropped) and lets_in(products, filters, dropped) {
-    match_count(products, change.applied_to(filters)) > 0
-  }
-}
-
-proof fn passing_every_filter(variant: Variant, filters: Filters, active: [Filter]) {
-  require every filter: Filter { active.has(filter) == filters.is_active(filter) }
-  claim (every filter in active { filters.passes(filter, variant) })
-    == would_satisfy(variant, filters)
-
-  prove every word in filters.words { active.has(:word(word)) }
-  prove every tick in filters.ticks { active.has(:ticks(tick.attribute)) }
-  prove active.has(:max_price) == (filters.max_price is not none)
-}
-
-// A variant only gets in once every filter that it fails has been dropped.
-proof fn fewer_are_not_enough(
-  products: [Product],
-  filters: Filters,
-  active: [Filter],
-  sets: [List<Filter>],
-  dropped: [Filter],
-) {
-  require active.all_distinct(filter => filter),
-    every filter in active { filters.is_active(filter) }
-  require every product in products { need_as_many(product.variants, filters, active, sets) }
-  claim if lets_in(products, filters, dropped) { sets.size > 0 and sets[0].size <= dropped.size }
-
-  prove every variant: Variant {
-    if gets_past(variant, filters, dropped) {
-      failure_count(variant, filters, active) <= dropped.size
-    }
-  } by {
-    pigeonhole(
-      active.filter(filter => not filters.passes(filter, variant)),
-      filter => filter,
-      dropped,
-    )
   }
 }
