@@ -47,5 +47,8 @@
   a column other than size, color, price, stock and sku. The exit code is then 1.
 - A price has at most two decimals, after a point or a comma, and no thousands separator. A leading
   $, € or £ is ignored. Stock is a whole number, 0 or more.
-- Cells may be separated by commas, semicolons, tabs or bars. A heading may say "colour". A blank
-  size, color or other attribute is the choice "(none)".
+- A refusal counts every line of the file, blank or not, and names the one that the bad row starts
+  on. If the CSV goes wrong on a later line of that row, as after a quote that's never closed, it
+  gives that line too. Text that isn't UTF-8 is named by its own line.
+- Cells may be separated by commas, semicolons, tabs or bars, whichever the headings are. A heading
+  may say "colour". A blank size, color or other attribute is the choice "(none)".

@@ -50,20 +50,41 @@ choices. It only needs filling in on one of the product's rows, and so does `des
 ## What's proved
 For any loaded catalog and any filters, the search gives these results:
 
-- A product is listed, once, exactly when a single variant of it is in stock and satisfies every
-  filter.
+- A product is listed, once and in the catalog's order, exactly when a single variant of it is in
+  stock and satisfies every filter.
+- Every attribute has its column of choices. A choice is there, once, exactly when it's ticked or
+  some variant that has it would match after ticking it.
 - The count for an unticked choice is the number of products listed after ticking it, and is never 0.
 - A price range covers every matching variant, and each of its ends is the price of one. It never
   goes over the max price.
 - Once a word has been read as a size, every product listed is in stock in that size, its prices and
   the counts cover that size alone, and no other size is offered unless it's already ticked.
-- Each filter has a suggestion to drop it. Following a suggestion lists the number of products that
-  it promised, and the first brings something back if anything at all is in stock.
-- The results are always those of the current filters.
+- When nothing is listed, each filter has a suggestion to drop it. Following a suggestion changes
+  just the filters that it names, and lists the products and prices that it promised. Those that
+  bring back the most come first, and the first brings something back if anything at all is in stock.
+- If a higher max price would bring something back, the lowest such price is suggested. Filters are
+  only dropped together if that's enough, and no fewer would be.
+- When nothing is listed, the sold-out products are exactly those with a variant that only its stock
+  rules out.
+- The results are always those of the current filters. Typing in one box or ticking one choice leaves
+  the other filters alone, and nothing changes the catalog.
+
+A product's grid has a row for each of its sizes and a column for each of its colors. A cell holds
+one of its variants in that size and color, and is only empty if there's none.
+
+The proofs start from a loaded catalog and from filters that have been read, and they stop before
+anything is drawn. They're about calls that return, so they don't rule out a crash.
 
 ## What's only tested
-Reading the file, turning the two boxes into filters, which words name a size or find which text,
-the grid, the "Sold out" line, and all of the drawing and keys are only tested. So is that a
-suggestion raises the max price no further, or drops no more filters together, than it has to.
-Generated searches are compared with a slow model, and a script searches 120,000 variants in the
-built program.
+- **Reading the file.** Generated files, with every separator, quoted cells and blank rows, have to be
+  loaded whole, or refused with the line of the one bad row among them. That includes a size and
+  color that's given twice, so it's only tested that no variant hides another in a grid.
+- **Reading the two boxes,** and which words name a size or find which text. Generated searches are
+  compared with a slow model that has sizes, colors, brands, fabrics, descriptions and SKUs. It also
+  checks that no suggestion is repeated, and how many of them drop several filters.
+- **The drawing and the keys.** After generated keys and clicks, the screen is compared with that
+  model: the boxes, the counts and their "(+n)", the price ranges, the "In stock" column, the "Sold
+  out" line, the suggestions, and each cell and mark of a grid. A grid is also compared page by page
+  on small screens. Lists that are long enough to scroll aren't compared.
+- **That it doesn't crash,** with random keys on screens of up to 100 by 100, and random text as the
+  file. A script also searches 120,000 variants in the built program.
