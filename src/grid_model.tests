@@ -1,5 +1,6 @@
 // What a product's window should show, by the slow model.
 import extra/term_ui as ui
+import extra/tui
 import ./counter { Counter, between, down, left, right, squeezed, up }
 import ./model { Column, Found, Item, Price, Request, Shop }
 
@@ -49,8 +50,9 @@ pub fn Grid.check_window(self, counter: Counter, cursor: Place) -> Page {
   details = [item.brand.cell, item.fabric.cell, item.description.cell].filter(cell => cell != "")
   var top: List<Text> = if details.is_empty() { [] } else { [details.join(" · ")] }
   top.push("Price of what matches: {@found.price_range()}")
-  expect above.map(row => squeezed(row)) == top
-  expect squeezed(below[0]) == @description(cursor)
+  room = window.width - 2  // There's a margin on each side.
+  expect above.map(row => squeezed(row)) == top.map(line => Text(tui.truncate(line, room)))
+  expect squeezed(below[0]) == tui.truncate(@description(cursor), room)
   expect squeezed(ui.highlighted_text(counter.frame)) == @cell(cursor)
 
   // A cell's mark is in the two columns before its heading.
@@ -89,8 +91,8 @@ fn moved(label: Text, labels: [Text], step: Int) -> Text {
 type Arrow = up | down | left | right
 type Arrows = List<Arrow> where it.size <= 12
 
-// From where the text around the grid just fits, to where the largest grid does.
-type Width = Int where 50 <= it <= 80
+// From where a page has a few cells, to where the largest grid fits.
+type Width = Int where 40 <= it <= 80
 type Height = Int where 12 <= it <= 18
 
 test "every page of a grid shows what the model does, wherever the cursor goes" (
