@@ -6,6 +6,8 @@
 - **Which size is meant if two of the file's sizes differ only in punctuation?** Here it's the one
   that was typed, so `10` doesn't find 10+. But then `9.5` doesn't find a row that says 9,5 in a
   file that has both, which the Size column also shows as two sizes.
+- **Is a cell that says "(none)" the same as a blank one?** Here it isn't, so a column that has both
+  shows two choices called "(none)", each with its own count.
 
 ## Rules that must always hold
 1. A product is listed exactly when one single variant of it is in stock and satisfies every filter.
