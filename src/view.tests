@@ -264,6 +264,12 @@ test "dropping a word doesn't leave the box naming a size that isn't a filter" {
   expect text.contains("│extra · large │") and text.contains("Extra Warm Hat 5.00 Blue L │")
 }
 
+test "a size is found however the file writes it" {
+  (typed, written) = each(("9.5", "9,5"), ("s/m", "S / M"), ("xl", "Extra-Large"))
+  file = "product;size;color;price;stock\nClog;{typed};Red;10;0\nBoot;{written};Red;20;1"
+  expect text_after([typed], file).contains("Boot 20.00 Red {typed} │")
+}
+
 type Extent = Int where 0 <= it <= 100
 
 test "no keys or clicks cause a panic, on a screen of any size" (
