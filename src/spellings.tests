@@ -1,0 +1,70 @@
+// Writes sizes in all the ways that a file or an assistant might. How a size is written mustn't
+// change what's found.
+import ./app { App }
+import ./catalog { size_attribute }
+import ./load
+
+// Some of these differ only in punctuation, and are different sizes all the same.
+type Fit = xs | s | l | xl | xxl | nine | nine_and_a_half | nine_to_five | s_to_m | s_and_m | ten_up
+
+fn Fit.writings(self) -> List<Text> {
+  match self {
+    :xs => in_two_words("X", "Small") + in_two_words("Extra", "Small") + ["XS"]
+    :s => ["S", "Small"]
+    :l => ["L", "Large"]
+    :xl => in_two_words("X", "Large") + in_two_words("Extra", "Large") + ["XL"]
+    :xxl => in_two_words("XX", "Large") + ["XXL", "2XL"]
+    :nine => ["9"]
+    :nine_and_a_half => ["9.5", "9,5"]
+    :nine_to_five => around("9", "-", "5")
+    :s_to_m => around("S", "-", "M")
+    :s_and_m => around("S", "/", "M")
+    :ten_up => ["10+", "10 +"]
+  }
+}
+
+fn in_two_words(first: Str, second: Str) -> List<Text> {
+  around(first, "-", second) + ["{first} {second}"]
+}
+
+fn around(before: Str, mark: Str, after: Str) -> List<Text> {
+  ["{before}{mark}{after}", "{before} {mark} {after}", "{before} {mark}{after}"]
+}
+
+data Written { fit: Fit, pick: u8, is_shouted: Bool }
+
+fn Written.cell(self) -> Text {
+  writings = @fit.writings()
+  writing = writings[@pick % writings.size]
+  if @is_shouted { writing.upper_ascii() } else { writing }
+}
+
+// Each row is a product of its own.
+fn shop_of(rows: [Written]) -> App {
+  var file = "product;size;color;price;stock\n"
+  for at, row in rows { file.add("Hat {at};{row.cell()};Red;1;1\n") }
+  App.new(load.from_csv(file))
+}
+
+fn listed(app: App) -> List<Size> { app.results.listings.map(listing => listing.product) }
+
+fn rows_in(fit: Fit, rows: [Written]) -> List<Size> {
+  var positions = List<Size>()
+  for at, row in rows {
+    if row.fit == fit { positions.push(at) }
+  }
+
+  positions
+}
+
+test "a size is one choice, and any way of typing it finds all its rows" (rows: List<Written>) {
+  var app = shop_of(rows)
+  fits = Set.of(rows.map(row => row.fit))
+  expect app.results.offers[size_attribute].size == fits.size
+  for fit in fits {
+    for typed in fit.writings() {
+      app.set_query("hat {typed} red")
+      expect listed(app) == rows_in(fit, rows)
+    }
+  }
+}
