@@ -4,8 +4,8 @@
 - **Is `eu 42`, typed with its space, the size "EU 42"?** Here it is, and it's one filter, as
   `extra large` is. As two words it would find EU 42.5 too.
 - **Which size is meant if two of the file's sizes differ only in punctuation?** Here it's the one
-  that was typed, so `10` doesn't find 10+. But then `9.5` doesn't find a row that says 9,5 in a
-  file that has both, which the Size column also shows as two sizes.
+  that was typed, so `10` doesn't find 10+, and `1/2` doesn't find 1-2. But then a file that means
+  one size by S/M and S-M, or by "EU 42" and EU42, has two sizes, and typing one misses the other.
 - **Is a cell that says "(none)" the same as a blank one?** Here it isn't, so a column that has both
   shows two choices called "(none)", each with its own count.
 
@@ -44,7 +44,8 @@
 - When nothing fits, products that would fit but for their stock are named as sold out. They can't
   be opened.
 - A product is known by its name, so two products need two names. Names and labels that differ only
-  in case or spacing are the same, and so are spellings of a size, such as "M" and "Medium".
+  in case, or in how many spaces stand together, are the same. So are spellings of a size: "M" and
+  "Medium", "Extra Large" and "Extra-Large", 9.5 and 9,5, S/M and "S / M", or 9½ and "9 ½".
 - A file is refused if it gives a product's size and color twice, or if a product's rows disagree in
   a column other than size, color, price, stock and sku. The exit code is then 1.
 - A price has at most two decimals, after a point or a comma, and no thousands separator. A leading

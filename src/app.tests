@@ -182,6 +182,7 @@ table SizePart | text: Str {
   point        | "."
   slash        | "/"
   plus         | "+"
+  feet         | "'"
   space        | " "
 }
 
@@ -194,7 +195,7 @@ test "a size that's typed as its column shows it finds that size alone" (
 
   var app = App.new(load.from_csv(file))
   for value, label in copy app.catalog.attributes[0].labels {
-    if label == catalog.blank_label or label.trim_chars(ascii_set("./+ ")).is_empty() { continue }
+    if label == catalog.blank_label or label.trim_chars(ascii_set("./+' ")).is_empty() { continue }
     app.set_query("shoe {label} red")
     expect app.results.offers[0].map(offer => offer.choice.value) == [value]
   }

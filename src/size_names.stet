@@ -4,7 +4,7 @@ import ./catalog { blank_label }
 import ./sizes
 import ./words
 
-// One way to write a size, in lower case, and the position of that size's label.
+// One way to write a size, normalized, and the position of that size's label.
 type Spelling { text: Text, value: Size }
 
 // Spellings that differ only in punctuation or accents share a key.
@@ -31,9 +31,9 @@ pub fn SizeNames.of(labels: [Text]) -> SizeNames {
 // sizes apart, as with 10 and 10+, it's the longest that was typed in full, or else the shortest.
 pub fn SizeNames.find(self, typed: Str) -> Size? {
   alike = try @by_key.get(key(typed))
-  lowered = unicode.name_key(typed)
+  written = sizes.normalized(typed)
   nearest = alike.max_by(spelling => {
-    if lowered.contains(spelling.text) { spelling.text.size } else { -spelling.text.size }
+    if written.contains(spelling.text) { spelling.text.size } else { -spelling.text.size }
   })
 
   nearest?.value
@@ -43,7 +43,7 @@ pub fn SizeNames.find(self, typed: Str) -> Size? {
 // comes between two words, unless it's the size's own, as in "S / M".
 pub fn SizeNames.has_in_parts(self, parts: [Str]) -> Bool {
   alike = @by_key.get(key(parts.join(" "))) else return false
-  unspaced = unicode.name_key(parts.join(""))
+  unspaced = sizes.normalized(parts.join(""))
   parts.all(part => not key(part).is_empty())
     or alike.any(spelling => spelling.text.replace(" ", "") == unspaced)
 }

@@ -5,13 +5,13 @@ import unicode
 const lettered: List<List<Text>> = [
   ["xxxs", "3xs"],
   ["xxs", "2xs"],
-  ["xs", "x-small", "extra small"],
+  ["xs", "x-small", "x small", "extra small", "extra-small"],
   ["s", "small"],
   ["m", "medium"],
   ["l", "large"],
-  ["xl", "x-large", "extra large"],
-  ["xxl", "2xl", "xx-large"],
-  ["xxxl", "3xl", "xxx-large"],
+  ["xl", "x-large", "x large", "extra large", "extra-large"],
+  ["xxl", "2xl", "xx-large", "xx large"],
+  ["xxxl", "3xl", "xxx-large", "xxx large"],
   ["xxxxl", "4xl"],
   ["xxxxxl", "5xl"],
 ]
@@ -19,20 +19,38 @@ const lettered: List<List<Text>> = [
 // None of those spellings has more parts between spaces than this.
 pub const max_parts = 2
 
+// Writes a size without the differences that never make it another one: its case, a decimal comma,
+// and the spaces in "S / M" or "9 ½". Other punctuation may count, as in 1/2 and 1-2.
+pub fn normalized(label: Str) -> Text {
+  chars = unicode.name_key(label).char_list()
+  var text = ""
+  for at, char in chars {
+    neighbors = [chars.get(at - 1) else ' ', chars.get(at + 1) else ' ']
+    if char == ' ' and neighbors.any(next => needs_no_space(next)) { continue }
+    text.push_char(if char == ',' and neighbors.all(next => next.is_digit()) { '.' } else { char })
+  }
+
+  text
+}
+
+fn needs_no_space(char: Char) -> Bool {
+  char is '/' | '-' | '+' or unicode.category(char) is :other_number
+}
+
 fn lettered_position(label: Str) -> Size? {
-  key = unicode.name_key(label)
-  lettered.find_where(size => size.has(key))
+  spelling = normalized(label)
+  lettered.find_where(size => size.has(spelling))
 }
 
 // Two labels with the same key are the same size, as "M" and "Medium" are.
 pub fn key(label: Str) -> Text {
-  position = lettered_position(label) else return unicode.name_key(label)
+  position = lettered_position(label) else return normalized(label)
   lettered[position][0]
 }
 
-// Returns every way that's known to write a size, in lower case.
+// Returns every way that's known to write a size, normalized.
 pub fn spellings(label: Str) -> List<Text> {
-  position = lettered_position(label) else return [unicode.name_key(label)]
+  position = lettered_position(label) else return [normalized(label)]
   lettered[position]
 }
 
