@@ -270,6 +270,11 @@ test "a size is found however the file writes it" {
   expect text_after([typed], file).contains("Boot 20.00 Red {typed} │")
 }
 
+test "extra large isn't L in a file that has no XL, even before a comma" {
+  file = "product,size,color,price,stock,description\nHat,L,Red,30,1,Extra warm"
+  expect text_after(["hat extra large{each("", ",")} red"], file).contains(" 0 of 1 product")
+}
+
 type Extent = Int where 0 <= it <= 100
 
 test "no keys or clicks cause a panic, on a screen of any size" (
