@@ -39,10 +39,10 @@ fn Written.cell(self) -> Text {
   if @is_shouted { writing.upper_ascii() } else { writing }
 }
 
-// Each row is a product of its own.
+// Each row is a product of its own, which has the first word of each size that's written in two.
 fn shop_of(rows: [Written]) -> App {
   var file = "product;size;color;price;stock\n"
-  for at, row in rows { file.add("Hat {at};{row.cell()};Red;1;1\n") }
+  for at, row in rows { file.add("Extra XX Hat {at};{row.cell()};Red;1;1\n") }
   App.new(load.from_csv(file))
 }
 
@@ -64,6 +64,26 @@ test "a size is one choice, and any way of typing it finds all its rows" (rows: 
   for fit in fits {
     for typed in fit.writings() {
       app.set_query("hat {typed} red")
+      expect listed(app) == rows_in(fit, rows)
+    }
+  }
+}
+
+table Surround | before: Str | after: Str {
+  nothing      | ""          | ""
+  comma        | ""          | ","
+  brackets     | "("         | ")"
+  dashes       | "- "        | " -"
+}
+
+test "a size in two words is never read as its second, whether or not the file has it" (
+  rows: List<Written>,
+  surround: Surround,
+) {
+  var app = shop_of(rows)
+  for fit in [Fit.xs, Fit.xl, Fit.xxl] {
+    for typed in fit.writings() {
+      app.set_query("hat {surround.before}{typed}{surround.after} red")
       expect listed(app) == rows_in(fit, rows)
     }
   }
