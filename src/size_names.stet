@@ -43,9 +43,15 @@ pub fn SizeNames.find(self, typed: Str) -> Size? {
 // comes between two words, unless it's the size's own, as in "S / M".
 pub fn SizeNames.has_in_parts(self, parts: [Str]) -> Bool {
   alike = @by_key.get(key(parts.join(" "))) else return false
-  unspaced = sizes.normalized(parts.join(""))
-  parts.all(part => not key(part).is_empty())
-    or alike.any(spelling => spelling.text.replace(" ", "") == unspaced)
+  parts.all(part => not key(part).is_empty()) or alike.any(spelling => {
+    spelling.is_in(parts)
+      and not spelling.is_in(parts[1..])
+      and not spelling.is_in(parts[..parts.size - 1])
+  })
+}
+
+fn Spelling.is_in(self, parts: [Str]) -> Bool {
+  sizes.normalized(parts.join("")).contains(@text.replace(" ", ""))
 }
 
 // A search skips a numeral such as ½, but 9½ isn't the size 9.

@@ -16,8 +16,7 @@ const lettered: List<List<Text>> = [
   ["xxxxxl", "5xl"],
 ]
 
-// None of those spellings has more parts between spaces than this.
-pub const max_parts = 2
+pub const abbreviations: List<Text> = lettered.map(size => size[0])
 
 // Writes a size without the differences that never make it another one: its case, a decimal comma,
 // and the spaces in "S / M" or "9 ½". Other punctuation may count, as in 1/2 and 1-2.
@@ -52,12 +51,6 @@ pub fn key(label: Str) -> Text {
 pub fn spellings(label: Str) -> List<Text> {
   position = lettered_position(label) else return [normalized(label)]
   lettered[position]
-}
-
-// Returns the one word for a size that's spelled in two parts, such as "xl" for "Extra Large".
-pub fn abbreviation(spelling: Str) -> Text? {
-  if is_one_word(spelling) { return none }
-  lettered[try lettered_position(spelling)][0]
 }
 
 fn is_one_word(spelling: Str) -> Bool { not spelling.has(' ') and not spelling.has('-') }

@@ -7,6 +7,9 @@ import ./filters { Meaning, Word }
 import ./size_names { SizeNames }
 import ./sizes
 
+// These are read as one word even if the file lacks them, or "extra large" would name the size L.
+const lettered = SizeNames.of(sizes.abbreviations)
+
 // Splits what's in the search box. Repeats and bare punctuation aren't filters, and are left out.
 pub fn parse(query: Str, names: SizeNames) -> List<Word> {
   var words = List<Word>(), seen = Set<Meaning>()
@@ -27,8 +30,14 @@ pub fn query_for(words: List<Word>, names: SizeNames) -> Text {
 
 fn meaning_of(typed: Str, names: SizeNames) -> Meaning? {
   if names.find(typed) is some(value) { return :size(value) }
-  key = searchable(sizes.abbreviation(typed) else typed)
+  key = searchable(abbreviation(typed) else typed)
   if key.is_empty() { none } else { :text(key) }
+}
+
+// Returns the one word for a size that's typed in two, such as "xl" for "Extra Large".
+fn abbreviation(typed: Str) -> Text? {
+  if searchable(typed).words().count() < 2 { return none }
+  sizes.abbreviations[try lettered.find(typed)]
 }
 
 // Splits at spaces, except inside a size such as "extra large" or "EU 42". The longest size wins.
@@ -36,7 +45,7 @@ fn split(query: Str, names: SizeNames) -> List<Text> {
   parts = unicode.words(query)
   var found = List<Text>(), start = 0
   while start < parts.size {
-    var count = min(parts.size - start, max(names.max_parts, sizes.max_parts))
+    var count = min(parts.size - start, max(names.max_parts, lettered.max_parts))
     while count > 1 and not is_one_size(parts[start..start + count], names) { count -= 1 }
     found.push(parts[start..start + count].join(" "))
     start += count
@@ -46,7 +55,7 @@ fn split(query: Str, names: SizeNames) -> List<Text> {
 }
 
 fn is_one_size(parts: [Str], names: SizeNames) -> Bool {
-  names.has_in_parts(parts) or sizes.abbreviation(parts.join(" ")) is not none
+  names.has_in_parts(parts) or lettered.has_in_parts(parts)
 }
 
 // The line breaks keep a word such as "t-shirt" from being found across two fields.

@@ -41,7 +41,7 @@ test "any of the file's sizes may be typed in parts, and the longest wins" {
   labels: List<Text> = ["L", "XL", "42", "EU 42", "EU 42 Wide", "S/M", "One size"]
   expect typed_words("eu 42 hat 42 One Size", labels) == ["eu 42", "hat", "42", "One Size"]
   expect typed_words("eu 42 wide eu 43", labels) == ["eu 42 wide", "eu", "43"]
-  size = each("extra large,", "x large", "s / m")
+  size = each("extra large,", "x large", "s / m", "s / m,")
   expect typed_words("red {size} hat", labels) == ["red", size, "hat"]
 }
 
