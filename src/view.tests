@@ -275,6 +275,12 @@ test "extra large isn't L in a file that has no XL, even before a comma" {
   expect text_after(["hat extra large{each("", ",")} red"], file).contains(" 0 of 1 product")
 }
 
+test "extra large finds a name that has those words, in a file that has no XL" {
+  file = "product,size,color,price,stock\nExtra Large Duffel,One size,Red,30,1\nCap,L/XL,Red,5,1"
+  expect text_after(["extra large duffel"], file).contains("Extra Large Duffel 30.00 Red One size")
+  expect text_after(["extra large cap"], file).contains("Cap 5.00 Red L/XL")
+}
+
 type Extent = Int where 0 <= it <= 100
 
 test "no keys or clicks cause a panic, on a screen of any size" (
