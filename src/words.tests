@@ -63,3 +63,23 @@ test "words that are written back read the same, whichever were dropped" (
 
   expect parse(query_for(kept, names), names) == kept
 }
+
+table Phrase  | text: Str {
+  extra       | "Extra"
+  x           | "X"
+  large       | "Large"
+  small       | "small"
+  hyphenated  | "X-Large"
+  abbreviated | "XL"
+  duffel      | "Duffel"
+  in_brackets | "(2XL)"
+}
+
+test "where no word names a size, a text is found by typing any stretch of it" (
+  before: List<Phrase>,
+  stretch: List<Phrase>,
+  after: List<Phrase>,
+) {
+  text = (before + stretch + after).map(phrase => phrase.text).join(" ")
+  expect finds(stretch.map(phrase => phrase.text).join(" "), [text])
+}
