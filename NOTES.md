@@ -30,8 +30,8 @@
 - "Small", "medium" and "large" are spellings of S, M and L, and "extra large" and "x-large" of XL.
   Two spellings of one of the file's sizes are one filter. A blank size can't be typed.
 - If typed words could be read as a shorter size or a longer one, such as "8" or "8 Wide", they're
-  the longer. "Extra large" is one word even in a file that has no XL, so it never names L.
-  Punctuation that stands alone comes between words, unless it's the size's own.
+  the longer. "Extra large" is one word even in a file that has no XL, so it never names L. There it
+  finds those words, or "xl", as in L/XL. Punctuation that stands alone comes between words, unless it's the size's own.
 - If dropping a word would leave two others reading as one size, the box has "·" between its words.
 - A price that equals the max price fits.
 - Text in the price box that isn't a price sets no limit, and the box says "Not a price".

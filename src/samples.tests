@@ -9,7 +9,7 @@ pub const blue = Choice { attribute: 1, value: 0 }
 pub const red = Choice { attribute: 1, value: 1 }
 pub const green = Choice { attribute: 1, value: 2 }
 
-pub fn word(text: Str) -> Word { Word { typed: text, meaning: :text(" {text}") } }
+pub fn word(text: Str) -> Word { Word { typed: text, meaning: :text([" {text}"]) } }
 
 // Each row is a size, a color, a price and the stock.
 pub fn product(name: Str, rows: [(Choice, Choice, Money, Size)]) -> Product {

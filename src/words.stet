@@ -1,4 +1,4 @@
-// How typed words are found. One that names a size stands for that size, and any other has a key.
+// How typed words are found. One that names a size stands for that size, and any other has keys.
 // A variant's search text and a key are both lower-case words with a space before each, so a key is
 // in the text exactly when it begins one of the words there.
 import text_search
@@ -30,8 +30,9 @@ pub fn query_for(words: List<Word>, names: SizeNames) -> Text {
 
 fn meaning_of(typed: Str, names: SizeNames) -> Meaning? {
   if names.find(typed) is some(value) { return :size(value) }
-  key = searchable(abbreviation(typed) else typed)
-  if key.is_empty() { none } else { :text(key) }
+  key = searchable(typed)
+  if key.is_empty() { return none }
+  :text(if abbreviation(typed) is some(short) { [key, searchable(short)] } else { [key] })
 }
 
 // Returns the one word for a size that's typed in two, such as "xl" for "Extra Large".

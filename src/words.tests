@@ -1,6 +1,6 @@
 fn finds(query: Str, fields: [Text]) -> Bool {
   parse(query, SizeNames.of([])).all(word => {
-    word.meaning is :text(key) and search_text(fields).contains(key)
+    word.meaning is :text(keys) and keys.any(key => search_text(fields).contains(key))
   })
 }
 
