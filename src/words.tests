@@ -25,6 +25,13 @@ test "a word is found inside text that has no spaces" {
   expect finds("夹克", ["防雨夹克"]) and not finds("克夹", ["防雨夹克"])
 }
 
+test "a vowel sign or a fraction is part of what's looked for" {
+  expect not finds("पीला", ["पुलोवर"])  // "Yellow" isn't the start of "pullover".
+  expect not finds("9½", ["9"]) and finds("9½", ["9 ½"]) and finds("9", ["9½"])
+}
+
+test "a word is found straight after Chinese" { expect finds("gore", ["防水GORE-TEX夹克"]) }
+
 test "repeats and bare punctuation aren't words" {
   expect typed_words(" Blue - blue  hat ") == ["Blue", "hat"]
   expect typed_words("l hat Large", ["L"]) == ["l", "hat"]
