@@ -90,3 +90,33 @@ test "where no word names a size, a text is found by typing any stretch of it" (
   text = (before + stretch + after).map(phrase => phrase.text).join(" ")
   expect finds(stretch.map(phrase => phrase.text).join(" "), [text])
 }
+
+// None of these begins another, though several would without their signs or fractions.
+table Vocable     | text: Str {
+  gore            | "Gore"
+  ecru            | "Écru"
+  hindi_yellow    | "पीला"
+  hindi_pullover  | "पुलोवर"
+  thai_color      | "สี"
+  thai_high       | "สูง"
+  nine_and_half   | "9½"
+  nine_and_third  | "9⅓"
+  chinese_jacket  | "夹克"
+  chinese_raining | "防雨"
+}
+
+table Gap | text: Str {
+  space   | " "
+  hyphen  | "-"
+  emoji   | "❤️"
+  chinese | "的"
+}
+
+test "a word is found in just the texts that have it, in any script" (
+  written: List<(Vocable, Gap)>,
+) {
+  text = written.map(((word, gap)) => "{word.text}{gap.text}").join("")
+  for typed in Vocable.all {
+    expect finds(typed.text, [text]) == written.any(((word, _)) => word == typed)
+  }
+}
