@@ -1,8 +1,7 @@
 // Which of a file's sizes a typed word names.
-import unicode
 import ./catalog { blank_label }
 import ./sizes
-import ./words
+import ./words { searchable }
 
 // One way to write a size, normalized, and the position of that size's label.
 type Spelling { text: Text, value: Size }
@@ -17,9 +16,9 @@ pub type SizeNames {
 pub fn SizeNames.of(labels: [Text]) -> SizeNames {
   var by_key = Map<Text, List<Spelling>>(), max_parts = 0
   for value, label in labels {
-    if label == blank_label or key(label).is_empty() { continue }
+    if label == blank_label or searchable(label).is_empty() { continue }
     for text in sizes.spellings(label) {
-      by_key.get_or_insert(key(text), []).push(Spelling { text, value })
+      by_key.get_or_insert(searchable(text), []).push(Spelling { text, value })
       max_parts = max(max_parts, text.char_count())
     }
   }
@@ -30,7 +29,7 @@ pub fn SizeNames.of(labels: [Text]) -> SizeNames {
 // Returns the position of the size that `typed` is the whole of. Where only punctuation tells two
 // sizes apart, as with 10 and 10+, it's the longest that was typed in full, or else the shortest.
 pub fn SizeNames.find(self, typed: Str) -> Size? {
-  alike = try @by_key.get(key(typed))
+  alike = try @by_key.get(searchable(typed))
   written = sizes.normalized(typed)
   nearest = alike.max_by(spelling => {
     if written.contains(spelling.text) { spelling.text.size } else { -spelling.text.size }
@@ -42,8 +41,8 @@ pub fn SizeNames.find(self, typed: Str) -> Size? {
 // Returns whether these parts of a query make up one size, as "EU" and "42" may. Bare punctuation
 // comes between two words, unless it's the size's own, as in "S / M".
 pub fn SizeNames.has_in_parts(self, parts: [Str]) -> Bool {
-  alike = @by_key.get(key(parts.join(" "))) else return false
-  parts.all(part => not key(part).is_empty()) or alike.any(spelling => {
+  alike = @by_key.get(searchable(parts.join(" "))) else return false
+  parts.all(part => not searchable(part).is_empty()) or alike.any(spelling => {
     spelling.is_in(parts)
       and not spelling.is_in(parts[1..])
       and not spelling.is_in(parts[..parts.size - 1])
@@ -52,14 +51,4 @@ pub fn SizeNames.has_in_parts(self, parts: [Str]) -> Bool {
 
 fn Spelling.is_in(self, parts: [Str]) -> Bool {
   sizes.normalized(parts.join("")).contains(@text.replace(" ", ""))
-}
-
-// A search skips a numeral such as ½, but 9½ isn't the size 9.
-fn key(text: Str) -> Text {
-  var result = words.searchable(text)
-  for char in text.chars {
-    if unicode.category(char) is :other_number | :letter_number { result.push_char(char) }
-  }
-
-  result
 }

@@ -62,18 +62,34 @@ fn is_one_size(parts: [Str], names: SizeNames) -> Bool {
 // The line breaks keep a word such as "t-shirt" from being found across two fields.
 pub fn search_text(fields: [Text]) -> Text { fields.map(field => searchable(field)).join("\n") }
 
+// A `sign` belongs to the letter before it, as a vowel does in Hindi. A character that stands
+// `alone` is a word by itself, since Chinese and Japanese have no spaces, and nor has 9½.
+type Role = letter | sign | alone | gap
+
+fn role_of(char: Char) -> Role {
+  match unicode.category(char) {
+    :other_number | :letter_number => :alone
+    :nonspacing_mark | :spacing_mark if not unicode.is_default_ignorable(char) => :sign
+    _ if not unicode.is_letter(char) and not unicode.is_digit(char) => :gap
+    else => if unicode.char_width(char) == 2 { :alone } else { :letter }
+  }
+}
+
 pub fn searchable(text: Str) -> Text {
-  var result = "", is_in_word = false
+  var result = "", previous = Role.gap
   for char in text_search.fold(text).chars {
     // "Men's" is one word.
     if char is '\'' | '’' { continue }
 
-    is_word_char = unicode.is_letter(char) or unicode.is_digit(char)
+    role = role_of(char)
+    if role is :sign {
+      if previous is not :gap { result.push_char(char) }
+      continue
+    }
 
-    // Chinese and Japanese have no spaces, so any of their characters may begin a word.
-    if is_word_char and (not is_in_word or unicode.char_width(char) == 2) { result.push(' ') }
-    if is_word_char { result.push_char(char) }
-    is_in_word = is_word_char
+    if role is :alone or (role is :letter and previous is not :letter) { result.push(' ') }
+    if role is not :gap { result.push_char(char) }
+    previous = role
   }
 
   result
