@@ -91,6 +91,16 @@ test "a second color shows the total that it gives, and what it adds" {
   expect text_after([down, down, " ", right, " ", down, " "]).contains("3 of 3 products")
 }
 
+test "a choice can still be read beside counts in the hundreds" {
+  var file = "product,size,color,price,stock,brand,fabric\n"
+  for number in 0..900 {
+    file.add("{number},M,{["Black", "Blue", "Brown"][number % 3]},5,1,,\n")
+  }
+
+  text = text_after([down, right, " "], file)
+  expect text.contains("[ ] Blue") and text.contains("[ ] Brown") and text.count("(+300) 600") == 2
+}
+
 test "ticking again unticks" {
   expect text_after([down, " ", "\r", escape]) == text_after([])
 }
