@@ -39,6 +39,7 @@
 - A price that equals the max price fits.
 - Text in the price box that isn't a price sets no limit, and the box says "Not a price".
 - A choice is hidden if no variant that has it would match. A ticked one stays, with no count.
+- If its counts would cut a choice's name to fewer than eight columns, they go on the row below it.
 - Products are listed in the file's order. Sizes go from XXXS to 5XL, and then the rest, like all
   other choices, go alphabetically with numbers by value.
 - Suggestions are ordered by how many products they bring back. Each word is a filter, and so are

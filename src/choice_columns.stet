@@ -6,6 +6,9 @@ import ./facets { Offer }
 
 const min_column_width = 20
 
+// Counts go on a row of their own before they'd cut a name, with its box, to less than this.
+const min_name_width = 12
+
 const ticked = Style { color: :green, bold: true }
 
 // `current` is the attribute that last had the focus. A cursor is a value and not a row, so that it
@@ -86,15 +89,23 @@ fn offer_row(app: App, offer: Offer) {
   label = app.catalog.label(choice.attribute, choice.value)
   if app.filters.ticks.has(choice) { return ui.label("[x] {label}", style: ticked) }
 
-  ui.row(gap: 1, () => {
-    ui.label("[ ] {label}", width: :fill)
+  // Beside a ticked blue, "Red 7" alone would read as seven red products.
+  gain = if app.filters.ticks.any(tick => tick.attribute == choice.attribute) {
+    "(+{(offer.count - app.results.listings.size).with_commas()}) "
+  } else {
+    ""
+  }
 
-    // Beside a ticked blue, "Red 7" alone would read as seven red products.
-    if app.filters.ticks.any(tick => tick.attribute == choice.attribute) {
-      gain = offer.count - app.results.listings.size
-      ui.label("(+{gain.with_commas()})", style: ui.theme().muted)
-    }
-
-    ui.label(offer.count.with_commas())
+  count = offer.count.with_commas()
+  counts = [tui.Run { text: gain, style: ui.theme().muted }, tui.Run { text: count }]
+  name = "[ ] {label}"
+  ui.with_size(height: :fit, (width, _) => {
+    room = width - gain.size - count.size - 1
+    is_one_row = room >= min(tui.display_width(name), min_name_width)
+    if not is_one_row { ui.label(name) }
+    ui.row(gap: 1, () => {
+      ui.label(if is_one_row { name } else { "" }, width: :fill)
+      ui.styled_text(runs: counts, wraps: false, width: :fit)
+    })
   })
 }
