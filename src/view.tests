@@ -190,6 +190,11 @@ test "a grid that's larger than the screen is paged" {
   expect last.contains("↑ ←") and last.contains("✓ 40.12 ×1")
 }
 
+test "a cell that's cut off doesn't pass for a smaller stock" {
+  file = "product,size,color,price,stock\nSock,Extra wide and long,Red,189,125"
+  expect frame_after(["\r\r"], file, (36, 14)).text().contains("✓ 189.00 ×1… ")
+}
+
 test "the title above the products names every tick" {
   expect text_after([down, " ", down, " ", right, " "])
     .contains("3 of 3 products · Size: S/M · Color: Blue ")
