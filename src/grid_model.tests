@@ -125,3 +125,21 @@ test "every page of a grid shows what the model does, wherever the cursor goes" 
     _ = grid.check_window(counter, cursor)
   }
 }
+
+type AnyWidth = Int where 28 <= it <= 50
+type LabelWidth = Int where 1 <= it <= 20
+
+test "a cell shows its whole price and stock, or else ends in an ellipsis" (
+  price: u32,
+  spare: u32,
+  size_width: LabelWidth,
+  width: AnyWidth,
+) {
+  stock = Int(spare) + 1
+  file = "product,size,color,price,stock\nSock,{"w".repeat(size_width)},Red,{price},{stock}"
+  var counter = Counter(file, (width, 20))
+  counter.press("\r\r")
+  shown = squeezed(ui.highlighted_text(counter.frame))
+  whole = "✓ {price}.00 ×{stock}"
+  expect shown == whole or (shown.strip_suffix("…") is some(start) and whole.starts_with(start))
+}
