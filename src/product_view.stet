@@ -10,6 +10,7 @@ import ./wording
 // Longer labels are cut short in the headings, and are given in full below the grid.
 const max_heading_width = 16
 const gap = 2
+const mark_width = 2
 
 const heading = Style { bold: true }
 const matching = Style { color: :green, bold: true }
@@ -71,7 +72,7 @@ fn ProductView.cursor_text(self, app: App) -> Text {
 
 // Draws the page of the grid that the cursor is on. Arrows in the corner point to the other pages.
 fn ProductView.draw(self, app: App, edit frame: Frame) {
-  (size_width, cell_width) = @widths(app)
+  (size_width, cell_width) = @widths(app, frame.columns)
   (top, bottom) = page(@row, frame.rows - 1, @grid.sizes.size)
   (left, right) =
     page(@column, (frame.columns - size_width) / (gap + cell_width), @grid.colors.size)
@@ -92,7 +93,8 @@ fn ProductView.draw(self, app: App, edit frame: Frame) {
 
   for column in left..right {
     x = size_width + gap + (column - left) * (gap + cell_width)
-    frame.put(x + 2, 0, tui.truncate(@color_label(app, column), cell_width - 2), heading)
+    color = tui.truncate(@color_label(app, column), cell_width - mark_width)
+    frame.put(x + mark_width, 0, color, heading)
     for row in top..bottom {
       (text, style) = if @grid.at(row, column) is some(variant) {
         cell(app, variant)
@@ -101,27 +103,29 @@ fn ProductView.draw(self, app: App, edit frame: Frame) {
       }
 
       is_cursor = row == @row and column == @column
-      frame.put(x, 1 + row - top, text.pad_end(cell_width), Style { ..style, reverse: is_cursor })
+      fitted = tui.truncate(text, cell_width).pad_end(cell_width)
+      frame.put(x, 1 + row - top, fitted, Style { ..style, reverse: is_cursor })
     }
   }
 }
 
-// Returns the widths of the row headings and of a cell.
-fn ProductView.widths(self, app: App) -> (Int, Int) {
+// Returns the widths of the row headings and of a cell. They're kept within `room`, since the frame
+// would cut off a number without showing that it had.
+fn ProductView.widths(self, app: App, room: Size) -> (Int, Int) {
   var size_width = 4, cell_width = 0  // The corner needs room for four arrows.
   for row in 0..@grid.sizes.size {
     size_width = max(size_width, heading_width(@size_label(app, row)))
   }
 
   for column in 0..@grid.colors.size {
-    cell_width = max(cell_width, 2 + heading_width(@color_label(app, column)))
+    cell_width = max(cell_width, mark_width + heading_width(@color_label(app, column)))
   }
 
   for _, variant in @grid.variants {
     cell_width = max(cell_width, tui.display_width(cell(app, variant).0))
   }
 
-  (size_width, cell_width)
+  (min(size_width, room), min(cell_width, max(room - size_width - gap, mark_width)))
 }
 
 fn heading_width(label: Str) -> Int { min(tui.display_width(label), max_heading_width) }
