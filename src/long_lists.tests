@@ -1,6 +1,6 @@
 // Shops whose lists scroll and whose counts take up room, on screens of everyday sizes.
 import extra/term_ui as ui
-import ./counter { Counter, down, right, squeezed }
+import ./counter { Counter, down, escape, right, squeezed }
 
 // In the order that they're shown.
 const colors: List<Text> = [
@@ -53,5 +53,44 @@ test "the choice under the cursor shows its name, and the count that ticking it 
     }
 
     counter.press(down)
+  }
+}
+
+// Each key, and how far it moves the selection. How far a page is depends on the screen.
+table Move  | key: Str  | rows: Int? {
+  up        | "\x1b[A"  | -1
+  down      | "\x1b[B"  | 1
+  page_up   | "\x1b[5~" | none
+  page_down | "\x1b[6~" | none
+  home      | "\x1b[H"  | -9999
+  end       | "\x1b[F"  | 9999
+}
+
+type Moves = List<Move> where it.size <= 8
+
+test "however far the products scroll, a row has its own price and color, and opens its own grid" (
+  amounts: [Amount; 10],
+  moves: Moves,
+  width: Width,
+  height: Height,
+) {
+  var color_of = List<Text>()
+  for at, color in colors { color_of.grow_by(amounts[at].products, color) }
+
+  var counter = Counter(shop_file(amounts), (width, height)), number = 1
+  counter.press("\r")
+  for move in moves {
+    counter.press(move.key)
+    number = if move.rows is some(rows) {
+      (number + rows).clamp(1, color_of.size)
+    } else {
+      counter.highlighted().words().get(1)?.to_int() else panic("a hat is selected")
+    }
+
+    color = color_of[number - 1]
+    expect counter.highlighted() == "Hat {number} {number}.00 {color} M"
+    counter.press("\r")
+    expect counter.window("Hat {number}").rows.any(row => row.contains("{color}, M: {number}.00,"))
+    counter.press(escape)
   }
 }
