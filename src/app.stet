@@ -108,6 +108,7 @@ fn App.set_filters(edit self, take filters: Filters) {
 }
 
 pub fn App.set_query(edit self, query: Str) {
+  claim @query == query and @filters.words == words.parse(query, @catalog.size_names)
   claim @filters.ticks == (old @filters).ticks and @filters.max_price == (old @filters).max_price
 
   @query = query
@@ -116,6 +117,7 @@ pub fn App.set_query(edit self, query: Str) {
 
 // Text that isn't a price sets no limit, and `has_bad_price` reports it.
 pub fn App.set_price_text(edit self, text: Str) {
+  claim @price_text == text and @filters.max_price == parse_price(unicode.trim(text))
   claim @filters.words == (old @filters).words and @filters.ticks == (old @filters).ticks
 
   @price_text = text
