@@ -26,6 +26,17 @@ test "Ctrl-Q quits, and the terminal is put back" {
   expect Stdout.out.contains("Beanie")
 }
 
+const outdoor_file: [u8] = embed "../examples/outdoor.csv"
+
+// A thorough run damages this file, so it's given a quoted cell too.
+test "the example shop is searched as README.md says" {
+  run_as_written()
+  Fs.files["shop.csv"] = concat([outdoor_file, "\"Cap, \"\"9½\"\"\",S / M,Écru,\"€9,5\",1,,,,\r\n"])
+  Stdin.after(1s, "blue rain jacket medium\t100\r\r\r")
+  Stdin.after(2s, "\x11")
+  expect main() == 0 and Stdout.out.contains("1001-RED-M")
+}
+
 test "Ctrl-C isn't a success" {
   run_as_written()
   Stdin.after(1s, "\x03")

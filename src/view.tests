@@ -101,6 +101,13 @@ test "a choice can still be read beside counts in the hundreds" {
   expect text.contains("[ ] Blue") and text.contains("[ ] Brown") and text.count("(+300) 600") == 2
 }
 
+test "a click on counts that have a row of their own ticks the choice above them" {
+  file = outdoor_file.utf8() else panic("the example is UTF-8")
+  click = "\x1b[<0;55;6M\x1b[<0;55;6m"
+  expect text_after([down, right, right, down, down, " ", click], file)
+    .contains("6 of 12 products · Category: Jackets/Accessories")
+}
+
 test "ticking again unticks" {
   expect text_after([down, " ", "\r", escape]) == text_after([])
 }
