@@ -7,7 +7,10 @@
   that was typed, so `10` doesn't find 10+, and `1/2` doesn't find 1-2. But then a file that means
   one size by S/M and S-M, or by "EU 42" and EU42, has two sizes, and typing one misses the other.
 - **Is a cell that says "(none)" the same as a blank one?** Here it isn't, so a column that has both
-  shows two choices called "(none)", each with its own count.
+  shows two choices called "(none)", each with its own count. The alternative is to make them one.
+- **Should a size that no row has find anything?** Here it's an ordinary word, as the rule for typed
+  sizes says. So in a shop with no 9, `9` lists 9.5 and any SKU that starts with 9. The alternative
+  is to know lettered and numbered sizes without the file, and say that nothing fits.
 
 ## Rules that must always hold
 1. A product is listed exactly when one single variant of it is in stock and satisfies every filter.
@@ -34,7 +37,8 @@
   Two spellings of one of the file's sizes are one filter. A blank size can't be typed.
 - If typed words could be read as a shorter size or a longer one, such as "8" or "8 Wide", they're
   the longer. "Extra large" is one word even in a file that has no XL, so it never names L. There it
-  finds those words, or "xl", as in L/XL. Punctuation that stands alone comes between words, unless it's the size's own.
+  finds those words, or "xl", as in L/XL. Punctuation that stands alone comes between words, unless
+  it's the size's own.
 - If dropping a word would leave two others reading as one size, the box has "·" between its words.
 - A price that equals the max price fits.
 - Text in the price box that isn't a price sets no limit, and the box says "Not a price".

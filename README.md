@@ -25,11 +25,14 @@ Enter again to open the Harbor Rain Jacket's grid.
 Two ticks in one column mean either. So once Blue is ticked, `Red (+3) 6` says that ticking Red too
 gives 6 products, which is 3 more than now.
 
+The terminal needs 14 rows or more, or there's no room for a suggestion.
+
 ## Typing a size
 A word names a size when it's the whole of a size that some row of the file has, in stock or not. It
 then finds that size and nothing else, so `9` doesn't find 9.5, and `m` doesn't find S/M. Any
-spelling will do, such as `l` or `large`, and case and punctuation don't matter. Every other word
-finds the words that begin with it. There are two limits:
+spelling will do, such as `l` or `large`. Case doesn't matter, and nor does punctuation unless it
+tells two of the file's sizes apart, as with 10 and 10+. Every other word finds the words that begin
+with it. There are two limits:
 
 - The catalog can't know that `small` was meant as part of a name. If the file has the size S,
   `small pack` only finds a Small Pack that comes in S.
@@ -81,10 +84,12 @@ anything is drawn. They're about calls that return, so they don't rule out a cra
   color that's given twice, so it's only tested that no variant hides another in a grid.
 - **Reading the two boxes,** and which words name a size or find which text. Generated searches are
   compared with a slow model that has sizes, colors, brands, fabrics, descriptions and SKUs. It also
-  checks that no suggestion is repeated, and how many of them drop several filters.
+  checks that no suggestion is repeated, and how many of them drop several filters. Other generated
+  tests write and type each size in many ways, and look for words in several scripts.
 - **The drawing and the keys.** After generated keys and clicks, the screen is compared with that
   model: the boxes, the counts and their "(+n)", the price ranges, the "In stock" column, the "Sold
   out" line, the suggestions, and each cell and mark of a grid. A grid is also compared page by page
-  on small screens. Lists that are long enough to scroll aren't compared.
+  on small screens. Choices and products are checked as they scroll, in shops of up to 1,200
+  products. Suggestions that scroll aren't.
 - **That it doesn't crash,** with random keys on screens of up to 100 by 100, and random text as the
   file. A script also searches 120,000 variants in the built program.
