@@ -8,9 +8,6 @@
   one size by S/M and S-M, or by "EU 42" and EU42, has two sizes, and typing one misses the other.
 - **Is a cell that says "(none)" the same as a blank one?** Here it isn't, so a column that has both
   shows two choices called "(none)", each with its own count. The alternative is to make them one.
-- **Should a size that no row has find anything?** Here it's an ordinary word, as the rule for typed
-  sizes says. So in a shop with no 9, `9` lists 9.5 and any SKU that starts with 9. The alternative
-  is to know lettered and numbered sizes without the file, and say that nothing fits.
 
 ## Rules that must always hold
 1. A product is listed exactly when one single variant of it is in stock and satisfies every filter.
