@@ -1,11 +1,6 @@
 # Notes
 
 ## Open questions about the spec
-- **Is `eu 42`, typed with its space, the size "EU 42"?** Here it is, and it's one filter, as
-  `extra large` is. As two words it would find EU 42.5 too.
-- **Which size is meant if two of the file's sizes differ only in punctuation?** Here it's the one
-  that was typed, so `10` doesn't find 10+, and `1/2` doesn't find 1-2. But then a file that means
-  one size by S/M and S-M, or by "EU 42" and EU42, has two sizes, and typing one misses the other.
 - **Is a cell that says "(none)" the same as a blank one?** Here it isn't, so a column that has both
   shows two choices called "(none)", each with its own count. The alternative is to make them one.
 
@@ -32,6 +27,9 @@
 - Each Chinese, Japanese or Korean character counts as a word, and so does a numeral such as ½.
 - "Small", "medium" and "large" are spellings of S, M and L, and "extra large" and "x-large" of XL.
   Two spellings of one of the file's sizes are one filter. A blank size can't be typed.
+- `eu 42`, typed with its space, is the size "EU 42", and is one filter.
+- If two of the file's sizes differ only in punctuation, a word names the one that was typed. So `10`
+  doesn't find 10+, and `1/2` doesn't find 1-2.
 - If typed words could be read as a shorter size or a longer one, such as "8" or "8 Wide", they're
   the longer. "Extra large" is one word even in a file that has no XL, so it never names L. There it
   finds those words, or "xl", as in L/XL. Punctuation that stands alone comes between words, unless

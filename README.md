@@ -32,12 +32,14 @@ A word names a size when it's the whole of a size that some row of the file has,
 then finds that size and nothing else, so `9` doesn't find 9.5, and `m` doesn't find S/M. Any
 spelling will do, such as `l` or `large`. Case doesn't matter, and nor does punctuation unless it
 tells two of the file's sizes apart, as with 10 and 10+. Every other word finds the words that begin
-with it. There are two limits:
+with it. There are three limits:
 
 - The catalog can't know that `small` was meant as part of a name. If the file has the size S,
   `small pack` only finds a Small Pack that comes in S.
 - A part of a size doesn't name it. `42` isn't the size "EU 42", but an ordinary word, which finds
   EU 42.5 and the SKU 4210 too. Type `eu 42`.
+- S/M and S-M, or "EU 42" and EU42, are two sizes, since the file can't say whether they mean one.
+  If a file has both, typing one misses the other, so write each size one way.
 
 ## The file
 It's a UTF-8 CSV file with a row for each variant, and it's only read.

@@ -292,6 +292,13 @@ test "a size is found however the file writes it" {
   expect text_after([typed], file).contains("Boot 20.00 Red {typed} │")
 }
 
+test "sizes that differ in punctuation or a space are two, and each is found as it's written" {
+  (first, second) = each(("S/M", "S-M"), ("EU 42", "EU42"))
+  file = "product,size,color,price,stock\nCap,{first},Red,10,1\nCap,{second},Red,20,1"
+  (size, price) = each((first, 10), (second, 20))
+  expect text_after([size.lower_ascii()], file).contains("Cap {price}.00 Red {size} │")
+}
+
 test "extra large isn't L in a file that has no XL, even before a comma" {
   file = "product,size,color,price,stock,description\nHat,L,Red,30,1,Extra warm"
   expect text_after(["hat extra large{each("", ",")} red"], file).contains(" 0 of 1 product")
