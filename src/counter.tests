@@ -43,6 +43,8 @@ pub fn Counter.click(edit self, column: Int, row: Int) {
 // leaves out the blank ones at the end.
 pub data Panel { title: Text, left: Size, top: Size, width: Size, rows: List<Text> }
 
+pub fn Panel.text(self) -> Text { squeezed(@rows.join(" ")) }
+
 // Returns the panels whose top edges aren't covered, from the top left.
 pub fn Counter.panels(self) -> List<Panel> {
   lines = @frame.text().lines().map(line => line.char_list())
@@ -66,7 +68,7 @@ pub fn Counter.panels(self) -> List<Panel> {
   panels
 }
 
-// Returns the window that's open over the other panels.
+// Returns the panel that has this title, such as the window that's open over the others.
 pub fn Counter.window(self, title: Str) -> Panel {
   @panels().first_where(panel => panel.title == title) else panic("{title} isn't open")
 }

@@ -1,5 +1,5 @@
 // A Session runs the view with no terminal.
-import ./counter { down, escape, left, reset, right, squeezed }
+import ./counter { Counter, down, escape, left, reset, right, squeezed }
 import ./load
 
 const shop = """
@@ -106,6 +106,26 @@ test "a click on counts that have a row of their own ticks the choice above them
   click = "\x1b[<0;55;6M\x1b[<0;55;6m"
   expect text_after([down, right, right, down, down, " ", click], file)
     .contains("6 of 12 products · Category: Jackets/Accessories")
+}
+
+const look_alikes = """
+  product,size,color,price,stock,brand,category
+  Cap,M,Midnight Navy / Black,10.00,1,Fjell,Hats
+  Cap,M,Midnight Navy / White,10.00,0,Fjell,Hats
+  Hat,M,Midnight Navy / White,12.00,2,Fjell,Hats
+  """
+
+test "a long choice is shown whole, ticked or not, and a click on its second row ticks it" {
+  var counter = Counter(look_alikes, (80, 24))
+  colors = counter.window("Color")
+  expect colors.text() == "[ ] Midnight Navy / Black 1 [ ] Midnight Navy / White 1"
+
+  row = colors.rows.find_where(text => text.contains("White")) else panic("it's shown")
+  counter.click(colors.left + colors.rows[row].cut_text("White").0.size, colors.top + row)
+  expect counter.window("Color").text()
+    == "[ ] Midnight Navy / Black (+1) 2 [x] Midnight Navy / White"
+  expect counter.window("1 of 2 products · Color: Midnight Navy / White").text()
+    == "Product Price In stock Hat 12.00 Midnight Navy / White M"
 }
 
 test "ticking again unticks" {
