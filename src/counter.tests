@@ -39,6 +39,18 @@ pub fn Counter.click(edit self, column: Int, row: Int) {
   @press("\x1b[<0;{column + 1};{row + 1}M\x1b[<0;{column + 1};{row + 1}m")
 }
 
+// Returns the column and row where each row of the selection starts.
+pub fn Counter.highlighted_places(self) -> List<(Int, Int)> {
+  var places = List<(Int, Int)>()
+  for y, runs in @frame.runs() {
+    if runs.find_where(run => run.style.reverse) is some(at) {
+      places.push((tui.row_width(runs[..at]), y))
+    }
+  }
+
+  places
+}
+
 // What's inside a border. `left` and `top` are where its first row starts on the screen, and `rows`
 // leaves out the blank ones at the end.
 pub data Panel { title: Text, left: Size, top: Size, width: Size, rows: List<Text> }

@@ -1,0 +1,105 @@
+// Sizes, colors and brands with names of any length. Each has to be whole if there's room for it.
+import extra/term_ui as ui
+import extra/tui
+import ./counter { Counter, down, home, right }
+
+type Width = Int where 40 <= it <= 100
+type Height = Int where 14 <= it <= 30
+
+table Piece  | text: Str {
+  word       | "Navy "
+  long_word  | "Midnight "
+  slash      | "/ "
+  hyphenated | "Blue-Gray "
+  unbroken   | "Nachtblau"
+  wide       | "深蓝色"
+  accented   | "E\u{301}cru "
+}
+
+type Pieces = List<Piece> where it.size <= 4
+
+table Length | repeats: Int {
+  short      | 1
+  long       | 4
+  very_long  | 20
+}
+
+data Name { pieces: Pieces, length: Length }
+type Names = List<Name> where 1 <= it.size <= 4
+
+// The first letter puts them in order, and the last is where a name that's cut would lose it.
+fn written(names: [Name]) -> List<Text> {
+  List.filled_by(names.size, at => {
+    letter = ["A", "B", "C", "D"][at]
+    middle = names[at].pieces.map(piece => piece.text).join("").repeat(names[at].length.repeats)
+    "{letter}{middle}{letter}"
+  })
+}
+
+// A name may go on to the next row anywhere.
+fn unspaced(text: Str) -> Text { text.words().list().join("") }
+
+// Going on to the next row never wastes as much as half of the room.
+fn has_room(name: Str, columns: Int, rows: Int) -> Bool {
+  tui.display_width(name) <= if rows == 1 { columns } else { columns * rows / 2 }
+}
+
+fn is_shown(shown: Str, name: Str, may_be_cut: Bool) -> Bool {
+  start = unspaced(shown).strip_suffix("…") else return unspaced(shown) == unspaced(name)
+  may_be_cut and not start.is_empty() and unspaced(name).starts_with(start)
+}
+
+// The choices have two fifths of the screen's rows.
+fn choice_rows(height: Height) -> Int { height * 2 / 5 }
+
+// Borders, the box, the scrollbar and a row for the counts take up some of the room.
+fn choice_has_room(name: Str, width: Width, height: Height) -> Bool {
+  has_room(name, width - 7, choice_rows(height) - 3)
+}
+
+fn Counter.check_choice(self, box: Str, name: Str, counts: Str, may_be_cut: Bool) {
+  row = unspaced(ui.highlighted_text(@frame))
+  shown = row.strip_prefix(box)?.strip_suffix(counts) else panic("{row} lacks {box} or {counts}")
+  expect is_shown(shown, name, may_be_cut)
+}
+
+type Column = size | color | brand
+
+test "a choice is whole if there's room, is one step, and is ticked by a click on any row" (
+  names: Names,
+  column: Column,
+  clicked_rows: [u8?; 4],
+  width: Width,
+  height: Height,
+) {
+  labels = written(names)
+  var file = "product,size,color,brand,fabric,price,stock\n"
+  for at, label in labels {
+    cells = Column.all.map(other => if other == column { label } else { "" }).join(",")
+    for number in 0..=at { file.add("Hat {at}.{number},{cells},,1,1\n") }
+  }
+
+  var counter = Counter(file, (width, height)), listed = 0
+  counter.press("{down}{right.repeat(Int(column))}{home}")
+  for at, label in labels {
+    gain = at + 1
+    counts = if listed == 0 { "{gain}" } else { "(+{gain}){listed + gain}" }
+    may_be_cut = not choice_has_room(label, width, height)
+    counter.check_choice("[]", label, counts, may_be_cut)
+    if clicked_rows[at] is some(pick) {
+      places = counter.highlighted_places()
+      (x, y) = places[pick % places.size]
+      counter.click(x, y)
+      listed += gain
+      counter.check_choice("[x]", label, "", may_be_cut)
+      expect counter.frame.text().contains("╭ {listed} of ")
+    }
+
+    // That goes for the choices that the cursor isn't on, too.
+    if labels.all(other => choice_has_room(other, width, height)) {
+      expect not counter.frame.text().lines()[3..][..choice_rows(height)].join("").contains("…")
+    }
+
+    counter.press(down)
+  }
+}
