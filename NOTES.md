@@ -17,6 +17,7 @@
 6. A file is loaded whole or refused with the line that's wrong. No row is dropped or guessed at.
 7. When I type a size, every product listed is in stock in that very size, in a variant that fits my
    other filters. Its price range, and every count, then covers that size alone.
+8. Where the window has room for a name, I can read all of it before I tick it or sell it.
 
 ## Other rules
 - A typed word that doesn't name a size matches the start of any word in a variant's color, size or
@@ -38,7 +39,9 @@
 - A price that equals the max price fits.
 - Text in the price box that isn't a price sets no limit, and the box says "Not a price".
 - A choice is hidden if no variant that has it would match. A ticked one stays, with no count.
-- If its counts would cut a choice's name to fewer than eight columns, they go on the row below it.
+- A choice's name goes on to further rows, and its counts go below it if they don't fit beside its
+  last. A column is made wider if a name would be taller than it, so fewer columns may be in sight.
+  A name is only cut if it wouldn't fit across the whole screen, in the rows that the choices have.
 - Products are listed in the file's order. Sizes go from XXXS to 5XL, and then the rest, like all
   other choices, go alphabetically with numbers by value.
 - Suggestions are ordered by how many products they bring back. Each word is a filter, and so are

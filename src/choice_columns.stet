@@ -3,11 +3,14 @@ import extra/term_ui as ui
 import extra/tui { Style }
 import ./app { App }
 import ./facets { Offer }
+import ./wrapping
 
 const min_column_width = 20
 
-// Counts go on a row of their own before they'd cut a name, with its box, to less than this.
-const min_name_width = 12
+// What a column's border and scrollbar, and the box before each name, take up.
+const border = 2
+const scrollbar = 1
+const box_width = 4
 
 const ticked = Style { color: :green, bold: true }
 
@@ -18,6 +21,10 @@ pub type ChoiceColumns {
   cursors: Map<Size, Size> = Map(),
   // A column that was out of sight can't take the focus until a later pass has drawn it.
   awaits_focus: Bool = false,
+  // The width that each column needs in an area of this size. There may be too many names to
+  // measure at every key.
+  widths: List<Size> = [],
+  measured_for: (Size, Size)? = none,
 }
 
 pub fn ChoiceColumns.new() -> ChoiceColumns { ChoiceColumns {} }
@@ -29,10 +36,15 @@ fn list_name(attribute: Size) -> Text { "attribute {attribute}" }
 // Shows as many columns as fit, always including the current one.
 pub fn ChoiceColumns.show(edit self, edit app: App) {
   count = app.catalog.attributes.size
-  ui.with_size(height: :percent(40), (width, _) => {
-    shown = max(width / min_column_width, 1)
-    first = max(@current + 1 - shown, 0)
-    end = min(first + shown, count)
+  ui.with_size(height: :percent(40), (width, height) => {
+    if @measured_for != (width, height) {
+      @widths = app.catalog.attributes.map(each => width_needed(each.labels, width, height))
+      @measured_for = (width, height)
+    }
+
+    var first = @current, end = @current + 1
+    while first > 0 and @widths[first - 1..end].sum() <= width { first -= 1 }
+    while end < count and @widths[first..end + 1].sum() <= width { end += 1 }
     ui.row(
       height: :fill,
       () => for attribute in first..end {
@@ -40,20 +52,39 @@ pub fn ChoiceColumns.show(edit self, edit app: App) {
         after = if attribute == end - 1 and end < count { " ›" } else { "" }
         title = "{before}{app.catalog.attributes[attribute].name}{after}"
         ui.component(list_name(attribute), () => {
-          ui.panel(title, width: :fill, height: :fill, () => @column(edit app, attribute))
+          ui.panel(title, width: :weighted(u16(@widths[attribute])), height: :fill, () => {
+            ui.with_size((columns, rows) => @column(edit app, attribute, columns - scrollbar, rows))
+          })
         })
       },
     )
   })
 }
 
-fn ChoiceColumns.column(edit self, edit app: App, attribute: Size) {
+// A column is made wider until each name fits in it, with a row to spare for its counts. A name
+// that the whole area couldn't hold is cut anyway, so it doesn't push the other columns out.
+fn width_needed(names: [Text], area_width: Size, area_height: Size) -> Size {
+  height = area_height - border
+  var width: Size = min_column_width
+  for name in names {
+    if rows_needed(name, area_width) > height { continue }
+    while width < area_width and rows_needed(name, width) > max(height - 1, 1) { width += 1 }
+  }
+
+  width
+}
+
+fn rows_needed(name: Str, column_width: Size) -> Size {
+  wrapping.rows(name, column_width - border - scrollbar - box_width).size
+}
+
+fn ChoiceColumns.column(edit self, edit app: App, attribute: Size, width: Int, height: Size) {
   offers = copy app.results.offers[attribute]
   cursor = @cursors.get(attribute) else 0
   row = offers.find_where(offer => offer.choice.value >= cursor) else max(offers.size - 1, 0)
   chosen = ui.list(list_name(attribute), offers.size, row, at => {
     offer = offers[at]
-    offer_row(app, offer)
+    offer_rows(app, offer, width, height)
     if ui.is_clicked() {
       @cursors[attribute] = offer.choice.value
       app.toggle(offer.choice)
@@ -84,28 +115,36 @@ fn ChoiceColumns.move_to(edit self, attribute: Size) {
   (@current, @awaits_focus) = (attribute, true)
 }
 
-fn offer_row(app: App, offer: Offer) {
-  choice = offer.choice
-  label = app.catalog.label(choice.attribute, choice.value)
-  if app.filters.ticks.has(choice) { return ui.label("[x] {label}", style: ticked) }
+// The counts come after the name, on its last row if they fit there. A choice is never taller than
+// its list, or they'd be out of sight.
+fn offer_rows(app: App, offer: Offer, width: Int, height: Size) {
+  is_ticked = app.filters.ticks.has(offer.choice)
+  counts = if is_ticked { [] } else { counts_of(app, offer) }
+  name_width = width - box_width
+  last_width = if is_ticked { name_width } else { name_width - tui.row_width(counts) - 1 }
 
+  name = app.catalog.label(offer.choice.attribute, offer.choice.value)
+  var all_rows = wrapping.rows(name, name_width)
+  if tui.display_width(all_rows[all_rows.size - 1]) > last_width { all_rows.push("") }
+  rows = wrapping.cut(all_rows, height, last_width)
+
+  (box, style) = if is_ticked { ("[x]", ticked) } else { ("[ ]", Style {}) }
+  for at, text in rows {
+    ui.row(() => {
+      line = "{(if at == 0 { box } else { "" }).pad_end(box_width)}{text}".trim_end()
+      ui.label(line, style: style, width: :fill)
+      if at == rows.size - 1 { ui.styled_text(runs: counts, wraps: false, width: :fit) }
+    })
+  }
+}
+
+fn counts_of(app: App, offer: Offer) -> List<tui.Run> {
   // Beside a ticked blue, "Red 7" alone would read as seven red products.
-  gain = if app.filters.ticks.any(tick => tick.attribute == choice.attribute) {
+  gain = if app.filters.ticks.any(tick => tick.attribute == offer.choice.attribute) {
     "(+{(offer.count - app.results.listings.size).with_commas()}) "
   } else {
     ""
   }
 
-  count = offer.count.with_commas()
-  counts = [tui.Run { text: gain, style: ui.theme().muted }, tui.Run { text: count }]
-  name = "[ ] {label}"
-  ui.with_size(height: :fit, (width, _) => {
-    room = width - gain.size - count.size - 1
-    is_one_row = room >= min(tui.display_width(name), min_name_width)
-    if not is_one_row { ui.label(name) }
-    ui.row(gap: 1, () => {
-      ui.label(if is_one_row { name } else { "" }, width: :fill)
-      ui.styled_text(runs: counts, wraps: false, width: :fit)
-    })
-  })
+  [tui.Run { text: gain, style: ui.theme().muted }, tui.Run { text: offer.count.with_commas() }]
 }
