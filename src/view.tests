@@ -217,6 +217,15 @@ test "a grid that's larger than the screen is paged" {
   expect last.contains("↑ ←") and last.contains("✓ 40.12 ×1")
 }
 
+test "long colors stand whole over their cells" {
+  var counter = Counter(look_alikes, (80, 24))
+  counter.press("{reset}\r\r")
+  expect counter.window("Cap").rows[3..5] == [
+    "         Midnight Navy / Black    Midnight Navy / White",
+    " M     ✓ 10.00 ×1                 sold out",
+  ]
+}
+
 test "a cell that's cut off doesn't pass for a smaller stock" {
   file = "product,size,color,price,stock\nSock,Extra wide and long,Red,189,125"
   expect frame_after(["\r\r"], file, (36, 14)).text().contains("✓ 189.00 ×1… ")
