@@ -1,7 +1,7 @@
 // Sizes, colors and brands with names of any length. Each has to be whole if there's room for it.
 import extra/term_ui as ui
 import extra/tui
-import ./counter { Counter, down, home, right }
+import ./counter { Counter, down, home, left, right }
 
 type Width = Int where 40 <= it <= 100
 type Height = Int where 14 <= it <= 30
@@ -101,5 +101,79 @@ test "a choice is whole if there's room, is one step, and is ticked by a click o
     }
 
     counter.press(down)
+  }
+}
+
+// Returns what a row of the screen has from one column up to another. Some characters take two.
+fn columns_of(row: Str, start: Int, end: Int) -> Text {
+  var text = "", taken = ""
+  for char in row.chars {
+    taken.push_char(char)
+    if start < tui.display_width(taken) <= end { text.push_char(char) }
+  }
+
+  text
+}
+
+// Returns the size that's beside the grid's cursor, and the color that's over it.
+fn Counter.headings(self) -> (Text, Text) {
+  lines = @frame.text().lines()
+  top = lines.find_where(line => line.contains("Price of what matches")) else panic("it's open")
+  left_edge = tui.display_width(lines[top].cut_text("Price of what matches").0)
+  rows =
+    lines[top + 2..].split_where(line => line.contains("│ ───")).first() else panic("it's ruled")
+
+  // Each size's first row has its cells, and the cursor is as wide as its column.
+  (x, y) = @highlighted_places()[0]
+  cursor = @frame.runs()[y].first_where(run => run.style.reverse) else panic("it's on that row")
+  at = y - top - 2
+  first_size = rows.find_where(row => row.contains("✓")) else panic("every cell matches")
+  height = 1 + (rows[at + 1..].find_where(row => row.contains("✓")) else rows.size - at - 1)
+  first_cell = tui.display_width(rows[at].cut_text("✓").0)
+  size = rows[at..at + height].map(row => columns_of(row, left_edge, first_cell))
+  color = rows[..first_size].map(row => columns_of(row, x, x + tui.display_width(cursor.text)))
+  (size.join(""), color.join(""))
+}
+
+fn widest(names: [Text]) -> Int { names.map(name => tui.display_width(name)).max() else 0 }
+
+test "a grid's sizes and colors are whole if there's room, beside and over their own cells" (
+  size_names: Names,
+  color_names: Names,
+  width: Width,
+  height: Height,
+) {
+  (sizes, colors) = (written(size_names), written(color_names))
+  var file = "product,size,color,price,stock\n"
+  for row, size in sizes {
+    for column, color in colors { file.add("Hat,{size},{color},{row + 1},{column + 1}\n") }
+  }
+
+  // This is what the window leaves for names. Where both kinds are long, each has half of it.
+  (columns, rows) = (width * 95 / 100 - 8, height - 9)
+  (size_columns, size_rows) = if widest(colors) <= 8 {
+    (columns - 8, rows - 1)
+  } else {
+    (columns / 2, rows / 2)
+  }
+
+  (color_columns, color_rows) = if widest(sizes) <= 4 {
+    (columns - 4, rows - 1)
+  } else {
+    (columns / 2, rows / 2)
+  }
+
+  var counter = Counter(file, (width, height))
+  counter.press("\r\r")
+  for row, size in sizes {
+    for column, color in colors {
+      expect unspaced(ui.highlighted_text(counter.frame)) == "✓{row + 1}.00×{column + 1}"
+      (beside, over) = counter.headings()
+      expect is_shown(beside, size, may_be_cut: not has_room(size, size_columns, size_rows))
+      expect is_shown(over, color, may_be_cut: not has_room(color, color_columns, color_rows))
+      counter.press(right)
+    }
+
+    counter.press("{down}{left.repeat(colors.size)}")
   }
 }
