@@ -42,6 +42,8 @@
 - A choice's name goes on to further rows, and its counts go below it if they don't fit beside its
   last. A column is made wider if a name would be taller than it, so fewer columns may be in sight.
   A name is only cut if it wouldn't fit across the whole screen, in the rows that the choices have.
+- A grid's sizes and colors go on to further rows if the window is too narrow for them. If a size
+  and a color are both too long, each gets half of the window, and is cut only if that's too little.
 - Products are listed in the file's order. Sizes go from XXXS to 5XL, and then the rest, like all
   other choices, go alphabetically with numbers by value.
 - Suggestions are ordered by how many products they bring back. Each word is a filter, and so are

@@ -6,9 +6,9 @@ import ./catalog { Variant, color_attribute, size_attribute }
 import ./grid { Grid }
 import ./listing { Listing }
 import ./wording
+import ./wrapping
 
-// Longer labels are cut short in the headings, and are given in full below the grid.
-const max_heading_width = 16
+const corner_width = 4  // The corner needs room for four arrows.
 const gap = 2
 const mark_width = 2
 
@@ -39,7 +39,12 @@ pub fn ProductView.show(edit self, app: App) -> Bool {
     if not about.is_empty() { ui.label(about) }
     ui.label("Price of what matches: {wording.price_range(@listing.prices)}", style: matching)
     ui.separator()
-    ui.canvas(height: :at_most(@grid.sizes.size + 1), (edit frame) => @draw(app, edit frame))
+    ui.with_size(height: :fit, (width, _) => {
+      layout = @layout(app, width)
+      height = tallest(layout.colors) + layout.sizes.sum(size => size.size)
+      ui.canvas(height: :at_most(height), (edit frame) => @draw(app, layout, edit frame))
+    })
+
     ui.separator()
     ui.label(@cursor_text(app))
     ui.label("✓ matches   × in stock   – not carried", style: ui.theme().muted)
@@ -70,12 +75,56 @@ fn ProductView.cursor_text(self, app: App) -> Text {
   "{name}: {variant.price}, {stock}{sku}"
 }
 
+// The grid at one width. `sizes` and `colors` have the rows of text that each heading takes.
+type Layout {
+  size_width: Int,
+  column_widths: List<Int>,
+  sizes: List<List<Text>>,
+  colors: List<List<Text>>,
+}
+
+// The widths are kept within `room`, since the frame would cut off a number without showing that it
+// had. A size goes on to further rows before it would crowd out a cell.
+fn ProductView.layout(self, app: App, room: Size) -> Layout {
+  sizes = List.filled_by(@grid.sizes.size, row => @size_label(app, row))
+  colors = List.filled_by(@grid.colors.size, column => @color_label(app, column))
+  var cell_width = 0
+  for _, variant in @grid.variants {
+    cell_width = max(cell_width, tui.display_width(cell(app, variant).0))
+  }
+
+  for_sizes = share(widest(sizes), mark_width + widest(colors), room - gap)
+  size_width = min(max(min(for_sizes, room - gap - cell_width), corner_width), room)
+  column_room = max(room - size_width - gap, mark_width)
+  column_widths = colors.map(color => {
+    min(max(cell_width, mark_width + tui.display_width(color)), column_room)
+  })
+
+  Layout {
+    size_width,
+    column_widths,
+    sizes: sizes.map(size => wrapping.rows(size, size_width)),
+    colors: colors.map(color => wrapping.rows(color, column_room - mark_width)),
+  }
+}
+
+// Returns how much of the room goes to the first of two that want it. Each can have half, and
+// whatever the other doesn't want.
+fn share(wanted: Int, other_wants: Int, room: Int) -> Int {
+  min(wanted, max(room - other_wants, room / 2))
+}
+
+fn widest(labels: [Text]) -> Int { labels.map(label => tui.display_width(label)).max() else 0 }
+
+fn tallest(headings: [List<Text>]) -> Int { headings.map(rows => rows.size).max() else 0 }
+
 // Draws the page of the grid that the cursor is on. Arrows in the corner point to the other pages.
-fn ProductView.draw(self, app: App, edit frame: Frame) {
-  (size_width, cell_width) = @widths(app, frame.columns)
-  (top, bottom) = page(@row, frame.rows - 1, @grid.sizes.size)
-  (left, right) =
-    page(@column, (frame.columns - size_width) / (gap + cell_width), @grid.colors.size)
+fn ProductView.draw(self, app: App, layout: Layout, edit frame: Frame) {
+  Layout { size_width, column_widths, sizes, colors } = layout
+  (left, right) = page(@column, column_widths.map(width => gap + width), frame.columns - size_width)
+  color_height = max(share(tallest(colors[left..right]), tallest(sizes), frame.rows), 1)
+  room_below = frame.rows - color_height
+  (top, bottom) = page(@row, sizes.map(size => size.size), room_below)
 
   more = [
     (top > 0, "↑"),
@@ -87,14 +136,17 @@ fn ProductView.draw(self, app: App, edit frame: Frame) {
     if has_more { frame.put(at, 0, arrow, heading) }
   }
 
+  y_of =
+    List.filled_by(bottom - top, at => color_height + sizes[top..top + at].sum(size => size.size))
   for row in top..bottom {
-    frame.put(0, 1 + row - top, tui.truncate(@size_label(app, row), size_width), heading)
+    put_heading(edit frame, 0, y_of[row - top], wrapping.cut(sizes[row], room_below, size_width))
   }
 
+  var x = size_width + gap
   for column in left..right {
-    x = size_width + gap + (column - left) * (gap + cell_width)
-    color = tui.truncate(@color_label(app, column), cell_width - mark_width)
-    frame.put(x + mark_width, 0, color, heading)
+    width = column_widths[column]
+    color = wrapping.cut(colors[column], color_height, width - mark_width)
+    put_heading(edit frame, x + mark_width, 0, color)
     for row in top..bottom {
       (text, style) = if @grid.at(row, column) is some(variant) {
         cell(app, variant)
@@ -103,38 +155,32 @@ fn ProductView.draw(self, app: App, edit frame: Frame) {
       }
 
       is_cursor = row == @row and column == @column
-      fitted = tui.truncate(text, cell_width).pad_end(cell_width)
-      frame.put(x, 1 + row - top, fitted, Style { ..style, reverse: is_cursor })
+      fitted = tui.truncate(text, width).pad_end(width)
+      frame.put(x, y_of[row - top], fitted, Style { ..style, reverse: is_cursor })
     }
+
+    x += width + gap
   }
 }
 
-// Returns the widths of the row headings and of a cell. They're kept within `room`, since the frame
-// would cut off a number without showing that it had.
-fn ProductView.widths(self, app: App, room: Size) -> (Int, Int) {
-  var size_width = 4, cell_width = 0  // The corner needs room for four arrows.
-  for row in 0..@grid.sizes.size {
-    size_width = max(size_width, heading_width(@size_label(app, row)))
-  }
-
-  for column in 0..@grid.colors.size {
-    cell_width = max(cell_width, mark_width + heading_width(@color_label(app, column)))
-  }
-
-  for _, variant in @grid.variants {
-    cell_width = max(cell_width, tui.display_width(cell(app, variant).0))
-  }
-
-  (min(size_width, room), min(cell_width, max(room - size_width - gap, mark_width)))
+fn put_heading(edit frame: Frame, x: Int, y: Int, rows: [Text]) {
+  for at, text in rows { frame.put(x, y + at, text, heading) }
 }
 
-fn heading_width(label: Str) -> Int { min(tui.display_width(label), max_heading_width) }
+// Returns the start and end of the page that has the cursor. A page has as many of the rows or
+// columns as fit in the room, and at least one.
+fn page(cursor: Size, extents: [Int], room: Int) -> (Size, Size) {
+  var start: Size = 0, used = 0
+  for at, extent in extents {
+    if at > start and used + extent > room {
+      if at > cursor { return (start, at) }
+      (start, used) = (at, 0)
+    }
 
-// Returns the start and end of the page that has the cursor, for pages with this much room.
-fn page(cursor: Size, room: Int, count: Size) -> (Size, Size) {
-  page_size = max(room, 1)
-  start = cursor - cursor % page_size
-  (start, min(start + page_size, count))
+    used += extent
+  }
+
+  (start, extents.size)
 }
 
 // The mark says what matches on a terminal that has no colors.

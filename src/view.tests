@@ -228,7 +228,12 @@ test "long colors stand whole over their cells" {
 
 test "a cell that's cut off doesn't pass for a smaller stock" {
   file = "product,size,color,price,stock\nSock,Extra wide and long,Red,189,125"
-  expect frame_after(["\r\r"], file, (36, 14)).text().contains("✓ 189.00 ×1… ")
+  expect frame_after(["\r\r"], file, (24, 14)).text().contains("✓ 189.00 ×1… ")
+
+  // With more room, the size goes on to another row and neither is cut.
+  var counter = Counter(file, (36, 14))
+  counter.press("\r\r")
+  expect counter.window("Sock").rows[3..5] == [" Extra wide and   ✓ 189.00 ×125", " long"]
 }
 
 test "the title above the products names every tick" {
