@@ -243,10 +243,11 @@ test "the title above the products names every tick" {
 
 const outdoor_file: [u8] = embed "../examples/outdoor.csv"
 
+fn outdoor() -> Text { outdoor_file.utf8() else panic("the example is UTF-8") }
+
 // The example shop, on a screen that's wide enough to cut nothing off.
 fn outdoor_after(groups: [Str]) -> Text {
-  file = outdoor_file.utf8() else panic("the example is UTF-8")
-  squeezed(frame_after(groups, file, (120, 30)).text())
+  squeezed(frame_after(groups, outdoor(), (120, 30)).text())
 }
 
 test "a typed size lists, prices and counts that size alone" {
@@ -265,6 +266,29 @@ test "a typed size is one filter in the suggestions and the sold-out line" {
   )
   expect text.contains("2 products Drop “s” Summit Rain Jacket 189.00, Ridge Down Jacket 219.00 │")
   expect text.contains("1 product Drop “jacket” Harbor Rain Pants 55.00 │")
+}
+
+// Returns the panel of products or suggestions.
+fn results_after(keys: Str, file: Str) -> Text {
+  var counter = Counter(file, (80, 24))
+  counter.press(keys)
+  results = counter.panels().last() else panic("there are panels")
+  results.text().trim_prefix("Product Price In stock ")
+}
+
+test "a comma parts words, unless it's between two digits" {
+  expect results_after("blue,medium", outdoor())
+    == "Summit Rain Jacket 189.00 Blue M Alder Fleece Jacket 69.00 Blue M Merino T-Shirt 45.00 Blue M"
+  expect results_after("10,brown", outdoor()) == "Scree Hiking Boots 149.00 Brown 10"
+  expect results_after("boots,9,5", outdoor())
+    .starts_with("Nothing in stock fits. Sold out: Scree Hiking Boots Loosening")
+}
+
+test "each word between commas has its own suggestion" {
+  keys = "blue,rain,jacket,medium\t100"
+  expect results_after(keys, outdoor()).contains("would bring back: 2 products Drop “blue,” ")
+  expect results_after("{keys}\r\r", outdoor())
+    == "Harbor Rain Jacket 69.00 Red M Drizzle Packable Rain Jacket 59.00 Yellow M"
 }
 
 test "a typed size isn't looked for in SKUs" {
