@@ -61,14 +61,79 @@ type Part = extra | large | eu | nine | red
 test "words that are written back read the same, whichever were dropped" (
   parts: List<(Part, Bool)>,
 ) {
-  names = SizeNames.of(["L", "XL", "EU nine", "nine", "nine/large"])
-  all = parse(parts.map(((part, _)) => part.name).join(" "), names)
+  names = SizeNames.of(["L", "XL", "EU nine", "nine", "nine/large", "nine,eu"])
+  all = parse(parts.map(((part, _)) => part.name).join(each(" ", ",")), names)
   var kept = List<Word>()
   for at, word in all {
     if parts[at].1 { kept.push(word) }
   }
 
   expect parse(query_for(kept, names), names) == kept
+}
+
+table Item    | text: Str {
+  blue        | "blue"
+  hyphenated  | "t-shirt"
+  extra       | "extra"
+  large       | "Large"
+  s           | "s"
+  m           | "m"
+  eu          | "eu"
+  number      | "42"
+  decimal     | "9,5"
+  in_brackets | "(l)"
+  chinese     | "夹克"
+  nothing     | ""
+}
+
+table Comma | text: Str {
+  plain     | ","
+  wide      | "，"
+  in_a_list | "、"
+  arabic    | "،"
+}
+
+test "a comma parts words as a comma and a space do, unless it's between two digits" (
+  items: List<(Item, Comma)>,
+) {
+  names = SizeNames.of(["S", "M", "L", "XL", "S/M", "9", "9.5", "42", "EU 42"])
+  var tight = "", spaced = ""
+  for at, (item, comma) in items {
+    is_in_number = item is :number | :decimal and items.get(at + 1) is some((:number | :decimal, _))
+    tight.add("{item.text}{comma.text}")
+    spaced.add("{item.text}{comma.text}{if is_in_number { "" } else { " " }}")
+  }
+
+  expect parse(tight, names) == parse(spaced, names)
+}
+
+// Each of these is a different size, though most differ only in their punctuation.
+table Listed | text: Str {
+  s          | "S"
+  m          | "M"
+  comma      | "S,M"
+  spaced     | "S, M"
+  slash      | "S/M"
+  three      | "S,M,L"
+  jeans      | "W32,L34"
+  decimal    | "EU 9,5"
+  bare_comma | "10,+"
+  ten        | "10"
+}
+
+test "a size keeps its own commas, and other commas still part words" (
+  others: List<Listed>,
+  size: Listed,
+  is_spaced: Bool,
+) {
+  labels = Set.of(others + [size]).keys().map(listed => Text(listed.text))
+  typed = ["shoes", "merino", size.text, "lined"].join(if is_spaced { ", " } else { "," })
+  expect parse(typed, SizeNames.of(labels)).map(word => word.meaning) == [
+    :text([" shoes"]),
+    :text([" merino"]),
+    :size(labels.find(size.text) else panic("it's one of them")),
+    :text([" lined"]),
+  ]
 }
 
 table Phrase  | text: Str {
