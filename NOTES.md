@@ -23,8 +23,11 @@
 - A typed word that doesn't name a size matches the start of any word in a variant's color, size or
   SKU, or in its product's name, description or other columns. Case, accents and punctuation don't
   matter. So "blue" also finds "Blue Ridge Jacket" in red, while a tick is exact.
-- Punctuation inside a typed word only matches between neighboring words of one cell. So `t-shirt`
-  finds "T shirt", but `tshirt` doesn't, and `blue,medium` needs a space to be two filters.
+- A comma parts words just as a comma and a space do, so `blue,medium` is two filters. It doesn't if
+  it's between two digits, as in `9,5`, or is part of one of the file's sizes, as in "S,M". The
+  Chinese, Japanese and Arabic commas count too.
+- Other punctuation inside a typed word only matches between neighboring words of one cell. So
+  `t-shirt` finds "T shirt", but `tshirt` doesn't.
 - Each Chinese, Japanese or Korean character counts as a word, and so does a numeral such as ½.
 - "Small", "medium" and "large" are spellings of S, M and L, and "extra large" and "x-large" of XL.
   Two spellings of one of the file's sizes are one filter. A blank size can't be typed.

@@ -38,6 +38,12 @@ pub fn SizeNames.find(self, typed: Str) -> Size? {
   nearest?.value
 }
 
+// Returns whether `typed` names a size, and has the punctuation that the size is written with.
+pub fn SizeNames.is_written(self, typed: Str) -> Bool {
+  alike = @by_key.get(searchable(typed)) else return false
+  alike.any(spelling => sizes.normalized(typed).contains(spelling.text))
+}
+
 // Returns whether these parts of a query make up one size, as "EU" and "42" may. Bare punctuation
 // comes between two words, unless it's the size's own, as in "S / M".
 pub fn SizeNames.has_in_parts(self, parts: [Str]) -> Bool {

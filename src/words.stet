@@ -41,19 +41,49 @@ fn abbreviation(typed: Str) -> Text? {
   sizes.abbreviations[try lettered.find(typed)]
 }
 
-// Splits at spaces, except inside a size such as "extra large" or "EU 42". The longest size wins.
+// Splits at spaces and after commas, except inside a size such as "extra large", "EU 42" or "S,M".
+// The longest size wins.
 fn split(query: Str, names: SizeNames) -> List<Text> {
-  parts = unicode.words(query)
+  spans = part_spans(query)
+  parts = spans.map(((from, to)) => query[from..to])
   var found = List<Text>(), start = 0
   while start < parts.size {
     var count = min(parts.size - start, max(names.max_parts, lettered.max_parts))
     while count > 1 and not is_one_size(parts[start..start + count], names) { count -= 1 }
-    found.push(parts[start..start + count].join(" "))
+
+    // A comma reads as if a space followed it, unless the file writes the size without one.
+    as_typed = unicode.words(query[spans[start].0..spans[start + count - 1].1]).join(" ")
+    found.push(
+      if names.is_written(as_typed) { as_typed } else { parts[start..start + count].join(" ") }
+    )
     start += count
   }
 
   found
 }
+
+// Returns where each part of the query starts and ends. A part ends at a space, or after a comma
+// that isn't between two digits.
+fn part_spans(query: Str) -> List<(Size, Size)> {
+  chars = query.char_list()
+  var spans = List<(Size, Size)>(), start: Size = 0, end: Size = 0
+  for at, char in chars {
+    end += char.utf8_size()
+    (before, after) = (chars.get(at - 1) else ' ', chars.get(at + 1) else ' ')
+    is_in_number = unicode.is_digit(before) and unicode.is_digit(after)
+    if char.is_space() {
+      start = end
+    } else if after.is_space() or (is_comma(char) and not is_in_number) {
+      spans.push((start, end))
+      start = end
+    }
+  }
+
+  spans
+}
+
+// Chinese, Japanese and Arabic keyboards have commas of their own.
+fn is_comma(char: Char) -> Bool { char is ',' | '，' | '、' | '،' }
 
 fn is_one_size(parts: [Str], names: SizeNames) -> Bool {
   names.has_in_parts(parts) or lettered.has_in_parts(parts)
