@@ -35,6 +35,10 @@ pub fn Counter.press(edit self, keys: Str) {
     @session.render((edit provider) => with ui.View = edit provider { view.show(edit @screen) })
 }
 
+pub fn Counter.paste(edit self, text: Str) { @press("\x1b[200~{text}\x1b[201~") }
+
+pub fn Counter.is_in_search_box(self) -> Bool { @session.focused_name() == "search" }
+
 pub fn Counter.click(edit self, column: Int, row: Int) {
   @press("\x1b[<0;{column + 1};{row + 1}M\x1b[<0;{column + 1};{row + 1}m")
 }

@@ -291,6 +291,15 @@ test "each word between commas has its own suggestion" {
     == "Harbor Rain Jacket 69.00 Red M Drizzle Packable Rain Jacket 59.00 Yellow M"
 }
 
+test "a paste in a list is another word in the search box" {
+  var counter = Counter(outdoor(), (80, 24))
+  counter.press("blue\r")
+  counter.paste("1002-BLU-M")
+  expect counter.is_in_search_box() and counter.window("Search").text() == "blue 1002-BLU-M"
+  expect counter.window("1 of 12 products").text()
+    == "Product Price In stock Summit Rain Jacket 189.00 Blue M"
+}
+
 test "a typed size isn't looked for in SKUs" {
   text = outdoor_after(["boots 10"])
   expect text.contains(" 2 of 12 products")
