@@ -39,6 +39,8 @@
   finds those words, or "xl", as in L/XL. Punctuation that stands alone comes between words, unless
   it's the size's own.
 - If dropping a word would leave two others reading as one size, the box has "·" between its words.
+- A paste in a list goes into the search box as a new word, and the focus goes with it. As in the
+  box, its line breaks become spaces. A paste is ignored while a product is open.
 - A price that equals the max price fits.
 - Text in the price box that isn't a price sets no limit, and the box says "Not a price".
 - A choice is hidden if no variant that has it would match. A ticked one stays, with no count.

@@ -12,7 +12,7 @@ Enter again to open the Harbor Rain Jacket's grid.
 
 | Key | What it does |
 |-|-|
-| Letters and digits | Search, from any list too |
+| Letters, digits or a paste | Search, from any list too |
 | Tab, Shift-Tab | Move among the search box, the max price, the choices and the results |
 | Arrows | Move in the choices, the results or a grid. Down leaves a box for the choices |
 | Space, or a click | Tick or untick a choice |

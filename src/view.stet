@@ -107,20 +107,30 @@ fn box_keys(columns: ChoiceColumns) {
   if ui.is_pressed(:down) { columns.focus() }
 }
 
-// A letter or a digit that's typed in a list starts another word in the search box, so none of them
-// is a shortcut.
+// A paste, or a letter or a digit that's typed in a list, starts another word in the search box. So
+// none of those keys is a shortcut.
 fn type_into_search(edit app: App, event: tui.Event) -> Bool {
   match event {
     :key(:escape | :char('/'), :plain) => ui.focus("search")
     :key(:char('$'), :plain) => ui.focus("price")
-    :key(:char(char), :plain) if char != ' ' => {
-      app.set_query("{app.query.trim_end()} {char}".trim_start())
-      ui.focus("search")
-    }
+    :key(:char(char), :plain) if char != ' ' => add_to_search(edit app, "{char}")
+    :paste(text) => add_to_search(edit app, on_one_line(text))
     else => return false
   }
 
   true
+}
+
+fn add_to_search(edit app: App, text: Str) {
+  app.set_query("{app.query.trim_end()} ".trim_start() + text)
+  ui.focus("search")
+}
+
+// As in the box itself, a paste's line breaks become spaces, and any at its end are dropped.
+fn on_one_line(pasted: Str) -> Text {
+  var lines = pasted.replace("\r\n", "\n").replace("\r", "\n").lines().map(line => Text(line))
+  while lines.last() is some("") { _ = lines.pop() }
+  lines.join(" ")
 }
 
 fn results_panel(edit screen: Screen) {
