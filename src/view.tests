@@ -1,6 +1,7 @@
 // A Session runs the view with no terminal.
 import ./counter { Counter, down, escape, left, reset, right, squeezed }
 import ./load
+import ./sheet
 
 const shop = """
   product,size,color,price,stock,sku,Brand,description
@@ -181,6 +182,15 @@ test "an empty file, or one that's sold out, says so" {
   keys = [down, " ", right, " \t\r\r"]
   expect text_after(keys, header).contains("The file has no products.")
   expect text_after(keys, "{header}Hat,M,Red,5,0").contains("Nothing in stock fits. Sold out: Hat")
+}
+
+test "lines that look empty are skipped, and a refusal still counts them" {
+  file = ",,,,\nproduct,size,color,price,stock\n   \nCap,M,Red,10.00,1\n"
+  expect results_after("", file) == "Cap 10.00 Red M"
+  expect load.from_csv(file.replace("10.00", "ten")) fails sheet.Invalid {
+    line: 4,
+    problem: :bad_price("ten"),
+  }
 }
 
 test "opening a product shows every size and color, and marks what matches" {
