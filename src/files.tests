@@ -26,6 +26,7 @@ table Prose  | cell: Str                   | loaded: Str {
   quotes     | "12\" \"long\""             | "12\" \"long\""
   two_lines  | "Warm\nand dry"             | "Warm and dry"
   paragraphs | "Warm\r\n\r\nHat,M,Red,5,1" | "Warm Hat,M,Red,5,1"
+  blank_rows | "Warm\n,,\n \n;;\n||\ndry"  | "Warm ,, ;; || dry"
 }
 
 table Price | cell: Str | loaded: Str {
@@ -37,13 +38,25 @@ table Price | cell: Str | loaded: Str {
 type Name = hat | coat | vest
 
 data Row { name: Name, price: Price, stock: u8, sku: Prose, has_details: Bool, is_quoted: Bool }
-type Entry = row(Row) | blank_line | separators
+type Entry = row(Row) | blank_line | separators | blank_cells(BlankCells)
+
+table Blank | cell: Str {
+  empty     | ""
+  spaces    | "   "
+  tab       | "\t"
+  no_break  | "\u{a0}"
+  quoted    | "\"\""
+}
+
+// A line with nothing in it may have fewer cells than the headings, or more.
+type BlankCells = List<Blank> where it.size <= 12
+type BlankLines = List<BlankCells> where it.size <= 3
 
 data Layout {
   separator: Separator,
   ending: Ending,
   has_mark: Bool,
-  has_blank_first_line: Bool,
+  above_headings: BlankLines,
   has_last_ending: Bool,
   // How many of the columns are moved from the start to the end.
   rotation: u8,
@@ -60,7 +73,7 @@ type File { layout: Layout, bytes: List<u8> = [], variants: List<Text> = [] }
 fn File.new(layout: Layout) -> File {
   var file = File { layout }
   if layout.has_mark { file.bytes.extend("\u{feff}") }
-  if layout.has_blank_first_line { file.add([:blank_line]) }
+  file.add(layout.above_headings.map(cells => Entry.blank_cells(cells)))
   _ = file.add_cells(Column.all.map(column => match column {
     :detail => file.written(layout.heading.cell)
     :unnamed => file.written("")
@@ -126,6 +139,7 @@ fn File.add(edit self, entries: [Entry]) {
       :row(row) => _ = @add_row(row)
       :blank_line => @bytes.extend(@layout.ending.text)
       :separators => _ = @add_cells(Column.all.map(_ => @written("")))
+      :blank_cells(cells) => _ = @add_cells(cells.map(blank => copy blank.cell.bytes))
     }
   }
 }
@@ -284,6 +298,36 @@ test "a quote that's never closed is refused with its own row's line" (
   file.add(after)
   invalid = refusal(file) else panic("it was loaded")
   expect invalid.line == line and invalid.problem is :not_csv(_) | :runs_on(_, _)
+}
+
+// The least that a line can have in it. A separator is something too, where it doesn't separate.
+type Least = letter | zero | dash | quoted_separator | other_separator
+
+test "a line with anything in it is refused with its line, and never skipped" (
+  layout: Layout,
+  before: List<Entry>,
+  blanks: BlankCells,
+  least: Least,
+  is_above_headings: Bool,
+  after: List<Entry>,
+) {
+  var file = if is_above_headings { File { layout } } else { File(layout) }
+  file.add(before.filter(entry => not is_above_headings or entry is not :row(_)))
+  cell = file.written(match least {
+    :letter => "x"
+    :zero => "0"
+    :dash => "-"
+    :quoted_separator => if layout.separator is :tab { "\t." } else { layout.separator.text }
+    :other_separator => if layout.separator is :comma { ";;;;" } else { ",,,," }
+  })
+
+  line = file.add_cells(blanks.map(blank => copy blank.cell.bytes) + [cell])
+  if is_above_headings {
+    file.bytes.append(File(Layout { ..layout, has_mark: false }).bytes)
+  }
+
+  file.add(after)
+  expect refusal(file)?.line == line
 }
 
 type Clash = same_variant | other_description | other_detail
