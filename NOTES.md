@@ -1,6 +1,8 @@
 # Notes
 
 ## Open questions about the spec
+- **Is `;;;;` an empty line in a file whose cells are separated by commas?** Here it isn't, since it's
+  a cell with semicolons in it, so the file is refused with that line. It could be skipped instead.
 - **Is a cell that says "(none)" the same as a blank one?** Here it isn't, so a column that has both
   shows two choices called "(none)", each with its own count. The alternative is to make them one.
 
@@ -15,6 +17,7 @@
 5. A product's grid shows each of its variants under its own size and color, with its own price and
    stock.
 6. A file is loaded whole or refused with the line that's wrong. No row is dropped or guessed at.
+   Only lines with nothing in them are skipped.
 7. When I type a size, every product listed is in stock in that very size, in a variant that fits my
    other filters. Its price range, and every count, then covers that size alone.
 8. Where the window has room for a name, I can read all of it before I tick it or sell it.
@@ -64,6 +67,8 @@
   a column other than size, color, price, stock and sku. The exit code is then 1.
 - A price has at most two decimals, after a point or a comma, and no thousands separator. A leading
   $, € or £ is ignored. Stock is a whole number, 0 or more.
+- A line with nothing but spaces, separators and empty quotes is skipped, wherever it stands,
+  unless it's inside a quoted cell.
 - A refusal counts every line of the file, blank or not, and names the one that the bad row starts
   on. If the CSV goes wrong on a later line of that row, as after a quote that's never closed, it
   gives that line too. Text that isn't UTF-8 is named by its own line.

@@ -57,47 +57,57 @@ pub fn read(file: [u8]) -> Sheet {
     fail Invalid { line: index + 1, problem: :not_utf8 }
   }
 
-  separator = separator_of(text)
-  read_rows(text, separator) catch csv.ParseError(e) { fail not_csv(text, separator, e) }
+  var reader = csv.reader(text, separator_of(text))
+  read_rows(edit reader) catch csv.ParseError(e) { fail not_csv(reader.line, e) }
 }
 
 // A quote that's never closed takes in the rows below it, and only shows at the next quote, which
-// may be in a good row. So this reads the text again, to name the line that the bad row starts on.
-fn not_csv(text: Str, separator: csv.Separator, found: csv.ParseError) -> Invalid {
-  var reader = csv.reader(text, separator)
-  {
-    while reader.next() {}
-  } catch e {
-    if e == found and reader.line < e.line {
-      return Invalid { line: reader.line, problem: :runs_on(e.line, e.kind) }
-    }
+// may be in a good row. So this names the line that the bad row starts on.
+fn not_csv(first_line: Size, found: csv.ParseError) -> Invalid {
+  if first_line < found.line {
+    return Invalid { line: first_line, problem: :runs_on(found.line, found.kind) }
   }
 
   Invalid { line: found.line, problem: :not_csv(found.kind) }
 }
 
-fn read_rows(text: Str, separator: csv.Separator) -> Sheet {
-  var reader = csv.named_reader(text, separator)
-  headings = reader.names.map(name => tidy(name))
-  reader.rename_columns(name => column_key(name))
+// Skips the lines that have nothing but spaces and separators, as a spreadsheet saves a blank row.
+// A `csv.named_reader` would take one for the headings, or refuse it for its number of cells.
+fn next_row(edit reader: csv.Reader) -> Bool {
+  while reader.next() {
+    if not reader.row.all(cell => cell.is_blank()) { return true }
+  }
+
+  false
+}
+
+fn read_rows(edit reader: csv.Reader) -> Sheet {
+  if not next_row(edit reader) {
+    fail Invalid { line: 1, problem: :missing_column("product") }
+  }
+
+  headings = reader.row.map(heading => tidy(heading))
+  names = headings.map(heading => column_key(heading))
+  named = names.filter(name => not name.is_empty())
+  if Set.of(named).size < named.size {
+    fail Invalid { line: reader.line, problem: :not_csv(:duplicate_column) }
+  }
+
   for name in required_columns {
-    if not reader.names.has(name) {
+    if not names.has(name) {
       fail Invalid { line: reader.line, problem: :missing_column(name) }
     }
   }
 
   var detail_columns = List<Size>()
-  for column, name in reader.names {
+  for column, name in names {
     is_known = required_columns.has(name) or optional_columns.has(name)
     if not is_known and not name.is_empty() { detail_columns.push(column) }
   }
 
   var rows = List<Row>()
-  while reader.next() {
-    // A spreadsheet saves a blank row as a line of separators.
-    if reader.row.all(cell => cell.is_blank()) { continue }
-
-    rows.push(read_row(reader, detail_columns) catch problem {
+  while next_row(edit reader) {
+    rows.push(read_row(reader, names, detail_columns) catch problem {
       fail Invalid { line: reader.line, problem }
     })
   }
@@ -106,43 +116,63 @@ fn read_rows(text: Str, separator: csv.Separator) -> Sheet {
 }
 
 // The headings decide, and a guess from the rows only breaks a tie. One bad row can mislead the
-// guess, and the file would then be refused for headings that are right.
+// guess, and the file would then be refused for headings that are right, or for a blank row.
 fn separator_of(text: Str) -> csv.Separator {
   guessed = csv.guess_separator(text)
   separators: List<csv.Separator> = [guessed, ',', ';', '\t', '|']
-  separators.max_by(separator => required_headings_found(text, separator)) else guessed
+  best = separators.max_by(separator => {
+    (required_headings_found(text, separator), first_line_used(text, separator))
+  })
+
+  best else guessed
 }
 
+fn first_line_used(text: Str, separator: csv.Separator) -> Size {
+  var reader = csv.reader(text, separator)
+  _ = next_row(edit reader) catch _ { false }
+  reader.line
+}
+
+// The headings are the first row that has a letter, whichever separator the lines above it have.
 fn required_headings_found(text: Str, separator: csv.Separator) -> Int {
   var reader = csv.reader(text, separator)
-  _ = reader.next() catch _ { return 0 }
-  reader.row.count(heading => required_columns.has(column_key(heading)))
+  while reader.next() catch _ { false } {
+    if reader.row.any(heading => heading.chars.any(char => unicode.is_letter(char))) {
+      return reader.row.count(heading => required_columns.has(column_key(heading)))
+    }
+  }
+
+  0
 }
 
-fn read_row(reader: csv.Reader, detail_columns: [Size]) -> Row {
-  for column, name in reader.names {
+fn read_row(reader: csv.Reader, names: [Text], detail_columns: [Size]) -> Row {
+  if reader.row.size != names.size { fail Problem.not_csv(:wrong_cell_count) }
+  for column, name in names {
     if name.is_empty() and not reader.row[column].is_blank() { fail Problem.unnamed_column }
   }
 
-  product = cell(reader, "product")
+  product = cell(reader, names, "product")
   if product.is_empty() { fail Problem.no_product_name }
-  price = cell(reader, "price")
-  stock = cell(reader, "stock")
+  price = cell(reader, names, "price")
+  stock = cell(reader, names, "stock")
   Row {
     line: reader.line,
     product,
-    size: cell(reader, "size"),
-    color: cell(reader, "color"),
+    size: cell(reader, names, "size"),
+    color: cell(reader, names, "color"),
     price: parse_price(price) else fail Problem.bad_price(price),
     stock: parse_stock(stock) else fail Problem.bad_stock(stock),
-    sku: cell(reader, "sku"),
-    description: cell(reader, "description"),
+    sku: cell(reader, names, "sku"),
+    description: cell(reader, names, "description"),
     details: detail_columns.map(column => tidy(reader.row[column])),
   }
 }
 
 // An optional column that the file lacks reads as blank.
-fn cell(reader: csv.Reader, column: Str) -> Text { tidy(reader.get(column) else "") }
+fn cell(reader: csv.Reader, names: [Text], name: Str) -> Text {
+  column = names.find(name) else return ""
+  tidy(reader.row[column])
+}
 
 fn parse_stock(text: Str) -> Size? { Size.of(try text.to_int()) }
 

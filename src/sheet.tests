@@ -43,6 +43,15 @@ test "a file without the right columns is refused" {
     == "2: this row has a cell in a column that has no heading"
 }
 
+test "a line of another file's separators is blamed, and not the headings below it" {
+  expect refusal(";;;;\n;;;;\n{header}Hat,M,Red,5,1") == "1: there's no product column"
+}
+
+test "a title is blamed, and not the blank row above it" {
+  expect refusal("||||\nWinter stock\nproduct|size|color|price|stock")
+    == "2: there's no product column"
+}
+
 test "a bad row is refused with its line" {
   good = "{header}Hat,M,Red,5,1\n"
   expect refusal(good) == "accepted"
