@@ -30,14 +30,27 @@ table Query | typed: Str | start: Str {
   too_much  | "blue red" | "blue red "
 }
 
+// The results are suggestions if nothing fits.
+type Place = first_result | second_result | sizes | colors
+
+fn Place.keys(self) -> Text {
+  match self {
+    :first_result => "\r"
+    :second_result => "\r{down}"
+    :sizes => down
+    :colors => "{down}{right}"
+  }
+}
+
 fn text_of(pieces: [Piece]) -> Text { pieces.map(piece => piece.text).join("") }
 
 test "a paste in any list does what it would in the search box, as a new word" (
   query: Query,
+  place: Place,
   pieces: Pieces,
 ) {
   var in_list = Counter(shop, (80, 24)), in_box = Counter(shop, (80, 24))
-  in_list.press("{query.typed}{each("\r", "\r{down}", "{down}", "{down}{right}")}")
+  in_list.press("{query.typed}{place.keys()}")
   expect not in_list.is_in_search_box()
   in_list.paste(text_of(pieces))
   in_box.press(query.start)
