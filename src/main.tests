@@ -84,3 +84,12 @@ test "a row that clashes with another, or isn't UTF-8, is reported in words" {
   expect main() == 1 and Stdout.out.is_empty()
   expect Log.lines == ["catalog: shop.csv, line 3: {message}"]
 }
+
+test "rows that differ only in a blank cell and a (none) repeat a variant" {
+  run_as_written()
+  file = "product,size,color,price,stock\nCap,M,,10.00,1\nCap,M,(none),12.00,2\n"
+  Fs.files["shop.csv"] = copy file.bytes
+  Stdin.after(1s, "\x11")
+  expect main() == 1
+  expect Log.lines == ["catalog: shop.csv, line 3: line 2 already has this product, size and color"]
+}

@@ -129,6 +129,18 @@ test "a long choice is shown whole, ticked or not, and a click on its second row
     == "Product Price In stock Hat 12.00 Midnight Navy / White M"
 }
 
+test "a cell that says (none) is the same choice as a blank one" {
+  file = """
+    product,size,color,price,stock,brand
+    Cap,M,Red,10.00,1,
+    Hat,M,Red,12.00,1,(None)
+    Bag,M,Red,15.00,1,Fjell
+    """
+
+  expect Counter(file, (80, 24)).window("brand").text() == "[ ] Fjell 1 [ ] (none) 2"
+  expect results_after("{down}{right}{right}{down} ", file) == "Cap 10.00 Red M Hat 12.00 Red M"
+}
+
 test "ticking again unticks" {
   expect text_after([down, " ", "\r", escape]) == text_after([])
 }
