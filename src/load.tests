@@ -55,3 +55,63 @@ test "rows of one product can't disagree about it" {
 }
 
 test "a file may have no products" { expect from_csv(header).products.is_empty() }
+
+table Cell | text: Str  | is_none: Bool {
+  blank    | ""         | false
+  lower    | "(none)"   | true
+  capital  | "(None)"   | true
+  shouted  | " (NONE) " | true
+  bare     | "None"     | false
+  named    | "Fjell"    | false
+}
+
+fn Cell.meant(self) -> Cell {
+  if @is_none { :blank } else { self }
+}
+
+type Name = cap | hat
+data Line { name: Name, size: Cell, color: Cell, brand: Cell }
+type Lines = List<Line> where it.size <= 4
+
+fn outcome(lines: [Line]) -> (Catalog?, Invalid?) {
+  rows = lines.map(line => {
+    "{line.name.name},{line.size.text},{line.color.text},1,1,{line.brand.text},,\n"
+  })
+
+  loaded = from_csv(header + rows.join("")) catch invalid { return (none, invalid) }
+  (loaded, none)
+}
+
+// The whole catalogs are compared, so that covers choices, grids and what words find.
+test "(none) loads just as a blank does, except that it disagrees with a brand" (lines: Lines) {
+  for at, line in lines {
+    disagrees = lines[..at].any(earlier => {
+      earlier.name == line.name
+        and earlier.brand != :blank
+        and line.brand != :blank
+        and earlier.brand.meant() != line.brand.meant()
+    })
+
+    if disagrees {
+      expect outcome(lines).1 == Invalid { line: at + 2, problem: :differs_in_product("brand") }
+      return
+    }
+  }
+
+  blanked = lines.map(line => {
+    Line { ..line, size: line.size.meant(), color: line.color.meant(), brand: line.brand.meant() }
+  })
+
+  expect outcome(lines) == outcome(blanked)
+}
+
+test "a brand of (none) disagrees with another, whichever comes first" {
+  (first, second) = each(("(none)", "Fjell"), ("Fjell", "(none)"))
+  file = "{header}Cap,S,Red,1,1,{first},,\nCap,M,Red,1,1,,,\nCap,L,Red,1,1,{second},,"
+  expect from_csv(file) fails Invalid { line: 4, problem: :differs_in_product("brand") }
+}
+
+test "a name, a description or a SKU that says (none) is kept" {
+  [item] = from_csv("{header}(None),M,Red,1,1,,(none),(NONE)").products else panic("there's one")
+  expect (item.name, item.description, item.variants[0].sku) == ("(None)", "(none)", "(NONE)")
+}
