@@ -3,8 +3,6 @@
 ## Open questions about the spec
 - **Is `;;;;` an empty line in a file whose cells are separated by commas?** Here it isn't, since it's
   a cell with semicolons in it, so the file is refused with that line. It could be skipped instead.
-- **Is a cell that says "(none)" the same as a blank one?** Here it isn't, so a column that has both
-  shows two choices called "(none)", each with its own count. The alternative is to make them one.
 
 ## Rules that must always hold
 1. A product is listed exactly when one single variant of it is in stock and satisfies every filter.
@@ -74,3 +72,6 @@
   gives that line too. Text that isn't UTF-8 is named by its own line.
 - Cells may be separated by commas, semicolons, tabs or bars, whichever the headings are. A heading
   may say "colour". A blank size, color or other attribute is the choice "(none)".
+- In size, color and the other columns of choices, a cell that says "(none)", in any case, is the
+  same as a blank one. So rows that differ only in that way repeat a variant, and `none` doesn't find
+  it. But a product whose rows give its brand as "(none)" and as "Fjell" disagrees, and is refused.

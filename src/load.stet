@@ -13,7 +13,12 @@ type Group { name: Text, description: Text = "", details: List<Text>, rows: List
 type Column { attribute: Attribute, positions: Map<Text, Size> }
 
 pub fn from_csv(file: [u8]) -> Catalog {
-  Sheet { detail_names, rows } = sheet.read(file)
+  var Sheet { detail_names, rows } = sheet.read(file)
+  for edit row in rows {
+    clear_if_none(edit row.size)
+    clear_if_none(edit row.color)
+  }
+
   size_column = column("Size", rows.map(row => row.size), sizes.key, sizes.sort_key)
   color_column = plain_column("Color", rows.map(row => row.color))
   groups = group_by_product(rows, detail_names)
@@ -45,7 +50,18 @@ fn group_by_product(take rows: List<Row>, detail_names: [Text]) -> List<Group> {
     group.rows.push(row)
   }
 
-  groups.values()
+  // This comes last, since "(none)" disagrees with a brand on another row, and a blank doesn't.
+  var merged = groups.values()
+  for edit group in merged {
+    for edit detail in group.details { clear_if_none(edit detail) }
+  }
+
+  merged
+}
+
+// A cell that says what a blank one is shown as is the same as a blank one.
+fn clear_if_none(edit cell: Text) {
+  if cell.equals_no_case_ascii(blank_label) { cell.clear() }
 }
 
 // What describes a product need only be on one of its rows, but two rows can't disagree. If they
