@@ -37,6 +37,9 @@ pub fn Counter.press(edit self, keys: Str) {
 
 pub fn Counter.paste(edit self, text: Str) { @press("\x1b[200~{text}\x1b[201~") }
 
+// All that's in the search box, which may be more than is in sight.
+pub fn Counter.query(self) -> Text { @screen.app.query }
+
 pub fn Counter.is_in_search_box(self) -> Bool { @session.focused_name() == "search" }
 
 pub fn Counter.click(edit self, column: Int, row: Int) {

@@ -10,7 +10,7 @@ import ./wording
 
 // The search, and where the assistant is in it. `selected` is a position in the results.
 pub type Screen {
-  app: App,
+  pub readonly app: App,
   columns: ChoiceColumns = ChoiceColumns.new(),
   selected: Size = 0,
   opened: ProductView? = none,

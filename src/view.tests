@@ -322,6 +322,17 @@ test "a paste in a list is another word in the search box" {
     == "Product Price In stock Summit Rain Jacket 189.00 Blue M"
 }
 
+test "the last suggestion of a list that has scrolled is followed" {
+  query = "harbor rain jacket blue medium fjell shell taped seams"
+  var counter = Counter(outdoor(), (80, 24))
+  counter.press("{query}\t100\r")
+  expect not counter.frame.text().contains("Drop the max price")
+  counter.press(down.repeat(9))
+  expect squeezed(ui.highlighted_text(counter.frame)) == "0 products Drop the max price"
+  counter.press("\r")
+  expect counter.window("Max price").text() == "any" and counter.window("Search").text() == query
+}
+
 test "a typed size isn't looked for in SKUs" {
   text = outdoor_after(["boots 10"])
   expect text.contains(" 2 of 12 products")
