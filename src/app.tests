@@ -122,6 +122,29 @@ test "each word by itself agrees with the model" (generated: List<Item>, terms: 
   check_steps(Shop.of(generated), terms.map(term => Step.search([term])))
 }
 
+test "words with only commas between them agree with the model" (
+  generated: List<Item>,
+  row: u8,
+  fields: List<Field>,
+  others: List<Term>,
+) {
+  shop = Shop.of(generated)
+  terms = shop.describe(row, fields) + others.first_items(1)
+  var query = ""
+  for term in terms {
+    typed = term.typed()
+    is_between_digits = query.bytes.last()?.is_digit() == true and typed.get(0)?.is_digit() == true
+    query.add(if is_between_digits { ", {typed}" } else { ",{typed}" })
+  }
+
+  var app = App.new(load.from_csv(shop.file))
+  app.set_query(query)
+  request = Request {}.searching(shop, terms)
+  expect app.filters.words.size == request.words.size
+  check_listings(app, app.results.listings, request.answer(shop))
+  check_choices(app, request, shop)
+}
+
 test "no more than five combinations are suggested, as in the model" {
   base = Item {
     name: :coat,

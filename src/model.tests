@@ -107,6 +107,7 @@ fn label_for(cell: Str) -> Text {
 pub data Shop { file: Text, items: List<Item> }
 
 // A file that has a variant twice, or two brands for a product, is refused. So the first is kept.
+// Some blank colors are written as "(None)", which is the same.
 pub fn Shop.of(generated: [Item]) -> Shop {
   var seen = Set<(Name, Fit, Hue)>()
   rows = generated.filter(row => seen.add((row.name, row.size, row.color)))
@@ -123,7 +124,8 @@ pub fn Shop.of(generated: [Item]) -> Shop {
     brand = if row.brand is :blank { "" } else { item.brand.cell }
     fabric = if row.fabric is :blank { "" } else { item.fabric.cell }
     description = if row.description is :blank { "" } else { item.description.cell }
-    file.add("{row.name.label},{brand},{row.size.label},{row.color.cell},\"{description}\",")
+    color = if row.color is :blank and row.stock == 2 { "(None)" } else { row.color.cell }
+    file.add("{row.name.label},{brand},{row.size.label},{color},\"{description}\",")
     file.add("{row.price.cell},{row.stock},{row.sku.cell},{fabric}\n")
     items.push(item)
   }
