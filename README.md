@@ -23,7 +23,12 @@ Enter again to open the Harbor Rain Jacket's grid.
 | Ctrl-Q | Quit |
 
 Two ticks in one column mean either. So once Blue is ticked, `Red (+3) 6` says that ticking Red too
-gives 6 products, which is 3 more than now.
+gives 6 products, which is 3 more than now. A long name goes on to further rows, among the choices
+and in a grid. A choice at the edge of a column that scrolls may be only partly in sight, and moving
+to it shows all of it.
+
+Spaces or commas part the words of a search, so `blue,medium` is two filters. A comma doesn't part
+a number such as `9,5`, or a size that the file writes with one.
 
 The terminal needs 14 rows or more, or there's no room for a suggestion.
 
@@ -51,6 +56,9 @@ It's a UTF-8 CSV file with a row for each variant, and it's only read.
 The first five columns are required, in any order. `sku` and `description` are optional, and can be
 searched. Any other column, such as `brand`, describes the whole product and becomes a column of
 choices. It only needs filling in on one of the product's rows, and so does `description`.
+
+A line with nothing but spaces and separators is skipped. In a column of choices, "(none)" is the
+same as a blank cell, except that it disagrees with another row's brand or the like.
 
 ## What's proved
 For any loaded catalog and any filters, the search gives these results:
@@ -81,17 +89,21 @@ The proofs start from a loaded catalog and from filters that have been read, and
 anything is drawn. They're about calls that return, so they don't rule out a crash.
 
 ## What's only tested
-- **Reading the file.** Generated files, with every separator, quoted cells and blank rows, have to be
-  loaded whole, or refused with the line of the one bad row among them. That includes a size and
-  color that's given twice, so it's only tested that no variant hides another in a grid.
+- **Reading the file.** Generated files, with every separator, quoted cells and blank lines anywhere,
+  have to be loaded whole, or refused with the line of the one bad row among them. That includes a
+  size and color that's given twice, so it's only tested that no variant hides another in a grid.
+  Files that say "(none)" are compared with the same files left blank.
 - **Reading the two boxes,** and which words name a size or find which text. Generated searches are
   compared with a slow model that has sizes, colors, brands, fabrics, descriptions and SKUs. It also
   checks that no suggestion is repeated, and how many of them drop several filters. Other generated
-  tests write and type each size in many ways, and look for words in several scripts.
+  tests write and type each size in many ways, put commas between words, and look for words in
+  several scripts.
 - **The drawing and the keys.** After generated keys and clicks, the screen is compared with that
   model: the boxes, the counts and their "(+n)", the price ranges, the "In stock" column, the "Sold
   out" line, the suggestions, and each cell and mark of a grid. A grid is also compared page by page
   on small screens. Choices and products are checked as they scroll, in shops of up to 1,200
-  products. Suggestions that scroll aren't.
+  products. So are lists of up to 40 suggestions, and that Enter follows the one under the cursor.
+  Generated names of any length have to be whole where there's room, among the choices and in a
+  grid. A paste in a list is compared with the same paste in the search box.
 - **That it doesn't crash,** with random keys on screens of up to 100 by 100, and random text as the
   file. A script also searches 120,000 variants in the built program.
