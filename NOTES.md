@@ -1,8 +1,10 @@
 # Notes
 
 ## Open questions about the spec
-- **Is `;;;;` an empty line in a file whose cells are separated by commas?** Here it isn't, since it's
-  a cell with semicolons in it, so the file is refused with that line. It could be skipped instead.
+- **What if the disk fails once the new file is already in place?** The ticket says that nothing is
+  sold if the file can't be saved, but Enter would then lower the stock a second time. So if the file
+  has the sale, it counts, and I'm warned. If the catalog can't tell, the basket stays, and I'm told
+  to check the file's stock first.
 
 ## Rules that must always hold
 1. A product is listed exactly when one single variant of it is in stock and satisfies every filter.
@@ -19,6 +21,12 @@
 7. When I type a size, every product listed is in stock in that very size, in a variant that fits my
    other filters. Its price range, and every count, then covers that size alone.
 8. Where the window has room for a name, I can read all of it before I tick it or sell it.
+9. A sale lowers the file's stock by exactly what was sold, never below zero, and changes nothing
+   else. Two counters never both sell the last one, or lose each other's sales.
+10. A sale is for exactly the items and prices that the basket showed, or it doesn't happen.
+11. The search's results are always those of the file as last read or saved, less the basket. So
+    "stock" in rules 1 to 7 means what's left on the shelf.
+12. Nothing but a sale writes the file, and a crash leaves the old file or the new one, whole.
 
 ## Other rules
 - A typed word that doesn't name a size matches the start of any word in a variant's color, size or
@@ -41,7 +49,7 @@
   it's the size's own.
 - If dropping a word would leave two others reading as one size, the box has "·" between its words.
 - A paste in a list goes into the search box as a new word, and the focus goes with it. As in the
-  box, its line breaks become spaces. A paste is ignored while a product is open.
+  box, its line breaks become spaces. A paste is ignored while a product or the basket is open.
 - A price that equals the max price fits.
 - Text in the price box that isn't a price sets no limit, and the box says "Not a price".
 - A choice is hidden if no variant that has it would match. A ticked one stays, with no count.
@@ -66,7 +74,8 @@
 - A price has at most two decimals, after a point or a comma, and no thousands separator. A leading
   $, € or £ is ignored. Stock is a whole number, 0 or more.
 - A line with nothing but spaces, separators and empty quotes is skipped, wherever it stands,
-  unless it's inside a quoted cell.
+  unless it's inside a quoted cell. Only the file's own separator counts, so `;;;;` in a file with
+  commas is refused with its line.
 - A refusal counts every line of the file, blank or not, and names the one that the bad row starts
   on. If the CSV goes wrong on a later line of that row, as after a quote that's never closed, it
   gives that line too. Text that isn't UTF-8 is named by its own line.
@@ -75,3 +84,19 @@
 - In size, color and the other columns of choices, a cell that says "(none)", in any case, is the
   same as a blank one. So rows that differ only in that way repeat a variant, and `none` doesn't find
   it. But a product whose rows give its brand as "(none)" and as "Fjell" disagrees, and is refused.
+- `+` and `-` only move a variant in a grid or in the basket. Anywhere else they're typed.
+- The line under a grid only mentions the basket if that has some of the cursor's variant.
+- Esc in the basket goes back to the product that was open, if one was. Ctrl-R closes both. The basket
+  stays open when its last entry goes, and Enter in an empty one doesn't reload.
+- Any key or click after Ctrl-Q's warning takes the warning back. Ctrl-C still quits at once.
+- A message stays until the next key, but I can move around the basket without losing it. If it's
+  too long for the window, Page Down shows the rest.
+- A name that's only spelled another way after a reload, such as "Medium" for M, is the same one, and
+  that doesn't stop a sale. Nor does a dropped tick. A tick stays while any row has its choice, in
+  stock or not, and a column of choices is known by its heading.
+- A reload reads the search box again, so a word becomes a size if the file now has that size.
+- If a reload changes the basket, the keys that were typed before it was shown are ignored. So an
+  Enter that was typed ahead can't sell at a price that I haven't seen.
+- A file that nobody has permission to write is read-only, even for an administrator.
+- A sale waits up to 10 seconds for another counter to finish saving, and then says that it's busy.
+- A stock that's been lowered loses any leading zeros, so `010` becomes `9`.
