@@ -1,7 +1,8 @@
-// The search in progress: what has been typed and ticked, and what that finds. This module knows
-// nothing about the screen.
+// The search in progress: what has been typed and ticked, what's in the basket, and what that
+// finds. This module knows nothing about the screen.
 import unicode
-import ./catalog { Catalog, Choice, Product, parse_price, size_attribute }
+import ./basket { Basket }
+import ./catalog { Catalog, Choice, Place, Product, parse_price, size_attribute }
 import ./facets { Offer, are_exact_offers }
 import ./filters { Filters }
 import ./listing { Listing, is_exact_list, list_matches, sells_size_at }
@@ -82,6 +83,10 @@ fn search(catalog: Catalog, filters: Filters) -> Results {
 
 // The large parts are Frozen because the event loop copies its state at each key.
 pub type App {
+  // The file as it was last read or saved.
+  pub readonly in_file: Frozen<Catalog>,
+  pub readonly basket: Basket = Basket.new(),
+  // What's on the shelf, which is the file less the basket. This is what's searched and shown.
   pub readonly catalog: Frozen<Catalog>,
   pub readonly query: Text = "",
   pub readonly price_text: Text = "",
@@ -92,14 +97,42 @@ pub type App {
   claim @results.value == search(@catalog.value, @filters)
   claim @results.are_exact(@catalog.value, @filters)
   claim @results.mislead_nobody(@catalog.products, @filters)
-  claim every method { identical(@catalog, old @catalog) }
+  claim every method { identical(@in_file, old @in_file) }
+  claim every method except [put_in, take_out, set_basket] {
+    identical(@catalog, old @catalog) and identical(@basket, old @basket)
+  }
 
 pub fn App.new(take catalog: Catalog) -> App {
   claim identical(result.catalog.value, catalog) and result.filters == Filters {}
 
   filters = Filters {}
   results = search(catalog, filters)
-  App { catalog: Frozen.of(catalog), filters, results: Frozen.of(results) }
+  in_file = Frozen.of(catalog)
+  App { in_file, catalog: in_file, filters, results: Frozen.of(results) }
+}
+
+fn App.set_basket(edit self, take basket: Basket) {
+  @catalog = if basket.is_empty() { @in_file } else { Frozen.of(basket.taken_from(@in_file.value)) }
+  @results = Frozen.of(search(@catalog.value, @filters))
+  @basket = basket
+}
+
+// Moves one from the shelf to the basket. Returns false if there's none left.
+pub fn App.put_in(edit self, place: Place) -> Bool {
+  if @catalog.variant(place).stock == 0 { return false }
+  var basket = copy @basket
+  basket.set_quantity(place, basket.quantity(place) + 1)
+  @set_basket(basket)
+  true
+}
+
+// Moves one from the basket to the shelf. Returns false if the basket has none.
+pub fn App.take_out(edit self, place: Place) -> Bool {
+  if @basket.quantity(place) == 0 { return false }
+  var basket = copy @basket
+  basket.set_quantity(place, basket.quantity(place) - 1)
+  @set_basket(basket)
+  true
 }
 
 fn App.set_filters(edit self, take filters: Filters) {

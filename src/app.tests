@@ -9,6 +9,8 @@ type Step =
   | describe(row: u8, List<Field>)
   | limit(Price?)
   | loosen(u8)
+  | put_in(row: u8)
+  | take_out(row: u8)
   | clear
 
 fn price_of(money: catalog.Money) -> Price {
@@ -41,8 +43,27 @@ fn type_terms(edit app: App, edit request: Request, shop: Shop, terms: [Term]) {
   app.set_query(terms.map(term => term.typed()).join(" "))
 }
 
-fn take_step(edit app: App, edit request: Request, shop: Shop, step: Step) {
+fn place_of(shop: Shop, row: Size) -> Place {
+  name = shop.items[row].name
+  product = shop.names().find(name) else panic("every row's product has a name")
+  Place { product, variant: shop.items[..row].count(item => item.name == name) }
+}
+
+// The model has no basket. Its `shop` just has that much less stock than the file has.
+fn take_step(edit app: App, edit request: Request, edit shop: Shop, in_file: Shop, step: Step) {
   match step {
+    :put_in(pick) => if shop.items.size > 0 {
+      row = pick % shop.items.size
+      is_left = shop.items[row].stock > 0
+      expect app.put_in(place_of(shop, row)) == is_left
+      if is_left { shop.items[row].stock -= 1 }
+    }
+    :take_out(pick) => if shop.items.size > 0 {
+      row = pick % shop.items.size
+      is_taken = shop.items[row].stock < in_file.items[row].stock
+      expect app.take_out(place_of(shop, row)) == is_taken
+      if is_taken { shop.items[row].stock += 1 }
+    }
     :tick(column, pick) => {
       labels = app.catalog.attributes[Int(column)].labels
       if labels.is_empty() { return }
@@ -90,10 +111,10 @@ fn check_suggestions(app: App, request: Request, shop: Shop) {
   }
 }
 
-fn check_steps(shop: Shop, steps: [Step]) {
-  var app = App.new(load.from_csv(shop.file)), request = Request {}
+fn check_steps(in_file: Shop, steps: [Step]) {
+  var app = App.new(load.from_csv(in_file.file)), request = Request {}, shop = copy in_file
   for step in steps {
-    take_step(edit app, edit request, shop, step)
+    take_step(edit app, edit request, edit shop, in_file, step)
     check_listings(app, app.results.listings, request.answer(shop))
     check_choices(app, request, shop)
     if app.results.listings.is_empty() {

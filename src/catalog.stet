@@ -31,6 +31,13 @@ pub data Variant {
 // One label of one attribute, such as the color blue, given by their positions.
 pub data Choice { attribute: Size, value: Size }
 
+// One variant of one product, given by their positions.
+pub data Place { product: Size, variant: Size }
+
+pub fn Catalog.variant(self, place: Place) -> read Variant {
+  @products[place.product].variants[place.variant]
+}
+
 pub fn Catalog.label(self, attribute: Size, value: Size) -> Str {
   @attributes[attribute].labels[value]
 }
