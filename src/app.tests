@@ -202,7 +202,8 @@ test "the grids hold exactly the file's rows" (generated: List<Item>) {
     grid = Grid.of(product)
     for row, size in grid.sizes {
       for column, color in grid.colors {
-        variant = grid.at(row, column) else continue
+        at = grid.at(row, column) else continue
+        variant = product.variants[at]
         place = "{product.name} {loaded.label(0, size)} {loaded.label(1, color)}"
         cells.push("{place} {variant.price} {variant.stock} {variant.sku}")
       }

@@ -1,8 +1,9 @@
 // A product's variants, laid out with a row for each of its sizes and a column for each color.
 import ./catalog { Product, Variant, color_attribute, size_attribute }
 
-// `sizes` and `colors` are the values that head the rows and columns, in the catalog's order.
-pub data Grid { sizes: List<Size>, colors: List<Size>, variants: Map<(Size, Size), Variant> }
+// `sizes` and `colors` are the values that head the rows and columns, in the catalog's order. A
+// cell has its variant's position in the product, and not a copy, whose stock would go out of date.
+pub data Grid { sizes: List<Size>, colors: List<Size>, cells: Map<(Size, Size), Size> }
 
 spec fn belongs_at(variant: Variant, size: Size, color: Size) -> Bool {
   variant.values.get(size_attribute) == size and variant.values.get(color_attribute) == color
@@ -24,19 +25,22 @@ pub fn Grid.of(product: Product) -> Grid {
   claim every row, size in result.sizes {
     every column, color in result.colors {
       if result.at(row, column) is some(shown) {
-        product.variants.has(shown) and belongs_at(shown, size, color)
+        shown < product.variants.size and belongs_at(product.variants[shown], size, color)
       } else {
         every variant in product.variants { not belongs_at(variant, size, color) }
       }
     }
   }
 
+  var cells = Map<(Size, Size), Size>()
+  for at, variant in product.variants {
+    cells[(variant.values[size_attribute], variant.values[color_attribute])] = at
+  }
+
   Grid {
     sizes: values_used(product, size_attribute),
     colors: values_used(product, color_attribute),
-    variants: Map.of(product.variants, variant => {
-      ((variant.values[size_attribute], variant.values[color_attribute]), variant)
-    }),
+    cells,
   }
 }
 
@@ -47,8 +51,8 @@ fn values_used(product: Product, attribute: Size) -> List<Size> {
 }
 
 // Returns none for a combination that the product doesn't come in.
-pub fn Grid.at(self, row: Size, column: Size) -> read Variant? {
-  @variants.get((@sizes[row], @colors[column]))
+pub fn Grid.at(self, row: Size, column: Size) -> Size? {
+  @cells.get((@sizes[row], @colors[column]))
 }
 
 // Returns the row and column of one of the product's variants.

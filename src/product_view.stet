@@ -2,9 +2,9 @@
 import extra/term_ui as ui
 import extra/tui { Frame, Style }
 import ./app { App }
-import ./catalog { Variant, color_attribute, size_attribute }
+import ./catalog { Place, Variant, color_attribute, size_attribute }
 import ./grid { Grid }
-import ./listing { Listing }
+import ./listing
 import ./wording
 import ./wrapping
 
@@ -16,28 +16,33 @@ const heading = Style { bold: true }
 const matching = Style { color: :green, bold: true }
 const unavailable = Style { dim: true }
 
-// `row` and `column` are the cursor's place in the grid.
-pub type ProductView { listing: Listing, grid: Frozen<Grid>, row: Size, column: Size }
+// `product` is a position in the catalog. `row` and `column` are the cursor's place in the grid.
+pub type ProductView { pub readonly product: Size, grid: Frozen<Grid>, row: Size, column: Size }
 
 // The cursor starts on a variant that matches.
-pub fn ProductView.open(app: App, listing: Listing) -> ProductView {
-  product = app.catalog.products[listing.product]
+pub fn ProductView.open(app: App, position: Size) -> ProductView {
+  product = app.catalog.products[position]
   first_match = product.variants.first_where(variant => app.filters.accepts(variant))
     else panic("a listed product has a variant that matches")
 
   grid = Grid.of(product)
   (row, column) = grid.position(first_match)
-  ProductView { listing, grid: Frozen.of(grid), row, column }
+  ProductView { product: position, grid: Frozen.of(grid), row, column }
 }
 
 // Returns false once the assistant has closed it.
 pub fn ProductView.show(edit self, app: App) -> Bool {
-  product = app.catalog.products[@listing.product]
+  product = app.catalog.products[@product]
   var is_open = true
   ui.dialog("product", product.name, width: :percent(95), () => {
     about = wording.about(app.catalog.value, product)
     if not about.is_empty() { ui.label(about) }
-    ui.label("Price of what matches: {wording.price_range(@listing.prices)}", style: matching)
+    if listing.price_range(product, app.filters) is some(prices) {
+      ui.label("Price of what matches: {wording.price_range(prices)}", style: matching)
+    } else {
+      ui.label("Nothing of this product matches any more.", style: Style { color: :yellow })
+    }
+
     ui.separator()
     ui.with_size(height: :fit, (width, _) => {
       layout = @layout(app, width)
@@ -59,6 +64,10 @@ pub fn ProductView.show(edit self, app: App) -> Bool {
   is_open
 }
 
+fn ProductView.place_at(self, row: Size, column: Size) -> Place? {
+  Place { product: @product, variant: try @grid.at(row, column) }
+}
+
 fn ProductView.size_label(self, app: App, row: Size) -> Text {
   app.catalog.label(size_attribute, @grid.sizes[row])
 }
@@ -69,7 +78,8 @@ fn ProductView.color_label(self, app: App, column: Size) -> Text {
 
 fn ProductView.cursor_text(self, app: App) -> Text {
   name = "{@color_label(app, @column)}, {@size_label(app, @row)}"
-  variant = @grid.at(@row, @column) else return "{name}: not carried"
+  place = @place_at(@row, @column) else return "{name}: not carried"
+  variant = app.catalog.variant(place)
   stock = if variant.stock == 0 { "sold out" } else { "{variant.stock} in stock" }
   sku = if variant.sku.is_empty() { "" } else { ", SKU {variant.sku}" }
   "{name}: {variant.price}, {stock}{sku}"
@@ -89,7 +99,7 @@ fn ProductView.layout(self, app: App, room: Size) -> Layout {
   sizes = List.filled_by(@grid.sizes.size, row => @size_label(app, row))
   colors = List.filled_by(@grid.colors.size, column => @color_label(app, column))
   var cell_width = 0
-  for _, variant in @grid.variants {
+  for variant in app.catalog.products[@product].variants {
     cell_width = max(cell_width, tui.display_width(cell(app, variant).0))
   }
 
@@ -148,8 +158,8 @@ fn ProductView.draw(self, app: App, layout: Layout, edit frame: Frame) {
     color = wrapping.cut(colors[column], color_height, width - mark_width)
     put_heading(edit frame, x + mark_width, 0, color)
     for row in top..bottom {
-      (text, style) = if @grid.at(row, column) is some(variant) {
-        cell(app, variant)
+      (text, style) = if @place_at(row, column) is some(place) {
+        cell(app, app.catalog.variant(place))
       } else {
         ("  –", unavailable)
       }

@@ -165,7 +165,7 @@ fn product_list(edit screen: Screen) {
   )
 
   if ui.is_pressed(:enter) {
-    screen.opened = ProductView.open(app, listings[screen.selected])
+    screen.opened = ProductView.open(app, listings[screen.selected].product)
   }
 }
 
