@@ -16,6 +16,10 @@ pub const reset = "\x12"
 // End, and then Ctrl-U.
 pub const clear_box = "\x1b[F\x15"
 
+const outdoor_file: [u8] = embed "../examples/outdoor.csv"
+
+pub fn outdoor() -> Text { outdoor_file.utf8() else panic("the example is UTF-8") }
+
 pub type Counter { screen: Screen, session: ui.Session, pub readonly frame: tui.Frame }
 
 pub fn Counter.new(file: Str, size: (Int, Int)) -> Counter {
@@ -36,6 +40,12 @@ pub fn Counter.press(edit self, keys: Str) {
 }
 
 pub fn Counter.paste(edit self, text: Str) { @press("\x1b[200~{text}\x1b[201~") }
+
+// Searches afresh, and opens the first product that's listed.
+pub fn Counter.open(edit self, query: Str) { @press("{reset}{query}\r\r") }
+
+// Returns whether this is on the screen, with each run of spaces as one.
+pub fn Counter.shows(self, text: Str) -> Bool { squeezed(@frame.text()).contains(text) }
 
 // All that's in the search box, which may be more than is in sight.
 pub fn Counter.query(self) -> Text { @screen.app.query }

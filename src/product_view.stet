@@ -2,9 +2,11 @@
 import extra/term_ui as ui
 import extra/tui { Frame, Style }
 import ./app { App }
+import ./basket_view
 import ./catalog { Place, Variant, color_attribute, size_attribute }
 import ./grid { Grid }
 import ./listing
+import ./notice { Notice }
 import ./wording
 import ./wrapping
 
@@ -31,10 +33,11 @@ pub fn ProductView.open(app: App, position: Size) -> ProductView {
 }
 
 // Returns false once the assistant has closed it.
-pub fn ProductView.show(edit self, app: App) -> Bool {
-  product = app.catalog.products[@product]
+pub fn ProductView.show(edit self, edit app: App, edit notice: Notice) -> Bool {
+  name = copy app.catalog.products[@product].name
   var is_open = true
-  ui.dialog("product", product.name, width: :percent(95), () => {
+  ui.dialog("product", name, width: :percent(95), () => {
+    product = app.catalog.products[@product]
     about = wording.about(app.catalog.value, product)
     if not about.is_empty() { ui.label(about) }
     if listing.price_range(product, app.filters) is some(prices) {
@@ -51,13 +54,15 @@ pub fn ProductView.show(edit self, app: App) -> Bool {
     })
 
     ui.separator()
-    ui.label(@cursor_text(app))
+    @cursor_line(app)
+    notice.show(max_rows: 2)
     ui.label("✓ matches   × in stock   – not carried", style: ui.theme().muted)
 
     if ui.is_pressed(:up) and @row > 0 { @row -= 1 }
     if ui.is_pressed(:down) and @row + 1 < @grid.sizes.size { @row += 1 }
     if ui.is_pressed(:left) and @column > 0 { @column -= 1 }
     if ui.is_pressed(:right) and @column + 1 < @grid.colors.size { @column += 1 }
+    basket_view.quantity_keys(edit app, @place_at(@row, @column), edit notice)
     if ui.is_pressed(:escape) or ui.is_pressed(:enter) { is_open = false }
   })
 
@@ -74,6 +79,16 @@ fn ProductView.size_label(self, app: App, row: Size) -> Text {
 
 fn ProductView.color_label(self, app: App, column: Size) -> Text {
   app.catalog.label(color_attribute, @grid.colors[column])
+}
+
+// What's in the basket is kept in sight, however long the rest of the line is.
+fn ProductView.cursor_line(self, app: App) {
+  quantity = @place_at(@row, @column).map(place => app.basket.quantity(place)) else 0
+  in_basket = if quantity == 0 { "" } else { " · {quantity} in the basket" }
+  ui.component("cursor", () => ui.with_size(height: :fixed(1), (width, _) => {
+    room = max(width - tui.display_width(in_basket), 0)
+    ui.label("{tui.truncate(@cursor_text(app), room)}{in_basket}")
+  }))
 }
 
 fn ProductView.cursor_text(self, app: App) -> Text {

@@ -2,9 +2,11 @@
 import extra/term_ui as ui
 import extra/tui { Style }
 import ./app { App }
+import ./basket_view
 import ./choice_columns { ChoiceColumns }
 import ./filters { Filters }
 import ./loosening { Suggestion }
+import ./notice { Notice }
 import ./product_view { ProductView }
 import ./wording
 
@@ -14,6 +16,7 @@ pub type Screen {
   columns: ChoiceColumns = ChoiceColumns.new(),
   selected: Size = 0,
   opened: ProductView? = none,
+  notice: Notice = Notice(),
 }
 
 pub fn Screen.new(take app: App) -> Screen { Screen { app } }
@@ -39,7 +42,15 @@ pub fn show(edit screen: Screen) {
 
   results_panel(edit screen)
 
-  if edit screen.opened is some(opened) and not opened.show(screen.app) { screen.opened = none }
+  basket_view.summary(screen.app)
+
+  if edit screen.opened is some(opened) {
+    // The product may leave the list and come back, as its last match goes in and out of the
+    // basket.
+    row = screen.app.results.listings.find_where(listing => listing.product == opened.product)
+    screen.selected = row else screen.selected
+    if not opened.show(edit screen.app, edit screen.notice) { screen.opened = none }
+  }
 
   ui.intercept_keys(event => global_key(edit screen, event))
   ui.on_event(event => type_into_search(edit screen.app, event))
@@ -50,6 +61,7 @@ pub fn show(edit screen: Screen) {
 
 // These work everywhere, even while a product is open.
 fn global_key(edit screen: Screen, event: tui.Event) -> Bool {
+  screen.notice = Notice()
   match event {
     :key(:char('q'), :ctrl) => ui.quit()
     :key(:char('r'), :ctrl) => {
@@ -173,9 +185,12 @@ fn suggestion_list(edit screen: Screen) {
   app = screen.app
   suggestions = app.results.suggestions
   ui.label(why_nothing_fits(app), style: Style { color: :yellow })
-  if not suggestions.is_empty() { ui.label("Loosening a filter would bring back:") }
-  screen.selected = ui.list("results", suggestions.size, screen.selected, row => {
-    suggestion_row(app, suggestions[row], is_best: row == 0)
+  ui.with_size((_, rows) => {
+    // On a short screen, the basket's line takes this one's row and not the only suggestion's.
+    if not suggestions.is_empty() and rows > 1 { ui.label("Loosening a filter would bring back:") }
+    screen.selected = ui.list("results", suggestions.size, screen.selected, row => {
+      suggestion_row(app, suggestions[row], is_best: row == 0)
+    })
   })
 
   if screen.selected < suggestions.size and ui.is_pressed(:enter) {

@@ -1,5 +1,5 @@
 // A Session runs the view with no terminal.
-import ./counter { Counter, down, escape, left, reset, right, squeezed }
+import ./counter { Counter, down, escape, left, outdoor, reset, right, squeezed }
 import ./load
 import ./sheet
 
@@ -103,7 +103,7 @@ test "a choice can still be read beside counts in the hundreds" {
 }
 
 test "a click on counts that have a row of their own ticks the choice above them" {
-  file = outdoor_file.utf8() else panic("the example is UTF-8")
+  file = outdoor()
   click = "\x1b[<0;55;6M\x1b[<0;55;6m"
   expect text_after([down, right, right, down, down, " ", click], file)
     .contains("6 of 12 products · Category: Jackets/Accessories")
@@ -262,10 +262,6 @@ test "the title above the products names every tick" {
   expect text_after([down, " ", down, " ", right, " "])
     .contains("3 of 3 products · Size: S/M · Color: Blue ")
 }
-
-const outdoor_file: [u8] = embed "../examples/outdoor.csv"
-
-fn outdoor() -> Text { outdoor_file.utf8() else panic("the example is UTF-8") }
 
 // The example shop, on a screen that's wide enough to cut nothing off.
 fn outdoor_after(groups: [Str]) -> Text {

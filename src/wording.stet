@@ -1,4 +1,5 @@
 // How the catalog's values are put into words.
+import ./basket { Cents }
 import ./catalog { Catalog, Product, blank_label, color_attribute, size_attribute }
 import ./filters { Filter, Filters }
 import ./listing { Listing, PriceRange }
@@ -48,6 +49,11 @@ pub fn about(catalog: Catalog, product: Product) -> Text {
 }
 
 pub fn product_count(count: Int) -> Text { count.with_noun("product", "products") }
+
+pub fn item_count(count: Int) -> Text { count.with_noun("item", "items") }
+
+// Writes a sum just as a price is written.
+pub fn cents(sum: Cents) -> Text { "{sum / 100}.{Int(sum % 100).zero_pad(2)}" }
 
 pub fn product_names(catalog: Catalog, positions: [Size]) -> Text {
   positions.first_items(max_names).map(at => catalog.products[at].name).join(", ")
