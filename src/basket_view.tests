@@ -1,5 +1,5 @@
 // Fills and empties the basket by its keys.
-import ./counter { Counter, down, escape, left, outdoor, reset, right, squeezed, up }
+import ./counter { Counter, down, escape, left, open_basket, outdoor, reset, right, squeezed, up }
 
 fn new_counter() -> Counter { Counter(outdoor(), (80, 24)) }
 
@@ -16,13 +16,18 @@ test "the last one goes off the shelf as soon as it's in the basket" {
     == window.replace("basket", "basket There's none left to put in the basket.")
 
   counter.press(escape)
-  expect counter.shows("Basket: 1 item, 69.00") and not counter.shows("none left")
+  expect counter.shows("Basket: 1 item for 69.00") and not counter.shows("none left")
   expect counter.window("0 of 12 products")
     .text()
     .starts_with(
       "Nothing in stock fits. Sold out: Harbor Rain Jacket Loosening a filter would bring back: "
         + "2 products Drop “red” "
     )
+
+  counter.press("{open_basket}-")
+  expect counter.window("Basket").text().starts_with("The basket is empty.")
+  counter.press(escape)
+  expect counter.shows("Harbor Rain Jacket 69.00 Red M") and not counter.shows("Basket")
 }
 
 test "the counts are those of what's left on the shelf" {
@@ -30,7 +35,7 @@ test "the counts are those of what's left on the shelf" {
   expect counter.window("Size").text().contains("[ ] XS 2")
   counter.press("\r{down}{down}\r+++{down}{down}+")
   counter.press(escape)
-  expect counter.shows("Basket: 4 items, 236.00") and counter.shows(" 11 of 12 products")
+  expect counter.shows("Basket: 4 items for 236.00") and counter.shows(" 11 of 12 products")
   expect counter.window("Size").text().contains("[ ] XS 1")
   counter.press("\x1b[Z{right}{down.repeat(9)}")
   expect counter.window("Color").text().contains("[ ] Yellow 1")
@@ -66,7 +71,7 @@ test "closing a product that left the list and came back goes to its row" {
 test "Ctrl-R keeps the basket, and + and - in a list are still typed" {
   var counter = new_counter()
   counter.press("beanie\r\r+{reset}\r+\r-")
-  expect counter.shows("Basket: 1 item, 19.00") and counter.query() == "+ -"
+  expect counter.shows("Basket: 1 item for 19.00") and counter.query() == "+ -"
 }
 
 test "a long name doesn't push the basket's count off the line under the grid" {
@@ -78,7 +83,78 @@ test "a long name doesn't push the basket's count off the line under the grid" {
 test "14 rows still have room for a suggestion beside the basket's line" {
   var counter = Counter(outdoor(), (80, 14))
   counter.press("red rain jacket medium\r\r+\r")
-  expect counter.shows("Basket: 1 item, 69.00") and counter.shows("2 products Drop “red”")
+  expect counter.shows("Basket: 1 item for 69.00") and counter.shows("2 products Drop “red”")
   counter.press("\r")
   expect counter.query() == "rain jacket medium"
+}
+
+// The rows above the window's rule.
+fn Counter.entries(self) -> List<Text> {
+  rows = @window("Basket").rows.map(row => squeezed(row))
+  rule = rows.find_where(row => row.contains("───")) else panic("the total is below a rule")
+  rows[1..rule].filter(row => not row.is_empty())
+}
+
+test "each variant has one entry, in the order added, and + and - work on the one selected" {
+  var counter = new_counter()
+  counter.open("puddle green 10")
+  counter.press("+")
+  counter.open("harbor red m")
+  counter.press("+")
+  counter.open("puddle green 10")
+  counter.press("+{open_basket}")
+  expect counter.entries()
+    == ["Puddle Rain Boots, Green, 10 2 39.95 79.90", "Harbor Rain Jacket, Red, M 1 69.00 69.00"]
+  expect counter.shows("Total: 3 items for 148.90")
+
+  counter.press("{down}+")
+  expect counter.shows("There's none left") and counter.shows("Total: 3 items for 148.90")
+  counter.press("-+")
+  expect counter.entries() == ["Puddle Rain Boots, Green, 10 3 39.95 119.85"]
+
+  // The product is still open underneath.
+  counter.press(escape)
+  expect counter.shows("Green, 10: 39.95, 1 in stock, SKU 1011-GRE-10 · 3 in the basket")
+}
+
+test "Ctrl-B opens the basket from anywhere, and Esc goes back there" {
+  var counter = new_counter()
+  counter.press("beanie\r\r+{reset}")
+  counter.press(each("red", "\t5", "{down}{right}{down}", "\r{down}", "zzz\r", "\r\r{down}"))
+  before = counter.frame
+  counter.press("{open_basket}x{open_basket}")
+  counter.paste("y")
+  expect counter.entries() == ["Wool Beanie, Blue, One size 1 19.00 19.00"]
+  counter.press(escape)
+  expect counter.frame.runs() == before.runs()
+}
+
+test "Ctrl-R closes the basket's window for a new search" {
+  var counter = new_counter()
+  counter.press("beanie\r\r+{open_basket}{reset}boots")
+  expect counter.query() == "boots" and counter.shows("Basket: 1 item for 19.00")
+}
+
+test "a long basket scrolls, and its total stays in sight" {
+  var file = "product,size,color,price,stock\n"
+  for size in 1..=40 { file.add("Sock,{size},Red,0.10,1\n") }
+  var counter = Counter(file, (80, 24))
+  counter.press("\r\r{"+{down}".repeat(40)}{open_basket}{down.repeat(39)}")
+  expect squeezed(ui.highlighted_text(counter.frame)) == "Sock, Red, 40 1 0.10 0.10"
+  expect counter.shows("Total: 40 items for 4.00") and counter.shows("^Q quit")
+}
+
+test "the help line has the keys for where she is, and those that work everywhere" {
+  (keys, hints) = each(
+    ("", "Tab next ↓ choices Enter results"),
+    (down, "Space tick ←→ column Tab results"),
+    ("\r", "Enter open Shift-Tab choices"),
+    ("\r\r", "+/- to basket Esc close"),
+    (open_basket, "+/- quantity Esc close"),
+  )
+
+  var counter = new_counter()
+  counter.press(keys)
+  line = squeezed(counter.frame.text().lines()[23].replace("·", ""))
+  expect line.starts_with(hints) and line.ends_with("^B basket ^R reset ^Q quit")
 }

@@ -124,9 +124,7 @@ fn offer_rows(app: App, offer: Offer, width: Int, height: Size) {
   last_width = if is_ticked { name_width } else { name_width - tui.row_width(counts) - 1 }
 
   name = app.catalog.label(offer.choice.attribute, offer.choice.value)
-  var all_rows = wrapping.rows(name, name_width)
-  if tui.display_width(all_rows[all_rows.size - 1]) > last_width { all_rows.push("") }
-  rows = wrapping.cut(all_rows, height, last_width)
+  rows = wrapping.leaving_room(name, name_width, height, last_width)
 
   (box, style) = if is_ticked { ("[x]", ticked) } else { ("[ ]", Style {}) }
   for at, text in rows {

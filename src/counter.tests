@@ -11,6 +11,7 @@ pub const right = "\x1b[C"
 pub const left = "\x1b[D"
 pub const home = "\x1b[H"
 pub const escape = "\x1b"
+pub const open_basket = "\x02"
 pub const reset = "\x12"
 
 // End, and then Ctrl-U.

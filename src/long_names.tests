@@ -1,7 +1,7 @@
 // Sizes, colors and brands with names of any length. Each has to be whole if there's room for it.
 import extra/term_ui as ui
 import extra/tui
-import ./counter { Counter, down, home, left, right }
+import ./counter { Counter, down, home, left, open_basket, right }
 
 type Width = Int where 40 <= it <= 100
 type Height = Int where 14 <= it <= 30
@@ -176,4 +176,19 @@ test "a grid's sizes and colors are whole if there's room, beside and over their
 
     counter.press("{down}{left.repeat(colors.size)}")
   }
+}
+
+test "an entry in the basket is whole if there's room, and always has its figures" (
+  names: [Name; 3],
+  width: Width,
+  height: Height,
+) {
+  [product, color, size] = written(names) else panic("there are three")
+  file = "product,size,color,price,stock\n{product},{size},{color},12.50,3\n"
+  var counter = Counter(file, (width, height))
+  counter.press("\r\r++{open_basket}")
+  row = unspaced(ui.highlighted_text(counter.frame))
+  shown = row.strip_suffix("212.5025.00") else panic("{row} lacks its figures")
+  name = "{product}, {color}, {size}"
+  expect is_shown(shown, name, may_be_cut: not has_room(name, width * 95 / 100 - 5, height - 8))
 }

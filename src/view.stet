@@ -2,7 +2,7 @@
 import extra/term_ui as ui
 import extra/tui { Style }
 import ./app { App }
-import ./basket_view
+import ./basket_view { BasketView }
 import ./choice_columns { ChoiceColumns }
 import ./filters { Filters }
 import ./loosening { Suggestion }
@@ -16,6 +16,8 @@ pub type Screen {
   columns: ChoiceColumns = ChoiceColumns.new(),
   selected: Size = 0,
   opened: ProductView? = none,
+  // If a product is open too, this is on top of it.
+  open_basket: BasketView? = none,
   notice: Notice = Notice(),
 }
 
@@ -33,40 +35,47 @@ const product_columns = [
 // This runs again after every key, so change the state only inside a handler.
 pub fn show(edit screen: Screen) {
   filters_before: Filters = screen.app.filters
-  ui.row(() => {
-    search_box(edit screen)
-    price_box(edit screen)
+  ui.with_size((width, height) => {
+    ui.row(() => {
+      search_box(edit screen)
+      price_box(edit screen)
+    })
+
+    screen.columns.show(edit screen.app)
+    results_panel(edit screen)
+    basket_view.summary(screen.app)
+    windows(edit screen, height)
+
+    ui.intercept_keys(event => global_key(edit screen, event))
+    ui.on_event(event => type_into_search(edit screen.app, event))
+    ui.label(help(screen, width), style: ui.theme().muted)
   })
 
-  screen.columns.show(edit screen.app)
+  if screen.app.filters != filters_before { screen.selected = 0 }
+}
 
-  results_panel(edit screen)
-
-  basket_view.summary(screen.app)
-
-  if edit screen.opened is some(opened) {
+// Only the window on top is drawn.
+fn windows(edit screen: Screen, height: Size) {
+  if edit screen.open_basket is some(basket) {
+    if not basket.show(edit screen.app, edit screen.notice, height) { screen.open_basket = none }
+  } else if edit screen.opened is some(opened) {
     // The product may leave the list and come back, as its last match goes in and out of the
     // basket.
     row = screen.app.results.listings.find_where(listing => listing.product == opened.product)
     screen.selected = row else screen.selected
     if not opened.show(edit screen.app, edit screen.notice) { screen.opened = none }
   }
-
-  ui.intercept_keys(event => global_key(edit screen, event))
-  ui.on_event(event => type_into_search(edit screen.app, event))
-  ui.label(help(screen), style: ui.theme().muted)
-
-  if screen.app.filters != filters_before { screen.selected = 0 }
 }
 
-// These work everywhere, even while a product is open.
+// These work everywhere, even while a window is open.
 fn global_key(edit screen: Screen, event: tui.Event) -> Bool {
   screen.notice = Notice()
   match event {
     :key(:char('q'), :ctrl) => ui.quit()
+    :key(:char('b'), :ctrl) => if screen.open_basket is none { screen.open_basket = BasketView() }
     :key(:char('r'), :ctrl) => {
       screen.app.clear()
-      screen.opened = none
+      (screen.opened, screen.open_basket) = (none, none)
       ui.focus("search")
     }
     else => return false
@@ -75,19 +84,31 @@ fn global_key(edit screen: Screen, event: tui.Event) -> Bool {
   true
 }
 
-fn help(screen: Screen) -> Text {
-  keys = if screen.opened is not none {
-    "Arrows move · Esc close"
+const global_hints: List<Text> = ["^B basket", "^R reset", "^Q quit"]
+
+// If the line is too long it's set closer, and then loses the last of the hints for this place.
+fn help(screen: Screen, width: Size) -> Text {
+  var hints = local_hints(screen), separator = " · "
+  loop {
+    line = " {hints.join(separator)}{separator}{global_hints.join(separator)}"
+    if tui.display_width(line) <= width or hints.size == 1 { return line }
+    if separator == " · " { separator = "  " } else { _ = hints.pop() }
+  }
+}
+
+fn local_hints(screen: Screen) -> List<Text> {
+  if screen.open_basket is not none {
+    ["+/- quantity", "Esc close", "Arrows move"]
+  } else if screen.opened is not none {
+    ["+/- to basket", "Esc close", "Arrows move"]
   } else if ui.has_focus("search") or ui.has_focus("price") {
-    "Tab next · ↓ choices · Enter results"
+    ["Tab next", "↓ choices", "Enter results"]
   } else if ui.has_focus("results") {
     action = if screen.app.results.listings.is_empty() { "loosen" } else { "open" }
-    "Enter {action} · Shift-Tab choices · Esc search"
+    ["Enter {action}", "Shift-Tab choices", "Esc search"]
   } else {
-    "Space tick · ←→ column · Tab results · Esc search"
+    ["Space tick", "←→ column", "Tab results", "Esc search"]
   }
-
-  " {keys} · ^R reset · ^Q quit"
 }
 
 fn search_box(edit screen: Screen) {

@@ -1,5 +1,5 @@
 // A Session runs the view with no terminal.
-import ./counter { Counter, down, escape, left, outdoor, reset, right, squeezed }
+import ./counter { Counter, down, escape, left, open_basket, outdoor, reset, right, squeezed }
 import ./load
 import ./sheet
 
@@ -418,7 +418,8 @@ test "no keys or clicks cause a panic, on a screen of any size" (
   for choice in choices.first_items(40) {
     events = session.active_events()
     if choice % 8 == 7 {
-      session.send_keys(["r", "9", "$", reset, escape][choice % 5])
+      keys: List<Text> = ["r", "9", "$", reset, escape, open_basket, "\r\r+"]
+      session.send_keys(keys[choice % keys.size])
     } else {
       session.send_event(events[choice % events.size])
     }

@@ -1,6 +1,6 @@
 // How the catalog's values are put into words.
-import ./basket { Cents }
-import ./catalog { Catalog, Product, blank_label, color_attribute, size_attribute }
+import ./basket { Basket, Cents }
+import ./catalog { Catalog, Place, Product, blank_label, color_attribute, size_attribute }
 import ./filters { Filter, Filters }
 import ./listing { Listing, PriceRange }
 import ./loosening { Change }
@@ -50,10 +50,20 @@ pub fn about(catalog: Catalog, product: Product) -> Text {
 
 pub fn product_count(count: Int) -> Text { count.with_noun("product", "products") }
 
-pub fn item_count(count: Int) -> Text { count.with_noun("item", "items") }
-
 // Writes a sum just as a price is written.
 pub fn cents(sum: Cents) -> Text { "{sum / 100}.{Int(sum % 100).zero_pad(2)}" }
+
+// As in "3 items for 148.90".
+pub fn contents(catalog: Catalog, basket: Basket) -> Text {
+  "{basket.item_count().with_noun("item", "items")} for {cents(basket.total(catalog))}"
+}
+
+pub fn variant_name(catalog: Catalog, place: Place) -> Text {
+  values = catalog.variant(place).values
+  color = catalog.label(color_attribute, values[color_attribute])
+  size = catalog.label(size_attribute, values[size_attribute])
+  "{catalog.products[place.product].name}, {color}, {size}"
+}
 
 pub fn product_names(catalog: Catalog, positions: [Size]) -> Text {
   positions.first_items(max_names).map(at => catalog.products[at].name).join(", ")

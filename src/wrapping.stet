@@ -15,3 +15,11 @@ pub fn cut(all_rows: List<Text>, height: Int, last_width: Int) -> List<Text> {
   if all_rows.size <= last + 1 { return all_rows }
   all_rows[..last] + [tui.truncate(all_rows[last..].join(""), max(last_width, 1))]
 }
+
+// Wraps and cuts a name so that its last row is at most `last_width` wide, to leave room for
+// figures beside it. That row is empty if the name's own last row is too wide.
+pub fn leaving_room(name: Str, width: Int, height: Int, last_width: Int) -> List<Text> {
+  var all_rows = rows(name, width)
+  if tui.display_width(all_rows[all_rows.size - 1]) > last_width { all_rows.push("") }
+  cut(all_rows, height, last_width)
+}
