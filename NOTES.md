@@ -88,7 +88,8 @@
 - The line under a grid only mentions the basket if that has some of the cursor's variant.
 - Esc in the basket goes back to the product that was open, if one was. Ctrl-R closes both. The basket
   stays open when its last entry goes, and Enter in an empty one doesn't reload.
-- Any key or click after Ctrl-Q's warning takes the warning back. Ctrl-C still quits at once.
+- Any other key, or a click that ticks a choice, takes Ctrl-Q's warning back. Ctrl-C still quits at
+  once.
 - A message stays until the next key, but I can move around the basket without losing it. If it's
   too long for the window, Page Down shows the rest.
 - A name that's only spelled another way after a reload, such as "Medium" for M, is the same one, and

@@ -1,5 +1,7 @@
 // Fills and empties the basket by its keys.
-import ./counter { Counter, down, escape, left, open_basket, outdoor, reset, right, squeezed, up }
+import ./counter {
+  Counter, down, escape, left, open_basket, outdoor, quit, reset, right, squeezed, up,
+}
 
 fn new_counter() -> Counter { Counter(outdoor(), (80, 24)) }
 
@@ -157,4 +159,36 @@ test "the help line has the keys for where she is, and those that work everywher
   counter.press(keys)
   line = squeezed(counter.frame.text().lines()[23].replace("·", ""))
   expect line.starts_with(hints) and line.ends_with("^B basket ^R reset ^Q quit")
+}
+
+test "Ctrl-Q warns of a basket wherever she is, and quits if it's pressed again" {
+  var counter = new_counter()
+  counter.press("beanie\r\r+{each("", "\r", reset, open_basket)}{quit}")
+  expect not counter.has_quit() and counter.shows("The basket isn't empty. Press Ctrl-Q again")
+  counter.press(quit)
+  expect counter.has_quit()
+}
+
+test "a key or a paste takes the warning back" {
+  var counter = new_counter()
+  counter.press("beanie\r\r+{each("", reset, open_basket)}{quit}")
+  counter.press(each(down, "x", escape, "\x1b[200~x\x1b[201~"))
+  expect not counter.shows("Ctrl-Q again")
+  counter.press(quit)
+  expect not counter.has_quit() and counter.shows("Ctrl-Q again")
+}
+
+test "a click that ticks a choice takes the warning back too" {
+  var counter = new_counter()
+  counter.press("beanie\r\r+{reset}{quit}")
+  counter.click(5, 4)
+  expect counter.shows("[x] XS") and not counter.shows("Ctrl-Q again")
+  counter.press(quit)
+  expect not counter.has_quit()
+}
+
+test "Ctrl-Q quits at once when the basket has been emptied" {
+  var counter = new_counter()
+  counter.press("beanie\r\r+-{quit}")
+  expect counter.has_quit()
 }

@@ -5,6 +5,7 @@ import ./app { App }
 import ./facets { Offer }
 import ./wrapping
 
+pub const height_percent = 40
 const min_column_width = 20
 
 // What a column's border and scrollbar, and the box before each name, take up.
@@ -36,7 +37,7 @@ fn list_name(attribute: Size) -> Text { "attribute {attribute}" }
 // Shows as many columns as fit, always including the current one.
 pub fn ChoiceColumns.show(edit self, edit app: App) {
   count = app.catalog.attributes.size
-  ui.with_size(height: :percent(40), (width, height) => {
+  ui.with_size(height: :percent(height_percent), (width, height) => {
     if @measured_for != (width, height) {
       @widths = app.catalog.attributes.map(each => width_needed(each.labels, width, height))
       @measured_for = (width, height)

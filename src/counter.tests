@@ -12,6 +12,7 @@ pub const left = "\x1b[D"
 pub const home = "\x1b[H"
 pub const escape = "\x1b"
 pub const open_basket = "\x02"
+pub const quit = "\x11"
 pub const reset = "\x12"
 
 // End, and then Ctrl-U.
@@ -50,6 +51,8 @@ pub fn Counter.shows(self, text: Str) -> Bool { squeezed(@frame.text()).contains
 
 // All that's in the search box, which may be more than is in sight.
 pub fn Counter.query(self) -> Text { @screen.app.query }
+
+pub fn Counter.has_quit(self) -> Bool { @session.has_quit() }
 
 pub fn Counter.is_in_search_box(self) -> Bool { @session.focused_name() == "search" }
 

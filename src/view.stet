@@ -19,9 +19,14 @@ pub type Screen {
   // If a product is open too, this is on top of it.
   open_basket: BasketView? = none,
   notice: Notice = Notice(),
+  // The last key was a Ctrl-Q that only warned her.
+  is_warned: Bool = false,
 }
 
 pub fn Screen.new(take app: App) -> Screen { Screen { app } }
+
+// The rows of the two boxes, the basket's line and the help line.
+const other_rows = 5
 
 const warning = Style { color: :red, bold: true }
 const best = Style { color: :green, bold: true }
@@ -43,19 +48,22 @@ pub fn show(edit screen: Screen) {
 
     screen.columns.show(edit screen.app)
     results_panel(edit screen)
+    on_top(edit screen, height)
     basket_view.summary(screen.app)
-    windows(edit screen, height)
 
     ui.intercept_keys(event => global_key(edit screen, event))
     ui.on_event(event => type_into_search(edit screen.app, event))
     ui.label(help(screen, width), style: ui.theme().muted)
   })
 
-  if screen.app.filters != filters_before { screen.selected = 0 }
+  // A click can tick a choice, and doesn't pass through `global_key`.
+  if screen.app.filters != filters_before {
+    (screen.selected, screen.notice, screen.is_warned) = (0, Notice(), false)
+  }
 }
 
-// Only the window on top is drawn.
-fn windows(edit screen: Screen, height: Size) {
+// Draws the window that's on top, which has the notice. If none is open, that's below the results.
+fn on_top(edit screen: Screen, height: Size) {
   if edit screen.open_basket is some(basket) {
     if not basket.show(edit screen.app, edit screen.notice, height) { screen.open_basket = none }
   } else if edit screen.opened is some(opened) {
@@ -64,14 +72,23 @@ fn windows(edit screen: Screen, height: Size) {
     row = screen.app.results.listings.find_where(listing => listing.product == opened.product)
     screen.selected = row else screen.selected
     if not opened.show(edit screen.app, edit screen.notice) { screen.opened = none }
+  } else {
+    screen.notice.show(max_rows: height - height * choice_columns.height_percent / 100 - other_rows)
   }
 }
 
 // These work everywhere, even while a window is open.
 fn global_key(edit screen: Screen, event: tui.Event) -> Bool {
+  was_warned = replace(edit screen.is_warned, false)
   screen.notice = Notice()
   match event {
-    :key(:char('q'), :ctrl) => ui.quit()
+    :key(:char('q'), :ctrl) => if was_warned or screen.app.basket.is_empty() {
+      ui.quit()
+    } else {
+      screen.is_warned = true
+      screen.notice =
+        Notice(["The basket isn't empty. Press Ctrl-Q again to quit without selling."])
+    }
     :key(:char('b'), :ctrl) => if screen.open_basket is none { screen.open_basket = BasketView() }
     :key(:char('r'), :ctrl) => {
       screen.app.clear()
