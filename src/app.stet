@@ -1,12 +1,13 @@
 // The search in progress: what has been typed and ticked, what's in the basket, and what that
 // finds. This module knows nothing about the screen.
 import unicode
-import ./basket { Basket }
+import ./basket { Basket, Change }
 import ./catalog { Catalog, Choice, Place, Product, parse_price, size_attribute }
 import ./facets { Offer, are_exact_offers }
 import ./filters { Filters }
 import ./listing { Listing, is_exact_list, list_matches, sells_size_at }
 import ./loosening { Suggestion, are_exact_suggestions, are_the_sold_out }
+import ./renumbering { Renumbering }
 import ./words
 
 pub data Results {
@@ -97,8 +98,8 @@ pub type App {
   claim @results.value == search(@catalog.value, @filters)
   claim @results.are_exact(@catalog.value, @filters)
   claim @results.mislead_nobody(@catalog.products, @filters)
-  claim every method { identical(@in_file, old @in_file) }
-  claim every method except [put_in, take_out, set_basket] {
+  claim every method except [reload] { identical(@in_file, old @in_file) }
+  claim every method except [put_in, take_out, set_basket, reload] {
     identical(@catalog, old @catalog) and identical(@basket, old @basket)
   }
 
@@ -111,8 +112,12 @@ pub fn App.new(take catalog: Catalog) -> App {
   App { in_file, catalog: in_file, filters, results: Frozen.of(results) }
 }
 
+fn shelf(in_file: Frozen<Catalog>, basket: Basket) -> Frozen<Catalog> {
+  if basket.is_empty() { copy in_file } else { Frozen.of(basket.taken_from(in_file.value)) }
+}
+
 fn App.set_basket(edit self, take basket: Basket) {
-  @catalog = if basket.is_empty() { @in_file } else { Frozen.of(basket.taken_from(@in_file.value)) }
+  @catalog = shelf(@in_file, basket)
   @results = Frozen.of(search(@catalog.value, @filters))
   @basket = basket
 }
@@ -133,6 +138,28 @@ pub fn App.take_out(edit self, place: Place) -> Bool {
   basket.set_quantity(place, basket.quantity(place) - 1)
   @set_basket(basket)
   true
+}
+
+// What a reload did. The ticks and the changes have their positions in the catalog from before it.
+pub data Reload { renumbering: Renumbering, dropped_ticks: List<Choice>, changes: List<Change> }
+
+// Takes the file as it is now, and keeps the boxes, the ticks and the basket as far as it can.
+pub fn App.reload(edit self, take fresh: Catalog) -> Reload {
+  renumbering = Renumbering.between(@in_file.value, fresh)
+  (basket, changes) = @basket.carried_over(@in_file.value, fresh, renumbering)
+  dropped_ticks = @filters.ticks.filter(tick => renumbering.choice(tick) is none)
+  @filters = Filters {
+    // The file's sizes decide which words name one.
+    words: words.parse(@query, fresh.size_names),
+    ticks: @filters.ticks.filter_map(tick => renumbering.choice(tick)),
+    max_price: @filters.max_price,
+  }
+
+  @in_file = Frozen.of(fresh)
+  @catalog = shelf(@in_file, basket)
+  @results = Frozen.of(search(@catalog.value, @filters))
+  @basket = basket
+  Reload { renumbering, dropped_ticks, changes }
 }
 
 fn App.set_filters(edit self, take filters: Filters) {

@@ -1,7 +1,9 @@
 // Runs whole searches, from the file's text on, beside the slow model.
 import ./grid { Grid }
 import ./load
-import ./model { Column, Field, Fit, Found, Item, Price, Request, Shop, Spelling, Term, Tick }
+import ./model {
+  Column, Field, Fit, Found, Item, Price, Request, Shop, Spelling, Stock, Term, Tick,
+}
 
 type Step =
   | tick(Column, u8)
@@ -111,22 +113,73 @@ fn check_suggestions(app: App, request: Request, shop: Shop) {
   }
 }
 
+fn check_search(app: App, request: Request, shop: Shop) {
+  check_listings(app, app.results.listings, request.answer(shop))
+  check_choices(app, request, shop)
+  if app.results.listings.is_empty() {
+    check_suggestions(app, request, shop)
+    expect app.results.sold_out.map(at => app.catalog.products[at].name)
+      == request.sold_out(shop).map(name => Text(name.label))
+  }
+
+  // The boxes always say what the filters are.
+  expect words.parse(app.query, app.catalog.size_names) == app.filters.words
+  expect parse_price(app.price_text) == app.filters.max_price
+}
+
 fn check_steps(in_file: Shop, steps: [Step]) {
   var app = App.new(load.from_csv(in_file.file)), request = Request {}, shop = copy in_file
   for step in steps {
     take_step(edit app, edit request, edit shop, in_file, step)
-    check_listings(app, app.results.listings, request.answer(shop))
-    check_choices(app, request, shop)
-    if app.results.listings.is_empty() {
-      check_suggestions(app, request, shop)
-      expect app.results.sold_out.map(at => app.catalog.products[at].name)
-        == request.sold_out(shop).map(name => Text(name.label))
+    check_search(app, request, shop)
+  }
+}
+
+type Edit = keep | set(Price, Stock) | remove
+
+// Most of the second file's rows are the first's, with another price or stock, or in another order.
+test "after a reload, the search and the basket agree with the model" (
+  generated: List<Item>,
+  steps: List<Step>,
+  added: List<Item>,
+  edits: List<Edit>,
+  is_reversed: Bool,
+) {
+  before = Shop.of(generated)
+  var app = App.new(load.from_csv(before.file)), request = Request {}, shelf = copy before
+  for step in steps { take_step(edit app, edit request, edit shelf, before, step) }
+
+  var kept = List<Item>()
+  for at, item in before.items {
+    match edits.get(at) else :keep {
+      :keep => kept.push(item)
+      :set(price, stock) => kept.push(Item { ..item, price, stock })
+      :remove => {}
+    }
+  }
+
+  after = Shop.of(added.first_items(2) + if is_reversed { kept.reversed() } else { kept })
+  reload = app.reload(load.from_csv(after.file))
+
+  var left = copy after, change_count = 0
+  for at, item in before.items {
+    quantity = item.stock - shelf.items[at].stock
+    if quantity == 0 { continue }
+    row = after.items.find_where(other => other.is_same_variant(item) and other.stock > 0) else {
+      change_count += 1
+      continue
     }
 
-    // The boxes always say what the filters are.
-    expect words.parse(app.query, app.catalog.size_names) == app.filters.words
-    expect parse_price(app.price_text) == app.filters.max_price
+    now = after.items[row]
+    left.items[row].stock -= min(quantity, now.stock)
+    expect app.basket.quantity(place_of(after, row)) == min(quantity, now.stock)
+    change_count += Int(now.price != item.price) + Int(now.stock < quantity)
   }
+
+  reloaded = request.reloaded(after)
+  expect reload.changes.size == change_count
+  expect reload.dropped_ticks.size == request.ticks.size - reloaded.ticks.size
+  check_search(app, reloaded, left)
 }
 
 test "every search agrees with the model" (generated: List<Item>, steps: List<Step>) {

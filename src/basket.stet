@@ -1,5 +1,6 @@
 // What the customer is about to buy, and what that leaves on the shelf.
-import ./catalog { Catalog, Money, Place }
+import ./catalog { Catalog, Money, Place, Variant }
+import ./renumbering { Renumbering }
 
 // Each variant has one entry, and the entries are in the order that they were added.
 pub type Basket { pub readonly entries: Map<Place, Size> = Map() }
@@ -40,4 +41,42 @@ pub fn Basket.taken_from(self, in_file: Catalog) -> Catalog {
   }
 
   shelf
+}
+
+// What a reload did to an entry. `place` is where its variant was before.
+pub data Change { place: Place, kind: ChangeKind }
+
+pub type ChangeKind = gone | sold_out | cut(was: Size, now: Size) | repriced(was: Money, now: Money)
+
+// Returns the basket for the file as it is now, and each way in which that differs from this one.
+pub fn Basket.carried_over(
+  self,
+  before: Catalog,
+  after: Catalog,
+  renumbering: Renumbering,
+) -> (Basket, List<Change>) {
+  var carried = Basket {}, changes = List<Change>()
+  for place, quantity in @entries {
+    new_place = renumbering.place(place, before, after) else {
+      changes.push(Change { place, kind: :gone })
+      continue
+    }
+
+    Variant { price, stock, .. } = after.variant(new_place)
+    if stock == 0 {
+      changes.push(Change { place, kind: :sold_out })
+      continue
+    }
+
+    old_price = before.variant(place).price
+    if price != old_price {
+      changes.push(Change { place, kind: :repriced(old_price, price) })
+    }
+
+    if stock < quantity { changes.push(Change { place, kind: :cut(quantity, stock) }) }
+    if carried.entries.has(new_place) { panic("no two variants have the same names") }
+    carried.entries[new_place] = min(quantity, stock)
+  }
+
+  (carried, changes)
 }

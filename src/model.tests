@@ -99,6 +99,10 @@ pub fn Item.label(self, column: Column) -> Text {
   }
 }
 
+pub fn Item.is_same_variant(self, other: Item) -> Bool {
+  @name == other.name and @size == other.size and @color == other.color
+}
+
 fn label_for(cell: Str) -> Text {
   if cell.is_empty() { "(none)" } else { cell }
 }
@@ -223,9 +227,16 @@ fn Wish.is_met_by(self, item: Item) -> Bool {
 
 fn begins_word(start: Str, text: Str) -> Bool { " {plain(text)}".contains(" {start}") }
 
-pub data Word { typed: Text, wish: Wish }
+pub data Word { term: Term, typed: Text, wish: Wish }
 pub data Tick { column: Column, label: Text }
-pub data Request { words: List<Word> = [], ticks: List<Tick> = [], limit: Price? = none }
+
+// `terms` is all that's in the search box, including the repeats that aren't among the `words`.
+pub data Request {
+  terms: List<Term> = [],
+  words: List<Word> = [],
+  ticks: List<Tick> = [],
+  limit: Price? = none,
+}
 
 // A product that's listed, with the variants that match.
 pub data Found { name: Name, items: List<Item> }
@@ -288,8 +299,18 @@ pub fn Request.toggled(self, tick: Tick) -> Request {
 // Two words that ask for the same thing are one filter.
 pub fn Request.searching(self, shop: Shop, terms: [Term]) -> Request {
   var seen = Set<Wish>()
-  words = terms.map(term => Word { typed: term.typed(), wish: term.wish(shop) })
-  Request { ..self, words: words.filter(word => not word.typed.is_empty() and seen.add(word.wish)) }
+  words = terms.map(term => Word { term, typed: term.typed(), wish: term.wish(shop) })
+  Request {
+    ..self,
+    terms,
+    words: words.filter(word => not word.typed.is_empty() and seen.add(word.wish)),
+  }
+}
+
+// The words are read again, and a tick stays if any row still has its choice.
+pub fn Request.reloaded(self, shop: Shop) -> Request {
+  ticks = @ticks.filter(tick => shop.items.any(item => item.label(tick.column) == tick.label))
+  Request { ..@searching(shop, @terms), ticks }
 }
 
 pub type Filter = word(typed: Text) | ticks(Column) | limit
@@ -305,10 +326,14 @@ pub fn Request.filters(self) -> List<Filter> {
 pub fn Request.changed(self, change: Change) -> Request {
   match change {
     :raise_limit(limit) => Request { ..self, limit }
-    :drop(dropped) => Request {
-      words: @words.filter(word => not dropped.has(:word(word.typed))),
-      ticks: @ticks.filter(tick => not dropped.has(:ticks(tick.column))),
-      limit: if dropped.has(:limit) { none } else { @limit },
+    :drop(dropped) => {
+      words = @words.filter(word => not dropped.has(:word(word.typed)))
+      Request {
+        terms: if words == @words { @terms } else { words.map(word => word.term) },
+        words,
+        ticks: @ticks.filter(tick => not dropped.has(:ticks(tick.column))),
+        limit: if dropped.has(:limit) { none } else { @limit },
+      }
     }
   }
 }
