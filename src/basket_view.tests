@@ -158,7 +158,7 @@ test "the help line has the keys for where she is, and those that work everywher
   var counter = new_counter()
   counter.press(keys)
   line = squeezed(counter.frame.text().lines()[23].replace("·", ""))
-  expect line.starts_with(hints) and line.ends_with("^B basket ^R reset ^Q quit")
+  expect line.starts_with(hints) and line.ends_with("^B basket F5 reload ^R reset ^Q quit")
 }
 
 test "Ctrl-Q warns of a basket wherever she is, and quits if it's pressed again" {

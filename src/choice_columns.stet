@@ -2,7 +2,9 @@
 import extra/term_ui as ui
 import extra/tui { Style }
 import ./app { App }
+import ./catalog { Catalog, Choice }
 import ./facets { Offer }
+import ./renumbering { Renumbering }
 import ./wrapping
 
 pub const height_percent = 40
@@ -31,6 +33,15 @@ pub type ChoiceColumns {
 pub fn ChoiceColumns.new() -> ChoiceColumns { ChoiceColumns {} }
 
 pub fn ChoiceColumns.focus(self) { ui.focus(list_name(@current)) }
+
+// Keeps each cursor on its choice after a reload, which may have added or removed whole columns.
+pub fn ChoiceColumns.follow(edit self, before: Catalog, after: Catalog, renumbering: Renumbering) {
+  if before.attributes == after.attributes { return }
+  moved = @cursors.filter_map((attribute, value) => renumbering.choice(Choice { attribute, value }))
+  @cursors = Map.of(moved, choice => (choice.attribute, choice.value))
+  @current = min(@current, after.attributes.size - 1)
+  @measured_for = none
+}
 
 fn list_name(attribute: Size) -> Text { "attribute {attribute}" }
 

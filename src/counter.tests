@@ -1,4 +1,5 @@
 // The whole program as the assistant has it, for tests that only press keys and read the screen.
+import io
 import extra/term_ui as ui
 import extra/tui
 import ./app { App }
@@ -13,6 +14,7 @@ pub const home = "\x1b[H"
 pub const escape = "\x1b"
 pub const open_basket = "\x02"
 pub const quit = "\x11"
+pub const reload = "\x1b[15~"
 pub const reset = "\x12"
 
 // End, and then Ctrl-U.
@@ -26,7 +28,7 @@ pub type Counter { screen: Screen, session: ui.Session, pub readonly frame: tui.
 
 pub fn Counter.new(file: Str, size: (Int, Int)) -> Counter {
   var counter = Counter {
-    screen: Screen.new(App.new(load.from_csv(file))),
+    screen: Screen.new(App.new(load.from_csv(file)), "shop.csv"),
     session: ui.Session.new(size),
     frame: tui.Frame.new(size),
   }
@@ -35,10 +37,14 @@ pub fn Counter.new(file: Str, size: (Int, Int)) -> Counter {
   counter
 }
 
+// Starts on the file that's on the test's disk.
+pub fn Counter.start() -> Counter { Counter(io.read_text("shop.csv"), (80, 24)) }
+
 pub fn Counter.press(edit self, keys: Str) {
   @session.send_keys(keys)
   @frame =
     @session.render((edit provider) => with ui.View = edit provider { view.show(edit @screen) })
+  _ = @session.take_hand_over()
 }
 
 pub fn Counter.paste(edit self, text: Str) { @press("\x1b[200~{text}\x1b[201~") }

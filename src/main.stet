@@ -23,9 +23,12 @@ const time_to_stop = 5s
 // Takes over the terminal, runs the view until it ends, and then puts the terminal back.
 fn run_on_screen(edit state: Screen) -> ui.Ending {
   (ending, received) = terminal.full_screen(time_to_stop, screen => with ScreenIo = screen.io() {
-    ui.run(edit state, (edit draft, edit provider) => with ui.View = edit provider {
-      view.show(edit draft)
-    })
+    ui.run_with_hand_over(
+      edit state,
+      (edit draft, edit provider) => with ui.View = edit provider { view.show(edit draft) },
+      // The view only hands over to be rid of the keys that were typed ahead.
+      on_hand_over: (edit _) => {},
+    )
   })
 
   // If a signal stopped the program, it exits by that signal once main has returned.
@@ -44,7 +47,7 @@ fn main() -> u8 {
     }
   }
 
-  var state = Screen.new(App.new(loaded))
+  var state = Screen.new(App.new(loaded), options.file.path())
   ending = run_on_screen(edit state) catch e {
     return io.report(1, "catalog: can't use the terminal: {e}")
   }

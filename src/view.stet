@@ -1,8 +1,11 @@
 // What the screen shows, and what each key does.
+part errands
+
 import extra/term_ui as ui
 import extra/tui { Style }
-import ./app { App }
+import ./app { App, Reload }
 import ./basket_view { BasketView }
+import ./catalog { Catalog }
 import ./choice_columns { ChoiceColumns }
 import ./filters { Filters }
 import ./loosening { Suggestion }
@@ -13,6 +16,7 @@ import ./wording
 // The search, and where the assistant is in it. `selected` is a position in the results.
 pub type Screen {
   pub readonly app: App,
+  path: Path,
   columns: ChoiceColumns = ChoiceColumns.new(),
   selected: Size = 0,
   opened: ProductView? = none,
@@ -23,10 +27,13 @@ pub type Screen {
   is_warned: Bool = false,
 }
 
-pub fn Screen.new(take app: App) -> Screen { Screen { app } }
+pub fn Screen.new(take app: App, take path: Path) -> Screen { Screen { app, path } }
 
-// The rows of the two boxes, the basket's line and the help line.
-const other_rows = 5
+// What a key has asked of the file.
+type Errand = reload
+
+// The rows of the boxes, the results at their smallest, the basket's line and the help line.
+const other_rows = 8
 
 const warning = Style { color: :red, bold: true }
 const best = Style { color: :green, bold: true }
@@ -40,6 +47,7 @@ const product_columns = [
 // This runs again after every key, so change the state only inside a handler.
 pub fn show(edit screen: Screen) {
   filters_before: Filters = screen.app.filters
+  var errand: Errand? = none
   ui.with_size((width, height) => {
     ui.row(() => {
       search_box(edit screen)
@@ -51,7 +59,7 @@ pub fn show(edit screen: Screen) {
     on_top(edit screen, height)
     basket_view.summary(screen.app)
 
-    ui.intercept_keys(event => global_key(edit screen, event))
+    ui.intercept_keys(event => global_key(edit screen, event, edit errand))
     ui.on_event(event => type_into_search(edit screen.app, event))
     ui.label(help(screen, width), style: ui.theme().muted)
   })
@@ -60,6 +68,9 @@ pub fn show(edit screen: Screen) {
   if screen.app.filters != filters_before {
     (screen.selected, screen.notice, screen.is_warned) = (0, Notice(), false)
   }
+
+  // This comes last, since the rest of a pass has positions in the catalog as it was.
+  if errand is some(:reload) { screen.reload() }
 }
 
 // Draws the window that's on top, which has the notice. If none is open, that's below the results.
@@ -78,9 +89,13 @@ fn on_top(edit screen: Screen, height: Size) {
 }
 
 // These work everywhere, even while a window is open.
-fn global_key(edit screen: Screen, event: tui.Event) -> Bool {
+fn global_key(edit screen: Screen, event: tui.Event, edit errand: Errand?) -> Bool {
   was_warned = replace(edit screen.is_warned, false)
-  screen.notice = Notice()
+
+  // She can look through the basket without losing what she was told about it.
+  is_move = event is :key(:up | :down | :page_up | :page_down | :home | :end, :plain)
+  if was_warned or not is_move or screen.open_basket is none { screen.notice = Notice() }
+
   match event {
     :key(:char('q'), :ctrl) => if was_warned or screen.app.basket.is_empty() {
       ui.quit()
@@ -90,9 +105,10 @@ fn global_key(edit screen: Screen, event: tui.Event) -> Bool {
         Notice(["The basket isn't empty. Press Ctrl-Q again to quit without selling."])
     }
     :key(:char('b'), :ctrl) => if screen.open_basket is none { screen.open_basket = BasketView() }
+    :key(:function(5), :plain) => errand = :reload
     :key(:char('r'), :ctrl) => {
       screen.app.clear()
-      (screen.opened, screen.open_basket) = (none, none)
+      (screen.selected, screen.opened, screen.open_basket) = (0, none, none)
       ui.focus("search")
     }
     else => return false
@@ -101,7 +117,7 @@ fn global_key(edit screen: Screen, event: tui.Event) -> Bool {
   true
 }
 
-const global_hints: List<Text> = ["^B basket", "^R reset", "^Q quit"]
+const global_hints: List<Text> = ["^B basket", "F5 reload", "^R reset", "^Q quit"]
 
 // If the line is too long it's set closer, and then loses the last of the hints for this place.
 fn help(screen: Screen, width: Size) -> Text {

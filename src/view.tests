@@ -16,7 +16,7 @@ const shop = """
 
 // Sends each group of keys in turn, and returns the last frame.
 fn frame_after(groups: [Str], file: Str = shop, size: (Int, Int) = (80, 24)) -> tui.Frame {
-  var screen = Screen.new(App.new(load.from_csv(file))), session = ui.Session.new(size)
+  var screen = Screen.new(App.new(load.from_csv(file)), "shop.csv"), session = ui.Session.new(size)
   for keys in groups {
     session.send_keys(keys)
     _ = render(edit session, edit screen)
@@ -413,7 +413,8 @@ test "no keys or clicks cause a panic, on a screen of any size" (
   columns: Extent,
   rows: Extent,
 ) {
-  var screen = Screen.new(App.new(load.from_csv(shop))), session = ui.Session.new((columns, rows))
+  var screen = Screen.new(App.new(load.from_csv(shop)), "shop.csv")
+  var session = ui.Session.new((columns, rows))
   _ = render(edit session, edit screen)
   for choice in choices.first_items(40) {
     events = session.active_events()

@@ -1,6 +1,6 @@
 // How the catalog's values are put into words.
 import ./basket { Basket, Cents }
-import ./catalog { Catalog, Place, Product, blank_label, color_attribute, size_attribute }
+import ./catalog { Catalog, Choice, Place, Product, blank_label, color_attribute, size_attribute }
 import ./filters { Filter, Filters }
 import ./listing { Listing, PriceRange }
 import ./loosening { Change }
@@ -54,8 +54,8 @@ pub fn product_count(count: Int) -> Text { count.with_noun("product", "products"
 pub fn cents(sum: Cents) -> Text { "{sum / 100}.{Int(sum % 100).zero_pad(2)}" }
 
 // As in "3 items for 148.90".
-pub fn contents(catalog: Catalog, basket: Basket) -> Text {
-  "{basket.item_count().with_noun("item", "items")} for {cents(basket.total(catalog))}"
+pub fn contents(catalog: Catalog, items: Basket) -> Text {
+  "{items.item_count().with_noun("item", "items")} for {cents(items.total(catalog))}"
 }
 
 pub fn variant_name(catalog: Catalog, place: Place) -> Text {
@@ -63,6 +63,21 @@ pub fn variant_name(catalog: Catalog, place: Place) -> Text {
   color = catalog.label(color_attribute, values[color_attribute])
   size = catalog.label(size_attribute, values[size_attribute])
   "{catalog.products[place.product].name}, {color}, {size}"
+}
+
+pub fn basket_change(catalog: Catalog, changed: basket.Change) -> Text {
+  name = variant_name(catalog, changed.place)
+  match changed.kind {
+    :gone => "{name} is gone, and was taken out of the basket."
+    :sold_out => "{name} is sold out, and was taken out of the basket."
+    :cut(was, now) => "{name} was cut from {was} to {now}, all that's in stock."
+    :repriced(was, now) => "{name} has a new price: {now}, not {was}."
+  }
+}
+
+pub fn dropped_tick(catalog: Catalog, tick: Choice) -> Text {
+  name = "{catalog.attributes[tick.attribute].name}: {catalog.label(tick.attribute, tick.value)}"
+  "{name} is gone from the file, so its tick was dropped."
 }
 
 pub fn product_names(catalog: Catalog, positions: [Size]) -> Text {

@@ -1,0 +1,19 @@
+// The shop's file on disk, which editors and other counters may change at any time.
+import io
+import ./catalog { Catalog }
+import ./load
+import ./sheet
+
+pub data Contents { bytes: List<u8>, catalog: Catalog }
+
+// Why the file can't be used, in words.
+pub data Unusable { why: Text }
+
+pub fn read(path: Path) -> Contents {
+  bytes = io.read(path) catch e { fail Unusable { why: e.unquoted() } }
+  loaded = load.from_csv(bytes) catch sheet.Invalid(invalid) {
+    fail Unusable { why: "line {invalid.line}: {invalid.problem.message().unquoted()}" }
+  }
+
+  Contents { bytes, catalog: loaded }
+}
