@@ -26,6 +26,8 @@ pub data Variant {
   sku: Text = "",
   // All that typed words are looked for in, including what comes from the product.
   search_text: Text = "",
+  // The line of the file that its row starts on.
+  line: Size = 0,
 }
 
 // One label of one attribute, such as the color blue, given by their positions.

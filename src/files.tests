@@ -1,7 +1,10 @@
 // Writes generated files in all the ways that a spreadsheet might. A good one has to be loaded
-// whole, and one with a bad row refused with that row's line.
+// whole, and one with a bad row refused with that row's line. A sale may only change some digits.
+import ./basket { Basket }
+import ./catalog { Place }
 import ./load
 import ./sheet { Invalid, Problem }
+import ./shop_file
 
 table Separator | text: Str {
   comma         | ","
@@ -35,9 +38,29 @@ table Price | cell: Str | loaded: Str {
   comma     | "0,05"    | "0.05"
 }
 
+// What a stock cell may have around its digits. None starts with a line break, since its opening
+// quote would then properly close the one that a test below leaves open.
+table Padding | before: Str | after: Str {
+  bare        | ""          | ""
+  spaces      | "  "        | " "
+  plus        | "+"         | ""
+  tab         | "\t"        | "\t"
+  no_break    | "\u{a0}"    | "\u{3000}"
+  line_break  | " \n"       | "\r\n"
+}
+
 type Name = hat | coat | vest
 
-data Row { name: Name, price: Price, stock: u8, sku: Prose, has_details: Bool, is_quoted: Bool }
+data Row {
+  name: Name,
+  price: Price,
+  stock: u8,
+  padding: Padding,
+  sku: Prose,
+  has_details: Bool,
+  is_quoted: Bool,
+}
+
 type Entry = row(Row) | blank_line | separators | blank_cells(BlankCells)
 
 table Blank | cell: Str {
@@ -100,7 +123,7 @@ fn File.cells(self, row: Row) -> List<List<u8>> {
       :size => "EU {@variants.size}"
       :color => "Red"
       :price => row.price.cell
-      :stock => "{row.stock}"
+      :stock => "{row.padding.before}{row.stock}{row.padding.after}"
       :sku => row.sku.cell
       :description => if row.has_details { @layout.description.cell } else { "" }
       :detail => if row.has_details { "Fjell" } else { "" }
@@ -170,6 +193,35 @@ test "a good file is loaded whole" (layout: Layout, entries: List<Entry>) {
   }
 
   expect variants.sorted() == file.variants.sorted()
+}
+
+test "a sale leaves the very bytes that the file would have had with less stock" (
+  layout: Layout,
+  entries: List<(Entry, u8)>,
+) {
+  var before = File(layout), after = File(layout), sold = Basket.new()
+  before.add(entries.map(((entry, _)) => entry))
+  loaded = load.from_csv(before.finished())
+
+  var rows_so_far = Map<Name, Size>()
+  for (entry, wanted) in entries {
+    :row(row) = entry else {
+      after.add([entry])
+      continue
+    }
+
+    quantity = min(wanted, row.stock)
+    _ = after.add_row(Row { ..row, stock: row.stock - quantity })
+    product =
+      loaded.products.find_where(other => other.name == row.name.name) else panic("it was loaded")
+    sold.set_quantity(Place { product, variant: rows_so_far.get(row.name) else 0 }, quantity)
+    rows_so_far.get_or_insert(row.name, 0) += 1
+  }
+
+  expect shop_file.after_sale(before.finished(), loaded, sold) == after.finished()
+
+  // The catalog goes on from the shelf, without reading the file again.
+  expect load.from_csv(after.finished()) == sold.taken_from(loaded)
 }
 
 table BadPrice | cell: Str {

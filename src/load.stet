@@ -124,6 +124,7 @@ fn product(group: Group, columns: [Column]) -> Product {
       stock: row.stock,
       sku: row.sku,
       search_text: "{own_text}\n{product_text}",
+      line: row.line,
     })
   }
 

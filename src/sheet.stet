@@ -1,4 +1,5 @@
-// Reads the CSV file, in which each row is a variant, and checks every cell.
+// Reads the CSV file, in which each row is a variant, and checks every cell. It also rewrites
+// the stock after a sale.
 import csv
 import unicode
 import ./catalog { Money, parse_price }
@@ -59,6 +60,37 @@ pub fn read(file: [u8]) -> Sheet {
 
   var reader = csv.reader(text, separator_of(text))
   read_rows(edit reader) catch csv.ParseError(e) { fail not_csv(reader.line, e) }
+}
+
+// Returns a file that `read` accepts, with a new stock in the rows that start on these lines. Only
+// the digits of those cells change, so any quotes, spaces or plus sign around them stay.
+pub fn with_stock(file: [u8], stock_by_line: Map<Size, Size>) -> List<u8> {
+  text = file.utf8() else panic("the file has been read")
+  rewritten = rewrite_stock(text, stock_by_line) catch _ { panic("the file has been read") }
+  rewritten.into_bytes()
+}
+
+fn rewrite_stock(text: Str, stock_by_line: Map<Size, Size>) -> Text {
+  separator = separator_of(text)
+  var reader = csv.reader(text, separator), changes = List<csv.Change>()
+  _ = next_row(edit reader)
+  column = reader.row.find_where(heading => column_key(heading) == "stock")
+    else panic("the stock column is required")
+
+  while next_row(edit reader) {
+    stock = stock_by_line.get(reader.line) else continue
+    changes.push(:set(reader.row_number, column, with_digits(reader.row[column], stock)))
+  }
+
+  if changes.size != stock_by_line.size { panic("a row starts on each of the lines") }
+  csv.with_changes(text, csv.Writer.for_programs(separator), changes)
+}
+
+const digits = ascii_set("0123456789")
+
+fn with_digits(stock_cell: Str, stock: Size) -> Text {
+  start = stock_cell.find_in(digits) else panic("a stock has digits")
+  "{stock_cell[..start]}{stock}{stock_cell[stock_cell.skip(start, digits)..]}"
 }
 
 // A quote that's never closed takes in the rows below it, and only shows at the next quote, which

@@ -92,3 +92,16 @@ test "a file in another encoding is refused with the first line that shows it" {
 }
 
 test "no text causes a panic" (text: Text) { _ = refusal(each(text, header + text)) }
+
+test "a stock that's lowered loses its leading zeros, and no other does" {
+  file = "{header}Hat,M,Red,010,010\nHat,L,Red,010,010"
+  expect with_stock(file, Map.of_pairs([(3, 9)]))
+    == "{header}Hat,M,Red,010,010\nHat,L,Red,010,9".bytes
+}
+
+test "a line of semicolons in a file with commas is refused" {
+  expect read("{header};;;;\nHat,M,Red,5,1") fails Invalid {
+    line: 2,
+    problem: :not_csv(:wrong_cell_count),
+  }
+}

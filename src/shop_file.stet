@@ -1,5 +1,6 @@
 // The shop's file on disk, which editors and other counters may change at any time.
 import io
+import ./basket { Basket }
 import ./catalog { Catalog }
 import ./load
 import ./sheet
@@ -16,4 +17,15 @@ pub fn read(path: Path) -> Contents {
   }
 
   Contents { bytes, catalog: loaded }
+}
+
+// Returns the file's bytes once the basket has been sold.
+pub fn after_sale(bytes: [u8], in_file: Catalog, sold: Basket) -> List<u8> {
+  var stock_by_line = Map<Size, Size>()
+  for place, quantity in sold.entries {
+    variant = in_file.variant(place)
+    stock_by_line[variant.line] = variant.stock - quantity
+  }
+
+  sheet.with_stock(bytes, stock_by_line)
 }
