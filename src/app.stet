@@ -98,8 +98,8 @@ pub type App {
   claim @results.value == search(@catalog.value, @filters)
   claim @results.are_exact(@catalog.value, @filters)
   claim @results.mislead_nobody(@catalog.products, @filters)
-  claim every method except [reload] { identical(@in_file, old @in_file) }
-  claim every method except [put_in, take_out, set_basket, reload] {
+  claim every method except [reload, record_sale] { identical(@in_file, old @in_file) }
+  claim every method except [put_in, take_out, set_basket, reload, record_sale] {
     identical(@catalog, old @catalog) and identical(@basket, old @basket)
   }
 
@@ -139,6 +139,10 @@ pub fn App.take_out(edit self, place: Place) -> Bool {
   @set_basket(basket)
   true
 }
+
+// Call this once the file has been saved less the basket. The shelf and the results stay as they
+// are.
+pub fn App.record_sale(edit self) { (@in_file, @basket) = (@catalog, Basket.new()) }
 
 // What a reload did. The ticks and the changes have their positions in the catalog from before it.
 pub data Reload { renumbering: Renumbering, dropped_ticks: List<Choice>, changes: List<Change> }

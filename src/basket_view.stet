@@ -42,9 +42,11 @@ pub type BasketView { selected: Size = 0 }
 
 pub fn BasketView.new() -> BasketView { BasketView {} }
 
-// Returns false once the assistant has closed it.
-pub fn BasketView.show(edit self, edit app: App, edit notice: Notice, screen_rows: Int) -> Bool {
-  var is_open = true
+pub type Wish = stay | close | sell
+
+// Returns what the assistant has asked of the window.
+pub fn BasketView.show(edit self, edit app: App, edit notice: Notice, screen_rows: Int) -> Wish {
+  var wish = Wish.stay
   ui.dialog(
     "basket",
     "Basket",
@@ -61,11 +63,12 @@ pub fn BasketView.show(edit self, edit app: App, edit notice: Notice, screen_row
       notice.show(max_rows: screen_rows - other_rows - min(app.basket.entries.size, 3))
 
       quantity_keys(edit app, app.basket.entries.keys().get(@selected), edit notice)
-      if ui.is_pressed(:escape) { is_open = false }
+      if ui.is_pressed(:escape) { wish = :close }
+      if ui.is_pressed(:enter) { wish = :sell }
     },
   )
 
-  is_open
+  wish
 }
 
 fn BasketView.entries(edit self, app: App, width: Int, height: Int) {

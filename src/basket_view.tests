@@ -152,7 +152,7 @@ test "the help line has the keys for where she is, and those that work everywher
     (down, "Space tick ←→ column Tab results"),
     ("\r", "Enter open Shift-Tab choices"),
     ("\r\r", "+/- to basket Esc close"),
-    (open_basket, "+/- quantity Esc close"),
+    (open_basket, "Enter sell +/- quantity Esc close"),
   )
 
   var counter = new_counter()

@@ -24,6 +24,8 @@ const outdoor_file: [u8] = embed "../examples/outdoor.csv"
 
 pub fn outdoor() -> Text { outdoor_file.utf8() else panic("the example is UTF-8") }
 
+pub const sun_hat = "Sun Hat,M,Amber,25.00,2,1013-AMB-M,,,\n"
+
 pub type Counter { screen: Screen, session: ui.Session, pub readonly frame: tui.Frame }
 
 pub fn Counter.new(file: Str, size: (Int, Int)) -> Counter {
@@ -37,8 +39,18 @@ pub fn Counter.new(file: Str, size: (Int, Int)) -> Counter {
   counter
 }
 
-// Starts on the file that's on the test's disk.
-pub fn Counter.start() -> Counter { Counter(io.read_text("shop.csv"), (80, 24)) }
+// Puts the file on the test's disk, and opens it.
+pub fn start(file: Str = outdoor()) -> Counter {
+  io.save("shop.csv", file)
+  Counter(file, (80, 24))
+}
+
+// Changes the file from outside.
+pub fn edit_file(before: Str, after: Str) {
+  file = io.read_text("shop.csv")
+  expect file.contains(before)
+  io.save("shop.csv", file.replace(before, after))
+}
 
 pub fn Counter.press(edit self, keys: Str) {
   @session.send_keys(keys)
@@ -113,9 +125,9 @@ pub fn Counter.window(self, title: Str) -> Panel {
 }
 
 // Returns what a row has from one column of the screen up to another, without spaces around it.
-pub fn between(row: Str, start: Int, end: Int) -> Text {
+pub fn between(row: Str, from: Int, to: Int) -> Text {
   chars = row.char_list()
-  text_of(chars[min(start, chars.size)..min(end, chars.size)]).trim()
+  text_of(chars[min(from, chars.size)..min(to, chars.size)]).trim()
 }
 
 fn text_of(chars: [Char]) -> Text {

@@ -15,6 +15,47 @@ fn Screen.reload(edit self) {
   @notice = Notice(told)
 }
 
+fn Screen.sell(edit self) {
+  if @app.basket.is_empty() {
+    @notice = Notice(["There's nothing to sell."])
+    return
+  }
+
+  // Another try is only needed if someone else saves between this one's reading and its saving.
+  var told = List<Text>()
+  loop {
+    verdict = @try_sale(edit told) else continue
+    @notice = Notice([verdict] + told)
+    return
+  }
+}
+
+// Returns how the sale ended, or none if it has to be tried again.
+fn Screen.try_sale(edit self, edit told: List<Text>) -> Text? {
+  contents = shop_file.read(@path) catch e {
+    return "Nothing was sold. Can't reload the file: {e.why}"
+  }
+
+  if not @take_up(take contents.catalog, edit told) {
+    return "Nothing was sold, since the basket has changed."
+  }
+
+  items = wording.contents(@app.in_file.value, @app.basket)
+  lowered = shop_file.after_sale(contents.bytes, @app.in_file.value, @app.basket)
+  match shop_file.save_over(@path, contents.bytes, lowered) {
+    :saved => {}
+    :unconfirmed(why) =>
+      told.push("The disk failed afterward, so a power cut could undo this: {why}")
+    :outdated => return none
+    :not_saved(why) => return "Nothing was sold. Can't save the file: {why}"
+    :unknown(why) => return "Check the file's stock before you sell again. This sale may be in it, though the save failed: {why}"
+  }
+
+  @app.record_sale()
+  @open_basket = none
+  "Sold {items}"
+}
+
 // Shows the file as it is now, and adds what she has to be `told`. Returns whether the basket is as
 // it was.
 fn Screen.take_up(edit self, take fresh: Catalog, edit told: List<Text>) -> Bool {

@@ -10,7 +10,7 @@ fn disk_with_shop() -> FakeDisk {
 }
 
 with Env = FakeEnv { vars: Map(), arguments: ["shop.csv"] },
-  Fs, Disk, FileInfo = disk_with_shop(),
+  Fs, Disk, FileInfo, FileControl = disk_with_shop(),
   Log = FakeLog.new(),
   Signals = FakeSignals.new(),
   Stdin = FakeStdin { input: [], stays_open: true },

@@ -2,22 +2,11 @@
 import io
 import system { FakeDisk }
 import extra/term_ui as ui
-import ./counter { Counter, down, escape, open_basket, outdoor, reload, reset, right, squeezed }
+import ./counter {
+  down, edit_file, escape, open_basket, outdoor, reload, reset, right, squeezed, start, sun_hat,
+}
 
 with Fs, Disk, FileInfo, FileControl = FakeDisk.new()
-
-fn start(file: Str = outdoor()) -> Counter {
-  io.save("shop.csv", file)
-  Counter.start()
-}
-
-fn edit_file(before: Str, after: Str) {
-  file = io.read_text("shop.csv")
-  expect file.contains(before)
-  io.save("shop.csv", file.replace(before, after))
-}
-
-const sun_hat = "Sun Hat,M,Amber,25.00,2,1013-AMB-M,,,\n"
 
 test "a reload keeps the boxes and the ticks, and a refused one keeps everything" {
   var counter = start()

@@ -30,7 +30,7 @@ pub type Screen {
 pub fn Screen.new(take app: App, take path: Path) -> Screen { Screen { app, path } }
 
 // What a key has asked of the file.
-type Errand = reload
+type Errand = reload | sell
 
 // The rows of the boxes, the results at their smallest, the basket's line and the help line.
 const other_rows = 8
@@ -56,7 +56,7 @@ pub fn show(edit screen: Screen) {
 
     screen.columns.show(edit screen.app)
     results_panel(edit screen)
-    on_top(edit screen, height)
+    on_top(edit screen, height, edit errand)
     basket_view.summary(screen.app)
 
     ui.intercept_keys(event => global_key(edit screen, event, edit errand))
@@ -70,13 +70,21 @@ pub fn show(edit screen: Screen) {
   }
 
   // This comes last, since the rest of a pass has positions in the catalog as it was.
-  if errand is some(:reload) { screen.reload() }
+  match errand {
+    some(:reload) => screen.reload()
+    some(:sell) => screen.sell()
+    none => {}
+  }
 }
 
 // Draws the window that's on top, which has the notice. If none is open, that's below the results.
-fn on_top(edit screen: Screen, height: Size) {
+fn on_top(edit screen: Screen, height: Size, edit errand: Errand?) {
   if edit screen.open_basket is some(basket) {
-    if not basket.show(edit screen.app, edit screen.notice, height) { screen.open_basket = none }
+    match basket.show(edit screen.app, edit screen.notice, height) {
+      :stay => {}
+      :close => screen.open_basket = none
+      :sell => errand = :sell
+    }
   } else if edit screen.opened is some(opened) {
     // The product may leave the list and come back, as its last match goes in and out of the
     // basket.
@@ -131,7 +139,7 @@ fn help(screen: Screen, width: Size) -> Text {
 
 fn local_hints(screen: Screen) -> List<Text> {
   if screen.open_basket is not none {
-    ["+/- quantity", "Esc close", "Arrows move"]
+    ["Enter sell", "+/- quantity", "Esc close", "Arrows move"]
   } else if screen.opened is not none {
     ["+/- to basket", "Esc close", "Arrows move"]
   } else if ui.has_focus("search") or ui.has_focus("price") {

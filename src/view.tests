@@ -1,5 +1,9 @@
 // A Session runs the view with no terminal.
-import ./counter { Counter, down, escape, left, open_basket, outdoor, reset, right, squeezed }
+import io
+import system { FakeDisk }
+import ./counter {
+  Counter, down, escape, left, open_basket, outdoor, reload, reset, right, squeezed,
+}
 import ./load
 import ./sheet
 
@@ -412,14 +416,15 @@ test "no keys or clicks cause a panic, on a screen of any size" (
   choices: List<u8>,
   columns: Extent,
   rows: Extent,
-) {
+) with Fs, Disk, FileInfo, FileControl = FakeDisk.new() {
+  io.save("shop.csv", shop)
   var screen = Screen.new(App.new(load.from_csv(shop)), "shop.csv")
   var session = ui.Session.new((columns, rows))
   _ = render(edit session, edit screen)
   for choice in choices.first_items(40) {
     events = session.active_events()
     if choice % 8 == 7 {
-      keys: List<Text> = ["r", "9", "$", reset, escape, open_basket, "\r\r+"]
+      keys: List<Text> = ["r", "9", "$", reset, escape, open_basket, reload, "\r\r+"]
       session.send_keys(keys[choice % keys.size])
     } else {
       session.send_event(events[choice % events.size])
