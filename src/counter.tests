@@ -26,7 +26,12 @@ pub fn outdoor() -> Text { outdoor_file.utf8() else panic("the example is UTF-8"
 
 pub const sun_hat = "Sun Hat,M,Amber,25.00,2,1013-AMB-M,,,\n"
 
-pub type Counter { screen: Screen, session: ui.Session, pub readonly frame: tui.Frame }
+pub type Counter {
+  screen: Screen,
+  saves: view.SaveCount = view.SaveCount.new(),
+  session: ui.Session,
+  pub readonly frame: tui.Frame,
+}
 
 pub fn Counter.new(file: Str, size: (Int, Int)) -> Counter {
   var counter = Counter {
@@ -54,8 +59,11 @@ pub fn edit_file(before: Str, after: Str) {
 
 pub fn Counter.press(edit self, keys: Str) {
   @session.send_keys(keys)
-  @frame =
-    @session.render((edit provider) => with ui.View = edit provider { view.show(edit @screen) })
+  @frame = @session.render(
+    (edit provider) => with ui.View = edit provider, view.Saves = edit @saves {
+      view.show(edit @screen)
+    }
+  )
   _ = @session.take_hand_over()
 }
 

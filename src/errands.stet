@@ -3,6 +3,26 @@ part of view
 
 import ./shop_file
 
+// If a key's handling panics, the event loop puts the Screen back as it was, basket and all, but it
+// can't put the file back. This count is kept outside the Screen, so that such a sale is noticed.
+pub port Saves {
+  begin()
+  count() readonly -> Int
+}
+
+pub shared type SaveCount { begun: Int = 0 }
+
+default Saves = SaveCount.new()
+
+pub fn SaveCount.new() -> SaveCount { SaveCount {} }
+
+pub SaveCount is Saves {
+  fn begin(edit self) { @begun += 1 }
+  fn count(self) -> Int { @begun }
+}
+
+const check_the_stock = "Check the file's stock before you sell again."
+
 fn Screen.reload(edit self) {
   contents = shop_file.read(@path) catch e {
     @notice = Notice(["Can't reload the file: {e.why}"])
@@ -19,6 +39,12 @@ fn Screen.sell(edit self) {
   if @app.basket.is_empty() {
     @notice = Notice(["There's nothing to sell."])
     return
+  }
+
+  if @saves_begun != Saves.count() {
+    @saves_begun = Saves.count()
+    @notice = Notice([check_the_stock, "It may have the last sale, which was interrupted."])
+    return ignore_keys_typed_ahead()
   }
 
   // Another try is only needed if someone else saves between this one's reading and its saving.
@@ -42,13 +68,19 @@ fn Screen.try_sale(edit self, edit told: List<Text>) -> Text? {
 
   items = wording.contents(@app.in_file.value, @app.basket)
   lowered = shop_file.after_sale(contents.bytes, @app.in_file.value, @app.basket)
+  Saves.begin()
+  @saves_begun += 1
   match shop_file.save_over(@path, contents.bytes, lowered) {
     :saved => {}
     :unconfirmed(why) =>
       told.push("The disk failed afterward, so a power cut could undo this: {why}")
     :outdated => return none
     :not_saved(why) => return "Nothing was sold. Can't save the file: {why}"
-    :unknown(why) => return "Check the file's stock before you sell again. This sale may be in it, though the save failed: {why}"
+    :unknown(why) => {
+      ignore_keys_typed_ahead()
+      told.push("It may have this sale, though the save failed: {why}")
+      return check_the_stock
+    }
   }
 
   @app.record_sale()
@@ -70,7 +102,9 @@ fn Screen.take_up(edit self, take fresh: Catalog, edit told: List<Text>) -> Bool
   product = if selected is some(position) { renumbering.product(position) } else { none }
   @selected = @app.results.listings.find_where(listing => listing.product == product) else 0
 
-  // This drops the keys that were typed ahead, so that none of them sells a basket she hasn't seen.
-  if not changes.is_empty() { ui.hand_over() }
+  if not changes.is_empty() { ignore_keys_typed_ahead() }
   changes.is_empty()
 }
+
+// An Enter that she pressed before she could see the notice mustn't sell.
+fn ignore_keys_typed_ahead() { ui.hand_over() }

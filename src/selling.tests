@@ -163,3 +163,46 @@ test "if the file can't be read or saved, she's told why and can try again" {
   counter.press("\r")
   expect counter.shows("Sold 2 items for 79.90") and file() == with_boots_at("39.95,2")
 }
+
+test "whichever call to the disk fails, the file has the sale just when she's told so" {
+  var counter = with_two_boots()
+  call = each(0..=40)
+  Fs.failing_calls = [call]
+  counter.sell()
+  if call == 40 { expect not Fs.failing_calls.is_empty() }  // So no call was left out.
+  Fs.failing_calls = []
+
+  if not counter.shows("Sold 2 items for 79.90") {
+    expect counter.shows("Nothing was sold.") and file() == outdoor()
+    counter.press("\r")
+  }
+
+  expect counter.shows("Sold 2 items for 79.90") and not counter.shows("Basket")
+  expect file() == with_boots_at("39.95,2")
+}
+
+test "a sale that's in the file counts, though the disk failed afterward" {
+  var counter = with_two_boots()
+  Fs.syncs_before_failure = 1  // The new file's bytes are synced, and its name isn't.
+  counter.sell()
+  expect counter.shows("Sold 2 items for 79.90 The disk failed afterward")
+  expect file() == with_boots_at("39.95,2") and not counter.shows("Basket")
+}
+
+test "if the file can't be read back either, she's told to check its stock" {
+  var checks = 0
+  for call in 0..40 {
+    var counter = with_two_boots()
+    (Fs.syncs_before_failure, Fs.failing_calls) = (1, [call])
+    counter.press("{open_basket}\r")
+    (Fs.syncs_before_failure, Fs.failing_calls) = (none, [])
+    if counter.shows("Check the file's stock before you sell again.") {
+      expect counter.shows("Total: 2 items for 79.90")
+      checks += 1
+    } else {
+      expect counter.shows("Nothing was sold.") == (file() == outdoor())
+    }
+  }
+
+  expect checks > 0
+}

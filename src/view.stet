@@ -25,6 +25,8 @@ pub type Screen {
   notice: Notice = Notice(),
   // The last key was a Ctrl-Q that only warned her.
   is_warned: Bool = false,
+  // Behind `Saves.count()` only if a sale was interrupted.
+  saves_begun: Int = 0,
 }
 
 pub fn Screen.new(take app: App, take path: Path) -> Screen { Screen { app, path } }

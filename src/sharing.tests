@@ -1,0 +1,96 @@
+// Runs the real main several times on one simulated disk, with races, crashes and disk faults.
+import sim
+import tasks
+import extra/tui
+import server/scenarios { HostProcess, becomes_true, read_file, start_command, wait, write_file }
+import ./main
+
+fn shop(caps: Int, hats: Int) -> Text {
+  "product,size,color,price,stock\nCap,M,Red,5,{caps}\nHat,M,Red,7,{hats}\n"
+}
+
+fn screen(counter: HostProcess) -> Text {
+  var pane = tui.Pane.new(80, 24, 0)
+  _ = pane.push(counter.terminal_output().bytes)
+  pane.frame(0).text()
+}
+
+// Starts a counter with one of this product in its basket, and the basket open.
+fn ready_to_sell(product: Str) -> HostProcess {
+  counter = start_command("shop.csv", has_terminal: true)
+  counter.type_text("{product}\r\r+\x02")
+  expect becomes_true(1s, () => screen(counter).contains("Total: 1 item"))
+  counter
+}
+
+// It's `unknown` if the counter has crashed, or has warned her that the disk failed.
+type Verdict = sold | not_sold | unknown
+
+// Presses Enter, and returns what she's told.
+fn sell(counter: HostProcess) -> Verdict {
+  counter.type_text("\r")
+  for _ in 0..120 {
+    wait(1s)
+    text = screen(counter)
+
+    // A panic leaves the basket as it was, so she'd try again.
+    if text.contains("A bug stopped the last change") { counter.type_text("\r") }
+    if text.contains("a power cut could undo this") { return :unknown }
+    if text.contains("Sold 1 item") { return :sold }
+    if text.contains("Nothing was sold") { return :not_sold }
+    if text.contains("Check the file's stock") or counter.exit_code() is not none {
+      return :unknown
+    }
+  }
+
+  panic("she wasn't told how the sale ended")
+}
+
+test "counters that sell at once never share the last one, or lose a sale" with scenarios {
+  scenarios.run(main.main, autostart: false, () => {
+    write_file("shop.csv", shop(1, 5))
+    counters = ["cap", "cap", "hat"].map(product => ready_to_sell(product))
+    verdicts = simulate(only: [], () => tasks.map(counters, counter => sell(counter)))
+    expect verdicts is [:sold, :not_sold, :sold] | [:not_sold, :sold, :sold]
+    expect read_file("shop.csv") == shop(0, 4)
+  })
+}
+
+const last_operation = 40
+
+test "another counter may sell between any two of a sale's file operations" with scenarios {
+  run_as_written()  // The tests of selling damage the file, in far fewer runs.
+  scenarios.run(main.main, autostart: false, () => {
+    write_file("shop.csv", shop(1, 5))
+    other_product = each("cap", "hat")
+    (first, second) = (ready_to_sell("cap"), ready_to_sell(other_product))
+    operation = each(1..=last_operation)
+
+    // The pause ends by itself, since the first may have the turn that the second is waiting for.
+    (verdict, during) =
+      sim.pause_at_file_operation(operation, 3s, () => sell(first), _ => sell(second))
+    if operation == last_operation { expect during is none }  // So no operation was left out.
+
+    verdicts = [verdict, during else sell(second)]
+    if other_product == "cap" {
+      expect verdicts is [:sold, :not_sold] | [:not_sold, :sold]
+      expect read_file("shop.csv") == shop(0, 5)
+    } else {
+      expect verdicts == [:sold, :sold] and read_file("shop.csv") == shop(0, 4)
+    }
+  })
+}
+
+test "after a crash or a disk fault the file is whole, and she's told the truth" with scenarios {
+  scenarios.run(main.main, autostart: false, () => {
+    write_file("shop.csv", shop(10, 5))
+    counter = ready_to_sell("cap")
+    verdict = simulate(() => sell(counter))
+    file = read_file("shop.csv")
+    match verdict {
+      :sold => expect file == shop(9, 5)
+      :not_sold => expect file == shop(10, 5)
+      :unknown => expect file == shop(9, 5) or file == shop(10, 5)
+    }
+  })
+}
