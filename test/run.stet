@@ -1,5 +1,6 @@
 // Types into the built program, PROGRAM, on a terminal of its own, and checks what it draws.
-// The catalog has 120,000 variants, so this also shows that a large shop's can be searched.
+// The catalog has 120,000 variants, so this also shows that a large shop's can be searched, and
+// sold from at two counters at once.
 import exec
 import io
 import net
@@ -33,7 +34,9 @@ fn large_catalog() -> Text {
   file
 }
 
-fn main() {
+type Counter { child: exec.Child, screen: tui.Pane }
+
+fn Counter.start() -> Counter {
   program = settings.program("PROGRAM") else panic("PROGRAM isn't set")
   options = exec.Start {
     input: :terminal,
@@ -43,10 +46,29 @@ fn main() {
     input_permit: exec.any_input(),
   }
 
-  io.save("shop.csv", large_catalog())
   :started(child) = exec.start("{program} shop.csv", options) else panic("it didn't start")
-  terminal = Exec.stream(child, :input) else panic("it has no terminal")
-  var screen = tui.Pane.new(80, 24, 0)
+  Counter { child, screen: tui.Pane.new(80, 24, 0) }
+}
+
+fn Counter.press(edit self, keys: Str, expected: Str) {
+  terminal = Exec.stream(@child, :input) else panic("it has no terminal")
+  terminal.add(keys.bytes)
+  wait_for(terminal, edit @screen, expected)
+}
+
+fn Counter.quit(self) {
+  terminal = Exec.stream(@child, :input) else panic("it has no terminal")
+  terminal.add("\x11".bytes)
+
+  // Read to the end, since it can't end while the terminal's buffer is full.
+  while tasks.limit_waits(60s, () => terminal.next()) is not none {}
+  if not exec.wait_for_end(@child) is :exited(0) { panic("it didn't end cleanly") }
+}
+
+fn main() {
+  file = large_catalog()
+  io.save("shop.csv", file)
+  var first = Counter.start(), second = Counter.start()
   steps = [
     ("", " 10,000 of 10,000 products"),
     ("blue rain jacket medium", " 100 of 10,000 products"),
@@ -55,14 +77,26 @@ fn main() {
     ("\r", "Blue, M: 50.00, 2 in stock"),
     ("\x12blue m", " 100 of 10,000 products"),  // Every product has a "Maker", which m isn't.
   ]
-  for (keys, expected) in steps {
-    terminal.add(keys.bytes)
-    wait_for(terminal, edit screen, expected)
-  }
+  for (keys, expected) in steps { first.press(keys, expected) }
 
-  terminal.add("\x11".bytes)
+  // Reading the file takes so long that both have read it before either saves.
+  first.press("\x129990blues\r\r+\x02", "Total: 1 item for 149.00")
+  second.press("", " 10,000 of 10,000 products")
+  second.press("9990blues\r\r+\x02", "Total: 1 item for 149.00")
+  first.press("\r", "")
+  second.press("\r", "Sold 1 item for 149.00")
+  first.press("", "Sold 1 item for 149.00")
+  sold = file.replace(",149,2,9990BlueS,", ",149,0,9990BlueS,")
+  if io.read_text("shop.csv") != sold { panic("the file doesn't have just the two sales") }
 
-  // Read to the end, since it can't end while the terminal's buffer is full.
-  while tasks.limit_waits(60s, () => terminal.next()) is not none {}
-  if not exec.wait_for_end(child) is :exited(0) { panic("it didn't end cleanly") }
+  // The second Enter is typed before the new price is shown, so it sells nothing.
+  first.press("\x129990reds\r\r+\x02", "Total: 1 item for 149.00")
+  repriced = sold.replace(",149,2,9990RedS,", ",150,2,9990RedS,")
+  io.save("shop.csv", repriced)
+  first.press("\r\r", "has a new price: 150.00")
+  first.press("-", "The basket is empty.")
+  second.press("\x1b[15~", "Reloaded the file.")
+  first.quit()
+  second.quit()
+  if io.read_text("shop.csv") != repriced { panic("an Enter that was typed ahead sold something") }
 }
