@@ -94,7 +94,9 @@ pub type App {
   pub readonly filters: Filters,
   pub readonly results: Frozen<Results>,
 }
-  // What's shown is never left over from earlier filters.
+  claim @basket.fits(@in_file.value) and @basket.leaves(@catalog.value, @in_file.value)
+
+  // What's shown is never left over from earlier filters, or from an earlier basket or file.
   claim @results.value == search(@catalog.value, @filters)
   claim @results.are_exact(@catalog.value, @filters)
   claim @results.mislead_nobody(@catalog.products, @filters)
@@ -117,13 +119,26 @@ fn shelf(in_file: Frozen<Catalog>, basket: Basket) -> Frozen<Catalog> {
 }
 
 fn App.set_basket(edit self, take basket: Basket) {
+  proved require basket.fits(@in_file.value)
+
   @catalog = shelf(@in_file, basket)
   @results = Frozen.of(search(@catalog.value, @filters))
   @basket = basket
 }
 
+// The basket has `change` more of this variant, and the rest of it and the filters are as before.
+spec fn App.differs_by(self, before: App, place: Place, change: Int) -> Bool {
+  @filters == before.filters and every other: Place {
+    @basket.quantity(other)
+      == before.basket.quantity(other) + if other == place { change } else { 0 }
+  }
+}
+
 // Moves one from the shelf to the basket. Returns false if there's none left.
 pub fn App.put_in(edit self, place: Place) -> Bool {
+  claim result == ((old @basket).quantity(place) < @in_file.variant(place).stock)
+  claim @differs_by(old self, place, Int(result))
+
   if @catalog.variant(place).stock == 0 { return false }
   var basket = copy @basket
   basket.set_quantity(place, basket.quantity(place) + 1)
@@ -133,6 +148,9 @@ pub fn App.put_in(edit self, place: Place) -> Bool {
 
 // Moves one from the basket to the shelf. Returns false if the basket has none.
 pub fn App.take_out(edit self, place: Place) -> Bool {
+  claim result == ((old @basket).quantity(place) > 0)
+  claim @differs_by(old self, place, -Int(result))
+
   if @basket.quantity(place) == 0 { return false }
   var basket = copy @basket
   basket.set_quantity(place, basket.quantity(place) - 1)
@@ -142,13 +160,37 @@ pub fn App.take_out(edit self, place: Place) -> Bool {
 
 // Call this once the file has been saved less the basket. The shelf and the results stay as they
 // are.
-pub fn App.record_sale(edit self) { (@in_file, @basket) = (@catalog, Basket.new()) }
+pub fn App.record_sale(edit self) {
+  claim (old @basket).leaves(@in_file.value, (old @in_file).value) and @basket.is_empty()
+  claim @filters == old @filters
+
+  (@in_file, @basket) = (@catalog, Basket.new())
+}
 
 // What a reload did. The ticks and the changes have their positions in the catalog from before it.
 pub data Reload { renumbering: Renumbering, dropped_ticks: List<Choice>, changes: List<Change> }
 
 // Takes the file as it is now, and keeps the boxes, the ticks and the basket as far as it can.
 pub fn App.reload(edit self, take fresh: Catalog) -> Reload {
+  claim identical(@in_file.value, fresh)
+  claim @query == old @query and @price_text == old @price_text
+  claim @filters.max_price == (old @filters).max_price
+  claim every tick in (old @filters).ticks {
+    if result.renumbering.choice(tick) is some(now) {
+      @filters.ticks.has(now)
+    } else {
+      result.dropped_ticks.has(tick)
+    }
+  }
+
+  claim (old @basket).carries_over_to(
+    @basket,
+    result.changes,
+    (old @in_file).value,
+    fresh,
+    result.renumbering,
+  )
+
   renumbering = Renumbering.between(@in_file.value, fresh)
   (basket, changes) = @basket.carried_over(@in_file.value, fresh, renumbering)
   dropped_ticks = @filters.ticks.filter(tick => renumbering.choice(tick) is none)

@@ -1,9 +1,10 @@
 // What the customer is about to buy, and what that leaves on the shelf.
-import ./catalog { Catalog, Money, Place, Variant }
+import ./catalog { Catalog, Money, Place, Product, Variant }
 import ./renumbering { Renumbering }
 
 // Each variant has one entry, and the entries are in the order that they were added.
 pub type Basket { pub readonly entries: Map<Place, Size> = Map() }
+  claim every _, quantity in @entries { quantity > 0 }
 
 pub fn Basket.new() -> Basket { Basket {} }
 
@@ -13,6 +14,10 @@ pub fn Basket.quantity(self, place: Place) -> Size { @entries.get(place) else 0 
 
 // An entry goes when it reaches zero.
 pub fn Basket.set_quantity(edit self, place: Place, quantity: Size) {
+  claim every other: Place {
+    @quantity(other) == if other == place { quantity } else { (old self).quantity(other) }
+  }
+
   if quantity == 0 {
     @entries.retain((other, _) => other != place)
   } else {
@@ -28,15 +33,54 @@ pub type Cents = i128
 pub fn amount(price: Money, quantity: Size) -> Cents { i128(price.units) * quantity }
 
 pub fn Basket.total(self, catalog: Catalog) -> Cents {
+  claim result
+    == @entries.keys().sum(place => catalog.variant(place).price.units * @quantity(place))
+
   var total: Cents = 0
-  for place, quantity in @entries { total += amount(catalog.variant(place).price, quantity) }
+  for place in @entries.keys() {
+    total += amount(catalog.variant(place).price, @quantity(place))
+  }
+
   total
+}
+
+// The basket only has variants of this catalog, and no more of one than its stock.
+pub spec fn Basket.fits(self, catalog: Catalog) -> Bool {
+  every place, quantity in @entries {
+    catalog.has_place(place) and quantity <= catalog.variant(place).stock
+  }
+}
+
+// Each variant's stock is lower by what's in the basket, and nothing else differs.
+pub spec fn Basket.leaves(self, shelf: Catalog, in_file: Catalog) -> Bool {
+  identical(shelf, Catalog { ..in_file, products: shelf.products })
+    and shelf.products.size == in_file.products.size
+    and every product, whole in in_file.products {
+      left = shelf.products[product]
+      left == Product { ..whole, variants: left.variants }
+        and left.variants.size == whole.variants.size
+        and every variant, stocked in whole.variants {
+          left.variants[variant] == Variant { ..stocked, stock: left.variants[variant].stock }
+            and left.variants[variant].stock + @quantity(Place { product, variant })
+              == stocked.stock
+        }
+    }
 }
 
 // Returns the catalog as it would be if the file's stock were lower by what's in the basket.
 pub fn Basket.taken_from(self, in_file: Catalog) -> Catalog {
+  claim @leaves(result, in_file)
+
   var shelf = copy in_file
   for place, quantity in @entries {
+    invariant every done: Place {
+      if in_file.has_place(done) {
+        shelf.has_place(done)
+          and shelf.variant(done).stock + (if _rest.has(done) { 0 } else { @quantity(done) })
+            == in_file.variant(done).stock
+      }
+    }
+
     shelf.products[place.product].variants[place.variant].stock -= quantity
   }
 
@@ -48,6 +92,32 @@ pub data Change { place: Place, kind: ChangeKind }
 
 pub type ChangeKind = gone | sold_out | cut(was: Size, now: Size) | repriced(was: Money, now: Money)
 
+// Each entry is kept at its variant's new place, with as many as there are. If there are no
+// `changes`, the two baskets have the same items at the same prices.
+pub spec fn Basket.carries_over_to(
+  self,
+  carried: Basket,
+  changes: [Change],
+  before: Catalog,
+  after: Catalog,
+  renumbering: Renumbering,
+) -> Bool {
+  carried.fits(after)
+    and (every place, quantity in @entries {
+      if renumbering.place(place, before, after) is some(now) {
+        carried.quantity(now) == min(quantity, after.variant(now).stock)
+      }
+    })
+    and (every now, _ in carried.entries {
+      any place, _ in @entries { renumbering.place(place, before, after) == now }
+    })
+    and (changes.size == 0) == every place, quantity in @entries {
+      renumbering.place(place, before, after) is some(now)
+        and quantity <= after.variant(now).stock
+        and after.variant(now).price == before.variant(place).price
+    }
+}
+
 // Returns the basket for the file as it is now, and each way in which that differs from this one.
 pub fn Basket.carried_over(
   self,
@@ -55,6 +125,8 @@ pub fn Basket.carried_over(
   after: Catalog,
   renumbering: Renumbering,
 ) -> (Basket, List<Change>) {
+  claim @carries_over_to(result.0, result.1, before, after, renumbering)
+
   var carried = Basket {}, changes = List<Change>()
   for place, quantity in @entries {
     new_place = renumbering.place(place, before, after) else {

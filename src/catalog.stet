@@ -36,6 +36,10 @@ pub data Choice { attribute: Size, value: Size }
 // One variant of one product, given by their positions.
 pub data Place { product: Size, variant: Size }
 
+pub spec fn Catalog.has_place(self, place: Place) -> Bool {
+  place.product < @products.size and place.variant < @products[place.product].variants.size
+}
+
 pub fn Catalog.variant(self, place: Place) -> read Variant {
   @products[place.product].variants[place.variant]
 }

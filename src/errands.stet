@@ -58,6 +58,13 @@ fn Screen.sell(edit self) {
 
 // Returns how the sale ended, or none if it has to be tried again.
 fn Screen.try_sale(edit self, edit told: List<Text>) -> Text? {
+  // The file is only saved after a reload that left the basket as she saw it, and only over the
+  // bytes which that read.
+  claim before shop_file.save_over(_, seen, _) {
+    (last App.reload returned reload and reload.changes.size == 0)
+      and (last shop_file.read returned contents and seen == contents.bytes)
+  }
+
   contents = shop_file.read(@path) catch e {
     return "Nothing was sold. Can't reload the file: {e.why}"
   }

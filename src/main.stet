@@ -9,6 +9,7 @@ import extra/term_ui as ui
 import ./app { App }
 import ./load
 import ./sheet
+import ./shop_file
 import ./view { Screen }
 
 // Searches a shop's catalog. FILE is a CSV file with a row for each variant, and the columns
@@ -16,6 +17,10 @@ import ./view { Screen }
 data Options { file: cli.File }
 
 Options is cli.Cli { file as "FILE" }
+
+// Nothing but a sale writes the file.
+claim never uses files except [files.read, shop_file.save_over]
+claim never uses shop_file.save_over except [view.Screen.try_sale]
 
 // How long the program has to finish after a signal such as SIGTERM.
 const time_to_stop = 5s
