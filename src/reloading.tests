@@ -3,7 +3,8 @@ import io
 import system { FakeDisk }
 import extra/term_ui as ui
 import ./counter {
-  down, edit_file, escape, open_basket, outdoor, reload, reset, right, squeezed, start, sun_hat,
+  Counter, down, edit_file, escape, open_basket, outdoor, reload, reset, right, squeezed, start,
+  sun_hat,
 }
 
 with Fs, Disk, FileInfo, FileControl = FakeDisk.new()
@@ -122,4 +123,35 @@ test "a word is a size once the file has that size" {
   edit_file("30,1\n", "30,1\nTee,S,Red,10,1\n")
   counter.press(reload)
   expect counter.window("1 of 2 products").text() == "Product Price In stock Tee 10.00 Red S"
+}
+
+type Width = Int where 40 <= it <= 80
+type Height = Int where 14 <= it <= 24
+type WordCount = Int where 1 <= it <= 30
+type Where = main_screen | grid | basket
+
+test "all of a message can be read, in any window of a small screen" (
+  place: Where,
+  word_count: WordCount,
+  width: Width,
+  height: Height,
+) {
+  var file = "product,size,color,price,stock\n"
+  for size in 1..=30 { file.add("Sock,{size},Red,1,1\n") }
+  var counter = Counter(file, (width, height))
+  counter.press("\r\r+")
+  if place is not :grid {
+    counter.press(if place is :basket { open_basket } else { "\r" })
+  }
+
+  words = List.filled_by(word_count, at => "w{at}x")
+  io.save("shop.csv", "{file}Sock,M,Red,1,{words.join(" ")}")
+  counter.press(reload)
+  var seen = ""
+  for _ in 0..9 {
+    seen.add(counter.frame.text())
+    if counter.shows("Page Down") { counter.press("\x1b[6~") }
+  }
+
+  expect words.all(word => seen.contains(word))
 }
