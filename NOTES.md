@@ -95,6 +95,8 @@
 - A name that's only spelled another way after a reload, such as "Medium" for M, is the same one, and
   that doesn't stop a sale. Nor does a dropped tick. A tick stays while any row has its choice, in
   stock or not, and a column of choices is known by its heading.
+- After a reload the selection stays on its product, if that's listed. Ctrl-R sends it to the top.
+- If the help line is too long for the screen, it leaves out the last hints for where I am.
 - A reload reads the search box again, so a word becomes a size if the file now has that size.
 - If a reload changes the basket, the keys that were typed before it was shown are ignored. So an
   Enter that was typed ahead can't sell at a price that I haven't seen.

@@ -1,26 +1,30 @@
 # Catalog With Variants
 
 A shop catalog for the terminal. It filters on the size and color combinations that are really in
-stock, shows a count beside each choice, and says which filter to loosen when nothing fits.
+stock, shows a count beside each choice, and says which filter to loosen when nothing fits. It
+sells from a basket, and keeps the stock in the shop's file true.
 
     stet build
     tmp/main examples/outdoor.csv
 
 Type `blue rain jacket medium`, press Tab, and type `100`. Nothing fits, so the catalog lists what
 loosening each filter would bring back. Press Enter to go to that list, Enter to drop "blue", and
-Enter again to open the Harbor Rain Jacket's grid.
+Enter again to open the Harbor Rain Jacket's grid. A sale changes the file, so try that on a copy.
 
 | Key | What it does |
 |-|-|
 | Letters, digits or a paste | Search, from any list too |
 | Tab, Shift-Tab | Move among the search box, the max price, the choices and the results |
-| Arrows | Move in the choices, the results or a grid. Down leaves a box for the choices |
+| Arrows | Move in the choices, the results, a grid or the basket. Down leaves a box for the choices |
 | Space, or a click | Tick or untick a choice |
-| Enter | Go from a box to the results, tick a choice, open a product or follow a suggestion |
-| Esc | Close a product, or go to the search box |
+| Enter | Go from a box to the results, tick a choice, open a product, follow a suggestion or sell the basket |
+| `+`, `-` | In a grid or the basket, put one in the basket or take one out |
+| Esc | Close a product or the basket, or go to the search box |
 | `/`, `$` | Go from a list to the search box, or to the max price |
-| Ctrl-R | Clear everything, for the next customer |
-| Ctrl-Q | Quit |
+| Ctrl-B | Open the basket |
+| F5 | Reload the file |
+| Ctrl-R | Clear the filters. The basket stays |
+| Ctrl-Q | Quit, without selling. Press it twice if the basket has anything |
 
 Two ticks in one column mean either. So once Blue is ticked, `Red (+3) 6` says that ticking Red too
 gives 6 products, which is 3 more than now. A long name goes on to further rows, among the choices
@@ -31,6 +35,28 @@ Spaces or commas part the words of a search, so `blue,medium` is two filters. A 
 a number such as `9,5`, or a size that the file writes with one.
 
 The terminal needs 14 rows or more, or there's no room for a suggestion.
+
+## Selling
+What's in the basket is off the shelf at once: the products, counts, prices, suggestions and grids
+are as if the file had that much less. Other counters can still sell it until you do.
+
+Enter in the basket reloads the file, and then lowers the stock there. Only the digits of those
+cells change. If the file is read-only or can't be saved, you're told why, and the basket stays.
+
+The file may be edited while the catalog is open, and other counters may sell from it. A reload
+keeps the boxes, the ticks and the basket, which it knows by their names. It tells you of each tick
+that it drops, each new price, and each entry that it cuts down or takes out. If a sale's own reload
+changes the basket, nothing is sold until you press Enter again.
+
+There are these limits:
+
+- An editor that saves an older copy over the file undoes the sales since. An edit that's saved in
+  the very instant of a sale can be lost too, since editors don't take turns as counters do.
+- Counters on one machine take turns at saving. Several machines that share a disk aren't tested.
+- A sale writes a new file beside the old one and renames it, so the folder has to be writable. A
+  symbolic link is followed, but another hard link keeps the old file.
+- A disk can fail once the new file is in place. If the file then reads as the sale would leave it,
+  the sale counts, and you're warned. Check the stock after that warning, or if you're told to.
 
 ## Typing a size
 A word names a size when it's the whole of a size that some row of the file has, in stock or not. It
@@ -47,7 +73,7 @@ with it. There are three limits:
   If a file has both, typing one misses the other, so write each size one way.
 
 ## The file
-It's a UTF-8 CSV file with a row for each variant, and it's only read.
+It's a UTF-8 CSV file with a row for each variant. Nothing but a sale writes it.
 
     product,size,color,price,stock,brand
     Harbor Rain Jacket,M,Blue,89.00,3,Fjell
@@ -61,7 +87,8 @@ A line with nothing but spaces and separators is skipped. In a column of choices
 same as a blank cell, except that it disagrees with another row's brand or the like.
 
 ## What's proved
-For any loaded catalog and any filters, the search gives these results:
+For any loaded catalog, any basket and any filters, the search gives these results, where "in stock"
+means left on the shelf:
 
 - A product is listed, once and in the catalog's order, exactly when a single variant of it is in
   stock and satisfies every filter.
@@ -80,10 +107,24 @@ For any loaded catalog and any filters, the search gives these results:
 - When nothing is listed, the sold-out products are exactly those with a variant that only its stock
   rules out.
 - The results are always those of the current filters. Typing in one box or ticking one choice leaves
-  the other filters alone, and nothing changes the catalog.
+  the other filters and the basket alone.
+- What's searched is the catalog as last loaded or sold from, with each variant's stock lower by
+  what's in the basket, and nothing else changed.
 
 A product's grid has a row for each of its sizes and a column for each of its colors. A cell holds
 one of its variants in that size and color, and is only empty if there's none.
+
+This is proved of the basket and the sale:
+
+- The basket never has more of a variant than its stock, or an entry of zero. Putting one in or
+  taking one out moves exactly one, and is only refused if there's none to move.
+- The total is the exact sum of each price times its quantity.
+- A reload keeps both boxes. It keeps each tick and entry that it finds again, with as many as there
+  are, and adds no entry. It reports a change exactly when an entry wasn't found, has too little
+  stock or has a new price. Finding them by name is only tested, and so is what each report says.
+- Nothing but a sale writes the file. It only tries to after a reload that reported no change to
+  the basket, and afterward the catalog's stock is lower by exactly the basket. The bytes that it
+  writes are only tested.
 
 The proofs start from a loaded catalog and from filters that have been read, and they stop before
 anything is drawn. They're about calls that return, so they don't rule out a crash.
@@ -105,5 +146,15 @@ anything is drawn. They're about calls that return, so they don't rule out a cra
   products. So are lists of up to 40 suggestions, and that Enter follows the one under the cursor.
   Generated names of any length have to be whole where there's room, among the choices and in a
   grid. A paste in a list is compared with the same paste in the search box.
+- **The basket's keys and reloading.** Generated searches are compared with the model as the basket
+  changes, and after a reload of an edited file. Two counters and an editor take generated turns,
+  and both baskets and the file are compared with a model of their own. Long names have to be whole
+  in the basket, and long messages readable on small screens.
+- **What a sale writes.** For generated files in every layout, it has to be the very bytes that the
+  file would have had with less stock.
+- **Races and crashes.** Three counters sell at once in a simulation, and a second sells between
+  each two of the first's file operations. Kills, power cuts and disk faults have to leave the old
+  file or the new one, and what the screen says has to be true.
 - **That it doesn't crash,** with random keys on screens of up to 100 by 100, and random text as the
-  file. A script also searches 120,000 variants in the built program.
+  file. A script also searches 120,000 variants in the built program, and sells from them at two
+  counters at once.

@@ -1,6 +1,6 @@
 // catalog FILE
 //
-// Loads a shop's products from FILE, and lets the assistant search them until she quits.
+// Loads a shop's products from FILE, and lets the assistant search and sell them until she quits.
 import cli
 import io
 import screen_io { ScreenIo }
@@ -12,8 +12,8 @@ import ./sheet
 import ./shop_file
 import ./view { Screen }
 
-// Searches a shop's catalog. FILE is a CSV file with a row for each variant, and the columns
-// product, size, color, price and stock.
+// Searches a shop's catalog, and sells from it. FILE is a CSV file with a row for each variant, and
+// the columns product, size, color, price and stock.
 data Options { file: cli.File }
 
 Options is cli.Cli { file as "FILE" }
