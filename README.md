@@ -123,8 +123,8 @@ This is proved of the basket and the sale:
   are, and adds no entry. It reports a change exactly when an entry wasn't found, has too little
   stock or has a new price. Finding them by name is only tested, and so is what each report says.
 - Nothing but a sale writes the file. It only tries to after a reload that reported no change to
-  the basket, and afterward the catalog's stock is lower by exactly the basket. The bytes that it
-  writes are only tested.
+  the basket. Recording a sale lowers the catalog's stock by exactly the basket, and empties that.
+  The bytes that are written are only tested, and so is that a sale is recorded just when it's saved.
 
 The proofs start from a loaded catalog and from filters that have been read, and they stop before
 anything is drawn. They're about calls that return, so they don't rule out a crash.
