@@ -1,10 +1,11 @@
 # Notes
 
 ## Open questions about the spec
-- **What if the disk fails once the new file is already in place?** The ticket says that nothing is
-  sold if the file can't be saved, but Enter would then lower the stock a second time. So if the file
-  has the sale, it counts, and I'm warned. If the catalog can't tell, the basket stays, and I'm told
-  to check the file's stock first.
+- **What should an undo do if a variant's stock has changed since the sale?** The ticket says that it
+  goes back to what it was before the sale, but that would lose another counter's sale, against rule
+  9. So an undo adds what was sold to the stock that's there now: if I sell 2 of 4 and another
+  counter sells 1, F9 leaves 3, not 4. The file doesn't say who changed a stock, so a delivery is
+  kept too, and so is a correction by hand: if I've already put the goods back, F9 adds them again.
 
 ## Rules that must always hold
 1. A product is listed exactly when one single variant of it is in stock and satisfies every filter.
@@ -26,7 +27,13 @@
 10. A sale is for exactly the items and prices that the basket showed, or it doesn't happen.
 11. The search's results are always those of the file as last read or saved, less the basket. So
     "stock" in rules 1 to 7 means what's left on the shelf.
-12. Nothing but a sale writes the file, and a crash leaves the old file or the new one, whole.
+12. Nothing but a sale or an undo writes the file, and a crash leaves the old file or the new one,
+    whole.
+13. A sale is undone whole or not at all, and never twice.
+14. A sale with its undo straight after leaves every stock as it was.
+15. If the disk fails once the new file is in place, a sale or an undo that the file has counts, and
+    I'm warned. If the catalog can't tell, the basket or the sale to undo stays, and I'm told to
+    check the file's stock first.
 
 ## Other rules
 - A typed word that doesn't name a size matches the start of any word in a variant's color, size or
@@ -101,5 +108,14 @@
 - If a reload changes the basket, the keys that were typed before it was shown are ignored. So an
   Enter that was typed ahead can't sell at a price that I haven't seen.
 - A file that nobody has permission to write is read-only, even for an administrator.
-- A sale waits up to 10 seconds for another counter to finish saving, and then says that it's busy.
-- A stock that's been lowered loses any leading zeros, so `010` becomes `9`.
+- A sale or an undo waits up to 10 seconds for another counter to finish saving, and then says that
+  it's busy.
+- A stock that's been changed loses any leading zeros, so `010` becomes `9`, and `10` after an undo.
+- An undo goes ahead even if its reload changes the basket, and the selection stays on its product.
+  With no sale to undo, F9 doesn't reload.
+- An undo is refused if it would make a stock too large for the file to be loaded.
+- After an undo that the catalog couldn't tell about, F9 goes by the stock of the sale's variants. If
+  that's as it was before the try, it undoes the sale. If it's as the try would have left it, the
+  undo counts and nothing is written. Otherwise I'm told to correct the file by hand.
+- An Enter that sells nothing leaves the sale before it to be undone. But there's none to undo after
+  a sale that the catalog couldn't tell about, or once a bug has interrupted a save.
