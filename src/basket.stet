@@ -87,6 +87,16 @@ pub fn Basket.taken_from(self, in_file: Catalog) -> Catalog {
   shelf
 }
 
+// Returns the catalog as it would be if the file's stock were higher by what's in the basket.
+pub fn Basket.returned_to(self, in_file: Catalog) -> Catalog {
+  var restocked = copy in_file
+  for place, quantity in @entries {
+    restocked.products[place.product].variants[place.variant].stock += quantity
+  }
+
+  restocked
+}
+
 // What a reload did to an entry. `place` is where its variant was before.
 pub data Change { place: Place, kind: ChangeKind }
 

@@ -221,7 +221,12 @@ test "a sale leaves the very bytes that the file would have had with less stock"
   expect shop_file.after_sale(before.finished(), loaded, sold) == after.finished()
 
   // The catalog goes on from the shelf, without reading the file again.
-  expect load.from_csv(after.finished()) == sold.taken_from(loaded)
+  lowered = load.from_csv(after.finished())
+  expect lowered == sold.taken_from(loaded)
+
+  // An undo brings back every byte, and the catalog that was loaded from them.
+  expect shop_file.after_undo(after.finished(), lowered, sold) == before.finished()
+  expect sold.returned_to(lowered) == loaded
 }
 
 table BadPrice | cell: Str {

@@ -1,5 +1,5 @@
 // Reads the CSV file, in which each row is a variant, and checks every cell. It also rewrites
-// the stock after a sale.
+// the stock after a sale or an undo.
 import csv
 import unicode
 import ./catalog { Money, parse_price }

@@ -25,10 +25,19 @@ pub fn read(path: Path) -> Contents {
 
 // Returns the file's bytes once the basket has been sold.
 pub fn after_sale(bytes: [u8], in_file: Catalog, sold: Basket) -> List<u8> {
+  with_stock_moved(bytes, in_file, sold, sign: -1)
+}
+
+// Returns the file's bytes once these goods are back in stock.
+pub fn after_undo(bytes: [u8], in_file: Catalog, returned: Basket) -> List<u8> {
+  with_stock_moved(bytes, in_file, returned, sign: 1)
+}
+
+fn with_stock_moved(bytes: [u8], in_file: Catalog, goods: Basket, sign: Int) -> List<u8> {
   var stock_by_line = Map<Size, Size>()
-  for place, quantity in sold.entries {
+  for place, quantity in goods.entries {
     variant = in_file.variant(place)
-    stock_by_line[variant.line] = variant.stock - quantity
+    stock_by_line[variant.line] = variant.stock + sign * quantity
   }
 
   sheet.with_stock(bytes, stock_by_line)
