@@ -100,8 +100,8 @@ pub type App {
   claim @results.value == search(@catalog.value, @filters)
   claim @results.are_exact(@catalog.value, @filters)
   claim @results.mislead_nobody(@catalog.products, @filters)
-  claim every method except [reload, record_sale] { identical(@in_file, old @in_file) }
-  claim every method except [put_in, take_out, set_basket, reload, record_sale] {
+  claim every method except [reload, record_sale, record_undo] { identical(@in_file, old @in_file) }
+  claim every method except [put_in, take_out, set_basket, reload, record_sale, record_undo] {
     identical(@catalog, old @catalog) and identical(@basket, old @basket)
   }
 
@@ -165,6 +165,13 @@ pub fn App.record_sale(edit self) {
   claim @filters == old @filters
 
   (@in_file, @basket) = (@catalog, Basket.new())
+}
+
+// Call this once the file has been saved with these goods back in stock.
+pub fn App.record_undo(edit self, returned: Basket) {
+  @in_file = Frozen.of(returned.returned_to(@in_file.value))
+  @catalog = shelf(@in_file, @basket)
+  @results = Frozen.of(search(@catalog.value, @filters))
 }
 
 // What a reload did. The ticks and the changes have their positions in the catalog from before it.

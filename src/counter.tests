@@ -15,6 +15,7 @@ pub const escape = "\x1b"
 pub const open_basket = "\x02"
 pub const quit = "\x11"
 pub const reload = "\x1b[15~"
+pub const undo = "\x1b[20~"
 pub const reset = "\x12"
 
 // End, and then Ctrl-U.
@@ -71,6 +72,23 @@ pub fn Counter.paste(edit self, text: Str) { @press("\x1b[200~{text}\x1b[201~") 
 
 // Searches afresh, and opens the first product that's listed.
 pub fn Counter.open(edit self, query: Str) { @press("{reset}{query}\r\r") }
+
+pub fn Counter.add(edit self, query: Str, quantity: Int) {
+  @open(query)
+  @press("+".repeat(quantity))
+}
+
+pub fn Counter.sell(edit self) { @press("{open_basket}\r") }
+
+pub fn with_two_boots() -> Counter {
+  var counter = start()
+  counter.add("puddle green 10", 2)
+  counter
+}
+
+pub fn with_boots_at(cells: Str) -> Text {
+  outdoor().replace("10,Green,39.95,4", "10,Green,{cells}")
+}
 
 // Returns whether this is on the screen, with each run of spaces as one.
 pub fn Counter.shows(self, text: Str) -> Bool { squeezed(@frame.text()).contains(text) }

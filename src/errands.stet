@@ -22,6 +22,11 @@ pub SaveCount is Saves {
 }
 
 const check_the_stock = "Check the file's stock before you sell again."
+const check_before_undo = "Check the file's stock before you press F9 again."
+
+fn late_failure(why: Str) -> Text {
+  "The disk failed afterward, so a power cut could undo this: {why}"
+}
 
 fn Screen.reload(edit self) {
   contents = shop_file.read(@path) catch e {
@@ -79,8 +84,7 @@ fn Screen.try_sale(edit self, edit told: List<Text>) -> Text? {
   @saves_begun += 1
   match shop_file.save_over(@path, contents.bytes, lowered) {
     :saved => {}
-    :unconfirmed(why) =>
-      told.push("The disk failed afterward, so a power cut could undo this: {why}")
+    :unconfirmed(why) => told.push(late_failure(why))
     :outdated => return none
     :not_saved(why) => return "Nothing was sold. Can't save the file: {why}"
     :unknown(why) => {
@@ -90,27 +94,80 @@ fn Screen.try_sale(edit self, edit told: List<Text>) -> Text? {
     }
   }
 
+  @last_sale = Sale { catalog: @app.catalog, basket: @app.basket }
   @app.record_sale()
   @open_basket = none
-  "Sold {items}"
+  "Sold {items}. F9 undoes it."
+}
+
+fn Screen.undo(edit self) {
+  // As with a sale, another try is only needed if someone else saves first.
+  var told = List<Text>()
+  loop {
+    verdict = @try_undo(edit told) else continue
+    @notice = Notice([verdict] + told)
+    return
+  }
+}
+
+// Returns how the undo ended, or none if it has to be tried again.
+fn Screen.try_undo(edit self, edit told: List<Text>) -> Text? {
+  sold = @last_sale else return "There's no sale to undo."
+  contents = shop_file.read(@path) catch e {
+    return "Nothing was undone. Can't reload the file: {e.why}"
+  }
+
+  _ = @take_up(take contents.catalog, edit told)
+  goods = sold.goods_in(@app.in_file.value) catch e {
+    for obstacle in e.obstacles {
+      told.push(wording.undo_obstacle(sold.catalog.value, obstacle))
+    }
+
+    return "Nothing was undone."
+  }
+
+  // The goods are added to the stock as it is now, or another counter's sale since would be lost.
+  raised = shop_file.after_undo(contents.bytes, @app.in_file.value, goods)
+  match shop_file.save_over(@path, contents.bytes, raised) {
+    :saved => {}
+    :unconfirmed(why) => told.push(late_failure(why))
+    :outdated => return none
+    :not_saved(why) => return "Nothing was undone. Can't save the file: {why}"
+    :unknown(why) => {
+      told.push("It may have this undo, though the save failed: {why}")
+      return check_before_undo
+    }
+  }
+
+  selected = @selected_product()
+  @app.record_undo(goods)
+  @select(selected)
+  @last_sale = none
+  "Undid the sale of {wording.contents(sold.catalog.value, sold.basket)}"
 }
 
 // Shows the file as it is now, and adds what she has to be `told`. Returns whether the basket is as
 // it was.
 fn Screen.take_up(edit self, take fresh: Catalog, edit told: List<Text>) -> Bool {
   before = copy @app.in_file
-  selected = @app.results.listings.get(@selected)?.product
+  selected = @selected_product()
   Reload { renumbering, dropped_ticks, changes } = @app.reload(fresh)
   for change in changes { told.push(wording.basket_change(before.value, change)) }
   for tick in dropped_ticks { told.push(wording.dropped_tick(before.value, tick)) }
 
   @opened = none
   @columns.follow(before.value, @app.in_file.value, renumbering)
-  product = if selected is some(position) { renumbering.product(position) } else { none }
-  @selected = @app.results.listings.find_where(listing => listing.product == product) else 0
+  @select(if selected is some(position) { renumbering.product(position) } else { none })
 
   if not changes.is_empty() { ignore_keys_typed_ahead() }
   changes.is_empty()
+}
+
+fn Screen.selected_product(self) -> Size? { @app.results.listings.get(@selected)?.product }
+
+// The selection goes to the top if the product isn't listed.
+fn Screen.select(edit self, product: Size?) {
+  @selected = @app.results.listings.find_where(listing => listing.product == product) else 0
 }
 
 // An Enter that she pressed before she could see the notice mustn't sell.

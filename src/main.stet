@@ -18,9 +18,9 @@ data Options { file: cli.File }
 
 Options is cli.Cli { file as "FILE" }
 
-// Nothing but a sale writes the file.
+// Nothing but a sale or an undo writes the file.
 claim never uses files except [files.read, shop_file.save_over]
-claim never uses shop_file.save_over except [view.Screen.try_sale]
+claim never uses shop_file.save_over except [view.Screen.try_sale, view.Screen.try_undo]
 
 // How long the program has to finish after a signal such as SIGTERM.
 const time_to_stop = 5s

@@ -4,26 +4,12 @@ import io
 import system { FakeDisk }
 import ./counter {
   Counter, edit_file, escape, open_basket, outdoor, quit, reload, reset, start, sun_hat,
+  with_boots_at, with_two_boots,
 }
 
 with Fs, Disk, FileInfo, FileControl = FakeDisk.new()
 
 fn file() -> Text { io.read_text("shop.csv") }
-
-fn Counter.add(edit self, query: Str, quantity: Int) {
-  @open(query)
-  @press("+".repeat(quantity))
-}
-
-fn Counter.sell(edit self) { @press("{open_basket}\r") }
-
-fn with_two_boots() -> Counter {
-  var counter = start()
-  counter.add("puddle green 10", 2)
-  counter
-}
-
-fn with_boots_at(cells: Str) -> Text { outdoor().replace("10,Green,39.95,4", "10,Green,{cells}") }
 
 test "a sale lowers the stock of what was in the basket, and nothing else" {
   var counter = start()
@@ -108,7 +94,7 @@ test "a dropped tick or a respelled name doesn't stop a sale" {
   edit_file(",XS,", ",XXS,")
   edit_file("Puddle Rain Boots", "PUDDLE rain boots")
   counter.sell()
-  expect counter.shows("Sold 2 items for 79.90 Size: XS is gone from the file")
+  expect counter.shows("Sold 2 items for 79.90. F9 undoes it. Size: XS is gone from the file")
 }
 
 test "nothing but a sale writes the file" {
@@ -185,7 +171,7 @@ test "a sale that's in the file counts, though the disk failed afterward" {
   var counter = with_two_boots()
   Fs.syncs_before_failure = 1  // The new file's bytes are synced, and its name isn't.
   counter.sell()
-  expect counter.shows("Sold 2 items for 79.90 The disk failed afterward")
+  expect counter.shows("Sold 2 items for 79.90. F9 undoes it. The disk failed afterward")
   expect file() == with_boots_at("39.95,2") and not counter.shows("Basket")
 }
 

@@ -11,6 +11,7 @@ import ./filters { Filters }
 import ./loosening { Suggestion }
 import ./notice { Notice }
 import ./product_view { ProductView }
+import ./sale { Sale }
 import ./wording
 
 // The search, and where the assistant is in it. `selected` is a position in the results.
@@ -27,12 +28,14 @@ pub type Screen {
   is_warned: Bool = false,
   // Behind `Saves.count()` only if a sale was interrupted.
   saves_begun: Int = 0,
+  // What F9 would undo.
+  last_sale: Sale? = none,
 }
 
 pub fn Screen.new(take app: App, take path: Path) -> Screen { Screen { app, path } }
 
 // What a key has asked of the file.
-type Errand = reload | sell
+type Errand = reload | sell | undo
 
 // The rows of the boxes, the results at their smallest, the basket's line and the help line.
 const other_rows = 8
@@ -75,6 +78,7 @@ pub fn show(edit screen: Screen) {
   match errand {
     some(:reload) => screen.reload()
     some(:sell) => screen.sell()
+    some(:undo) => screen.undo()
     none => {}
   }
 }
@@ -116,6 +120,7 @@ fn global_key(edit screen: Screen, event: tui.Event, edit errand: Errand?) -> Bo
     }
     :key(:char('b'), :ctrl) => if screen.open_basket is none { screen.open_basket = BasketView() }
     :key(:function(5), :plain) => errand = :reload
+    :key(:function(9), :plain) => errand = :undo
     :key(:char('r'), :ctrl) => {
       screen.app.clear()
       (screen.selected, screen.opened, screen.open_basket) = (0, none, none)

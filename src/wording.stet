@@ -4,6 +4,7 @@ import ./catalog { Catalog, Choice, Place, Product, blank_label, color_attribute
 import ./filters { Filter, Filters }
 import ./listing { Listing, PriceRange }
 import ./loosening { Change }
+import ./sale { Obstacle }
 
 // No terminal is wide enough for a row that names more products than this.
 const max_names = 50
@@ -72,6 +73,14 @@ pub fn basket_change(catalog: Catalog, changed: basket.Change) -> Text {
     :sold_out => "{name} is sold out, and was taken out of the basket."
     :cut(was, now) => "{name} was cut from {was} to {now}, all that's in stock."
     :repriced(was, now) => "{name} has a new price: {now}, not {was}."
+  }
+}
+
+pub fn undo_obstacle(catalog: Catalog, obstacle: Obstacle) -> Text {
+  name = variant_name(catalog, obstacle.place)
+  match obstacle.kind {
+    :gone => "{name} is gone from the file."
+    :too_many => "{name} would have too large a stock."
   }
 }
 

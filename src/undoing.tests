@@ -1,0 +1,174 @@
+// Undoes sales with F9, and looks at the file.
+import file_details
+import io
+import system { FakeDisk }
+import extra/term_ui as ui
+import ./counter {
+  Counter, down, edit_file, escape, open_basket, outdoor, reload, reset, squeezed, start, sun_hat,
+  undo, with_boots_at, with_two_boots,
+}
+
+with Fs, Disk, FileInfo, FileControl = FakeDisk.new()
+
+const no_sale = "There's no sale to undo."
+const undid_boots = "Undid the sale of 2 items for 79.90"
+
+fn file() -> Text { io.read_text("shop.csv") }
+
+fn after_selling_two_boots() -> Counter {
+  var counter = with_two_boots()
+  counter.sell()
+  counter
+}
+
+fn Counter.sell_jacket_and_boots(edit self) {
+  @add("harbor red m", 1)
+  @add("puddle green 10", 2)
+  @sell()
+}
+
+test "an undo straight after a sale brings back every byte" {
+  var counter = start()
+  counter.press(undo)
+  expect counter.shows(no_sale)
+  counter.sell_jacket_and_boots()
+  expect counter.shows("Sold 3 items for 148.90. F9 undoes it.")
+  counter.press(undo)
+  expect counter.shows("Undid the sale of 3 items for 148.90") and file() == outdoor()
+}
+
+test "the goods are back on the shelf at once, and not in the basket" {
+  var counter = start()
+  counter.add("red rain jacket medium", 1)
+  counter.sell()
+  expect counter.shows(" 0 of 12 products")
+  counter.press("{reload}{undo}")
+  expect counter.query() == "red rain jacket medium" and not counter.shows("Basket")
+  expect counter.window("1 of 12 products").text()
+    == "Product Price In stock Harbor Rain Jacket 69.00 Red M"
+}
+
+test "only the last sale is undone, and only once" {
+  var counter = start()
+  counter.add("beanie red", 1)
+  counter.sell()
+  counter.add("puddle green 10", 2)
+  counter.sell()
+  counter.press(undo)
+  expect counter.shows(undid_boots)
+  counter.press(undo)
+  expect counter.shows(no_sale) and file() == outdoor().replace("Red,19.00,4", "Red,19.00,3")
+}
+
+test "an undo closes the product, and keeps the basket" {
+  var counter = after_selling_two_boots()
+  counter.add("puddle green 10", 1)
+  counter.press(undo)
+  expect counter.shows(undid_boots) and not counter.shows("Natural rubber")
+  expect counter.shows("Basket: 1 item for 39.95") and file() == outdoor()
+  counter.press("\r")
+  expect counter.shows("✓ 39.95 ×3")
+}
+
+test "an undo gives the total that was charged, and keeps what was changed from outside" {
+  var counter = after_selling_two_boots()
+  edit_file("10,Green,39.95", "10,Green,44.95")
+  edit_file("Description\n", "Description\n{sun_hat}")
+  counter.press(undo)
+  expect counter.shows(undid_boots)
+  expect file() == with_boots_at("44.95,4").replace("Description\n", "Description\n{sun_hat}")
+}
+
+test "nothing is undone while the file is read-only or a variant is gone" {
+  var counter = start()
+  counter.sell_jacket_and_boots()
+  sold = file()
+  file_details.chmod("shop.csv", 0o444)
+  counter.press(undo)
+  expect counter.shows("Nothing was undone. Can't save the file: it's read-only") and file() == sold
+
+  file_details.chmod("shop.csv", 0o644)
+  edit_file("Harbor Rain Jacket,M,Red,69.00,0,1001-RED-M,,,\n", "")
+  cut = file()
+  counter.press(undo)
+  expect counter.shows("Nothing was undone. Harbor Rain Jacket, Red, M is gone") and file() == cut
+
+  io.save("shop.csv", sold)
+  counter.press(undo)
+  expect counter.shows("Undid the sale of 3 items for 148.90") and file() == outdoor()
+}
+
+test "if the file is missing, refused or can't take the goods, she's told why and can try again" {
+  var counter = after_selling_two_boots()
+  (contents, why) = each(
+    (none, "Can't reload the file: shop.csv: no such file"),
+    (some(with_boots_at("39.95,two")), "Can't reload the file: line 62: the stock should be"),
+    (some(with_boots_at("39.95,{1 << 56}")), "Puddle Rain Boots, Green, 10 would have too large"),
+  )
+
+  if contents is some(text) { io.save("shop.csv", text) } else { io.remove("shop.csv") }
+  files = copy Fs.files
+  counter.press(undo)
+  expect counter.shows("Nothing was undone. {why}") and Fs.files == files
+
+  io.save("shop.csv", with_boots_at("39.95,2"))
+  counter.press(undo)
+  expect counter.shows(undid_boots) and file() == outdoor()
+}
+
+test "an undo doesn't lose another counter's sale of the same variant" {
+  var second = start(), first = after_selling_two_boots()
+  second.add("puddle green 10", 1)
+  second.sell()
+  first.press(undo)
+  expect first.shows(undid_boots) and file() == with_boots_at("39.95,3")
+  second.press(undo)
+  expect second.shows("Undid the sale of 1 item for 39.95") and file() == outdoor()
+}
+
+test "an undo doesn't lose a delivery" {
+  var counter = after_selling_two_boots()
+  io.save("shop.csv", with_boots_at("39.95,9"))
+  counter.press(undo)
+  expect counter.shows(undid_boots) and file() == with_boots_at("39.95,11")
+}
+
+test "with no sale to undo, F9 doesn't reload or close anything" {
+  var counter = with_two_boots()
+  io.save("shop.csv", with_boots_at("44.95,1"))
+  (before, changes) = (counter.frame.text(), Fs.changes_tried)
+  counter.press(undo)
+  expect counter.window("Puddle Rain Boots").text().contains(no_sale)
+  counter.press("x")
+  expect counter.frame.text() == before and Fs.changes_tried == changes
+}
+
+test "an undo tells of what its reload changed, and an Enter that was typed ahead doesn't sell" {
+  var counter = after_selling_two_boots()
+  counter.add("puddle green 10", 1)
+  io.save("shop.csv", with_boots_at("44.95,2"))
+  counter.press("{open_basket}{undo}\r")
+  told = "{undid_boots} Puddle Rain Boots, Green, 10 has a new price: 44.95, not 39.95."
+  expect counter.window("Basket").text().ends_with("Total: 1 item for 44.95 {told}")
+  expect file() == with_boots_at("44.95,4")
+}
+
+test "an Enter that sells nothing leaves the sale before it to be undone" {
+  var counter = after_selling_two_boots()
+  counter.add("beanie red", 1)
+  file_details.chmod("shop.csv", 0o444)
+  counter.sell()
+  expect counter.shows("Nothing was sold.")
+  file_details.chmod("shop.csv", 0o644)
+  counter.press(undo)
+  expect counter.shows(undid_boots) and file() == outdoor()
+}
+
+test "the selection stays on its product when another comes back above it" {
+  var counter = start("product,size,color,price,stock\nCap,M,Red,5,1\nHat,M,Red,7,1\nBag,M,Red,9,1")
+  counter.add("cap", 1)
+  counter.sell()
+  counter.press("{reset}\r{down}{undo}")
+  expect counter.shows("3 of 3 products")
+  expect squeezed(ui.highlighted_text(counter.frame)).starts_with("Bag")
+}
