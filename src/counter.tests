@@ -68,6 +68,14 @@ pub fn Counter.press(edit self, keys: Str) {
   _ = @session.take_hand_over()
 }
 
+// Puts the Screen back afterward, as the event loop does if a key's handling panics at its end.
+pub fn Counter.press_and_roll_back(edit self, keys: Str) {
+  before = copy @screen
+  @press(keys)
+  @screen = before
+  @press("")
+}
+
 pub fn Counter.paste(edit self, text: Str) { @press("\x1b[200~{text}\x1b[201~") }
 
 // Searches afresh, and opens the first product that's listed.

@@ -4,7 +4,7 @@ part of view
 import ./shop_file
 
 // If a key's handling panics, the event loop puts the Screen back as it was, basket and all, but it
-// can't put the file back. This count is kept outside the Screen, so that such a sale is noticed.
+// can't put the file back. This count is kept outside the Screen, so that such a save is noticed.
 pub port Saves {
   begin()
   count() readonly -> Int
@@ -46,11 +46,7 @@ fn Screen.sell(edit self) {
     return
   }
 
-  if @saves_begun != Saves.count() {
-    @saves_begun = Saves.count()
-    @notice = Notice([check_the_stock, "It may have the last sale, which was interrupted."])
-    return ignore_keys_typed_ahead()
-  }
+  if @saves_begun != Saves.count() { return @warn_of_interruption() }
 
   // Another try is only needed if someone else saves between this one's reading and its saving.
   var told = List<Text>()
@@ -59,6 +55,13 @@ fn Screen.sell(edit self) {
     @notice = Notice([verdict] + told)
     return
   }
+}
+
+// The sale that the Screen remembers may have been undone, or may no longer be the last.
+fn Screen.warn_of_interruption(edit self) {
+  (@saves_begun, @last_sale) = (Saves.count(), none)
+  @notice = Notice([check_the_stock, "It may have the last sale or undo, which was interrupted."])
+  ignore_keys_typed_ahead()
 }
 
 // Returns how the sale ended, or none if it has to be tried again.
@@ -89,6 +92,7 @@ fn Screen.try_sale(edit self, edit told: List<Text>) -> Text? {
     :not_saved(why) => return "Nothing was sold. Can't save the file: {why}"
     :unknown(why) => {
       ignore_keys_typed_ahead()
+      @last_sale = none  // An F9 that's meant for this sale mustn't undo the one before it.
       told.push("It may have this sale, though the save failed: {why}")
       return check_the_stock
     }
@@ -101,6 +105,8 @@ fn Screen.try_sale(edit self, edit told: List<Text>) -> Text? {
 }
 
 fn Screen.undo(edit self) {
+  if @saves_begun != Saves.count() { return @warn_of_interruption() }
+
   // As with a sale, another try is only needed if someone else saves first.
   var told = List<Text>()
   loop {
@@ -126,14 +132,32 @@ fn Screen.try_undo(edit self, edit told: List<Text>) -> Text? {
     return "Nothing was undone."
   }
 
+  undid = "Undid the sale of {wording.contents(sold.catalog.value, sold.basket)}"
+  match sold.standing(goods, @app.in_file.value) {
+    :not_undone => @last_sale = Sale { ..sold, stock_before_doubt: none }
+    :undone => {
+      @last_sale = none
+      told.push("The file already had it, from the try when the disk failed.")
+      return undid
+    }
+    :unclear => {
+      told.push("The file may have the earlier try, and its stock has changed. Correct it by hand.")
+      return "Nothing was undone."
+    }
+  }
+
   // The goods are added to the stock as it is now, or another counter's sale since would be lost.
   raised = shop_file.after_undo(contents.bytes, @app.in_file.value, goods)
+  Saves.begin()
+  @saves_begun += 1
   match shop_file.save_over(@path, contents.bytes, raised) {
     :saved => {}
     :unconfirmed(why) => told.push(late_failure(why))
     :outdated => return none
     :not_saved(why) => return "Nothing was undone. Can't save the file: {why}"
     :unknown(why) => {
+      ignore_keys_typed_ahead()
+      @last_sale = Sale { ..sold, stock_before_doubt: sale.stock_of(goods, @app.in_file.value) }
       told.push("It may have this undo, though the save failed: {why}")
       return check_before_undo
     }
@@ -143,7 +167,7 @@ fn Screen.try_undo(edit self, edit told: List<Text>) -> Text? {
   @app.record_undo(goods)
   @select(selected)
   @last_sale = none
-  "Undid the sale of {wording.contents(sold.catalog.value, sold.basket)}"
+  undid
 }
 
 // Shows the file as it is now, and adds what she has to be `told`. Returns whether the basket is as
@@ -170,5 +194,5 @@ fn Screen.select(edit self, product: Size?) {
   @selected = @app.results.listings.find_where(listing => listing.product == product) else 0
 }
 
-// An Enter that she pressed before she could see the notice mustn't sell.
+// An Enter or an F9 that she pressed before she could see the notice mustn't change the file.
 fn ignore_keys_typed_ahead() { ui.hand_over() }

@@ -5,7 +5,12 @@ import ./renumbering { Renumbering }
 
 // `catalog` is the file as the sale left it, and no reload replaces it. So it has the prices that
 // were charged, and the names of a variant that leaves the file and comes back.
-pub data Sale { catalog: Frozen<Catalog>, basket: Basket }
+pub data Sale {
+  catalog: Frozen<Catalog>,
+  basket: Basket,
+  // Each entry's stock just before an undo that may or may not have been saved.
+  stock_before_doubt: List<Size>? = none,
+}
 
 // Why a variant can't go back in stock. `place` is where it is in the sale's own catalog.
 pub data Obstacle { place: Place, kind: ObstacleKind }
@@ -35,4 +40,23 @@ pub fn Sale.goods_in(self, now: Catalog) -> Basket {
 
   if not obstacles.is_empty() { fail Blocked { obstacles } }
   goods
+}
+
+// Returns the stock of each of the goods, in the order that they were sold.
+pub fn stock_of(goods: Basket, now: Catalog) -> List<Size> {
+  goods.entries.map((place, _) => now.variant(place).stock)
+}
+
+pub type Standing = not_undone | undone | unclear
+
+// Judges by the stock whether an earlier try at the undo reached the file.
+pub fn Sale.standing(self, goods: Basket, now: Catalog) -> Standing {
+  before = @stock_before_doubt else return :not_undone
+  stock = stock_of(goods, now)
+  if stock == before { return :not_undone }
+  for at, quantity in goods.entries.values() {
+    if stock[at] != before[at] + quantity { return :unclear }
+  }
+
+  :undone
 }

@@ -82,7 +82,7 @@ fn is_read_only(path: Path) -> Bool {
 }
 
 // A save can fail once the new file is in place. If she were told that nothing was sold, her next
-// Enter would lower the stock again.
+// Enter would lower the stock again. The same goes for an undo.
 fn after_failure(path: Path, seen: [u8], wanted: [u8], why: Text) -> Outcome {
   now = io.read(path) catch _ { return :unknown(why) }
   if now == seen {

@@ -172,3 +172,84 @@ test "the selection stays on its product when another comes back above it" {
   expect counter.shows("3 of 3 products")
   expect squeezed(ui.highlighted_text(counter.frame)).starts_with("Bag")
 }
+
+test "whichever call to the disk fails, the file has the undo just when she's told so" {
+  var counter = after_selling_two_boots()
+  call = each(0..=40)
+  Fs.failing_calls = [call]
+  counter.press(undo)
+  if call == 40 { expect not Fs.failing_calls.is_empty() }  // So no call was left out.
+  Fs.failing_calls = []
+
+  if not counter.shows(undid_boots) {
+    expect counter.shows("Nothing was undone.") and file() == with_boots_at("39.95,2")
+    counter.press(undo)
+  }
+
+  expect counter.shows(undid_boots) and file() == outdoor()
+  counter.press(undo)
+  expect counter.shows(no_sale) and file() == outdoor()
+}
+
+test "an undo that's in the file counts, though the disk failed afterward" {
+  var counter = after_selling_two_boots()
+  Fs.syncs_before_failure = 1  // The new file's bytes are synced, and its name isn't.
+  counter.press(undo)
+  expect counter.shows("{undid_boots} The disk failed afterward")
+  Fs.syncs_before_failure = none
+  counter.press(undo)
+  expect counter.shows(no_sale) and file() == outdoor()
+}
+
+// Sells two boots, and then presses keys whose save reaches the file, but fails and can't be read
+// back.
+fn left_in_doubt_by(keys: Str) -> Counter {
+  for call in 0..40 {
+    var counter = after_selling_two_boots()
+    (Fs.syncs_before_failure, Fs.failing_calls) = (1, [call])
+    counter.press(keys)
+    (Fs.syncs_before_failure, Fs.failing_calls) = (none, [])
+    if counter.shows("Check the file's stock") { return counter }
+  }
+
+  panic("one of those calls reads the file back")
+}
+
+test "an undo that was left in doubt is finished by the next F9, and never made twice" {
+  var counter = left_in_doubt_by("{undo}{undo}")  // The second was typed ahead.
+  expect counter.shows("before you press F9 again. It may have this undo") and file() == outdoor()
+  was_lost = each(false, true)
+  if was_lost { io.save("shop.csv", with_boots_at("39.95,2")) }
+
+  counter.press(undo)
+  expect counter.shows(undid_boots) and file() == outdoor()
+  expect counter.shows("The file already had it") == not was_lost
+  counter.press("\r{undo}")
+  expect counter.shows(no_sale) and counter.shows("✓ 39.95 ×4")
+}
+
+test "an undo that was left in doubt isn't tried again once the stock has changed" {
+  var counter = left_in_doubt_by(undo)
+  changed = with_boots_at("39.95,{each(1, 3, 9)}")
+  io.save("shop.csv", changed)
+  counter.press("{undo}{undo}")
+  expect counter.shows("Nothing was undone. The file may have the earlier try")
+    and file() == changed
+}
+
+test "after a sale that was left in doubt, F9 doesn't undo the one before it" {
+  var counter = left_in_doubt_by("\r+{open_basket}\r")
+  counter.press(undo)
+  expect counter.shows(no_sale) and file() == with_boots_at("39.95,1")
+}
+
+test "after a panic, F9 neither repeats an undo nor undoes a sale that isn't the last" {
+  var counter = after_selling_two_boots()
+  counter.press("\r+{open_basket}")
+  counter.press_and_roll_back(each(undo, "\r"))
+  saved = file()
+  counter.press(each(undo, "\r"))
+  expect counter.shows("It may have the last sale or undo, which was interrupted.")
+  counter.press(undo)
+  expect counter.shows(no_sale) and file() == saved
+}

@@ -26,7 +26,7 @@ pub type Screen {
   notice: Notice = Notice(),
   // The last key was a Ctrl-Q that only warned her.
   is_warned: Bool = false,
-  // Behind `Saves.count()` only if a sale was interrupted.
+  // Behind `Saves.count()` only if a sale or an undo was interrupted.
   saves_begun: Int = 0,
   // What F9 would undo.
   last_sale: Sale? = none,
