@@ -3,6 +3,7 @@ import sim
 import tasks
 import extra/tui
 import server/scenarios { HostProcess, becomes_true, read_file, start_command, wait, write_file }
+import ./counter as keys
 import ./main
 
 fn shop(caps: Int, hats: Int) -> Text {
@@ -91,6 +92,72 @@ test "after a crash or a disk fault the file is whole, and she's told the truth"
       :sold => expect file == shop(9, 5)
       :not_sold => expect file == shop(10, 5)
       :unknown => expect file == shop(9, 5) or file == shop(10, 5)
+    }
+  })
+}
+
+fn after_selling(product: Str) -> HostProcess {
+  counter = ready_to_sell(product)
+  expect sell(counter) == :sold
+  counter
+}
+
+type UndoVerdict = undone | not_undone | unknown
+
+// Presses F9, and returns what she's told.
+fn undo(counter: HostProcess) -> UndoVerdict {
+  counter.type_text(keys.undo)
+  for _ in 0..120 {
+    wait(1s)
+    text = screen(counter)
+    if text.contains("A bug stopped the last change") { counter.type_text(keys.undo) }
+    if text.contains("a power cut could undo this") { return :unknown }
+    if text.contains("Undid the sale of 1 item") { return :undone }
+    if text.contains("Nothing was undone") or text.contains("no sale to undo") {
+      return :not_undone
+    }
+
+    if text.contains("Check the file's stock") or counter.exit_code() is not none {
+      return :unknown
+    }
+  }
+
+  panic("she wasn't told how the undo ended")
+}
+
+test "another counter may sell or undo between any two of an undo's file operations"
+    with scenarios {
+  run_as_written()  // The tests of undoing damage the file, in far fewer runs.
+  scenarios.run(main.main, autostart: false, () => {
+    write_file("shop.csv", shop(5, 5))
+    other_sells = each(true, false)
+    first = after_selling("cap")
+    second = if other_sells { ready_to_sell("cap") } else { after_selling("cap") }
+    operation = each(1..=last_operation)
+    (verdict, during) =
+      sim.pause_at_file_operation(operation, 3s, () => undo(first), _ => act(second, other_sells))
+    if operation == last_operation { expect during is none }  // So no operation was left out.
+
+    expect verdict == :undone and (during else act(second, other_sells))
+    expect read_file("shop.csv") == shop(if other_sells { 4 } else { 5 }, 5)
+  })
+}
+
+// Sells or undoes, and returns whether that was done.
+fn act(counter: HostProcess, sells: Bool) -> Bool {
+  if sells { sell(counter) == :sold } else { undo(counter) == :undone }
+}
+
+test "through crashes and disk faults, a sale is undone once or not at all" with scenarios {
+  scenarios.run(main.main, autostart: false, () => {
+    write_file("shop.csv", shop(10, 5))
+    counter = after_selling("cap")
+    verdicts = simulate(() => [undo(counter), undo(counter)])
+    file = read_file("shop.csv")
+    match verdicts {
+      [:undone, _] | [_, :undone] => expect file == shop(10, 5)
+      [:not_undone, :not_undone] => expect file == shop(9, 5)
+      else => expect file == shop(9, 5) or file == shop(10, 5)
     }
   })
 }

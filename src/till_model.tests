@@ -2,7 +2,7 @@
 // calls none of the program's code.
 import io
 import system { FakeDisk }
-import ./counter { Counter, down, home, open_basket, reload, reset, squeezed, up }
+import ./counter { Counter, down, home, open_basket, reload, reset, squeezed, undo, up }
 
 with Fs, Disk, FileInfo, FileControl = FakeDisk.new()
 
@@ -15,7 +15,7 @@ table Price | cents: Int {
   high      | 1995
 }
 
-data Row { name: Name, price: Price, stock: Stock }
+data Row { name: Name, price: Price, stock: Int }
 
 fn money(cents: Int) -> Text { "{cents / 100}.{(cents % 100).zero_pad(2)}" }
 
@@ -28,8 +28,8 @@ fn file_of(rows: [Row]) -> Text {
 
 data Entry { name: Name, price: Price, quantity: Int }
 
-// `seen` is the file as this counter last read or saved it.
-type Till { counter: Counter, seen: List<Row>, entries: List<Entry> = [] }
+// `seen` is the file as this counter last read or saved it, and `sold` is the sale to undo.
+type Till { counter: Counter, seen: List<Row>, entries: List<Entry> = [], sold: List<Entry> = [] }
 
 fn Till.in_basket(self, name: Name) -> Int {
   @entries.first_where(entry => entry.name == name)?.quantity else 0
@@ -59,9 +59,9 @@ fn Till.read(edit self, rows: [Row]) -> Bool {
   @entries == before
 }
 
-fn Till.contents(self) -> Text {
-  count = @entries.sum(entry => entry.quantity)
-  total = @entries.sum(entry => entry.price.cents * entry.quantity)
+fn contents(entries: [Entry]) -> Text {
+  count = entries.sum(entry => entry.quantity)
+  total = entries.sum(entry => entry.price.cents * entry.quantity)
   "{count} {if count == 1 { "item" } else { "items" }} for {money(total)}"
 }
 
@@ -72,12 +72,35 @@ fn Till.sell(edit self, edit rows: List<Row>) {
     return
   }
 
-  expect @counter.shows("Sold {@contents()}")
+  expect @counter.shows("Sold {contents(@entries)}")
   for edit row in rows { row.stock -= @in_basket(row.name) }
-  (@seen, @entries) = (copy rows, [])
+  (@seen, @sold, @entries) = (copy rows, @entries, [])
 }
 
-type Move = add(Name) | more(Pick) | fewer(Pick) | reload | sell
+fn Till.undo(edit self, edit rows: List<Row>) {
+  @counter.press(undo)
+  if @sold.is_empty() {
+    expect @counter.shows("There's no sale to undo.")
+    return
+  }
+
+  _ = @read(rows)
+  gone = @sold.filter(entry => not rows.any(row => row.name == entry.name))
+  for entry in gone {
+    expect @counter.shows("{entry.name.name}, Red, M is gone from the file.")
+  }
+
+  if not gone.is_empty() { return }
+
+  expect @counter.shows("Undid the sale of {contents(@sold)}")
+  for edit row in rows {
+    row.stock += (@sold.first_where(entry => entry.name == row.name)?.quantity else 0)
+  }
+
+  (@seen, @sold) = (copy rows, [])
+}
+
+type Move = add(Name) | more(Pick) | fewer(Pick) | reload | sell | undo
 
 fn Till.make(edit self, move: Move, edit rows: List<Row>) {
   match move {
@@ -96,6 +119,7 @@ fn Till.make(edit self, move: Move, edit rows: List<Row>) {
       _ = @read(rows)
     }
     :sell => @sell(edit rows)
+    :undo => @undo(edit rows)
   }
 }
 
@@ -116,15 +140,19 @@ fn Till.check(edit self) {
       "{entry.name.name}, Red, M {entry.quantity} {figures}"
     }) + [""]
 
-  expect shown.last() == "Total: {@contents()}"
+  expect shown.last() == "Total: {contents(@entries)}"
 }
 
 // An edit puts its row at the top of the file, so that the others move.
-type Step = first(Move) | second(Move) | write(Row) | remove(Name)
+type Step = first(Move) | second(Move) | write(Name, Price, Stock) | remove(Name)
 type Steps = List<Step> where it.size <= 12
 type Names = List<Name> where it.size <= 3
 
-test "the file and both baskets agree with the model" (picked: [Names; 2], steps: Steps) {
+test "the file and both baskets agree with the model" (
+  picked: [Names; 2],
+  steps: Steps,
+  later: Steps,
+) {
   run_as_written()  // The tests of selling damage the file.
   var rows = Name.all.map(name => Row { name, price: :high, stock: 2 })
   io.save("shop.csv", file_of(rows))
@@ -133,18 +161,20 @@ test "the file and both baskets agree with the model" (picked: [Names; 2], steps
     for name in names { tills[at].make(:add(name), edit rows) }
   }
 
-  for step in steps + [:first(:sell), :second(:sell), :second(:sell)] {
+  sales: List<Step> = [:first(:sell), :second(:sell), :second(:sell)]
+  for step in steps + sales + later.first_items(3) + [:first(:undo), :second(:undo)] {
     match step {
       :first(move) | :second(move) => {
         edit till = tills[Int(step is :second(_))]
         till.make(move, edit rows)
         till.check()
       }
-      :write(row) => rows = [row] + rows.filter(other => other.name != row.name)
+      :write(name, price, stock) =>
+        rows = [Row { name, price, stock }] + rows.filter(row => row.name != name)
       :remove(name) => rows.retain(row => row.name != name)
     }
 
-    if step is :write(_) | :remove(_) { io.save("shop.csv", file_of(rows)) }
+    if step is :write(_, _, _) | :remove(_) { io.save("shop.csv", file_of(rows)) }
     expect io.read_text("shop.csv") == file_of(rows)
   }
 }

@@ -2,7 +2,7 @@
 import io
 import system { FakeDisk }
 import ./counter {
-  Counter, down, escape, left, open_basket, outdoor, reload, reset, right, squeezed,
+  Counter, down, escape, left, open_basket, outdoor, reload, reset, right, squeezed, undo,
 }
 import ./load
 import ./sheet
@@ -424,8 +424,19 @@ test "no keys or clicks cause a panic, on a screen of any size" (
   for choice in choices.first_items(40) {
     events = session.active_events()
     if choice % 8 == 7 {
-      keys: List<Text> = ["r", "9", "$", reset, escape, open_basket, reload, "\r\r+"]
-      session.send_keys(keys[choice % keys.size])
+      keys: List<Text> = [
+        "r",
+        "9",
+        "$",
+        reset,
+        escape,
+        open_basket,
+        reload,
+        undo,
+        "\r\r+",
+        "\r\r+{open_basket}\r",
+      ]
+      session.send_keys(keys[choice / 8 % keys.size])
     } else {
       session.send_event(events[choice % events.size])
     }

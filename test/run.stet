@@ -1,6 +1,6 @@
 // Types into the built program, PROGRAM, on a terminal of its own, and checks what it draws.
 // The catalog has 120,000 variants, so this also shows that a large shop's can be searched, and
-// sold from at two counters at once.
+// sold from at two counters at once, which then both undo their sales.
 import exec
 import io
 import net
@@ -96,7 +96,15 @@ fn main() {
   first.press("\r\r", "has a new price: 150.00")
   first.press("-", "The basket is empty.")
   second.press("\x1b[15~", "Reloaded the file.")
+  if io.read_text("shop.csv") != repriced { panic("an Enter that was typed ahead sold something") }
+
+  f9 = "\x1b[20~"
+  first.press(f9, "")
+  second.press(f9, "Undid the sale of 1 item for 149.00")
+  first.press("", "Undid the sale of 1 item for 149.00")
+  first.press(f9, "There's no sale to undo.")
   first.quit()
   second.quit()
-  if io.read_text("shop.csv") != repriced { panic("an Enter that was typed ahead sold something") }
+  undone = repriced.replace(",149,0,9990BlueS,", ",149,2,9990BlueS,")
+  if io.read_text("shop.csv") != undone { panic("the two sales weren't each undone once") }
 }
