@@ -169,6 +169,9 @@ pub fn App.record_sale(edit self) {
 
 // Call this once the file has been saved with these goods back in stock.
 pub fn App.record_undo(edit self, returned: Basket) {
+  claim returned.leaves((old @in_file).value, @in_file.value)
+  claim identical(@basket, old @basket) and @filters == old @filters
+
   @in_file = Frozen.of(returned.returned_to(@in_file.value))
   @catalog = shelf(@in_file, @basket)
   @results = Frozen.of(search(@catalog.value, @filters))

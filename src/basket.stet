@@ -89,12 +89,32 @@ pub fn Basket.taken_from(self, in_file: Catalog) -> Catalog {
 
 // Returns the catalog as it would be if the file's stock were higher by what's in the basket.
 pub fn Basket.returned_to(self, in_file: Catalog) -> Catalog {
+  claim @leaves(in_file, result)
+
   var restocked = copy in_file
   for place, quantity in @entries {
+    invariant every done: Place {
+      if in_file.has_place(done) {
+        restocked.has_place(done)
+          and restocked.variant(done).stock
+            == in_file.variant(done).stock + (if _rest.has(done) { 0 } else { @quantity(done) })
+      }
+    }
+
     restocked.products[place.product].variants[place.variant].stock += quantity
   }
 
   restocked
+}
+
+// A sale with its undo straight after leaves every stock as it was.
+pub proof fn returning_restores_every_stock(sold: Basket, before: Catalog, place: Place) {
+  require sold.fits(before) and before.has_place(place)
+  claim if sold.taken_from(before) returns lowered {
+    if sold.returned_to(lowered) returns after {
+      after.variant(place).stock == before.variant(place).stock
+    }
+  }
 }
 
 // What a reload did to an entry. `place` is where its variant was before.

@@ -118,6 +118,15 @@ fn Screen.undo(edit self) {
 
 // Returns how the undo ended, or none if it has to be tried again.
 fn Screen.try_undo(edit self, edit told: List<Text>) -> Text? {
+  // The file is only saved if there's a sale to undo, and only over the bytes that were just read.
+  claim if old @last_sale is none { shop_file.save_over never called }
+  claim before shop_file.save_over(_, seen, _) {
+    Sale.goods_in returned _ and (last shop_file.read returned contents and seen == contents.bytes)
+  }
+
+  // An undo that the file is known to have leaves no sale to undo again.
+  claim if shop_file.save_over returned :saved | :unconfirmed(_) { @last_sale is none }
+
   sold = @last_sale else return "There's no sale to undo."
   contents = shop_file.read(@path) catch e {
     return "Nothing was undone. Can't reload the file: {e.why}"

@@ -22,9 +22,35 @@ pub data Blocked { obstacles: List<Obstacle> }
 // Returns all that was sold, at its places in the file as it is `now`, or fails if any of it can't
 // go back.
 pub fn Sale.goods_in(self, now: Catalog) -> Basket {
+  spec found = Renumbering.between(@catalog.value, now)
+  claim succeeds == every place, quantity in @basket.entries {
+    found.place(place, @catalog.value, now) is some(at)
+      and now.variant(at).stock + quantity <= 1 << 56
+  }
+
+  // All of the sale goes back, and nothing else does.
+  claim if succeeds {
+    (every place, quantity in @basket.entries {
+      found.place(place, @catalog.value, now) is some(at) and result.quantity(at) == quantity
+    })
+      and every at, _ in result.entries {
+        any place, _ in @basket.entries { found.place(place, @catalog.value, now) == at }
+      }
+  }
+
   renumbering = Renumbering.between(@catalog.value, now)
   var goods = Basket.new(), obstacles = List<Obstacle>()
   for place, quantity in @basket.entries {
+    invariant every done, sold in @basket.entries {
+      if not _rest.has(done) and renumbering.place(done, @catalog.value, now) is some(at) {
+        goods.quantity(at) == sold
+      }
+    }
+
+    invariant every at, _ in goods.entries {
+      any done, _ in @basket.entries { renumbering.place(done, @catalog.value, now) == at }
+    }
+
     new_place = renumbering.place(place, @catalog.value, now) else {
       obstacles.push(Obstacle { place, kind: :gone })
       continue
