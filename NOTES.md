@@ -32,8 +32,8 @@
 13. A sale is undone whole or not at all, and never twice.
 14. A sale with its undo straight after leaves every stock as it was.
 15. If the disk fails once the new file is in place, a sale or an undo that the file has counts, and
-    I'm warned. If the catalog can't tell, the basket or the sale to undo stays, and I'm told to
-    check the file's stock first.
+    I'm warned. If the catalog can't tell, a sale keeps its basket and an undo keeps its sale, and
+    I'm told to check the file's stock first.
 
 ## Other rules
 - A typed word that doesn't name a size matches the start of any word in a variant's color, size or

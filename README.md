@@ -23,6 +23,7 @@ Enter again to open the Harbor Rain Jacket's grid. A sale changes the file, so t
 | `/`, `$` | Go from a list to the search box, or to the max price |
 | Ctrl-B | Open the basket |
 | F5 | Reload the file |
+| F9 | Undo the last sale |
 | Ctrl-R | Clear the filters. The basket stays |
 | Ctrl-Q | Quit, without selling. Press it twice if the basket has anything |
 
@@ -48,15 +49,24 @@ keeps the boxes, the ticks and the basket, which it knows by their names. It tel
 that it drops, each new price, and each entry that it cuts down or takes out. If a sale's own reload
 changes the basket, nothing is sold until you press Enter again.
 
+F9 undoes the last sale that you made since starting the catalog. It reloads as F5 does, and then
+adds what was sold to the stock in the file, so a delivery or another counter's sale since is kept.
+The goods go back on the shelf, and not in the basket. If any of them can't, no stock changes, you're
+told why, and you can try again.
+
 There are these limits:
 
 - An editor that saves an older copy over the file undoes the sales since. An edit that's saved in
-  the very instant of a sale can be lost too, since editors don't take turns as counters do.
+  the very instant of a sale or an undo can be lost too, since editors don't take turns as counters
+  do.
+- A correction by hand looks like a delivery, so don't put the goods back by hand and press F9 too.
 - Counters on one machine take turns at saving. Several machines that share a disk aren't tested.
-- A sale writes a new file beside the old one and renames it, so the folder has to be writable. A
-  symbolic link is followed, but another hard link keeps the old file.
-- A disk can fail once the new file is in place. If the file then reads as the sale would leave it,
-  the sale counts, and you're warned. Check the stock after that warning, or if you're told to.
+- A sale or an undo writes a new file beside the old one and renames it, so the folder has to be
+  writable. A symbolic link is followed, but another hard link keeps the old file.
+- A disk can fail once the new file is in place. If the file then reads as the sale or the undo
+  would leave it, that counts, and you're warned. Check the stock after that warning, or if you're
+  told to. The catalog only has the file to go by. So if such an undo was saved, and another counter
+  then sells the very same goods, it looks unsaved, and F9 would put them back again.
 
 ## Typing a size
 A word names a size when it's the whole of a size that some row of the file has, in stock or not. It
@@ -73,7 +83,7 @@ with it. There are three limits:
   If a file has both, typing one misses the other, so write each size one way.
 
 ## The file
-It's a UTF-8 CSV file with a row for each variant. Nothing but a sale writes it.
+It's a UTF-8 CSV file with a row for each variant. Nothing but a sale or an undo writes it.
 
     product,size,color,price,stock,brand
     Harbor Rain Jacket,M,Blue,89.00,3,Fjell
@@ -108,13 +118,13 @@ means left on the shelf:
   rules out.
 - The results are always those of the current filters. Typing in one box or ticking one choice leaves
   the other filters and the basket alone.
-- What's searched is the catalog as last loaded or sold from, with each variant's stock lower by
+- What's searched is the catalog as last loaded or saved, with each variant's stock lower by
   what's in the basket, and nothing else changed.
 
 A product's grid has a row for each of its sizes and a column for each of its colors. A cell holds
 one of its variants in that size and color, and is only empty if there's none.
 
-This is proved of the basket and the sale:
+This is proved of the basket, the sale and the undo:
 
 - The basket never has more of a variant than its stock, or an entry of zero. Putting one in or
   taking one out moves exactly one, and is only refused if there's none to move.
@@ -122,9 +132,17 @@ This is proved of the basket and the sale:
 - A reload keeps both boxes. It keeps each tick and entry that it finds again, with as many as there
   are, and adds no entry. It reports a change exactly when an entry wasn't found, has too little
   stock or has a new price. Finding them by name is only tested, and so is what each report says.
-- Nothing but a sale writes the file. It only tries to after a reload that reported no change to
-  the basket. Recording a sale lowers the catalog's stock by exactly the basket, and empties that.
-  The bytes that are written are only tested, and so is that a sale is recorded just when it's saved.
+- Nothing but a sale or an undo writes the file.
+- A sale only tries to save after a reload that reported no change to the basket. Recording a sale
+  lowers the catalog's stock by exactly the basket, and empties that. The bytes that are written are
+  only tested, and so is that a sale is recorded just when it's saved.
+- An undo only tries to save if there's a sale to undo, and each of its variants was found and can
+  take the goods. The goods that are found are all that was sold, and nothing else. Once a save is
+  known to have reached the file, there's no sale to undo. That nothing is undone twice after a panic
+  or a doubtful save is only tested, and so is which sale is remembered.
+- Recording an undo raises the catalog's stock by exactly the goods, and leaves the basket and the
+  filters alone. Taking goods out of a catalog and putting them back leaves every stock as it was.
+  That the file does the same is only tested.
 
 The proofs start from a loaded catalog and from filters that have been read, and they stop before
 anything is drawn. They're about calls that return, so they don't rule out a crash.
@@ -148,13 +166,14 @@ anything is drawn. They're about calls that return, so they don't rule out a cra
   grid. A paste in a list is compared with the same paste in the search box.
 - **The basket's keys and reloading.** Generated searches are compared with the model as the basket
   changes, and after a reload of an edited file. Two counters and an editor take generated turns,
-  and both baskets and the file are compared with a model of their own. Long names have to be whole
-  in the basket, and long messages readable on small screens.
-- **What a sale writes.** For generated files in every layout, it has to be the very bytes that the
-  file would have had with less stock.
+  with sales and undos, and both baskets and the file are compared with a model of their own. Long
+  names have to be whole in the basket, and long messages readable on small screens.
+- **What a sale or an undo writes.** For generated files in every layout, a sale has to leave the
+  very bytes that the file would have had with less stock, and its undo the bytes from before.
 - **Races and crashes.** Three counters sell at once in a simulation, and a second sells between
-  each two of the first's file operations. Kills, power cuts and disk faults have to leave the old
-  file or the new one, and what the screen says has to be true.
+  each two of the first's file operations. It also sells or undoes between each two of an undo's.
+  Kills, power cuts and disk faults have to leave the old file or the new one, and what the screen
+  says has to be true.
 - **That it doesn't crash,** with random keys on screens of up to 100 by 100, and random text as the
-  file. A script also searches 120,000 variants in the built program, and sells from them at two
+  file. A script also searches 120,000 variants in the built program, and sells and undoes at two
   counters at once.
