@@ -116,6 +116,7 @@
 - An undo is refused if it would make a stock too large for the file to be loaded.
 - After an undo that the catalog couldn't tell about, F9 goes by the stock of the sale's variants. If
   that's as it was before the try, it undoes the sale. If it's as the try would have left it, the
-  undo counts and nothing is written. Otherwise I'm told to correct the file by hand.
+  undo counts, with rule 15's warning, and nothing is written. Otherwise I'm told to correct the file
+  by hand.
 - An Enter that sells nothing leaves the sale before it to be undone. But there's none to undo after
   a sale that the catalog couldn't tell about, or once a bug has interrupted a save.

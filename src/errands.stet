@@ -146,7 +146,7 @@ fn Screen.try_undo(edit self, edit told: List<Text>) -> Text? {
     :not_undone => @last_sale = Sale { ..sold, stock_before_doubt: none }
     :undone => {
       @last_sale = none
-      told.push("The file already had it, from the try when the disk failed.")
+      told.push("The file already had it, but the disk failed, so a power cut could undo this.")
       return undid
     }
     :unclear => {

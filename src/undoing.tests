@@ -224,6 +224,7 @@ test "an undo that was left in doubt is finished by the next F9, and never made 
   counter.press(undo)
   expect counter.shows(undid_boots) and file() == outdoor()
   expect counter.shows("The file already had it") == not was_lost
+  expect counter.shows("a power cut could undo this") == not was_lost
   counter.press("\r{undo}")
   expect counter.shows(no_sale) and counter.shows("✓ 39.95 ×4")
 }
