@@ -104,22 +104,30 @@ fn after_selling(product: Str) -> HostProcess {
 
 type UndoVerdict = undone | not_undone | unknown
 
-// Presses F9, and returns what she's told.
+fn undo_verdict(text: Str) -> UndoVerdict? {
+  if text.contains("a power cut could undo this") { return :unknown }
+  if text.contains("Check the file's stock") { return :unknown }
+  if text.contains("Undid the sale of 1 item") { return :undone }
+  if text.contains("Nothing was undone") or text.contains("no sale to undo") { return :not_undone }
+  none
+}
+
+// Presses F9, and returns what she's told. An earlier message is cleared first, or it could be
+// taken for the answer. After a panic she starts again.
 fn undo(counter: HostProcess) -> UndoVerdict {
-  counter.type_text(keys.undo)
+  var is_pressed = false
   for _ in 0..120 {
-    wait(1s)
     text = screen(counter)
-    if text.contains("A bug stopped the last change") { counter.type_text(keys.undo) }
-    if text.contains("a power cut could undo this") { return :unknown }
-    if text.contains("Undid the sale of 1 item") { return :undone }
-    if text.contains("Nothing was undone") or text.contains("no sale to undo") {
-      return :not_undone
+    has_panicked = text.contains("A bug stopped the last change")
+    if has_panicked { is_pressed = false }
+    if is_pressed and undo_verdict(text) is some(verdict) { return verdict }
+    if counter.exit_code() is not none { return :unknown }
+    if not is_pressed {
+      is_pressed = not has_panicked and undo_verdict(text) is none
+      counter.type_text(if is_pressed { keys.undo } else { keys.reset })
     }
 
-    if text.contains("Check the file's stock") or counter.exit_code() is not none {
-      return :unknown
-    }
+    wait(1s)
   }
 
   panic("she wasn't told how the undo ended")
@@ -159,5 +167,17 @@ test "through crashes and disk faults, a sale is undone once or not at all" with
       [:not_undone, :not_undone] => expect file == shop(9, 5)
       else => expect file == shop(9, 5) or file == shop(10, 5)
     }
+  })
+}
+
+test "an undo that was refused, and then panicked before saving, can still be made" with scenarios {
+  scenarios.run(main.main, autostart: false, () => {
+    write_file("shop.csv", shop(10, 5))
+    counter = after_selling("cap")
+    verdicts = simulate(
+      replay: "error(FileInfo.stat, 1, failed(other)), task_panic(Fs.read, 2)",
+      () => [undo(counter), undo(counter)],
+    )
+    expect verdicts is [:not_undone, :undone] and read_file("shop.csv") == shop(10, 5)
   })
 }
