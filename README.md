@@ -129,23 +129,32 @@ This is proved of the basket, the sale and the undo:
 - The basket never has more of a variant than its stock, or an entry of zero. Putting one in or
   taking one out moves exactly one, and is only refused if there's none to move.
 - The total is the exact sum of each price times its quantity.
-- A reload keeps both boxes. It keeps each tick and entry that it finds again, with as many as there
-  are, and adds no entry. It reports a change exactly when an entry wasn't found, has too little
-  stock or has a new price. Finding them by name is only tested, and so is what each report says.
+- A reload keeps the text of both boxes, and each tick and entry that it finds again. It cuts an
+  entry down only to what's in stock, and adds none. It reports that the basket has changed exactly
+  when an entry wasn't found, has too little stock or has a new price.
 - Nothing but a sale or an undo writes the file.
-- A sale only tries to save after a reload that reported no change to the basket. Recording a sale
-  lowers the catalog's stock by exactly the basket, and empties that. The bytes that are written are
-  only tested, and so is that a sale is recorded just when it's saved.
-- An undo only tries to save if there's a sale to undo, and each of its variants was found and can
-  take the goods. The goods that are found are all that was sold, and nothing else. Once a save is
-  known to have reached the file, there's no sale to undo. That nothing is undone twice after a panic
-  or a doubtful save is only tested, and so is which sale is remembered.
+- A sale only tries to save after a reload that reported no change to the basket.
+- Recording a sale lowers the catalog's stock by exactly the basket, and empties the basket.
+- An undo only tries to save if there's a sale to undo, and only after checking its goods. That check
+  passes exactly when every variant is found and its stock wouldn't be too large. It then gives all
+  that was sold, and nothing else.
+- Once an undo's save is reported to have reached the file, the sale is forgotten. The rest of "never
+  undone twice" is only tested, as after a disk fault or a bug that interrupts a save.
 - Recording an undo raises the catalog's stock by exactly the goods, and leaves the basket and the
   filters alone. Taking goods out of a catalog and putting them back leaves every stock as it was.
-  That the file does the same is only tested.
+
+"Recording" changes the catalog in memory. So it isn't proved that the file's stock is right after
+a sale or an undo, or that either is saved whole. These steps are only tested:
+
+- finding the same variant or choice by its name, for a reload, a sale or an undo
+- remembering the right sale for F9, and reloading before it's undone
+- the bytes that are written, and telling whether they were saved
+- recording a sale or an undo just when it's saved, and with the goods that were saved
+- what each message says
 
 The proofs start from a loaded catalog and from filters that have been read, and they stop before
-anything is drawn. They're about calls that return, so they don't rule out a crash.
+anything is drawn. So it's only tested that the filters are what the boxes say after a reload or a
+suggestion. The proofs are about calls that return, so they don't rule out a crash.
 
 ## What's only tested
 - **Reading the file.** Generated files, with every separator, quoted cells and blank lines anywhere,
