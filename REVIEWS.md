@@ -75,3 +75,91 @@ README.md or NOTES.md allows each of these. I saw each happen, and each could hu
 - **Size:** a load, a sale and an undo each took under a second with 120,000 variants, with 100,000
   in one product, and with 150 columns. With 120,000, a search of ten words took about 0.2 s a key.
   Pasting 2,000 words and pressing F5 took nearly a minute, which no real search would ask.
+
+## 2027-01-07, a second review, at 147872b
+The code is as it was above, so those two bugs are still open, and I didn't repeat that review's
+cases. I drove the built program in a terminal of 80 by 24, or larger for the files and the sizes.
+Each small file below has the headings `product,size,color,price,stock`, unless it says otherwise.
+
+### Bugs
+I found none that loses data or gets a sale's stock or total wrong.
+
+1. **A typed size finds another size, if the file writes its own with typographic punctuation.**
+   - Input: type `1-2` with this file, whose first size has an en dash.
+
+         Kids Sock,1–2,Blue,10,1
+         Hose,1/2,Blue,10,1
+
+   - Right: Kids Sock is listed, as it is when the file has no Hose, and Hose isn't. By rule 7 all
+     that's listed is in that very size, and NOTES.md gives 1/2 and 1-2 as sizes that are told apart.
+   - Seen: Hose alone is listed, with no warning, and `sock 1-2` says "Nothing fits."
+   - Likewise, with the sizes `6’` and `6”`, typing `6"` lists only the goods in 6’. With `−3.00`
+     (U+2212) and `+3.00`, typing `-3.00` lists only the +3.00 lens.
+2. **A click moves the columns from under the mouse, so the next click ticks something else.**
+   - Input: with this file, press Down, and Right five times. Brand is now the leftmost column in
+     sight. Click Fjell, and click the same spot again to untick it.
+
+         product,size,color,price,stock,brand,fabric,fit,season
+         A,M,Red,10,1,Fjell,Wool,Slim,Winter
+         B,L,Blue,10,1,North,Silk,Loose,Summer
+
+   - Right: nothing is ticked. README.md says that a click ticks or unticks a choice, and the column
+     was already in full sight.
+   - Seen: the first click scrolls back by two columns, and the second ticks a size. The title says
+     "brand: Fjell · Size: M".
+3. **Sizes with fractions are out of order.**
+   - Input: a cap in the hat sizes 7, 7 1/8, 7 1/4, 7 3/8 and 7 1/2.
+   - Right: that order, since NOTES.md says that numbers go by value.
+   - Seen: the choices are 7, 7 1/2, 7 1/4, 7 1/8, 7 3/8. Written with one character for each
+     fraction, they're 7, 7¼, 7½, 7⅛, 7⅜. Also, `.5` comes after 62, and "1,000 m" before "2 m".
+4. **Turkish names that differ only in case aren't the same.**
+   - Input:
+
+         Mont,M,Kırmızı,10,1
+         Mont,M,KIRMIZI,12,1
+         Bere,M,KIRMIZI,10,1
+
+   - Right: the file is refused at line 3, as it is with Red and RED. NOTES.md says that names and
+     labels that differ only in case are the same.
+   - Seen: it loads, with two choices for the one color, and ticking Kırmızı hides Bere. "Işık Mont"
+     and "IŞIK MONT" are two products, too.
+
+### For the owner to decide
+README.md or NOTES.md allows each of these, or doesn't say. I saw each happen, and each could hurt.
+
+1. **A size that the file lacks lists other sizes, and not "Nothing fits."** With only a Boot in 9.5,
+   `boot 9` lists it. With only a Merino Tee in L, `tee m` lists it. With only a lens in -2.00,
+   `+2.00` lists it. Only the "In stock" column shows that it's another size.
+2. **A color in a description passes for the variant's own.** A Shell that "Also comes in blue" is
+   sold out in Blue M at 89.00, and in stock in Red M at 49.00. `blue shell medium` lists it at 49.00,
+   and doesn't say that the blue one is sold out. This is the very question that SPEC.md begins with.
+3. **The basket's cursor moves to another entry after a reload.** Put a Wool Beanie in the basket in
+   each of Blue, Gray and Red, and move to Gray. Set Blue's stock to 0 from outside, and press F5 and
+   then `-`. Red is taken out, and Gray stays. The cursor in the results does follow its product.
+4. **F5 on a half-saved file takes entries out of the basket for good.** Put 2 Puddle Rain Boots in
+   the basket, and press F5 while the file has only its first 20 lines. Once the file is whole again,
+   F5 doesn't bring them back.
+5. **An invisible character makes a second choice that looks like the first.** If one row's Blue is
+   followed by a zero-width space, as a paste from a web page may leave, there are two choices
+   "Blue", each with some of the products.
+
+### What I tried that held
+- **Odd files:** a stock with a plus sign or no-break spaces, a CR or U+2028 inside a cell, a quoted
+  heading after a byte-order mark, bars, no last line break, and a price of 0. Each sale changed only
+  the digits, and each undo restored every byte. Lone CRs as line ends, UTF-16, `sep=,`, a bare inch
+  mark, trailing NULs, an unclosed quote and the same file twice over were each refused with a line.
+- **Saving:** a sale keeps the file's owner, group, mode, ACL and extended attributes, and works with
+  a name of 255 bytes. Over a limit on file size it says "Nothing was sold", and leaves the file as
+  it was, with nothing beside it. It doesn't make a removed file again.
+- **Typing ahead of a new price:** two Enters, 6,000 Enters, Enter and F9, and Enter held for 8
+  seconds sold nothing. Nor did a second Enter during the reload of 120,000 variants.
+- **The terminal:** Ctrl-Z and `fg` keep the basket. SIGTERM ends the program with the file as it
+  was, and closing the terminal ends it too. But if the file is replaced by a named pipe, Enter hangs
+  and Ctrl-C doesn't end it. No shop is likely to do that.
+- **Random use:** 72,000 keys, clicks, wheel turns and resizes, mixed with replacing the file by
+  others with different columns, odd names and the largest figures. They made about 350 sales, and
+  the program never ended early or showed a panic. I didn't check the stock in these runs.
+- **Words:** ø, ł, ı, ß, œ, full-width letters and soft hyphens are found by their plain spellings.
+- **Size:** 120,000 variants with a 300-word description for each product (46 MB) load in about a
+  second, and a sale or an undo takes under 1.5 s. A key in the search box takes about 0.4 s, and
+  memory peaks at 2 GB. A column with 20,000 different long values was quicker than that.
