@@ -44,6 +44,8 @@ pub fn Catalog.variant(self, place: Place) -> read Variant {
   @products[place.product].variants[place.variant]
 }
 
+pub fn Catalog.variant_count(self) -> Int { @products.sum(product => product.variants.size) }
+
 pub fn Catalog.label(self, attribute: Size, value: Size) -> Str {
   @attributes[attribute].labels[value]
 }

@@ -40,7 +40,18 @@ fn Screen.reload(edit self) {
   @notice = Notice(told)
 }
 
+// These bytes are the file as it was last read, and it had at least as many variants as `known`.
+spec fn has_no_fewer_variants(bytes: [u8], known: Catalog) -> Bool {
+  last shop_file.read returned contents
+    and bytes == contents.bytes
+    and contents.catalog.variant_count() >= known.variant_count()
+}
+
 fn Screen.sell(edit self) {
+  claim before shop_file.save_over(_, seen, _) {
+    has_no_fewer_variants(seen, (old @app).in_file.value)
+  }
+
   if @app.basket.is_empty() {
     @notice = Notice(["There's nothing to sell."])
     return
@@ -105,6 +116,10 @@ fn Screen.try_sale(edit self, edit told: List<Text>) -> Text? {
 }
 
 fn Screen.undo(edit self) {
+  claim before shop_file.save_over(_, seen, _) {
+    has_no_fewer_variants(seen, (old @app).in_file.value)
+  }
+
   if @saves_begun != Saves.count() { return @warn_of_interruption() }
 
   // As with a sale, another try is only needed if someone else saves first.

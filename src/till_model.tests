@@ -65,10 +65,27 @@ fn contents(entries: [Entry]) -> Text {
   "{count} {if count == 1 { "item" } else { "items" }} for {money(total)}"
 }
 
+// Returns whether the file has fewer rows than this counter last saw, which she has to be told.
+fn Till.misses_rows(self, rows: [Row]) -> Bool {
+  missing = @seen.size - rows.size
+  expect @counter.shows(" fewer variant") == (missing > 0)
+  if missing > 0 {
+    expect @counter.shows("The file has {missing} fewer variant")
+  }
+
+  missing > 0
+}
+
 fn Till.sell(edit self, edit rows: List<Row>) {
   @counter.press("{open_basket}\r")
-  if @entries.is_empty() or not @read(rows) {
-    expect @counter.shows("Nothing was sold") or @counter.shows("There's nothing to sell")
+  if @entries.is_empty() {
+    expect @counter.shows("There's nothing to sell")
+    return
+  }
+
+  misses_rows = @misses_rows(rows)
+  if not @read(rows) or misses_rows {
+    expect @counter.shows("Nothing was sold")
     return
   }
 
@@ -84,13 +101,17 @@ fn Till.undo(edit self, edit rows: List<Row>) {
     return
   }
 
+  misses_rows = @misses_rows(rows)
   _ = @read(rows)
   gone = @sold.filter(entry => not rows.any(row => row.name == entry.name))
   for entry in gone {
     expect @counter.shows("{entry.name.name}, Red, M is gone from the file.")
   }
 
-  if not gone.is_empty() { return }
+  if misses_rows or not gone.is_empty() {
+    expect @counter.shows("Nothing was undone")
+    return
+  }
 
   expect @counter.shows("Undid the sale of {contents(@sold)}")
   for edit row in rows {
