@@ -34,6 +34,8 @@
 15. If the disk fails once the new file is in place, a sale or an undo that the file has counts, and
     I'm warned. If the catalog can't tell, a sale keeps its basket and an undo keeps its sale, and
     I'm told to check the file's stock first.
+16. A sale or an undo never saves a file with fewer variants than the catalog had when I pressed the
+    key.
 
 ## Other rules
 - A typed word that doesn't name a size matches the start of any word in a variant's color, size or

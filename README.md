@@ -54,8 +54,14 @@ adds what was sold to the stock in the file, so a delivery or another counter's 
 The goods go back on the shelf, and not in the basket. If any of them can't, no stock changes, you're
 told why, and you can try again.
 
+If a sale's or an undo's own reload finds fewer variants than the catalog had just before, nothing is
+saved, and you're told how many fewer. Another program may be partway through saving the file, so let
+it finish. Pressing the key again tries afresh.
+
 There are these limits:
 
+- The catalog can't know that a file is half written, and only goes by the number of variants. If you
+  reload or press the key again before the other program has finished, you can still lose rows.
 - An editor that saves an older copy over the file undoes the sales since. An edit that's saved in
   the very instant of a sale or an undo can be lost too, since editors don't take turns as counters
   do.
@@ -134,6 +140,8 @@ This is proved of the basket, the sale and the undo:
   when an entry wasn't found, has too little stock or has a new price.
 - Nothing but a sale or an undo writes the file.
 - A sale only tries to save after a reload that reported no change to the basket.
+- A sale or an undo only tries to save over the bytes that it has just read, and only if they had at
+  least as many variants as the catalog had when the key was pressed.
 - Recording a sale lowers the catalog's stock by exactly the basket, and empties the basket.
 - An undo only tries to save if there's a sale to undo, and only after checking its goods. That check
   passes exactly when every variant is found and its stock wouldn't be too large. It then gives all

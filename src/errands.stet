@@ -40,11 +40,16 @@ fn Screen.reload(edit self) {
   @notice = Notice(told)
 }
 
+// As `Catalog.variant_count`, but a proof needn't show that this sum fits in an Int.
+spec fn variants_in(catalog: Catalog) -> Int {
+  catalog.products.sum(product => product.variants.size)
+}
+
 // These bytes are the file as it was last read, and it had at least as many variants as `known`.
 spec fn has_no_fewer_variants(bytes: [u8], known: Catalog) -> Bool {
   last shop_file.read returned contents
     and bytes == contents.bytes
-    and contents.catalog.variant_count() >= known.variant_count()
+    and variants_in(contents.catalog) >= variants_in(known)
 }
 
 fn Screen.sell(edit self) {
@@ -62,6 +67,8 @@ fn Screen.sell(edit self) {
   // Another try is only needed if someone else saves between this one's reading and its saving.
   var told = List<Text>()
   loop {
+    invariant variants_in(@app.in_file.value) >= variants_in((old @app).in_file.value)
+
     verdict = @try_sale(edit told) else continue
     @notice = Notice([verdict] + told)
     return
@@ -81,16 +88,23 @@ fn Screen.try_sale(edit self, edit told: List<Text>) -> Text? {
   // bytes which that read.
   claim before shop_file.save_over(_, seen, _) {
     (last App.reload returned reload and reload.changes.size == 0)
-      and (last shop_file.read returned contents and seen == contents.bytes)
+      and has_no_fewer_variants(seen, (old @app).in_file.value)
+  }
+
+  claim if result is none {
+    variants_in(@app.in_file.value) >= variants_in((old @app).in_file.value)
   }
 
   contents = shop_file.read(@path) catch e {
     return "Nothing was sold. Can't reload the file: {e.why}"
   }
 
+  has_shrunk = @tell_if_shrunk(contents.catalog, edit told)
   if not @take_up(take contents.catalog, edit told) {
     return "Nothing was sold, since the basket has changed."
   }
+
+  if has_shrunk { return "Nothing was sold." }
 
   items = wording.contents(@app.in_file.value, @app.basket)
   lowered = shop_file.after_sale(contents.bytes, @app.in_file.value, @app.basket)
@@ -125,6 +139,8 @@ fn Screen.undo(edit self) {
   // As with a sale, another try is only needed if someone else saves first.
   var told = List<Text>()
   loop {
+    invariant variants_in(@app.in_file.value) >= variants_in((old @app).in_file.value)
+
     verdict = @try_undo(edit told) else continue
     @notice = Notice([verdict] + told)
     return
@@ -136,7 +152,11 @@ fn Screen.try_undo(edit self, edit told: List<Text>) -> Text? {
   // The file is only saved if there's a sale to undo, and only over the bytes that were just read.
   claim if old @last_sale is none { shop_file.save_over never called }
   claim before shop_file.save_over(_, seen, _) {
-    Sale.goods_in returned _ and (last shop_file.read returned contents and seen == contents.bytes)
+    Sale.goods_in returned _ and has_no_fewer_variants(seen, (old @app).in_file.value)
+  }
+
+  claim if result is none {
+    variants_in(@app.in_file.value) >= variants_in((old @app).in_file.value)
   }
 
   // An undo that the file is known to have leaves no sale to undo again.
@@ -147,6 +167,7 @@ fn Screen.try_undo(edit self, edit told: List<Text>) -> Text? {
     return "Nothing was undone. Can't reload the file: {e.why}"
   }
 
+  has_shrunk = @tell_if_shrunk(contents.catalog, edit told)
   _ = @take_up(take contents.catalog, edit told)
   goods = sold.goods_in(@app.in_file.value) catch e {
     for obstacle in e.obstacles {
@@ -158,6 +179,7 @@ fn Screen.try_undo(edit self, edit told: List<Text>) -> Text? {
 
   undid = "Undid the sale of {wording.contents(sold.catalog.value, sold.basket)}"
   match sold.standing(goods, @app.in_file.value) {
+    :not_undone if has_shrunk => return "Nothing was undone."
     :not_undone => @last_sale = Sale { ..sold, stock_before_doubt: none }
     :undone => {
       @last_sale = none
@@ -192,6 +214,18 @@ fn Screen.try_undo(edit self, edit told: List<Text>) -> Text? {
   @select(selected)
   @last_sale = none
   undid
+}
+
+// Returns whether the file has fewer variants than the catalog. It may then be half written, and
+// saving it would lose the rest.
+fn Screen.tell_if_shrunk(self, fresh: Catalog, edit told: List<Text>) -> Bool {
+  claim result == (variants_in(fresh) < variants_in(@app.in_file.value))
+
+  missing = @app.in_file.variant_count() - fresh.variant_count()
+  if missing <= 0 { return false }
+  fewer = missing.with_noun("fewer variant")
+  told.push("The file has {fewer}. Another program may be saving it.")
+  true
 }
 
 // Shows the file as it is now, and adds what she has to be `told`. Returns whether the basket is as

@@ -91,7 +91,9 @@ test "nothing is undone while the file is read-only or a variant is gone" {
   edit_file("Harbor Rain Jacket,M,Red,69.00,0,1001-RED-M,,,\n", "")
   cut = file()
   counter.press(undo)
-  expect counter.shows("Nothing was undone. Harbor Rain Jacket, Red, M is gone") and file() == cut
+  fewer = "The file has 1 fewer variant. Another program may be saving it."
+  expect counter.shows("Nothing was undone. {fewer} Harbor Rain Jacket, Red, M is gone")
+  expect file() == cut
 
   io.save("shop.csv", sold)
   counter.press(undo)
@@ -236,6 +238,22 @@ test "an undo that was left in doubt isn't tried again once the stock has change
   counter.press("{undo}{undo}")
   expect counter.shows("Nothing was undone. The file may have the earlier try")
     and file() == changed
+}
+
+test "an undo that was left in doubt is still made just once if the file has lost a row" {
+  var counter = left_in_doubt_by(undo)
+  was_lost = each(false, true)
+  if was_lost { io.save("shop.csv", with_boots_at("39.95,2")) }
+  row = "Harbor Rain Jacket,M,Red,69.00,1,1001-RED-M,,,\n"
+  edit_file(row, "")
+  cut = file()
+
+  counter.press(undo)
+  expect counter.shows("The file has 1 fewer variant.") and file() == cut
+  expect counter.shows(if was_lost { "Nothing was undone." } else { "The file already had it" })
+  counter.press(undo)
+  expect counter.shows(if was_lost { undid_boots } else { no_sale })
+  expect file() == outdoor().replace(row, "")
 }
 
 test "after a sale that was left in doubt, F9 doesn't undo the one before it" {
