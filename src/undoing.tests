@@ -135,6 +135,19 @@ test "an undo doesn't lose a delivery" {
   expect counter.shows(undid_boots) and file() == with_boots_at("39.95,11")
 }
 
+test "an undo leaves the right stock where a spreadsheet wrote zero with a sign" {
+  var counter = start()
+  counter.add("puddle green 10", 4)
+  counter.sell()
+  (zero, four) = each(("-0", "4"), (`"-00"`, `"4"`), ("+0", "+4"))
+  io.save("shop.csv", with_boots_at("39.95,{zero}"))
+  counter.press(undo)
+  expect counter.shows("Undid the sale of 4 items for 159.80")
+  expect file() == with_boots_at("39.95,{four}")
+  counter.press(reload)
+  expect counter.shows("Reloaded the file.")
+}
+
 test "with no sale to undo, F9 doesn't reload or close anything" {
   var counter = with_two_boots()
   io.save("shop.csv", with_boots_at("44.95,1"))
