@@ -99,6 +99,39 @@ test "a stock that's lowered loses its leading zeros, and no other does" {
     == "{header}Hat,M,Red,010,010\nHat,L,Red,010,9".bytes
 }
 
+// Whatever a number might be written with. It's left to `read` to say which cells are stocks.
+table Scrap  | text: Str {
+  zero       | "0"
+  seven      | "7"
+  minus      | "-"
+  plus       | "+"
+  point      | "."
+  comma      | ","
+  exponent   | "e"
+  grouping   | "_"
+  space      | " "
+  no_break   | "\u{a0}"
+  new_line   | "\n"
+  true_minus | "−"
+  wide_zero  | "０"
+}
+
+// Returns every text of up to `limit` scraps.
+fn cells_of(limit: Int) -> List<Text> {
+  if limit == 0 { return [""] }
+  [Text("")] + cells_of(limit - 1).flat_map(cell => Scrap.all.map(scrap => cell + scrap.text))
+}
+
+test "however a stock that loads is written, the file loads with the one that replaces it" {
+  (quote, stock) = (each("", "\""), each(0, 4, 1 << 56))
+  for cell in cells_of(4) {
+    file = "{header}Hat,M,Red,5,{quote}{cell}{quote}\nHat,L,Red,5,1\n"
+    var expected = read(file) catch _ { continue }
+    expected.rows[0].stock = stock
+    expect read(with_stock(file, Map.of_pairs([(2, stock)]))) == expected
+  }
+}
+
 test "a line of semicolons in a file with commas is refused" {
   expect read("{header};;;;\nHat,M,Red,5,1") fails Invalid {
     line: 2,
