@@ -34,8 +34,8 @@
 15. If the disk fails once the new file is in place, a sale or an undo that the file has counts, and
     I'm warned. If the catalog can't tell, a sale keeps its basket and an undo keeps its sale, and
     I'm told to check the file's stock first.
-16. A sale or an undo never saves a file with fewer variants than the catalog had when I pressed the
-    key.
+16. A sale or an undo never saves a file that won't load, or one with fewer variants than the catalog
+    had when I pressed the key.
 
 ## Other rules
 - A typed word that doesn't name a size matches the start of any word in a variant's color, size or
@@ -113,6 +113,7 @@
 - A sale or an undo waits up to 10 seconds for another counter to finish saving, and then says that
   it's busy.
 - A stock that's been changed loses any leading zeros, so `010` becomes `9`, and `10` after an undo.
+  `-0` loads as 0, and loses its minus sign too. Quotes, spaces and a plus sign stay.
 - An undo goes ahead even if its reload changes the basket, and the selection stays on its product.
   With no sale to undo, F9 doesn't reload.
 - An undo is refused if it would make a stock too large for the file to be loaded.

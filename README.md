@@ -41,7 +41,7 @@ The terminal needs 14 rows or more, or there's no room for a suggestion.
 What's in the basket is off the shelf at once: the products, counts, prices, suggestions and grids
 are as if the file had that much less. Other counters can still sell it until you do.
 
-Enter in the basket reloads the file, and then lowers the stock there. Only the digits of those
+Enter in the basket reloads the file, and then lowers the stock there. Only the numbers in those
 cells change. If the file is read-only or can't be saved, you're told why, and the basket stays.
 
 The file may be edited while the catalog is open, and other counters may sell from it. A reload
@@ -187,6 +187,7 @@ suggestion. The proofs are about calls that return, so they don't rule out a cra
   names have to be whole in the basket, and long messages readable on small screens.
 - **What a sale or an undo writes.** For generated files in every layout, a sale has to leave the
   very bytes that the file would have had with less stock, and its undo the bytes from before.
+  However a short stock cell that loads is written, the file has to load with a new stock there.
 - **Races and crashes.** Three counters sell at once in a simulation, and a second sells between
   each two of the first's file operations. It also sells or undoes between each two of an undo's.
   Kills, power cuts and disk faults have to leave the old file or the new one, and what the screen

@@ -88,9 +88,10 @@ fn rewrite_stock(text: Str, stock_by_line: Map<Size, Size>) -> Text {
 
 const digits = ascii_set("0123456789")
 
+// A zero may be written as -0, and that sign mustn't stay on another number.
 fn with_digits(stock_cell: Str, stock: Size) -> Text {
   start = stock_cell.find_in(digits) else panic("a stock has digits")
-  "{stock_cell[..start]}{stock}{stock_cell[stock_cell.skip(start, digits)..]}"
+  "{stock_cell[..start].trim_suffix("-")}{stock}{stock_cell[stock_cell.skip(start, digits)..]}"
 }
 
 // A quote that's never closed takes in the rows below it, and only shows at the next quote, which
