@@ -170,6 +170,64 @@ test "through crashes and disk faults, a sale is undone once or not at all" with
   })
 }
 
+// Starts a counter on the example shop, and sells two boots.
+fn after_selling_two_boots() -> HostProcess {
+  write_file("shop.csv", keys.outdoor())
+  counter = start_command("shop.csv", has_terminal: true)
+  counter.type_text("puddle green 10\r\r++\x02\r")
+  expect becomes_true(1s, () => screen(counter).contains("Sold 2 items for 79.90"))
+  counter
+}
+
+test "an F9 that's pressed while a sale waits in vain doesn't undo the sale before" with scenarios {
+  run_as_written()
+  scenarios.run(main.main, autostart: false, () => {
+    counter = after_selling_two_boots()
+    counter.type_text("{keys.reset}beanie red\r\r+\x02")
+    other = ready_to_sell("harbor red m")
+
+    // The other counter has the turn by the time that it puts its new file in place.
+    simulate(replay: "slow(Disk.publish, 1, 13s)", () => {
+      other.type_text("\r")
+      wait(100ms)
+      counter.type_text("\r")
+      wait(2s)
+      counter.type_text(keys.undo)
+      wait(20s)
+    })
+
+    expect screen(other).contains("Sold 1 item for 69.00")
+    expect read_file("shop.csv")
+      == keys.with_boots_at("39.95,2").replace("M,Red,69.00,1", "M,Red,69.00,0")
+    text = screen(counter)
+    expect text.contains("Nothing was sold.") and text.contains("busy")
+    expect text.contains("Total: 1 item for 19.00")
+  })
+}
+
+test "an F9 that's pressed during a slow undo doesn't wipe its warning" with scenarios {
+  run_as_written()
+  scenarios.run(main.main, autostart: false, () => {
+    counter = after_selling_two_boots()
+    simulate(
+      replay: "slow(Disk.publish, 1, 3s), error(Disk.sync_yielding, 2, failed(other))",
+      () => {
+        for _ in 0..2 {
+          counter.type_text(keys.undo)
+          wait(1s)
+        }
+
+        // A simulation ends with a power cut after a failed sync, so this looks before that.
+        wait(5s)
+        text = screen(counter)
+        expect text.contains("Undid the sale of 2 items for 79.90")
+        expect text.contains("a power cut could undo this")
+        expect read_file("shop.csv") == keys.outdoor()
+      },
+    )
+  })
+}
+
 test "an undo that was refused, and then panicked before saving, can still be made" with scenarios {
   scenarios.run(main.main, autostart: false, () => {
     write_file("shop.csv", shop(10, 5))

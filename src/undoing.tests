@@ -168,6 +168,12 @@ test "an undo tells of what its reload changed, and an Enter that was typed ahea
   expect file() == with_boots_at("44.95,4")
 }
 
+test "an F9 that's typed together with a sale's Enter undoes that sale" {
+  var counter = with_two_boots()
+  counter.press("{open_basket}\r{undo}")
+  expect counter.shows(undid_boots) and file() == outdoor()
+}
+
 test "an Enter that sells nothing leaves the sale before it to be undone" {
   var counter = after_selling_two_boots()
   counter.add("beanie red", 1)
