@@ -52,10 +52,17 @@ spec fn has_no_fewer_variants(bytes: [u8], known: Catalog) -> Bool {
     and variants_in(contents.catalog) >= variants_in(known)
 }
 
+// The keys that were typed ahead only count after a save that went through with no warning.
+spec fn is_saved_or_ignores_keys() -> Bool {
+  (last shop_file.save_over returned :saved) or ignore_keys_typed_ahead called
+}
+
 fn Screen.sell(edit self) {
   claim before shop_file.save_over(_, seen, _) {
     has_no_fewer_variants(seen, (old @app).in_file.value)
   }
+
+  claim is_saved_or_ignores_keys()
 
   if @app.basket.is_empty() {
     @notice = Notice(["There's nothing to sell."])
@@ -133,6 +140,8 @@ fn Screen.undo(edit self) {
   claim before shop_file.save_over(_, seen, _) {
     has_no_fewer_variants(seen, (old @app).in_file.value)
   }
+
+  claim is_saved_or_ignores_keys()
 
   if @saves_begun != Saves.count() { return @warn_of_interruption() }
 

@@ -1,0 +1,102 @@
+// Types more keys before a sale or an undo has ended, in each of the ways that it can end.
+import file_details
+import io
+import system { FakeDisk }
+import ./counter {
+  Counter, down, edit_file, open_basket, quit, reload, reset, start, undo, with_two_boots,
+}
+
+with Fs, Disk, FileInfo, FileControl = FakeDisk.new()
+
+table Errand | keys: Str {
+  sale       | "\r"
+  undoing    | undo
+}
+
+// `shown` is part of what she's told after either errand.
+table Trouble   | shown: Str {
+  nothing_to_do | "There's no"
+  missing       | "no such file"
+  refused       | "the stock should be"
+  fewer_rows    | "1 fewer variant"
+  goods_renamed | "is gone"
+  read_only     | "it's read-only"
+  denied        | "access is denied"
+  full          | "the disk is full"
+  late_failure  | "a power cut could undo this"
+}
+
+table Key | bytes: Str {
+  enter   | "\r"
+  f9      | undo
+  f5      | reload
+  plus    | "+"
+  minus   | "-"
+  letter  | "x"
+  arrow   | down
+  basket  | open_basket
+  clear   | reset
+  quits   | quit
+  paste   | "\x1b[200~hat\x1b[201~"
+}
+
+type Keys = List<Key> where it.size <= 4
+
+fn bytes_of(keys: [Key]) -> Text { keys.map(key => Text(key.bytes)).join("") }
+
+// Returns a counter on a sound disk. It has sold two boots, and its open basket has a third.
+fn mid_shift() -> Counter {
+  (Fs.syncs_before_failure, Fs.free_bytes) = (none, 1_000_000)
+  file_details.chmod(".", 0o755)
+  io.remove("shop.csv")
+  var counter = with_two_boots()
+  counter.sell()
+  counter.press("\r+{open_basket}")
+  counter
+}
+
+fn Counter.run_into(edit self, trouble: Trouble, errand: Errand) {
+  match trouble {
+    :nothing_to_do => @press(if errand is :sale { "-" } else { undo })
+    :missing => io.remove("shop.csv")
+    :refused => edit_file("Red,19.00,4", "Red,19.00,four")
+    :fewer_rows => edit_file("Wool Beanie,One size,Red,19.00,4,1012-RED-OS,,,\n", "")
+    :goods_renamed => {
+      edit_file("Puddle", "Pond")
+      if errand is :undoing { @press(reload) }  // So the undo's own reload leaves the basket alone.
+    }
+    :read_only => file_details.chmod("shop.csv", 0o444)
+    :denied => file_details.chmod(".", 0o555)
+    :full => Fs.free_bytes = 0
+    :late_failure => Fs.syncs_before_failure = 1
+  }
+}
+
+fn Counter.screen_and_file(self) -> (Text, List<u8>?) { (@frame.text(), Fs.files.get("shop.csv")) }
+
+test "keys that were typed before a failure or a warning was shown do nothing" (keys: Keys) {
+  run_as_written()  // The tests of selling damage the file.
+  (errand, trouble) = (each(Errand.all), each(Trouble.all))
+  var patient = mid_shift()
+  patient.run_into(trouble, errand)
+  patient.press(errand.keys)
+  expect patient.shows(trouble.shown)
+  expected = patient.screen_and_file()
+
+  var hasty = mid_shift()
+  hasty.run_into(trouble, errand)
+  hasty.press(errand.keys + bytes_of(keys))
+  expect hasty.screen_and_file() == expected and not hasty.has_quit()
+}
+
+test "a key that was typed ahead of a sale or an undo that simply succeeds counts" {
+  (errand, key) = (each(Errand.all), each(Key.all))
+  var patient = mid_shift()
+  patient.press(errand.keys)
+  patient.press(key.bytes)
+  expected = patient.screen_and_file()
+
+  var hasty = mid_shift()
+  hasty.press(errand.keys + key.bytes)
+  expect hasty.screen_and_file() == expected and hasty.has_quit() == patient.has_quit()
+}
