@@ -36,6 +36,8 @@
     I'm told to check the file's stock first.
 16. A sale or an undo never saves a file that won't load, or one with fewer variants than the catalog
     had when I pressed the key.
+17. A key that I pressed before I could see that a sale or an undo had failed, or its warning about
+    the disk, neither changes the file nor wipes that message.
 
 ## Other rules
 - A typed word that doesn't name a size matches the start of any word in a variant's color, size or
@@ -109,6 +111,8 @@
 - A reload reads the search box again, so a word becomes a size if the file now has that size.
 - If a reload changes the basket, the keys that were typed before it was shown are ignored. So an
   Enter that was typed ahead can't sell at a price that I haven't seen.
+- "There's nothing to sell" and "There's no sale to undo" are failures too, for rule 17. A sale or an
+  undo that only tells of a dropped tick has simply succeeded, so keys that were typed ahead count.
 - A file that nobody has permission to write is read-only, even for an administrator.
 - A sale or an undo waits up to 10 seconds for another counter to finish saving, and then says that
   it's busy.

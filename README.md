@@ -58,6 +58,10 @@ If a sale's or an undo's own reload finds fewer variants than the catalog had ju
 saved, and you're told how many fewer. Another program may be partway through saving the file, so let
 it finish. Pressing the key again tries afresh.
 
+When a sale or an undo doesn't go through, or ends with a warning about the disk, the keys that you
+typed before that was shown are ignored. After one that simply succeeds they count, so Enter and F9
+typed together make a sale and undo it.
+
 There are these limits:
 
 - The catalog can't know that a file is half written, and only goes by the number of variants. If you
@@ -142,6 +146,8 @@ This is proved of the basket, the sale and the undo:
 - A sale only tries to save after a reload that reported no change to the basket.
 - A sale or an undo only tries to save over the bytes that it has just read, and only if they had at
   least as many variants as the catalog had when the key was pressed.
+- A sale or an undo asks the terminal library to drop the keys that were typed ahead, unless its save
+  was reported to have gone through with no warning. That they're then dropped is only tested.
 - Recording a sale lowers the catalog's stock by exactly the basket, and empties the basket.
 - An undo only tries to save if there's a sale to undo, and only after checking its goods. That check
   passes exactly when every variant is found and its stock wouldn't be too large. It then gives all
@@ -188,6 +194,8 @@ suggestion. The proofs are about calls that return, so they don't rule out a cra
 - **What a sale or an undo writes.** For generated files in every layout, a sale has to leave the
   very bytes that the file would have had with less stock, and its undo the bytes from before.
   However a short stock cell that loads is written, the file has to load with a new stock there.
+- **Typing ahead.** Generated keys that are typed ahead of a failure or a warning have to leave the
+  screen and the file as they'd be without them. Ahead of a success, each key has to count.
 - **Races and crashes.** Three counters sell at once in a simulation, and a second sells between
   each two of the first's file operations. It also sells or undoes between each two of an undo's.
   Kills, power cuts and disk faults have to leave the old file or the new one, and what the screen

@@ -21,6 +21,10 @@ pub SaveCount is Saves {
   fn count(self) -> Int { @begun }
 }
 
+// The first line of what she's told. It's `trouble` if a sale or an undo didn't go through, or did
+// with a warning about the disk.
+type Verdict = done(Text) | trouble(Text)
+
 const check_the_stock = "Check the file's stock before you sell again."
 const check_before_undo = "Check the file's stock before you press F9 again."
 
@@ -64,11 +68,7 @@ fn Screen.sell(edit self) {
 
   claim is_saved_or_ignores_keys()
 
-  if @app.basket.is_empty() {
-    @notice = Notice(["There's nothing to sell."])
-    return
-  }
-
+  if @app.basket.is_empty() { return @tell(:trouble("There's nothing to sell."), []) }
   if @saves_begun != Saves.count() { return @warn_of_interruption() }
 
   // Another try is only needed if someone else saves between this one's reading and its saving.
@@ -77,20 +77,25 @@ fn Screen.sell(edit self) {
     invariant variants_in(@app.in_file.value) >= variants_in((old @app).in_file.value)
 
     verdict = @try_sale(edit told) else continue
-    @notice = Notice([verdict] + told)
-    return
+    return @tell(verdict, told)
   }
+}
+
+// Every sale and undo ends here.
+fn Screen.tell(edit self, verdict: Verdict, told: [Text]) {
+  (:done(line) | :trouble(line)) = verdict
+  @notice = Notice([line] + told)
+  if verdict is :trouble(_) { ignore_keys_typed_ahead() }
 }
 
 // The sale that the Screen remembers may have been undone, or may no longer be the last.
 fn Screen.warn_of_interruption(edit self) {
   (@saves_begun, @last_sale) = (Saves.count(), none)
-  @notice = Notice([check_the_stock, "It may have the last sale or undo, which was interrupted."])
-  ignore_keys_typed_ahead()
+  @tell(:trouble(check_the_stock), ["It may have the last sale or undo, which was interrupted."])
 }
 
 // Returns how the sale ended, or none if it has to be tried again.
-fn Screen.try_sale(edit self, edit told: List<Text>) -> Text? {
+fn Screen.try_sale(edit self, edit told: List<Text>) -> Verdict? {
   // The file is only saved after a reload that left the basket as she saw it, and only over the
   // bytes which that read.
   claim before shop_file.save_over(_, seen, _) {
@@ -98,42 +103,43 @@ fn Screen.try_sale(edit self, edit told: List<Text>) -> Text? {
       and has_no_fewer_variants(seen, (old @app).in_file.value)
   }
 
+  claim if result is some(:done(_)) { last shop_file.save_over returned :saved }
   claim if result is none {
     variants_in(@app.in_file.value) >= variants_in((old @app).in_file.value)
   }
 
   contents = shop_file.read(@path) catch e {
-    return "Nothing was sold. Can't reload the file: {e.why}"
+    return :trouble("Nothing was sold. Can't reload the file: {e.why}")
   }
 
   has_shrunk = @tell_if_shrunk(contents.catalog, edit told)
   if not @take_up(take contents.catalog, edit told) {
-    return "Nothing was sold, since the basket has changed."
+    return :trouble("Nothing was sold, since the basket has changed.")
   }
 
-  if has_shrunk { return "Nothing was sold." }
+  if has_shrunk { return :trouble("Nothing was sold.") }
 
   items = wording.contents(@app.in_file.value, @app.basket)
   lowered = shop_file.after_sale(contents.bytes, @app.in_file.value, @app.basket)
   Saves.begin()
   @saves_begun += 1
-  match shop_file.save_over(@path, contents.bytes, lowered) {
+  outcome = shop_file.save_over(@path, contents.bytes, lowered)
+  match outcome {
     :saved => {}
     :unconfirmed(why) => told.push(late_failure(why))
     :outdated => return none
-    :not_saved(why) => return "Nothing was sold. Can't save the file: {why}"
+    :not_saved(why) => return :trouble("Nothing was sold. Can't save the file: {why}")
     :unknown(why) => {
-      ignore_keys_typed_ahead()
       @last_sale = none  // An F9 that's meant for this sale mustn't undo the one before it.
       told.push("It may have this sale, though the save failed: {why}")
-      return check_the_stock
+      return :trouble(check_the_stock)
     }
   }
 
   @last_sale = Sale { catalog: @app.catalog, basket: @app.basket }
   @app.record_sale()
   @open_basket = none
-  "Sold {items}. F9 undoes it."
+  once_saved(outcome, "Sold {items}. F9 undoes it.")
 }
 
 fn Screen.undo(edit self) {
@@ -151,19 +157,19 @@ fn Screen.undo(edit self) {
     invariant variants_in(@app.in_file.value) >= variants_in((old @app).in_file.value)
 
     verdict = @try_undo(edit told) else continue
-    @notice = Notice([verdict] + told)
-    return
+    return @tell(verdict, told)
   }
 }
 
 // Returns how the undo ended, or none if it has to be tried again.
-fn Screen.try_undo(edit self, edit told: List<Text>) -> Text? {
+fn Screen.try_undo(edit self, edit told: List<Text>) -> Verdict? {
   // The file is only saved if there's a sale to undo, and only over the bytes that were just read.
   claim if old @last_sale is none { shop_file.save_over never called }
   claim before shop_file.save_over(_, seen, _) {
     Sale.goods_in returned _ and has_no_fewer_variants(seen, (old @app).in_file.value)
   }
 
+  claim if result is some(:done(_)) { last shop_file.save_over returned :saved }
   claim if result is none {
     variants_in(@app.in_file.value) >= variants_in((old @app).in_file.value)
   }
@@ -171,9 +177,9 @@ fn Screen.try_undo(edit self, edit told: List<Text>) -> Text? {
   // An undo that the file is known to have leaves no sale to undo again.
   claim if shop_file.save_over returned :saved | :unconfirmed(_) { @last_sale is none }
 
-  sold = @last_sale else return "There's no sale to undo."
+  sold = @last_sale else return :trouble("There's no sale to undo.")
   contents = shop_file.read(@path) catch e {
-    return "Nothing was undone. Can't reload the file: {e.why}"
+    return :trouble("Nothing was undone. Can't reload the file: {e.why}")
   }
 
   has_shrunk = @tell_if_shrunk(contents.catalog, edit told)
@@ -183,21 +189,21 @@ fn Screen.try_undo(edit self, edit told: List<Text>) -> Text? {
       told.push(wording.undo_obstacle(sold.catalog.value, obstacle))
     }
 
-    return "Nothing was undone."
+    return :trouble("Nothing was undone.")
   }
 
   undid = "Undid the sale of {wording.contents(sold.catalog.value, sold.basket)}"
   match sold.standing(goods, @app.in_file.value) {
-    :not_undone if has_shrunk => return "Nothing was undone."
+    :not_undone if has_shrunk => return :trouble("Nothing was undone.")
     :not_undone => @last_sale = Sale { ..sold, stock_before_doubt: none }
     :undone => {
       @last_sale = none
       told.push("The file already had it, but the disk failed, so a power cut could undo this.")
-      return undid
+      return :trouble(undid)
     }
     :unclear => {
       told.push("The file may have the earlier try, and its stock has changed. Correct it by hand.")
-      return "Nothing was undone."
+      return :trouble("Nothing was undone.")
     }
   }
 
@@ -205,16 +211,16 @@ fn Screen.try_undo(edit self, edit told: List<Text>) -> Text? {
   raised = shop_file.after_undo(contents.bytes, @app.in_file.value, goods)
   Saves.begin()
   @saves_begun += 1
-  match shop_file.save_over(@path, contents.bytes, raised) {
+  outcome = shop_file.save_over(@path, contents.bytes, raised)
+  match outcome {
     :saved => {}
     :unconfirmed(why) => told.push(late_failure(why))
     :outdated => return none
-    :not_saved(why) => return "Nothing was undone. Can't save the file: {why}"
+    :not_saved(why) => return :trouble("Nothing was undone. Can't save the file: {why}")
     :unknown(why) => {
-      ignore_keys_typed_ahead()
       @last_sale = Sale { ..sold, stock_before_doubt: sale.stock_of(goods, @app.in_file.value) }
       told.push("It may have this undo, though the save failed: {why}")
-      return check_before_undo
+      return :trouble(check_before_undo)
     }
   }
 
@@ -222,7 +228,11 @@ fn Screen.try_undo(edit self, edit told: List<Text>) -> Text? {
   @app.record_undo(goods)
   @select(selected)
   @last_sale = none
-  undid
+  once_saved(outcome, undid)
+}
+
+fn once_saved(outcome: shop_file.Outcome, line: Str) -> Verdict {
+  if outcome is :saved { :done(line) } else { :trouble(line) }
 }
 
 // Returns whether the file has fewer variants than the catalog. It may then be half written, and
@@ -261,5 +271,5 @@ fn Screen.select(edit self, product: Size?) {
   @selected = @app.results.listings.find_where(listing => listing.product == product) else 0
 }
 
-// An Enter or an F9 that she pressed before she could see the notice mustn't change the file.
+// A key that she pressed before she could see the notice mustn't change the file, or wipe it.
 fn ignore_keys_typed_ahead() { ui.hand_over() }

@@ -254,9 +254,11 @@ test "an undo that was left in doubt isn't tried again once the stock has change
   var counter = left_in_doubt_by(undo)
   changed = with_boots_at("39.95,{each(1, 3, 9)}")
   io.save("shop.csv", changed)
-  counter.press("{undo}{undo}")
-  expect counter.shows("Nothing was undone. The file may have the earlier try")
-    and file() == changed
+  for _ in 0..2 {
+    counter.press(undo)
+    expect counter.shows("Nothing was undone. The file may have the earlier try")
+    expect file() == changed
+  }
 }
 
 test "an undo that was left in doubt is still made just once if the file has lost a row" {
