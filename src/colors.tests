@@ -41,3 +41,73 @@ fn listed(file: Str, query: Str) -> List<Text> {
   app.set_query(query)
   app.results.listings.map(listing => app.catalog.products[listing.product].name)
 }
+
+// "Blu" and "bluebird" are words of their own, though one begins "blue" and the other begins with
+// it.
+table Shade | text: Str {
+  navy      | "Navy"
+  blue      | "blue"
+  blu       | "Blu"
+  bluebird  | "Bluebird"
+  ecru      | "Écru"
+  hunters   | "Hunter’s"
+  none_word | "None"
+  chinese   | "蓝"
+}
+
+table Joint | text: Str {
+  space     | " "
+  hyphen    | "-"
+  slash     | "/"
+  ampersand | " & "
+}
+
+type Shades = List<Shade> where it.size <= 3
+
+fn joined(shades: [Shade], joint: Str) -> Text { shades.map(shade => Text(shade.text)).join(joint) }
+
+// A color with no shades is blank.
+data Color { shades: Shades, joint: Joint, is_in_stock: Bool }
+
+fn Color.cell(self) -> Text { joined(@shades, @joint.text) }
+
+// Only the smock has a description, and nothing else about it has any of the shades.
+fn shop_with(colors: [Color], description: Str) -> Text {
+  var file = "product,size,color,price,stock,description\nSmock,M,Red,1,1,{description}\n"
+  for at, color in colors {
+    file.add("Cap {at},M,{color.cell()},1,{Int(color.is_in_stock)},\n")
+  }
+
+  file
+}
+
+test "typing one of the file's colors lists what it would with no descriptions" (
+  colors: List<Color>,
+) {
+  for color in colors {
+    file = shop_with(colors, "Also comes in {color.cell()}")
+    for typed in [color.cell(), color.cell().upper_ascii(), joined(color.shades, "-")] {
+      expect listed(file, typed) == listed(shop_with(colors, ""), typed)
+    }
+  }
+}
+
+test "a description is searched unless all that's typed is words of one color" (
+  colors: List<Color>,
+  shades: Shades,
+) {
+  if shades.is_empty() { return }
+  file = shop_with(colors, "Trimmed in {joined(shades, " ")}")
+  is_color = colors.any(color => shades.all(shade => color.shades.has(shade)))
+  expect listed(file, joined(shades, "-")).has("Smock") == not is_color
+}
+
+test "a reload decides afresh which words are colors" {
+  without_navy = shop.replace("Navy Blue", "Green")
+  var app = App.new(load.from_csv(without_navy))
+  app.set_query("navy smock")
+  for (file, count) in [(Text(shop), 0), (without_navy, 1)] {
+    _ = app.reload(load.from_csv(file))
+    expect app.results.listings.size == count
+  }
+}

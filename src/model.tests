@@ -195,12 +195,13 @@ pub fn Shop.describe(self, pick: u8, fields: [Field]) -> List<Term> {
 }
 
 // What a typed word asks for.
-type Wish = size(Fit) | start(Text)
+type Wish = size(Fit) | color(Text) | start(Text)
 
-// A word is a size only if some row has that size, in stock or not.
+// A word is a size or a color only if some row has it, in stock or not.
 fn Term.wish(self, shop: Shop) -> Wish {
   if self is :size(size, _) and shop.items.any(item => item.size == size) { return :size(size) }
-  :start(plain(@typed()))
+  word = plain(@typed())
+  if shop.items.any(item => item.color.cell == word) { :color(word) } else { :start(word) }
 }
 
 fn plain(text: Str) -> Text {
@@ -211,16 +212,12 @@ fn plain(text: Str) -> Text {
 fn Wish.is_met_by(self, item: Item) -> Bool {
   match self {
     :size(size) => item.size == size
-    :start(start) => {
+    :color(start) | :start(start) => {
       own = [item.size.text, item.color.cell, item.sku.cell]
-      shared_by_product = [
-        item.name.label,
-        item.brand.cell,
-        item.fabric.cell,
-        item.description.cell,
-      ]
+      shared_by_product = [item.name.label, item.brand.cell, item.fabric.cell]
       own.any(text => begins_word(start, text))
         or shared_by_product.any(text => begins_word(start, text))
+        or (self is :start(_) and begins_word(start, item.description.cell))
     }
   }
 }
