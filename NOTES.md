@@ -38,11 +38,14 @@
     had when I pressed the key.
 17. A key that I pressed before I could see that a sale or an undo had failed, or its warning about
     the disk, neither changes the file nor wipes that message.
+18. Typing one of the file's colors never lists a product for its description.
 
 ## Other rules
 - A typed word that doesn't name a size matches the start of any word in a variant's color, size or
-  SKU, or in its product's name, description or other columns. Case, accents and punctuation don't
-  matter. So "blue" also finds "Blue Ridge Jacket" in red, while a tick is exact.
+  SKU, or in its product's name, other columns or, unless it's a color, description. Case, accents
+  and punctuation don't matter. So "blue" also finds "Blue Ridge Jacket" in red, while a tick is exact.
+- Joined words are a color if one color has them all, in any order. So with Light Navy Blue in the
+  file, `light-blue` and `blue-navy` are too. A blank color has no words.
 - A comma parts words just as a comma and a space do, so `blue,medium` is two filters. It doesn't if
   it's between two digits, as in `9,5`, or is part of one of the file's sizes, as in "S,M". The
   Chinese, Japanese and Arabic commas count too.
@@ -108,7 +111,7 @@
   stock or not, and a column of choices is known by its heading.
 - After a reload the selection stays on its product, if that's listed. Ctrl-R sends it to the top.
 - If the help line is too long for the screen, it leaves out the last hints for where I am.
-- A reload reads the search box again, so a word becomes a size if the file now has that size.
+- A reload reads the search box again, so a word becomes a size or a color if the file now has it.
 - If a reload changes the basket, the keys that were typed before it was shown are ignored. So an
   Enter that was typed ahead can't sell at a price that I haven't seen.
 - "There's nothing to sell" and "There's no sale to undo" are failures too, for rule 17. A sale or an

@@ -92,6 +92,16 @@ with it. There are three limits:
 - S/M and S-M, or "EU 42" and EU42, are two sizes, since the file can't say whether they mean one.
   If a file has both, typing one misses the other, so write each size one way.
 
+## Typing a color
+A word that's a whole word of some color in the file, in stock or not, isn't looked for in
+descriptions. Nor are several such words of one color, typed as `navy-blue`. So `blue` doesn't list a
+red shell that "Also comes in blue". Everywhere else it's found as any word is. There are two limits:
+
+- A name or a brand can still pass for a color, so `blue` lists a Blue Ridge Jacket in red. A tick
+  is exact.
+- A word of a color is never found in a description, whatever it means there. With Light Blue in the
+  file, `light` doesn't find "Warm and light".
+
 ## The file
 It's a UTF-8 CSV file with a row for each variant. Nothing but a sale or an undo writes it.
 
@@ -119,6 +129,8 @@ means left on the shelf:
   goes over the max price.
 - Once a word has been read as a size, every product listed is in stock in that size, its prices and
   the counts cover that size alone, and no other size is offered unless it's already ticked.
+- Once a word has been read as a color, every product listed has it in a variant that's in stock,
+  without the text that was loaded as its description. Keeping that text apart is only tested.
 - When nothing is listed, each filter has a suggestion to drop it. Following a suggestion changes
   just the filters that it names, and lists the products and prices that it promised. Those that
   bring back the most come first, and the first brings something back if anything at all is in stock.
@@ -175,11 +187,11 @@ suggestion. The proofs are about calls that return, so they don't rule out a cra
   have to be loaded whole, or refused with the line of the one bad row among them. That includes a
   size and color that's given twice, so it's only tested that no variant hides another in a grid.
   Files that say "(none)" are compared with the same files left blank.
-- **Reading the two boxes,** and which words name a size or find which text. Generated searches are
-  compared with a slow model that has sizes, colors, brands, fabrics, descriptions and SKUs. It also
-  checks that no suggestion is repeated, and how many of them drop several filters. Other generated
-  tests write and type each size in many ways, put commas between words, and look for words in
-  several scripts.
+- **Reading the two boxes,** and which words name a size or a color, or find which text. Generated
+  searches are compared with a slow model that has sizes, colors, brands, fabrics, descriptions and
+  SKUs. It also checks that no suggestion is repeated, and how many of them drop several filters.
+  Other generated tests write and type each size in many ways, type colors that descriptions
+  mention, put commas between words, and look for words in several scripts.
 - **The drawing and the keys.** After generated keys and clicks, the screen is compared with that
   model: the boxes, the counts and their "(+n)", the price ranges, the "In stock" column, the "Sold
   out" line, the suggestions, and each cell and mark of a grid. A grid is also compared page by page

@@ -49,6 +49,9 @@ spec fn Results.mislead_nobody(self, products: [Product], filters: Filters) -> B
     and (every word in filters.words {
       if word.meaning is :size(size) { @cover_one_size(products, filters.ticks, size) }
     })
+    and (every word in filters.words {
+      if word.meaning is :color(keys) { @owe_nothing_to_descriptions(products, keys) }
+    })
 }
 
 // Each quoted price is one that the size is on the shelf at, and no other size can be ticked.
@@ -61,6 +64,15 @@ spec fn Results.cover_one_size(self, products: [Product], ticks: [Choice], size:
     and (if @offers.get(size_attribute) is some(offers) {
       every offer in offers { ticks.has(offer.choice) or offer.choice.value == size }
     })
+}
+
+// Each product that's listed has a variant on the shelf that has the word outside its description.
+spec fn Results.owe_nothing_to_descriptions(self, products: [Product], keys: [Text]) -> Bool {
+  every listing in @listings {
+    listing.product < products.size and any variant in products[listing.product].variants {
+      variant.stock > 0 and any key in keys { variant.search_text.contains(key) }
+    }
+  }
 }
 
 fn search(catalog: Catalog, filters: Filters) -> Results {
@@ -205,8 +217,8 @@ pub fn App.reload(edit self, take fresh: Catalog) -> Reload {
   (basket, changes) = @basket.carried_over(@in_file.value, fresh, renumbering)
   dropped_ticks = @filters.ticks.filter(tick => renumbering.choice(tick) is none)
   @filters = Filters {
-    // The file's sizes decide which words name one.
-    words: words.parse(@query, fresh.size_names),
+    // The file's sizes and colors decide which words name one.
+    words: words.parse(@query, fresh.size_names, fresh.color_names),
     ticks: @filters.ticks.filter_map(tick => renumbering.choice(tick)),
     max_price: @filters.max_price,
   }
@@ -224,11 +236,15 @@ fn App.set_filters(edit self, take filters: Filters) {
 }
 
 pub fn App.set_query(edit self, query: Str) {
-  claim @query == query and @filters.words == words.parse(query, @catalog.size_names)
+  claim @query == query
+    and @filters.words == words.parse(query, @catalog.size_names, @catalog.color_names)
   claim @filters.ticks == (old @filters).ticks and @filters.max_price == (old @filters).max_price
 
   @query = query
-  @set_filters(Filters { ..@filters, words: words.parse(query, @catalog.size_names) })
+  @set_filters(Filters {
+    ..@filters,
+    words: words.parse(query, @catalog.size_names, @catalog.color_names),
+  })
 }
 
 // Text that isn't a price sets no limit, and `has_bad_price` reports it.
@@ -273,7 +289,7 @@ pub fn App.loosen(edit self, position: Size) {
 
   loosened = @results.suggestions[position].filters
   if loosened.words != @filters.words {
-    @query = words.query_for(loosened.words, @catalog.size_names)
+    @query = words.query_for(loosened.words, @catalog.size_names, @catalog.color_names)
   }
 
   if loosened.max_price != @filters.max_price {

@@ -1,4 +1,5 @@
 // What the shop sells: products, their variants, and the attributes that tell variants apart.
+import ./color_names { ColorNames }
 import ./size_names { SizeNames }
 
 pub type Money = Decimal(2)
@@ -10,7 +11,12 @@ pub const color_attribute = 1
 // The label for a blank cell, as for the size of something that has none.
 pub const blank_label = "(none)"
 
-pub data Catalog { attributes: List<Attribute>, products: List<Product>, size_names: SizeNames }
+pub data Catalog {
+  attributes: List<Attribute>,
+  products: List<Product>,
+  size_names: SizeNames,
+  color_names: ColorNames,
+}
 
 // Something to tick, such as size, color or brand. Its `labels` are in the order that they're
 // shown.
@@ -24,8 +30,10 @@ pub data Variant {
   price: Money,
   stock: Size,
   sku: Text = "",
-  // All that typed words are looked for in, including what comes from the product.
+  // What every typed word is looked for in, including the product's name and details.
   search_text: Text = "",
+  // The product's description, in the same form. A color isn't looked for there.
+  description_text: Text = "",
   // The line of the file that its row starts on.
   line: Size = 0,
 }

@@ -1,6 +1,7 @@
 // Turns a file's rows into a catalog.
 import unicode
 import ./catalog { Attribute, Catalog, Product, Variant, blank_label }
+import ./color_names { ColorNames }
 import ./sheet { Invalid, Row, Sheet }
 import ./size_names { SizeNames }
 import ./sizes
@@ -32,6 +33,7 @@ pub fn from_csv(file: [u8]) -> Catalog {
     attributes: columns.map(each_column => each_column.attribute),
     products: groups.map(group => product(group, columns)),
     size_names: SizeNames.of(size_column.attribute.labels),
+    color_names: ColorNames.of(color_column.positions.keys()),
   }
 }
 
@@ -102,7 +104,8 @@ fn column<K: Ordered + Owned>(
 }
 
 fn product(group: Group, columns: [Column]) -> Product {
-  product_text = words.search_text([group.name, group.description] + group.details)
+  product_text = words.search_text([group.name] + group.details)
+  description_text = words.searchable(group.description)
   var variants = List<Variant>(), first_lines = Map<List<Size>, Size>()
   for row in group.rows {
     var cells: List<Text> = [row.size, row.color]
@@ -124,6 +127,7 @@ fn product(group: Group, columns: [Column]) -> Product {
       stock: row.stock,
       sku: row.sku,
       search_text: "{own_text}\n{product_text}",
+      description_text,
       line: row.line,
     })
   }

@@ -3,6 +3,7 @@
 // in the text exactly when it begins one of the words there.
 import text_search
 import unicode
+import ./color_names { ColorNames }
 import ./filters { Meaning, Word }
 import ./size_names { SizeNames }
 import ./sizes
@@ -11,10 +12,10 @@ import ./sizes
 const lettered = SizeNames.of(sizes.abbreviations)
 
 // Splits what's in the search box. Repeats and bare punctuation aren't filters, and are left out.
-pub fn parse(query: Str, names: SizeNames) -> List<Word> {
+pub fn parse(query: Str, names: SizeNames, colors: ColorNames) -> List<Word> {
   var words = List<Word>(), seen = Set<Meaning>()
   for typed in split(query, names) {
-    meaning = meaning_of(typed, names) else continue
+    meaning = meaning_of(typed, names, colors) else continue
     if seen.add(meaning) { words.push(Word { typed, meaning }) }
   }
 
@@ -23,16 +24,22 @@ pub fn parse(query: Str, names: SizeNames) -> List<Word> {
 
 // Writes words for the search box. They're set apart if they would otherwise be read as one size,
 // as "extra" and "large" would once a word between them has been dropped.
-pub fn query_for(words: List<Word>, names: SizeNames) -> Text {
+pub fn query_for(words: List<Word>, names: SizeNames, colors: ColorNames) -> Text {
   typed = words.map(word => word.typed)
-  typed.join(if parse(typed.join(" "), names) == words { " " } else { " · " })
+  typed.join(if parse(typed.join(" "), names, colors) == words { " " } else { " · " })
 }
 
-fn meaning_of(typed: Str, names: SizeNames) -> Meaning? {
+fn meaning_of(typed: Str, names: SizeNames, colors: ColorNames) -> Meaning? {
   if names.find(typed) is some(value) { return :size(value) }
   key = searchable(typed)
   if key.is_empty() { return none }
-  :text(if abbreviation(typed) is some(short) { [key, searchable(short)] } else { [key] })
+  keys: List<Text> = if abbreviation(typed) is some(short) {
+    [key, searchable(short)]
+  } else {
+    [key]
+  }
+
+  if colors.has(typed) { :color(keys) } else { :text(keys) }
 }
 
 // Returns the one word for a size that's typed in two, such as "xl" for "Extra Large".

@@ -1,12 +1,14 @@
+const no_colors = ColorNames.of([])
+
 fn finds(query: Str, fields: [Text]) -> Bool {
-  parse(query, SizeNames.of([])).all(word => {
+  parse(query, SizeNames.of([]), no_colors).all(word => {
     word.meaning is :text(keys) and keys.any(key => search_text(fields).contains(key))
   })
 }
 
 // Returns the words of a query, in a catalog that has these sizes.
 fn typed_words(query: Str, labels: [Text] = []) -> List<Text> {
-  parse(query, SizeNames.of(labels)).map(word => word.typed)
+  parse(query, SizeNames.of(labels), no_colors).map(word => word.typed)
 }
 
 test "a word finds the words that begin with it" {
@@ -62,13 +64,13 @@ test "words that are written back read the same, whichever were dropped" (
   parts: List<(Part, Bool)>,
 ) {
   names = SizeNames.of(["L", "XL", "EU nine", "nine", "nine/large", "nine,eu"])
-  all = parse(parts.map(((part, _)) => part.name).join(each(" ", ",")), names)
+  all = parse(parts.map(((part, _)) => part.name).join(each(" ", ",")), names, no_colors)
   var kept = List<Word>()
   for at, word in all {
     if parts[at].1 { kept.push(word) }
   }
 
-  expect parse(query_for(kept, names), names) == kept
+  expect parse(query_for(kept, names, no_colors), names, no_colors) == kept
 }
 
 table Item    | text: Str {
@@ -104,7 +106,7 @@ test "a comma parts words as a comma and a space do, unless it's between two dig
     spaced.add("{item.text}{comma.text}{if is_in_number { "" } else { " " }}")
   }
 
-  expect parse(tight, names) == parse(spaced, names)
+  expect parse(tight, names, no_colors) == parse(spaced, names, no_colors)
 }
 
 // Each of these is a different size, though most differ only in their punctuation.
@@ -128,7 +130,7 @@ test "a size keeps its own commas, and other commas still part words" (
 ) {
   labels = Set.of(others + [size]).keys().map(listed => Text(listed.text))
   typed = ["shoes", "merino", size.text, "lined"].join(if is_spaced { ", " } else { "," })
-  expect parse(typed, SizeNames.of(labels)).map(word => word.meaning) == [
+  expect parse(typed, SizeNames.of(labels), no_colors).map(word => word.meaning) == [
     :text([" shoes"]),
     :text([" merino"]),
     :size(labels.find(size.text) else panic("it's one of them")),
