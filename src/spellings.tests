@@ -3,6 +3,7 @@
 import ./app { App }
 import ./catalog { size_attribute }
 import ./load
+import ./sheet { Invalid }
 
 // Some of these differ only in punctuation, and are different sizes all the same.
 type Fit = xs | s | l | xl | xxl | nine | nine_and_a_half | nine_to_five | s_to_m | s_and_m | ten_up
@@ -87,4 +88,56 @@ test "a size in two words is never read as its second, whether or not the file h
       expect listed(app) == rows_in(fit, rows)
     }
   }
+}
+
+const outsizes = """
+  product,size,color,price,stock
+  Tee,XXS,Blue,10,1
+  Parka,XX-Small,Blue,20,1
+  Vest,3X-Large,Blue,30,1
+  Coat,XXL,Blue,40,1
+  Hat,2X Large,Blue,50,1
+  Robe,5XL,Blue,60,1
+  Cape,L,Blue,70,1
+  """
+
+fn names_found(file: Str, query: Str) -> Text {
+  var app = App.new(load.from_csv(file))
+  app.set_query(query)
+  listed(app).map(at => app.catalog.products[at].name).join(", ")
+}
+
+test "a size's X's may be written out or counted, in the file or in the search box" {
+  (query, names) = each(
+    ("xxs", "Tee, Parka"),
+    ("2x-small", "Tee, Parka"),
+    ("3xl", "Vest"),
+    ("3x large", "Vest"),
+    ("2xl", "Coat, Hat"),
+    ("5x-large", "Robe"),
+    ("large", "Cape"),
+  )
+
+  expect names_found(outsizes, query) == names
+}
+
+test "sizes with several X's are counted together, and are in order" {
+  app = App.new(load.from_csv(outsizes))
+  choices = app.results.offers[size_attribute].map(offer => {
+    "{app.catalog.label(size_attribute, offer.choice.value)} {offer.count}"
+  })
+
+  expect choices == ["XXS 2", "L 1", "XXL 2", "3X-Large 1", "5XL 1"]
+}
+
+test "3XL repeats a variant in 3X-Large" {
+  expect load.from_csv("{outsizes}\nVest,3XL,Blue,35,1") fails Invalid {
+    line: 9,
+    problem: :repeated_variant(4),
+  }
+}
+
+test "2X alone is a size of its own" {
+  file = "{outsizes}\nSmock,2X,Blue,80,1"
+  expect names_found(file, "2x") == "Smock" and names_found(file, "2x large") == "Coat, Hat"
 }
