@@ -6,7 +6,27 @@ import ./load
 import ./sheet { Invalid }
 
 // Some of these differ only in punctuation, and are different sizes all the same.
-type Fit = xs | s | l | xl | xxl | nine | nine_and_a_half | nine_to_five | s_to_m | s_and_m | ten_up
+type Fit =
+  | xxxs
+  | xxs
+  | xs
+  | s
+  | l
+  | xl
+  | xxl
+  | xxxl
+  | xxxxl
+  | xxxxxl
+  | two_x
+  | nine
+  | nine_and_a_half
+  | nine_to_five
+  | s_to_m
+  | s_and_m
+  | ten_up
+
+// From the smallest up.
+const lettered: List<Fit> = [:xxxs, :xxs, :xs, :s, :l, :xl, :xxl, :xxxl, :xxxxl, :xxxxxl]
 
 fn Fit.writings(self) -> List<Text> {
   match self {
@@ -14,7 +34,12 @@ fn Fit.writings(self) -> List<Text> {
     :s => ["S", "Small"]
     :l => ["L", "Large"]
     :xl => in_two_words("X", "Large") + in_two_words("Extra", "Large") + ["XL"]
-    :xxl => in_two_words("XX", "Large") + ["XXL", "2XL"]
+    :xxxs | :xxs | :xxl | :xxxl | :xxxxl | :xxxxxl => {
+      count = @name.count("x")
+      (letter, word) = if @name.ends_with("s") { ("S", "Small") } else { ("L", "Large") }
+      ["X".repeat(count), "{count}X"].flat_map(xs => in_two_words(xs, word) + ["{xs}{letter}"])
+    }
+    :two_x => ["2X"]
     :nine => ["9"]
     :nine_and_a_half => ["9.5", "9,5"]
     :nine_to_five => around("9", "-", "5")
@@ -82,10 +107,33 @@ test "a size in two words is never read as its second, whether or not the file h
   surround: Surround,
 ) {
   var app = shop_of(rows)
-  for fit in [Fit.xs, Fit.xl, Fit.xxl] {
+  for fit in lettered.filter(other => other is not :s | :l) {
     for typed in fit.writings() {
       app.set_query("hat {surround.before}{typed}{surround.after} red")
       expect listed(app) == rows_in(fit, rows)
+    }
+  }
+}
+
+test "lettered sizes go from small to large however they're written, and before the rest" (
+  rows: List<Written>,
+) {
+  catalog = shop_of(rows).catalog
+  ranks = rows.map(row => lettered.find(row.fit) else lettered.size)
+  positions = catalog.products.map(product => product.variants[0].values[size_attribute])
+  for a, rank in ranks {
+    for b, other in ranks {
+      if rank < other { expect positions[a] < positions[b] }
+    }
+  }
+}
+
+test "a file that gives one variant in two writings of its size is refused" {
+  fit = each(Fit.all)
+  for first in fit.writings() {
+    for second in fit.writings() {
+      file = "product;size;color;price;stock\nHat;{first};Red;1;1\nHat;{second};Red;1;1\n"
+      expect load.from_csv(file) fails Invalid { line: 3, problem: :repeated_variant(2) }
     }
   }
 }
