@@ -54,13 +54,16 @@
 - Each Chinese, Japanese or Korean character counts as a word, and so does a numeral such as ½.
 - "Small", "medium" and "large" are spellings of S, M and L, and "extra large" and "x-large" of XL.
   Two spellings of one of the file's sizes are one filter. A blank size can't be typed.
+- In the sizes from XXXS to 5XL that have two X's or more, the X's may be written out or counted, and
+  "Small" or "Large" may follow a hyphen or a space. So 2XS, XX-Small, 2X-Small and "2X Small" are all
+  XXS. "2X" alone is a size of its own.
 - `eu 42`, typed with its space, is the size "EU 42", and is one filter.
 - If two of the file's sizes differ only in punctuation, a word names the one that was typed. So `10`
   doesn't find 10+, and `1/2` doesn't find 1-2.
 - If typed words could be read as a shorter size or a longer one, such as "8" or "8 Wide", they're
   the longer. "Extra large" is one word even in a file that has no XL, so it never names L. There it
-  finds those words, or "xl", as in L/XL. Punctuation that stands alone comes between words, unless
-  it's the size's own.
+  finds those words, or "xl", as in L/XL. Likewise `2x large` finds those words, or "xxl".
+  Punctuation that stands alone comes between words, unless it's the size's own.
 - If dropping a word would leave two others reading as one size, the box has "·" between its words.
 - A paste in a list goes into the search box as a new word, and the focus goes with it. As in the
   box, its line breaks become spaces. A paste is ignored while a product or the basket is open.

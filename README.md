@@ -81,9 +81,9 @@ There are these limits:
 ## Typing a size
 A word names a size when it's the whole of a size that some row of the file has, in stock or not. It
 then finds that size and nothing else, so `9` doesn't find 9.5, and `m` doesn't find S/M. Any
-spelling will do, such as `l` or `large`. Case doesn't matter, and nor does punctuation unless it
-tells two of the file's sizes apart, as with 10 and 10+. Every other word finds the words that begin
-with it. There are three limits:
+spelling will do, such as `l` or `large`, or `3xl`, `xxxl` or `3x-large`. Case doesn't matter, and
+nor does punctuation unless it tells two of the file's sizes apart, as with 10 and 10+. Every other
+word finds the words that begin with it. There are three limits:
 
 - The catalog can't know that `small` was meant as part of a name. If the file has the size S,
   `small pack` only finds a Small Pack that comes in S.

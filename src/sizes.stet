@@ -3,18 +3,23 @@ import unicode
 
 // From the smallest up, with the spellings of each.
 const lettered: List<List<Text>> = [
-  ["xxxs", "3xs"],
-  ["xxs", "2xs"],
+  with_xs(3, "small"),
+  with_xs(2, "small"),
   ["xs", "x-small", "x small", "extra small", "extra-small"],
   ["s", "small"],
   ["m", "medium"],
   ["l", "large"],
   ["xl", "x-large", "x large", "extra large", "extra-large"],
-  ["xxl", "2xl", "xx-large", "xx large"],
-  ["xxxl", "3xl", "xxx-large", "xxx large"],
-  ["xxxxl", "4xl"],
-  ["xxxxxl", "5xl"],
+  with_xs(2, "large"),
+  with_xs(3, "large"),
+  with_xs(4, "large"),
+  with_xs(5, "large"),
 ]
+
+// The X's may be written out or counted, as in "xxl", "xx-large" or "2x large".
+fn with_xs(count: Size, word: Str) -> List<Text> {
+  ["x".repeat(count), "{count}x"].flat_map(xs => ["{xs}{word[..1]}", "{xs}-{word}", "{xs} {word}"])
+}
 
 pub const abbreviations: List<Text> = lettered.map(size => size[0])
 
