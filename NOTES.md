@@ -1,11 +1,9 @@
 # Notes
 
 ## Open questions about the spec
-- **What should an undo do if a variant's stock has changed since the sale?** The ticket says that it
-  goes back to what it was before the sale, but that would lose another counter's sale, against rule
-  9. So an undo adds what was sold to the stock that's there now: if I sell 2 of 4 and another
-  counter sells 1, F9 leaves 3, not 4. The file doesn't say who changed a stock, so a delivery is
-  kept too, and so is a correction by hand: if I've already put the goods back, F9 adds them again.
+- **Should keys that were typed ahead of a failed F5 be ignored too?** The ticket's rule speaks of "a
+  failure or a warning", but its fault is about sales and undos, and all else was to stay. So rule 17
+  covers only those, and a key that's typed during a reload that fails still wipes its message.
 
 ## Rules that must always hold
 1. A product is listed exactly when one single variant of it is in stock and satisfies every filter.
@@ -39,6 +37,8 @@
 17. A key that I pressed before I could see that a sale or an undo had failed, or its warning about
     the disk, neither changes the file nor wipes that message.
 18. Typing one of the file's colors never lists a product for its description.
+19. An undo adds what was sold to the stock that's there now. If I sell 2 of 4 and another counter
+    sells 1, F9 leaves 3. A delivery or a correction by hand is kept too.
 
 ## Other rules
 - A typed word that doesn't name a size matches the start of any word in a variant's color, size or
@@ -131,5 +131,7 @@
   that's as it was before the try, it undoes the sale. If it's as the try would have left it, the
   undo counts, with rule 15's warning, and nothing is written. Otherwise I'm told to correct the file
   by hand.
+- If the file has fewer variants but does have an undo that the catalog couldn't tell about, that
+  undo counts, and I'm told both.
 - An Enter that sells nothing leaves the sale before it to be undone. But there's none to undo after
   a sale that the catalog couldn't tell about, or once a bug has interrupted a save.

@@ -69,6 +69,8 @@ There are these limits:
 - An editor that saves an older copy over the file undoes the sales since. An edit that's saved in
   the very instant of a sale or an undo can be lost too, since editors don't take turns as counters
   do.
+- If a bug interrupts a sale or an undo, and the screen says "A bug stopped the last change", the keys
+  that were typed ahead still count. No input is known to cause that.
 - A correction by hand looks like a delivery, so don't put the goods back by hand and press F9 too.
 - Counters on one machine take turns at saving. Several machines that share a disk aren't tested.
 - A sale or an undo writes a new file beside the old one and renames it, so the folder has to be
