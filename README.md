@@ -132,7 +132,7 @@ means left on the shelf:
 - Once a word has been read as a size, every product listed is in stock in that size, its prices and
   the counts cover that size alone, and no other size is offered unless it's already ticked.
 - Once a word has been read as a color, every product listed has it in a variant that's in stock,
-  without the text that was loaded as its description. Keeping that text apart is only tested.
+  outside the text that's marked as its description. Marking that text is only tested.
 - When nothing is listed, each filter has a suggestion to drop it. Following a suggestion changes
   just the filters that it names, and lists the products and prices that it promised. Those that
   bring back the most come first, and the first brings something back if anything at all is in stock.

@@ -70,7 +70,7 @@ spec fn Results.cover_one_size(self, products: [Product], ticks: [Choice], size:
 spec fn Results.owe_nothing_to_descriptions(self, products: [Product], keys: [Text]) -> Bool {
   every listing in @listings {
     listing.product < products.size and any variant in products[listing.product].variants {
-      variant.stock > 0 and any key in keys { variant.search_text.contains(key) }
+      variant.stock > 0 and any key in keys { variant.text_before_description().contains(key) }
     }
   }
 }

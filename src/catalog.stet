@@ -30,13 +30,15 @@ pub data Variant {
   price: Money,
   stock: Size,
   sku: Text = "",
-  // What every typed word is looked for in, including the product's name and details.
+  // All that typed words are looked for in, including what comes from the product.
   search_text: Text = "",
-  // The product's description, in the same form. A color isn't looked for there.
-  description_text: Text = "",
+  // The product's description comes last in that, from this byte on.
+  description_start: Size = 0,
   // The line of the file that its row starts on.
   line: Size = 0,
 }
+
+pub fn Variant.text_before_description(self) -> Str { @search_text.first_bytes(@description_start) }
 
 // One label of one attribute, such as the color blue, given by their positions.
 pub data Choice { attribute: Size, value: Size }

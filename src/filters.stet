@@ -5,7 +5,7 @@ import ./catalog { Choice, Money, Variant, size_attribute }
 pub data Word { typed: Text, meaning: Meaning }
 
 // A word names one of the catalog's sizes, or else has keys, of which a variant's search text has
-// to have one. Its description will do too, unless the word is a color.
+// to have one. For a color, the description in that text doesn't count.
 pub type Meaning = size(value: Size) | color(keys: List<Text>) | text(keys: List<Text>)
 
 pub data Filters { words: List<Word> = [], ticks: List<Choice> = [], max_price: Money? = none }
@@ -21,10 +21,8 @@ pub spec fn satisfies(variant: Variant, words: [Word], ticks: [Choice], max_pric
     and (every word in words {
       match word.meaning {
         :size(value) => variant.values.get(size_attribute) == value
-        :color(keys) => any key in keys { variant.search_text.contains(key) }
-        :text(keys) => any key in keys {
-          variant.search_text.contains(key) or variant.description_text.contains(key)
-        }
+        :color(keys) => any key in keys { variant.text_before_description().contains(key) }
+        :text(keys) => any key in keys { variant.search_text.contains(key) }
       }
     })
     and has_ticked_values(variant, ticks)
@@ -121,9 +119,7 @@ fn Filters.has_tick_for(self, variant: Variant, attribute: Size) -> Bool {
 fn Word.finds(self, variant: Variant) -> Bool {
   match @meaning {
     :size(value) => variant.values.get(size_attribute) == value
-    :color(keys) => keys.any(key => variant.search_text.contains(key))
-    :text(keys) => keys.any(key => {
-      variant.search_text.contains(key) or variant.description_text.contains(key)
-    })
+    :color(keys) => keys.any(key => variant.text_before_description().contains(key))
+    :text(keys) => keys.any(key => variant.search_text.contains(key))
   }
 }

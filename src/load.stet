@@ -121,13 +121,14 @@ fn product(group: Group, columns: [Column]) -> Product {
     first_lines[values] = row.line
 
     own_text = words.search_text([row.color, sizes.search_words(row.size), row.sku])
+    before_description = "{own_text}\n{product_text}\n"
     variants.push(Variant {
       values,
       price: row.price,
       stock: row.stock,
       sku: row.sku,
-      search_text: "{own_text}\n{product_text}",
-      description_text,
+      search_text: "{before_description}{description_text}",
+      description_start: before_description.size,
       line: row.line,
     })
   }
