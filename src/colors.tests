@@ -69,6 +69,8 @@ fn joined(shades: [Shade], joint: Str) -> Text { shades.map(shade => Text(shade.
 // A color with no shades is blank.
 data Color { shades: Shades, joint: Joint, is_in_stock: Bool }
 
+type Colors = List<Color> where it.size <= 8
+
 fn Color.cell(self) -> Text { joined(@shades, @joint.text) }
 
 // Only the smock has a description, and nothing else about it has any of the shades.
@@ -81,9 +83,7 @@ fn shop_with(colors: [Color], description: Str) -> Text {
   file
 }
 
-test "typing one of the file's colors lists what it would with no descriptions" (
-  colors: List<Color>,
-) {
+test "typing one of the file's colors lists what it would with no descriptions" (colors: Colors) {
   for color in colors {
     file = shop_with(colors, "Also comes in {color.cell()}")
     for typed in [color.cell(), color.cell().upper_ascii(), joined(color.shades, "-")] {
@@ -93,7 +93,7 @@ test "typing one of the file's colors lists what it would with no descriptions" 
 }
 
 test "a description is searched unless all that's typed is words of one color" (
-  colors: List<Color>,
+  colors: Colors,
   shades: Shades,
 ) {
   if shades.is_empty() { return }

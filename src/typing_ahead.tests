@@ -74,9 +74,7 @@ fn Counter.run_into(edit self, trouble: Trouble, errand: Errand) {
 
 fn Counter.screen_and_file(self) -> (Text, List<u8>?) { (@frame.text(), Fs.files.get("shop.csv")) }
 
-test "keys that were typed before a failure or a warning was shown do nothing" (keys: Keys) {
-  run_as_written()  // The tests of selling damage the file.
-  (errand, trouble) = (each(Errand.all), each(Trouble.all))
+fn check_ignored(errand: Errand, trouble: Trouble, keys: [Key]) {
   var patient = mid_shift()
   patient.run_into(trouble, errand)
   patient.press(errand.keys)
@@ -87,6 +85,20 @@ test "keys that were typed before a failure or a warning was shown do nothing" (
   hasty.run_into(trouble, errand)
   hasty.press(errand.keys + bytes_of(keys))
   expect hasty.screen_and_file() == expected and not hasty.has_quit()
+}
+
+test "no key that was typed before a failure or a warning was shown does anything" {
+  run_as_written()  // The tests of selling damage the file.
+  check_ignored(each(Errand.all), each(Trouble.all), [each(Key.all)])
+}
+
+test "several keys that were typed ahead of a failure or a warning do nothing either" (
+  errand: Errand,
+  trouble: Trouble,
+  keys: Keys,
+) {
+  run_as_written()
+  check_ignored(errand, trouble, keys)
 }
 
 test "a key that was typed ahead of a sale or an undo that simply succeeds counts" {
