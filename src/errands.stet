@@ -58,7 +58,7 @@ spec fn has_no_fewer_variants(bytes: [u8], known: Catalog) -> Bool {
 
 // The keys that were typed ahead only count after a save that went through with no warning.
 spec fn is_saved_or_ignores_keys() -> Bool {
-  (last shop_file.save_over returned :saved) or ignore_keys_typed_ahead called
+  (last shop_file.save_over returned :saved) or ui.hand_over called
 }
 
 fn Screen.sell(edit self) {
