@@ -1,10 +1,5 @@
 # Notes
 
-## Open questions about the spec
-- **Should keys that were typed ahead of a failed F5 be ignored too?** The ticket's rule speaks of "a
-  failure or a warning", but its fault is about sales and undos, and all else was to stay. So rule 17
-  covers only those, and a key that's typed during a reload that fails still wipes its message.
-
 ## Rules that must always hold
 1. A product is listed exactly when one single variant of it is in stock and satisfies every filter.
    A blue small and a red medium never add up to a blue medium.
@@ -15,30 +10,29 @@
    that. If anything at all is in stock, some suggestion brings something back.
 5. A product's grid shows each of its variants under its own size and color, with its own price and
    stock.
-6. A file is loaded whole or refused with the line that's wrong. No row is dropped or guessed at.
-   Only lines with nothing in them are skipped.
-7. When I type a size, every product listed is in stock in that very size, in a variant that fits my
-   other filters. Its price range, and every count, then covers that size alone.
-8. Where the window has room for a name, I can read all of it before I tick it or sell it.
-9. A sale lowers the file's stock by exactly what was sold, never below zero, and changes nothing
-   else. Two counters never both sell the last one, or lose each other's sales.
-10. A sale is for exactly the items and prices that the basket showed, or it doesn't happen.
-11. The search's results are always those of the file as last read or saved, less the basket. So
-    "stock" in rules 1 to 7 means what's left on the shelf.
-12. Nothing but a sale or an undo writes the file, and a crash leaves the old file or the new one,
-    whole.
-13. A sale is undone whole or not at all, and never twice.
-14. A sale with its undo straight after leaves every stock as it was.
-15. If the disk fails once the new file is in place, a sale or an undo that the file has counts, and
+6. When a word that I type names one of the file's sizes, every product listed is in stock in that
+   very size, in a variant that fits my other filters. Its price range, and every count, then covers
+   that size alone.
+7. Typing one of the file's colors never lists a product for its description.
+8. The search's results are always those of the file as last read or saved, less the basket. So
+   "stock" in the rules above means what's left on the shelf.
+9. Where the window has room for a name, I can read all of it before I tick it or sell it.
+10. A file is loaded whole or refused with the line that's wrong. No row is dropped or guessed at.
+    Only lines with nothing in them are skipped.
+11. A sale is for exactly the items and prices that the basket showed, or it doesn't happen. It's
+    undone whole or not at all, and never twice.
+12. A sale takes exactly what was sold from the stock that the file has then, never going below zero,
+    and an undo adds that to the stock that it has then. Neither changes anything else. So two
+    counters never both sell the last one, nobody's sale, delivery or correction is lost, and a sale
+    with its undo straight after leaves every stock as it was.
+13. Nothing but a sale or an undo writes the file. Neither saves one that won't load, or one with
+    fewer variants than the catalog had when I pressed the key. A crash leaves the old file or the
+    new one, whole.
+14. If the disk fails once the new file is in place, a sale or an undo that the file has counts, and
     I'm warned. If the catalog can't tell, a sale keeps its basket and an undo keeps its sale, and
     I'm told to check the file's stock first.
-16. A sale or an undo never saves a file that won't load, or one with fewer variants than the catalog
-    had when I pressed the key.
-17. A key that I pressed before I could see that a sale or an undo had failed, or its warning about
+15. A key that I pressed before I could see that a sale or an undo had failed, or its warning about
     the disk, neither changes the file nor wipes that message.
-18. Typing one of the file's colors never lists a product for its description.
-19. An undo adds what was sold to the stock that's there now. If I sell 2 of 4 and another counter
-    sells 1, F9 leaves 3. A delivery or a correction by hand is kept too.
 
 ## Other rules
 - A typed word that doesn't name a size matches the start of any word in a variant's color, size or
@@ -117,8 +111,9 @@
 - A reload reads the search box again, so a word becomes a size or a color if the file now has it.
 - If a reload changes the basket, the keys that were typed before it was shown are ignored. So an
   Enter that was typed ahead can't sell at a price that I haven't seen.
-- "There's nothing to sell" and "There's no sale to undo" are failures too, for rule 17. A sale or an
+- "There's nothing to sell" and "There's no sale to undo" are failures too, for rule 15. A sale or an
   undo that only tells of a dropped tick has simply succeeded, so keys that were typed ahead count.
+- Keys that were typed ahead of a failed F5 count, so they wipe its message.
 - A file that nobody has permission to write is read-only, even for an administrator.
 - A sale or an undo waits up to 10 seconds for another counter to finish saving, and then says that
   it's busy.
@@ -129,7 +124,7 @@
 - An undo is refused if it would make a stock too large for the file to be loaded.
 - After an undo that the catalog couldn't tell about, F9 goes by the stock of the sale's variants. If
   that's as it was before the try, it undoes the sale. If it's as the try would have left it, the
-  undo counts, with rule 15's warning, and nothing is written. Otherwise I'm told to correct the file
+  undo counts, with rule 14's warning, and nothing is written. Otherwise I'm told to correct the file
   by hand.
 - If the file has fewer variants but does have an undo that the catalog couldn't tell about, that
   undo counts, and I'm told both.
