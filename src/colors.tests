@@ -36,6 +36,28 @@ test "a color is found in a name, and any other word in a description too" {
   expect listed(shop, query) == names
 }
 
+test "a word is only a color if it's whole, and joined words only if one color has them all" {
+  file = """
+    product,size,color,price,stock,description
+    Cap,M,Light Navy Blue,10,0,
+    Hat,M,,12,1,Warm and light
+    Scarf,M,Red,15,1,Blue-navy stripes and a red-blue fringe
+    Sock,M,Red,5,1,None warmer
+    """
+
+  (query, count, row) = each(
+    ("light", 0, "Nothing in stock fits. Sold out: Cap"),
+    ("blue-navy", 0, "Nothing fits."),
+    ("ligh", 1, "Hat 12.00 (none) M"),
+    ("red-blue", 1, "Scarf 15.00 Red M"),
+    ("none", 1, "Sock 5.00 Red M"),
+  )
+
+  var counter = Counter(file, (80, 24))
+  counter.press(query)
+  expect counter.shows("╭ {count} of 4 products") and counter.shows("│{row} │")
+}
+
 fn listed(file: Str, query: Str) -> List<Text> {
   var app = App.new(load.from_csv(file))
   app.set_query(query)

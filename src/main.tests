@@ -68,6 +68,14 @@ test "a bad row is reported with its line, before the screen opens" {
   expect Log.lines == ["catalog: shop.csv, line 3: the price should look like 89.50, but is cheap"]
 }
 
+test "a bad cell of several words is reported in quotes" {
+  run_as_written()
+  Fs.files["shop.csv"] = copy "product,size,color,price,stock\nCap,M,Red,ten euros,1\n".bytes
+  expect main() == 1
+  expect Log.lines
+    == [`catalog: shop.csv, line 2: the price should look like 89.50, but is "ten euros"`]
+}
+
 test "a row that clashes with another, or isn't UTF-8, is reported in words" {
   run_as_written()
   (row, message) = each(

@@ -155,3 +155,17 @@ test "all of a message can be read, in any window of a small screen" (
 
   expect words.all(word => seen.contains(word))
 }
+
+test "F5 says in its own words why the file can't be used" {
+  var counter = start("product,size,color,price,stock\nCap,M,Red,5,1\n")
+  edit_file("Red,5", "Red,ten euros")
+  counter.press(reload)
+  expect counter.shows(
+    `Can't reload the file: line 2: the price should look like 89.50, but is "ten euros"`
+  )
+
+  io.remove("shop.csv")
+  counter.press(reload)
+  expect counter.shows("Can't reload the file: shop.csv: no such file or folder")
+  expect counter.shows("Cap 5.00 Red M")
+}

@@ -239,3 +239,28 @@ test "an undo that was refused, and then panicked before saving, can still be ma
     expect verdicts is [:not_undone, :undone] and read_file("shop.csv") == shop(10, 5)
   })
 }
+
+test "an undo that waits in vain keeps its message and its sale" with scenarios {
+  run_as_written()
+  scenarios.run(main.main, autostart: false, () => {
+    counter = after_selling_two_boots()
+    other = ready_to_sell("harbor red m")
+    simulate(replay: "slow(Disk.publish, 1, 13s)", () => {
+      other.type_text("\r")
+      wait(100ms)
+      counter.type_text(keys.undo)
+      wait(2s)
+      counter.type_text(keys.undo)
+      wait(20s)
+    })
+
+    expect screen(other).contains("Sold 1 item for 69.00")
+    expect screen(counter).contains("Nothing was undone.") and screen(counter).contains("busy")
+    expect read_file("shop.csv")
+      == keys.with_boots_at("39.95,2").replace("M,Red,69.00,1", "M,Red,69.00,0")
+
+    counter.type_text(keys.undo)
+    expect becomes_true(1s, () => screen(counter).contains("Undid the sale of 2 items for 79.90"))
+    expect read_file("shop.csv") == keys.outdoor().replace("M,Red,69.00,1", "M,Red,69.00,0")
+  })
+}

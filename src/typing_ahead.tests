@@ -3,7 +3,7 @@ import file_details
 import io
 import system { FakeDisk }
 import ./counter {
-  Counter, down, edit_file, open_basket, quit, reload, reset, start, undo, with_two_boots,
+  Counter, down, edit_file, open_basket, outdoor, quit, reload, reset, start, undo, with_two_boots,
 }
 
 with Fs, Disk, FileInfo, FileControl = FakeDisk.new()
@@ -111,4 +111,23 @@ test "a key that was typed ahead of a sale or an undo that simply succeeds count
   var hasty = mid_shift()
   hasty.press(errand.keys + key.bytes)
   expect hasty.screen_and_file() == expected and hasty.has_quit() == patient.has_quit()
+}
+
+test "a tick that's dropped stops neither a sale nor the F9 that's typed with it" {
+  var counter = with_two_boots()
+  counter.press("{reset}{down} ")
+  expect counter.shows("[x] XS")
+  edit_file(",XS,", ",XXS,")
+  counter.press("{open_basket}\r{undo}")
+  expect counter.shows("Undid the sale of 2 items for 79.90")
+  expect counter.shows("╭ 12 of 12 products ─") and not counter.shows("[x]")
+  expect io.read_text("shop.csv") == outdoor().replace(",XS,", ",XXS,")
+}
+
+test "a key that was typed ahead of a failed F5 counts" {
+  var counter = start()
+  edit_file("Red,19.00,4", "Red,19.00,four")
+  counter.press("{reload}b")
+  expect not counter.shows("Can't reload")
+  expect counter.query() == "b" and counter.shows("╭ 10 of 12 products")
 }

@@ -293,3 +293,34 @@ test "after a panic, F9 neither repeats an undo nor undoes a sale that isn't the
   counter.press(undo)
   expect counter.shows(no_sale) and file() == saved
 }
+
+test "a sale and its undo go through a symbolic link, and leave it a link" {
+  io.save("copy.csv", outdoor())
+  file_details.make_symlink("copy.csv", "shop.csv")
+  var counter = Counter(file(), (80, 24))
+  counter.add("puddle green 10", 2)
+  counter.sell()
+  expect file_details.link_target("shop.csv") == "copy.csv".bytes
+  expect io.read_text("copy.csv") == with_boots_at("39.95,2")
+  counter.press(undo)
+  expect file_details.link_target("shop.csv") == "copy.csv".bytes
+  expect io.read_text("copy.csv") == outdoor()
+}
+
+test "an undo finds its goods, the basket and a tick in rows that have moved and been respelled" {
+  header = "product,size,color,price,stock\n"
+  var counter = start("{header}Coat,XXL,Blue,40,3\nCape,L,Blue,70,1\n")
+  counter.add("coat", 1)
+  counter.sell()
+  counter.add("coat", 1)
+  counter.press("{reset}{down}{down} ")
+  expect counter.shows("[x] XXL")
+
+  io.save("shop.csv", "{header}Cape,L,Blue,70,1\nCOAT,2X Large,blue,40,2\n")
+  counter.press(undo)
+  expect counter.shows("╯ Undid the sale of 1 item for 40.00 Basket: 1 item for 40.00")
+  expect counter.shows("[x] 2X Large")
+  expect counter.window("1 of 2 products · Size: 2X Large").text()
+    == "Product Price In stock COAT 40.00 Blue 2X Large"
+  expect file() == "{header}Cape,L,Blue,70,1\nCOAT,2X Large,blue,40,3\n"
+}
