@@ -77,16 +77,16 @@ pub fn show(edit screen: Screen) {
   // This comes last, since the rest of a pass has positions in the catalog as it was.
   match errand {
     some(:reload) => screen.reload()
-    some(:sell) => screen.sell()
-    some(:undo) => screen.undo()
+    some(:sell) => screen.make_trade(:sale)
+    some(:undo) => screen.make_trade(:undo)
     none => {}
   }
 }
 
 // Draws the window that's on top, which has the notice. If none is open, that's below the results.
 fn on_top(edit screen: Screen, height: Size, edit errand: Errand?) {
-  if edit screen.open_basket is some(basket) {
-    match basket.show(edit screen.app, edit screen.notice, height) {
+  if edit screen.open_basket is some(window) {
+    match window.show(edit screen.app, edit screen.notice, height) {
       :stay => {}
       :close => screen.open_basket = none
       :sell => errand = :sell

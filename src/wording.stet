@@ -4,7 +4,7 @@ import ./catalog { Catalog, Choice, Place, Product, blank_label, color_attribute
 import ./filters { Filter, Filters }
 import ./listing { Listing, PriceRange }
 import ./loosening { Change }
-import ./sale { Obstacle }
+import ./sale { Obstacle, Sale }
 
 // No terminal is wide enough for a row that names more products than this.
 const max_names = 50
@@ -74,6 +74,14 @@ pub fn basket_change(catalog: Catalog, changed: basket.Change) -> Text {
     :cut(was, now) => "{name} was cut from {was} to {now}, all that's in stock."
     :repriced(was, now) => "{name} has a new price: {now}, not {was}."
   }
+}
+
+pub fn missing_variants(count: Int) -> Text {
+  "The file has {count.with_noun("fewer variant")}. Another program may be saving it."
+}
+
+pub fn undone(sold: Sale) -> Text {
+  "Undid the sale of {contents(sold.catalog.value, sold.basket)}"
 }
 
 pub fn undo_obstacle(catalog: Catalog, obstacle: Obstacle) -> Text {
