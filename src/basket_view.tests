@@ -1,7 +1,6 @@
 // Fills and empties the basket by its keys.
-import ./counter {
-  Counter, down, escape, left, open_basket, outdoor, quit, reset, right, squeezed, up,
-}
+import ./counter { Counter, outdoor, squeezed }
+import ./keys { down, escape, left, open_basket, pasted, quit, reset, right, shift_tab, up }
 
 fn new_counter() -> Counter { Counter(outdoor(), (80, 24)) }
 
@@ -39,7 +38,7 @@ test "the counts are those of what's left on the shelf" {
   counter.press(escape)
   expect counter.shows("Basket: 4 items for 236.00") and counter.shows(" 11 of 12 products")
   expect counter.window("Size").text().contains("[ ] XS 1")
-  counter.press("\x1b[Z{right}{down.repeat(9)}")
+  counter.press("{shift_tab}{right}{down.repeat(9)}")
   expect counter.window("Color").text().contains("[ ] Yellow 1")
 }
 
@@ -172,7 +171,7 @@ test "Ctrl-Q warns of a basket wherever she is, and quits if it's pressed again"
 test "a key or a paste takes the warning back" {
   var counter = new_counter()
   counter.press("beanie\r\r+{each("", reset, open_basket)}{quit}")
-  counter.press(each(down, "x", escape, "\x1b[200~x\x1b[201~"))
+  counter.press(each(down, "x", escape, pasted("x")))
   expect not counter.shows("Ctrl-Q again")
   counter.press(quit)
   expect not counter.has_quit() and counter.shows("Ctrl-Q again")

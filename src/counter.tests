@@ -3,23 +3,9 @@ import io
 import extra/term_ui as ui
 import extra/tui
 import ./app { App }
+import ./keys { click_at, open_basket, pasted, reset }
 import ./load
 import ./view { Screen }
-
-pub const up = "\x1b[A"
-pub const down = "\x1b[B"
-pub const right = "\x1b[C"
-pub const left = "\x1b[D"
-pub const home = "\x1b[H"
-pub const escape = "\x1b"
-pub const open_basket = "\x02"
-pub const quit = "\x11"
-pub const reload = "\x1b[15~"
-pub const undo = "\x1b[20~"
-pub const reset = "\x12"
-
-// End, and then Ctrl-U.
-pub const clear_box = "\x1b[F\x15"
 
 const outdoor_file: [u8] = embed "../examples/outdoor.csv"
 
@@ -76,7 +62,7 @@ pub fn Counter.press_and_roll_back(edit self, keys: Str) {
   @press("")
 }
 
-pub fn Counter.paste(edit self, text: Str) { @press("\x1b[200~{text}\x1b[201~") }
+pub fn Counter.paste(edit self, text: Str) { @press(pasted(text)) }
 
 // Searches afresh, and opens the first product that's listed.
 pub fn Counter.open(edit self, query: Str) { @press("{reset}{query}\r\r") }
@@ -108,9 +94,7 @@ pub fn Counter.has_quit(self) -> Bool { @session.has_quit() }
 
 pub fn Counter.is_in_search_box(self) -> Bool { @session.focused_name() == "search" }
 
-pub fn Counter.click(edit self, column: Int, row: Int) {
-  @press("\x1b[<0;{column + 1};{row + 1}M\x1b[<0;{column + 1};{row + 1}m")
-}
+pub fn Counter.click(edit self, column: Int, row: Int) { @press(click_at(column, row)) }
 
 // Returns the column and row where each row of the selection starts.
 pub fn Counter.highlighted_places(self) -> List<(Int, Int)> {

@@ -1,7 +1,8 @@
 // What a product's window should show, by the slow model.
 import extra/term_ui as ui
 import extra/tui
-import ./counter { Counter, between, down, left, right, squeezed, up }
+import ./counter { Counter, between, squeezed }
+import ./keys { down, left, right, up }
 import ./model { Column, Found, Item, Price, Request, Shop }
 
 // `items` are all of the product's variants, and `found` has those that match.

@@ -1,6 +1,7 @@
 // Shops whose lists scroll and whose counts take up room, on screens of everyday sizes.
 import extra/term_ui as ui
-import ./counter { Counter, Panel, between, down, escape, right, squeezed }
+import ./counter { Counter, Panel, between, squeezed }
+import ./keys { down, end, escape, home, page_down, page_up, right, up }
 
 // In the order that they're shown.
 const colors: List<Text> = [
@@ -58,12 +59,12 @@ test "the choice under the cursor shows its name, and the count that ticking it 
 
 // Each key, and how far it moves the selection. How far a page is depends on the screen.
 table Move  | key: Str  | rows: Int? {
-  up        | "\x1b[A"  | -1
-  down      | "\x1b[B"  | 1
-  page_up   | "\x1b[5~" | none
-  page_down | "\x1b[6~" | none
-  home      | "\x1b[H"  | -9999
-  end       | "\x1b[F"  | 9999
+  up        | up        | -1
+  down      | down      | 1
+  page_up   | page_up   | none
+  page_down | page_down | none
+  home      | home      | -9999
+  end       | end       | 9999
 }
 
 type Moves = List<Move> where it.size <= 8

@@ -1,7 +1,8 @@
 // Sizes, colors and brands with names of any length. Each has to be whole if there's room for it.
 import extra/term_ui as ui
 import extra/tui
-import ./counter { Counter, down, home, left, open_basket, right }
+import ./counter { Counter }
+import ./keys { down, home, left, open_basket, right }
 
 type Width = Int where 40 <= it <= 100
 type Height = Int where 14 <= it <= 30

@@ -2,7 +2,8 @@
 // another program's save.
 import io
 import system { FakeDisk }
-import ./counter { edit_file, outdoor, reload, start, undo, with_boots_at, with_two_boots }
+import ./counter { edit_file, outdoor, start, with_boots_at, with_two_boots }
+import ./keys { reload, undo }
 
 with Fs, Disk, FileInfo, FileControl = FakeDisk.new()
 

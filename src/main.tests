@@ -2,6 +2,7 @@
 import sockets { FakeSignals }
 import system { FakeDisk, FakeEnv, FakeLog, FakeStdin, FakeStdout }
 import unix { FakeTerminal }
+import ./keys { interrupt, quit }
 
 fn disk_with_shop() -> FakeDisk {
   var disk = FakeDisk.new()
@@ -21,7 +22,7 @@ test "Ctrl-Q quits, and the terminal is put back" {
   // If the key were lost, the program would rightly keep running.
   run_as_written()
   Stdin.after(1s, "bean")
-  Stdin.after(2s, "\x11")
+  Stdin.after(2s, quit)
   expect main() == 0 and Terminal.mode is :normal
   expect Stdout.out.contains("Beanie")
 }
@@ -33,13 +34,13 @@ test "the example shop is searched as README.md says" {
   run_as_written()
   Fs.files["shop.csv"] = concat([outdoor_file, "\"Cap, \"\"9½\"\"\",S / M,Écru,\"€9,5\",1,,,,\r\n"])
   Stdin.after(1s, "blue rain jacket medium\t100\r\r\r")
-  Stdin.after(2s, "\x11")
+  Stdin.after(2s, quit)
   expect main() == 0 and Stdout.out.contains("1001-RED-M")
 }
 
 test "Ctrl-C isn't a success" {
   run_as_written()
-  Stdin.after(1s, "\x03")
+  Stdin.after(1s, interrupt)
   expect main() == 130
 }
 
@@ -97,7 +98,7 @@ test "rows that differ only in a blank cell and a (none) repeat a variant" {
   run_as_written()
   file = "product,size,color,price,stock\nCap,M,,10.00,1\nCap,M,(none),12.00,2\n"
   Fs.files["shop.csv"] = copy file.bytes
-  Stdin.after(1s, "\x11")
+  Stdin.after(1s, quit)
   expect main() == 1
   expect Log.lines == ["catalog: shop.csv, line 3: line 2 already has this product, size and color"]
 }

@@ -1,6 +1,7 @@
 // Pastes generated text in each part of the screen, and compares that with a paste in the search
 // box.
-import ./counter { Counter, down, right }
+import ./counter { Counter }
+import ./keys { down, reset, right }
 
 const shop = "product,size,color,price,stock,sku\nCap,M,Blue,10,1,C-1\nHat,L,Red,20,1,H-2"
 
@@ -16,7 +17,7 @@ table Piece | text: Str {
   crlf      | "\r\n"
   dollar    | "$"
   slash     | "/"
-  control   | "\x12"
+  control   | reset
   accent    | "é"
 }
 

@@ -2,10 +2,8 @@
 import io
 import system { FakeDisk }
 import extra/term_ui as ui
-import ./counter {
-  Counter, down, edit_file, escape, open_basket, outdoor, reload, reset, right, squeezed, start,
-  sun_hat,
-}
+import ./counter { Counter, edit_file, outdoor, squeezed, start, sun_hat }
+import ./keys { down, escape, open_basket, page_down, reload, reset, right, shift_tab }
 
 with Fs, Disk, FileInfo, FileControl = FakeDisk.new()
 
@@ -84,7 +82,7 @@ test "more changes than fit are shown a page at a time, and moving in the basket
   for _ in 0..8 {
     expect counter.shows("40 items for 8.00")
     seen.add(counter.frame.text())
-    counter.press("\x1b[6~")
+    counter.press(page_down)
   }
 
   for size in 1..=40 {
@@ -98,7 +96,7 @@ test "the cursors stay on their product and their choice, and Ctrl-R goes to the
   edit_file("Description\n", "Description\n{sun_hat}")
   counter.press(reload)
   expect squeezed(ui.highlighted_text(counter.frame)).starts_with("Puddle Rain Boots")
-  counter.press("\x1b[Z")
+  counter.press(shift_tab)
   expect squeezed(ui.highlighted_text(counter.frame)) == "[ ] Blue 5"
   counter.press(reset)
   expect counter.window("13 of 13 products").rows[1].starts_with("Sun Hat")
@@ -150,7 +148,7 @@ test "all of a message can be read, in any window of a small screen" (
   var seen = ""
   for _ in 0..9 {
     seen.add(counter.frame.text())
-    if counter.shows("Page Down") { counter.press("\x1b[6~") }
+    if counter.shows("Page Down") { counter.press(page_down) }
   }
 
   expect words.all(word => seen.contains(word))

@@ -1,9 +1,8 @@
 // Presses generated keys, and compares all that's then on the screen with the slow model.
 import extra/tui
-import ./counter {
-  Counter, Panel, between, clear_box, down, escape, home, left, reset, right, squeezed,
-}
+import ./counter { Counter, Panel, between, squeezed }
 import ./grid_model { Grid }
+import ./keys { clear_box, down, escape, home, left, reset, right }
 import ./model { Change, Column, Field, Filter, Found, Item, Price, Request, Shop, Term, Tick }
 
 // There's a row for every choice, and for every suggestion that this many words can have.

@@ -2,10 +2,8 @@
 import file_details
 import io
 import system { FakeDisk }
-import ./counter {
-  Counter, edit_file, escape, open_basket, outdoor, quit, reload, reset, start, sun_hat,
-  with_boots_at, with_two_boots,
-}
+import ./counter { Counter, edit_file, outdoor, start, sun_hat, with_boots_at, with_two_boots }
+import ./keys { down, escape, open_basket, quit, reload, reset }
 
 with Fs, Disk, FileInfo, FileControl = FakeDisk.new()
 
@@ -90,7 +88,7 @@ test "two counters don't both sell the last one" {
 
 test "a dropped tick or a respelled name doesn't stop a sale" {
   var counter = with_two_boots()
-  counter.press("{reset}\x1b[B ")
+  counter.press("{reset}{down} ")
   edit_file(",XS,", ",XXS,")
   edit_file("Puddle Rain Boots", "PUDDLE rain boots")
   counter.sell()

@@ -3,7 +3,8 @@ import sim
 import tasks
 import extra/tui
 import server/scenarios { HostProcess, becomes_true, read_file, start_command, wait, write_file }
-import ./counter as keys
+import ./counter { outdoor, with_boots_at }
+import ./keys
 import ./main
 
 fn shop(caps: Int, hats: Int) -> Text {
@@ -19,7 +20,7 @@ fn screen(counter: HostProcess) -> Text {
 // Starts a counter with one of this product in its basket, and the basket open.
 fn ready_to_sell(product: Str) -> HostProcess {
   counter = start_command("shop.csv", has_terminal: true)
-  counter.type_text("{product}\r\r+\x02")
+  counter.type_text("{product}\r\r+{keys.open_basket}")
   expect becomes_true(1s, () => screen(counter).contains("Total: 1 item"))
   counter
 }
@@ -172,9 +173,9 @@ test "through crashes and disk faults, a sale is undone once or not at all" with
 
 // Starts a counter on the example shop, and sells two boots.
 fn after_selling_two_boots() -> HostProcess {
-  write_file("shop.csv", keys.outdoor())
+  write_file("shop.csv", outdoor())
   counter = start_command("shop.csv", has_terminal: true)
-  counter.type_text("puddle green 10\r\r++\x02\r")
+  counter.type_text("puddle green 10\r\r++{keys.open_basket}\r")
   expect becomes_true(1s, () => screen(counter).contains("Sold 2 items for 79.90"))
   counter
 }
@@ -183,7 +184,7 @@ test "an F9 that's pressed while a sale waits in vain doesn't undo the sale befo
   run_as_written()
   scenarios.run(main.main, autostart: false, () => {
     counter = after_selling_two_boots()
-    counter.type_text("{keys.reset}beanie red\r\r+\x02")
+    counter.type_text("{keys.reset}beanie red\r\r+{keys.open_basket}")
     other = ready_to_sell("harbor red m")
 
     // The other counter has the turn by the time that it puts its new file in place.
@@ -198,7 +199,7 @@ test "an F9 that's pressed while a sale waits in vain doesn't undo the sale befo
 
     expect screen(other).contains("Sold 1 item for 69.00")
     expect read_file("shop.csv")
-      == keys.with_boots_at("39.95,2").replace("M,Red,69.00,1", "M,Red,69.00,0")
+      == with_boots_at("39.95,2").replace("M,Red,69.00,1", "M,Red,69.00,0")
     text = screen(counter)
     expect text.contains("Nothing was sold.") and text.contains("busy")
     expect text.contains("Total: 1 item for 19.00")
@@ -222,7 +223,7 @@ test "an F9 that's pressed during a slow undo doesn't wipe its warning" with sce
         text = screen(counter)
         expect text.contains("Undid the sale of 2 items for 79.90")
         expect text.contains("a power cut could undo this")
-        expect read_file("shop.csv") == keys.outdoor()
+        expect read_file("shop.csv") == outdoor()
       },
     )
   })
@@ -257,10 +258,10 @@ test "an undo that waits in vain keeps its message and its sale" with scenarios 
     expect screen(other).contains("Sold 1 item for 69.00")
     expect screen(counter).contains("Nothing was undone.") and screen(counter).contains("busy")
     expect read_file("shop.csv")
-      == keys.with_boots_at("39.95,2").replace("M,Red,69.00,1", "M,Red,69.00,0")
+      == with_boots_at("39.95,2").replace("M,Red,69.00,1", "M,Red,69.00,0")
 
     counter.type_text(keys.undo)
     expect becomes_true(1s, () => screen(counter).contains("Undid the sale of 2 items for 79.90"))
-    expect read_file("shop.csv") == keys.outdoor().replace("M,Red,69.00,1", "M,Red,69.00,0")
+    expect read_file("shop.csv") == outdoor().replace("M,Red,69.00,1", "M,Red,69.00,0")
   })
 }

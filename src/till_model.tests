@@ -2,7 +2,8 @@
 // calls none of the program's code.
 import io
 import system { FakeDisk }
-import ./counter { Counter, down, home, open_basket, reload, reset, squeezed, undo, up }
+import ./counter { Counter, squeezed }
+import ./keys { down, home, open_basket, reload, reset, undo, up }
 
 with Fs, Disk, FileInfo, FileControl = FakeDisk.new()
 

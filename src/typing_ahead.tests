@@ -2,9 +2,8 @@
 import file_details
 import io
 import system { FakeDisk }
-import ./counter {
-  Counter, down, edit_file, open_basket, outdoor, quit, reload, reset, start, undo, with_two_boots,
-}
+import ./counter { Counter, edit_file, outdoor, start, with_two_boots }
+import ./keys { down, open_basket, pasted, quit, reload, reset, undo }
 
 with Fs, Disk, FileInfo, FileControl = FakeDisk.new()
 
@@ -26,7 +25,7 @@ table Trouble   | shown: Str {
   late_failure  | "a power cut could undo this"
 }
 
-table Key | bytes: Str {
+table Key | bytes: Text {
   enter   | "\r"
   f9      | undo
   f5      | reload
@@ -37,12 +36,12 @@ table Key | bytes: Str {
   basket  | open_basket
   clear   | reset
   quits   | quit
-  paste   | "\x1b[200~hat\x1b[201~"
+  paste   | pasted("hat")
 }
 
 type Keys = List<Key> where it.size <= 4
 
-fn bytes_of(keys: [Key]) -> Text { keys.map(key => Text(key.bytes)).join("") }
+fn bytes_of(keys: [Key]) -> Text { keys.map(key => key.bytes).join("") }
 
 // Returns a counter on a sound disk. It has sold two boots, and its open basket has a third.
 fn mid_shift() -> Counter {

@@ -4,9 +4,9 @@ import io
 import system { FakeDisk }
 import extra/term_ui as ui
 import ./counter {
-  Counter, down, edit_file, escape, open_basket, outdoor, reload, reset, squeezed, start, sun_hat,
-  undo, with_boots_at, with_two_boots,
+  Counter, edit_file, outdoor, squeezed, start, sun_hat, with_boots_at, with_two_boots,
 }
+import ./keys { down, open_basket, reload, reset, undo }
 
 with Fs, Disk, FileInfo, FileControl = FakeDisk.new()
 

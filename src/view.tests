@@ -1,9 +1,8 @@
 // A Session runs the view with no terminal.
 import io
 import system { FakeDisk }
-import ./counter {
-  Counter, down, escape, left, open_basket, outdoor, reload, reset, right, squeezed, undo,
-}
+import ./counter { Counter, outdoor, squeezed }
+import ./keys { click_at, down, escape, left, open_basket, reload, reset, right, shift_tab, undo }
 import ./load
 import ./sheet
 
@@ -108,7 +107,7 @@ test "a choice can still be read beside counts in the hundreds" {
 
 test "a click on counts that have a row of their own ticks the choice above them" {
   file = outdoor()
-  click = "\x1b[<0;55;6M\x1b[<0;55;6m"
+  click = click_at(54, 5)
   expect text_after([down, right, right, down, down, " ", click], file)
     .contains("6 of 12 products · Category: Jackets/Accessories")
 }
@@ -153,9 +152,7 @@ test "the cursor stays on its choice when others disappear" {
   expect selection_after([down, right, down, down, left, down, " ", right]) == "[ ] Red 1"
 }
 
-test "a click ticks a choice" {
-  expect text_after(["\x1b[<0;30;6M\x1b[<0;30;6m"]).contains("[x] Green")
-}
+test "a click ticks a choice" { expect text_after([click_at(29, 5)]).contains("[x] Green") }
 
 test "attributes that don't fit across the screen are reached with Right" {
   narrow = (40, 24)
@@ -166,7 +163,7 @@ test "attributes that don't fit across the screen are reached with Right" {
 
 test "Tab goes from any column to the products, and Shift-Tab comes back" {
   expect selection_after([down, "\t"]).starts_with("Harbor")
-  expect selection_after([down, right, "\t", "\x1b[Z"]) == "[ ] Blue 3"
+  expect selection_after([down, right, "\t", shift_tab]) == "[ ] Blue 3"
 }
 
 test "when nothing fits, each filter is shown with what loosening it brings back" {

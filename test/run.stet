@@ -8,6 +8,14 @@ import settings
 import tasks
 import extra/tui
 
+// A script can't import src/keys.tests.
+const down = "\x1b[B"
+const open_basket = "\x02"
+const quit = "\x11"
+const reset = "\x12"
+const reload = "\x1b[15~"
+const undo = "\x1b[20~"
+
 // Plays the program's output on `screen`, which is a terminal emulator, until that shows `text`.
 fn wait_for(terminal: net.Conn, edit screen: tui.Pane, text: Str) {
   while not screen.frame(0).text().contains(text) {
@@ -58,7 +66,7 @@ fn Counter.press(edit self, keys: Str, expected: Str) {
 
 fn Counter.quit(self) {
   terminal = Exec.stream(@child, :input) else panic("it has no terminal")
-  terminal.add("\x11".bytes)
+  terminal.add(quit.bytes)
 
   // Read to the end, since it can't end while the terminal's buffer is full.
   while tasks.limit_waits(60s, () => terminal.next()) is not none {}
@@ -73,16 +81,16 @@ fn main() {
     ("", " 10,000 of 10,000 products"),
     ("blue rain jacket medium", " 100 of 10,000 products"),
     ("\t49", "Raise the max price to 50.00"),
-    ("\r\x1b[B\r", " 1 of 10,000 products"),  // Dropping the limit is the first suggestion.
+    ("\r{down}\r", " 1 of 10,000 products"),  // Dropping the limit is the first suggestion.
     ("\r", "Blue, M: 50.00, 2 in stock"),
-    ("\x12blue m", " 100 of 10,000 products"),  // Every product has a "Maker", which m isn't.
+    ("{reset}blue m", " 100 of 10,000 products"),  // Every product has a "Maker", which m isn't.
   ]
   for (keys, expected) in steps { first.press(keys, expected) }
 
   // Reading the file takes so long that both have read it before either saves.
-  first.press("\x129990blues\r\r+\x02", "Total: 1 item for 149.00")
+  first.press("{reset}9990blues\r\r+{open_basket}", "Total: 1 item for 149.00")
   second.press("", " 10,000 of 10,000 products")
-  second.press("9990blues\r\r+\x02", "Total: 1 item for 149.00")
+  second.press("9990blues\r\r+{open_basket}", "Total: 1 item for 149.00")
   first.press("\r", "")
   second.press("\r", "Sold 1 item for 149.00")
   first.press("", "Sold 1 item for 149.00")
@@ -90,19 +98,18 @@ fn main() {
   if io.read_text("shop.csv") != sold { panic("the file doesn't have just the two sales") }
 
   // The second Enter is typed before the new price is shown, so it sells nothing.
-  first.press("\x129990reds\r\r+\x02", "Total: 1 item for 149.00")
+  first.press("{reset}9990reds\r\r+{open_basket}", "Total: 1 item for 149.00")
   repriced = sold.replace(",149,2,9990RedS,", ",150,2,9990RedS,")
   io.save("shop.csv", repriced)
   first.press("\r\r", "has a new price: 150.00")
   first.press("-", "The basket is empty.")
-  second.press("\x1b[15~", "Reloaded the file.")
+  second.press(reload, "Reloaded the file.")
   if io.read_text("shop.csv") != repriced { panic("an Enter that was typed ahead sold something") }
 
-  f9 = "\x1b[20~"
-  first.press(f9, "")
-  second.press(f9, "Undid the sale of 1 item for 149.00")
+  first.press(undo, "")
+  second.press(undo, "Undid the sale of 1 item for 149.00")
   first.press("", "Undid the sale of 1 item for 149.00")
-  first.press(f9, "There's no sale to undo.")
+  first.press(undo, "There's no sale to undo.")
   first.quit()
   second.quit()
   undone = repriced.replace(",149,0,9990BlueS,", ",149,2,9990BlueS,")
