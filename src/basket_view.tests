@@ -1,6 +1,7 @@
 // Fills and empties the basket by its keys.
-import ./counter { Counter, outdoor, squeezed }
+import ./counter { Counter, squeezed }
 import ./keys { down, escape, left, open_basket, pasted, quit, reset, right, shift_tab, up }
+import ./shops { outdoor }
 
 fn new_counter() -> Counter { Counter(outdoor(), (80, 24)) }
 
@@ -66,7 +67,7 @@ test "a combination that isn't carried has none to move" {
 test "closing a product that left the list and came back goes to its row" {
   var counter = new_counter()
   counter.press("yellow\r{down}\r{down}+{up}++++-\r")
-  expect squeezed(ui.highlighted_text(counter.frame)) == "Puddle Rain Boots 39.95 Yellow 9"
+  expect counter.highlighted() == "Puddle Rain Boots 39.95 Yellow 9"
 }
 
 test "Ctrl-R keeps the basket, and + and - in a list are still typed" {
@@ -141,7 +142,7 @@ test "a long basket scrolls, and its total stays in sight" {
   for size in 1..=40 { file.add("Sock,{size},Red,0.10,1\n") }
   var counter = Counter(file, (80, 24))
   counter.press("\r\r{"+{down}".repeat(40)}{open_basket}{down.repeat(39)}")
-  expect squeezed(ui.highlighted_text(counter.frame)) == "Sock, Red, 40 1 0.10 0.10"
+  expect counter.highlighted() == "Sock, Red, 40 1 0.10 0.10"
   expect counter.shows("Total: 40 items for 4.00") and counter.shows("^Q quit")
 }
 

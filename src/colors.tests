@@ -2,6 +2,7 @@
 import ./app { App }
 import ./counter { Counter, squeezed }
 import ./load
+import ./shops { names_found }
 
 const shop = """
   product,size,color,price,stock,description
@@ -33,7 +34,7 @@ test "a color is found in a name, and any other word in a description too" {
     ("blu", ["Shell", "Blue Ridge Vest", "Parka", "Smock"]),
   )
 
-  expect listed(shop, query) == names
+  expect names_found(shop, query) == names
 }
 
 test "a word is only a color if it's whole, and joined words only if one color has them all" {
@@ -56,12 +57,6 @@ test "a word is only a color if it's whole, and joined words only if one color h
   var counter = Counter(file, (80, 24))
   counter.press(query)
   expect counter.shows("╭ {count} of 4 products") and counter.shows("│{row} │")
-}
-
-fn listed(file: Str, query: Str) -> List<Text> {
-  var app = App.new(load.from_csv(file))
-  app.set_query(query)
-  app.results.listings.map(listing => app.catalog.products[listing.product].name)
 }
 
 // "Blu" and "bluebird" are words of their own, though one begins "blue" and the other begins with
@@ -109,7 +104,7 @@ test "typing one of the file's colors lists what it would with no descriptions" 
   for color in colors {
     file = shop_with(colors, "Also comes in {color.cell()}")
     for typed in [color.cell(), color.cell().upper_ascii(), joined(color.shades, "-")] {
-      expect listed(file, typed) == listed(shop_with(colors, ""), typed)
+      expect names_found(file, typed) == names_found(shop_with(colors, ""), typed)
     }
   }
 }
@@ -121,7 +116,7 @@ test "a description is searched unless all that's typed is words of one color" (
   if shades.is_empty() { return }
   file = shop_with(colors, "Trimmed in {joined(shades, " ")}")
   is_color = colors.any(color => shades.all(shade => color.shades.has(shade)))
-  expect listed(file, joined(shades, "-")).has("Smock") == not is_color
+  expect names_found(file, joined(shades, "-")).has("Smock") == not is_color
 }
 
 test "a reload decides afresh which words are colors" {

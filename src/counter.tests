@@ -5,13 +5,8 @@ import extra/tui
 import ./app { App }
 import ./keys { click_at, open_basket, pasted, reset }
 import ./load
+import ./shops { outdoor }
 import ./view { Screen }
-
-const outdoor_file: [u8] = embed "../examples/outdoor.csv"
-
-pub fn outdoor() -> Text { outdoor_file.utf8() else panic("the example is UTF-8") }
-
-pub const sun_hat = "Sun Hat,M,Amber,25.00,2,1013-AMB-M,,,\n"
 
 pub type Counter {
   screen: Screen,
@@ -35,13 +30,6 @@ pub fn Counter.new(file: Str, size: (Int, Int)) -> Counter {
 pub fn start(file: Str = outdoor()) -> Counter {
   io.save("shop.csv", file)
   Counter(file, (80, 24))
-}
-
-// Changes the file from outside.
-pub fn edit_file(before: Str, after: Str) {
-  file = io.read_text("shop.csv")
-  expect file.contains(before)
-  io.save("shop.csv", file.replace(before, after))
 }
 
 pub fn Counter.press(edit self, keys: Str) {
@@ -80,12 +68,11 @@ pub fn with_two_boots() -> Counter {
   counter
 }
 
-pub fn with_boots_at(cells: Str) -> Text {
-  outdoor().replace("10,Green,39.95,4", "10,Green,{cells}")
-}
-
 // Returns whether this is on the screen, with each run of spaces as one.
 pub fn Counter.shows(self, text: Str) -> Bool { squeezed(@frame.text()).contains(text) }
+
+// The selection or the cursor's cell, with each run of spaces as one.
+pub fn Counter.highlighted(self) -> Text { squeezed(ui.highlighted_text(@frame)) }
 
 // All that's in the search box, which may be more than is in sight.
 pub fn Counter.query(self) -> Text { @screen.app.query }
@@ -141,6 +128,9 @@ pub fn Counter.panels(self) -> List<Panel> {
 pub fn Counter.window(self, title: Str) -> Panel {
   @panels().first_where(panel => panel.title == title) else panic("{title} isn't open")
 }
+
+// Returns the panel of products or suggestions.
+pub fn Counter.results(self) -> Panel { @panels().last() else panic("there are panels") }
 
 // Returns what a row has from one column of the screen up to another, without spaces around it.
 pub fn between(row: Str, from: Int, to: Int) -> Text {

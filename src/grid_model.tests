@@ -1,5 +1,4 @@
 // What a product's window should show, by the slow model.
-import extra/term_ui as ui
 import extra/tui
 import ./counter { Counter, between, squeezed }
 import ./keys { down, left, right, up }
@@ -54,7 +53,7 @@ pub fn Grid.check_window(self, counter: Counter, cursor: Place) -> Page {
   room = window.width - 2  // There's a margin on each side.
   expect above.map(row => squeezed(row)) == top.map(line => Text(tui.truncate(line, room)))
   expect squeezed(below[0]) == tui.truncate(@description(cursor), room)
-  expect squeezed(ui.highlighted_text(counter.frame)) == @cell(cursor)
+  expect counter.highlighted() == @cell(cursor)
 
   // A cell's mark is in the two columns before its heading.
   heading = table_rows[0]
@@ -140,7 +139,7 @@ test "a cell shows its whole price and stock, or else ends in an ellipsis" (
   file = "product,size,color,price,stock\nSock,{"w".repeat(size_width)},Red,{price},{stock}"
   var counter = Counter(file, (width, 20))
   counter.press("\r\r")
-  shown = squeezed(ui.highlighted_text(counter.frame))
+  shown = counter.highlighted()
   whole = "✓ {price}.00 ×{stock}"
   expect shown == whole or (shown.strip_suffix("…") is some(start) and whole.starts_with(start))
 }

@@ -1,6 +1,5 @@
 // Shops whose lists scroll and whose counts take up room, on screens of everyday sizes.
-import extra/term_ui as ui
-import ./counter { Counter, Panel, between, squeezed }
+import ./counter { Counter, between, squeezed }
 import ./keys { down, end, escape, home, page_down, page_up, right, up }
 
 // In the order that they're shown.
@@ -29,8 +28,6 @@ fn shop_file(amounts: [Amount; 10]) -> Text {
 
   file
 }
-
-fn Counter.highlighted(self) -> Text { squeezed(ui.highlighted_text(@frame)) }
 
 test "the choice under the cursor shows its name, and the count that ticking it gives" (
   amounts: [Amount; 10],
@@ -155,8 +152,6 @@ fn Counter.read_ways(edit self, ways: [Way]) -> List<Way> {
   expect listed.map(way => -way.hats.size).is_sorted()
   listed
 }
-
-fn Counter.results(self) -> Panel { @panels().last() else panic("there are panels") }
 
 // Each row in sight has to be the one that's so far from the cursor, and only the first is green.
 fn Counter.check_rows_in_sight(self, listed: [Way], cursor: Int) {

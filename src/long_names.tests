@@ -1,5 +1,4 @@
 // Sizes, colors and brands with names of any length. Each has to be whole if there's room for it.
-import extra/term_ui as ui
 import extra/tui
 import ./counter { Counter }
 import ./keys { down, home, left, open_basket, right }
@@ -59,7 +58,7 @@ fn choice_has_room(name: Str, width: Width, height: Height) -> Bool {
 }
 
 fn Counter.check_choice(self, box: Str, name: Str, counts: Str, may_be_cut: Bool) {
-  row = unspaced(ui.highlighted_text(@frame))
+  row = unspaced(@highlighted())
   shown = row.strip_prefix(box)?.strip_suffix(counts) else panic("{row} lacks {box} or {counts}")
   expect is_shown(shown, name, may_be_cut)
 }
@@ -168,7 +167,7 @@ test "a grid's sizes and colors are whole if there's room, beside and over their
   counter.press("\r\r")
   for row, size in sizes {
     for column, color in colors {
-      expect unspaced(ui.highlighted_text(counter.frame)) == "✓{row + 1}.00×{column + 1}"
+      expect unspaced(counter.highlighted()) == "✓{row + 1}.00×{column + 1}"
       (beside, over) = counter.headings()
       expect is_shown(beside, size, may_be_cut: not has_room(size, size_columns, size_rows))
       expect is_shown(over, color, may_be_cut: not has_room(color, color_columns, color_rows))
@@ -188,7 +187,7 @@ test "an entry in the basket is whole if there's room, and always has its figure
   file = "product,size,color,price,stock\n{product},{size},{color},12.50,3\n"
   var counter = Counter(file, (width, height))
   counter.press("\r\r++{open_basket}")
-  row = unspaced(ui.highlighted_text(counter.frame))
+  row = unspaced(counter.highlighted())
   shown = row.strip_suffix("212.5025.00") else panic("{row} lacks its figures")
   name = "{product}, {color}, {size}"
   expect is_shown(shown, name, may_be_cut: not has_room(name, width * 95 / 100 - 5, height - 8))

@@ -2,20 +2,17 @@
 // another program's save.
 import io
 import system { FakeDisk }
-import ./counter { edit_file, outdoor, start, with_boots_at, with_two_boots }
+import ./counter { start, with_two_boots }
 import ./keys { reload, undo }
+import ./shops { edit_file, outdoor, red_beanie, saved_file, with_boots_at }
 
 with Fs, Disk, FileInfo, FileControl = FakeDisk.new()
-
-const last_line = "Wool Beanie,One size,Red,19.00,4,1012-RED-OS,,,\n"
-
-fn file() -> Text { io.read_text("shop.csv") }
 
 // Another program that's writing the file's own text over it, in place.
 type Rewrite { output: io.File, rest: Text }
 
 fn Rewrite.paused_after(line: Size) -> Rewrite {
-  text = file()
+  text = saved_file()
   written = "{text.lines()[..line].join("\n")}\n"
   output = io.open_to_write("shop.csv")
   output.resize(0)
@@ -31,7 +28,7 @@ test "a sale doesn't save a file that another program is still writing" {
   rewrite = Rewrite.paused_after(20)
   counter.sell()
   rewrite.finish()
-  expect file() == outdoor()
+  expect saved_file() == outdoor()
   expect counter.window("Basket")
     .text()
     .ends_with(
@@ -41,7 +38,7 @@ test "a sale doesn't save a file that another program is still writing" {
 
   counter.press("\r")
   expect counter.shows("Sold 1 item for 69.00")
-  expect file() == outdoor().replace("M,Red,69.00,1", "M,Red,69.00,0")
+  expect saved_file() == outdoor().replace("M,Red,69.00,1", "M,Red,69.00,0")
 }
 
 test "an undo doesn't save a file that another program is still writing" {
@@ -50,33 +47,33 @@ test "an undo doesn't save a file that another program is still writing" {
   rewrite = Rewrite.paused_after(62)
   counter.press(undo)
   rewrite.finish()
-  expect file() == with_boots_at("39.95,2")
+  expect saved_file() == with_boots_at("39.95,2")
   expect counter.shows("Nothing was undone. The file has 6 fewer variants. Another program may be")
 
   counter.press(undo)
-  expect counter.shows("Undid the sale of 2 items for 79.90") and file() == outdoor()
+  expect counter.shows("Undid the sale of 2 items for 79.90") and saved_file() == outdoor()
 }
 
 test "a row that's gone for good only stops the first Enter" {
   var counter = with_two_boots()
-  edit_file(last_line, "")
+  edit_file(red_beanie, "")
   counter.sell()
   expect counter.shows("Nothing was sold.") and counter.shows("The file has 1 fewer variant.")
-  expect file() == outdoor().replace(last_line, "")
+  expect saved_file() == outdoor().replace(red_beanie, "")
 
   counter.press("\r")
   expect counter.shows("Sold 2 items for 79.90")
-  expect file() == with_boots_at("39.95,2").replace(last_line, "")
+  expect saved_file() == with_boots_at("39.95,2").replace(red_beanie, "")
 }
 
 test "a row that's renamed, or that F5 has found gone, doesn't stop a sale" {
   var counter = with_two_boots()
-  (line, keys) = each((Text(""), reload), (last_line.replace("Wool", "Felt"), ""))
-  edit_file(last_line, line)
+  (line, keys) = each((Text(""), reload), (red_beanie.replace("Wool", "Felt"), ""))
+  edit_file(red_beanie, line)
   counter.press(keys)
   counter.sell()
   expect counter.shows("Sold 2 items for 79.90")
-  expect file() == with_boots_at("39.95,2").replace(last_line, line)
+  expect saved_file() == with_boots_at("39.95,2").replace(red_beanie, line)
 }
 
 test "she's told of the missing variants as well as what they did to the basket" {

@@ -3,6 +3,7 @@ import sockets { FakeSignals }
 import system { FakeDisk, FakeEnv, FakeLog, FakeStdin, FakeStdout }
 import unix { FakeTerminal }
 import ./keys { interrupt, quit }
+import ./shops { outdoor }
 
 fn disk_with_shop() -> FakeDisk {
   var disk = FakeDisk.new()
@@ -27,12 +28,10 @@ test "Ctrl-Q quits, and the terminal is put back" {
   expect Stdout.out.contains("Beanie")
 }
 
-const outdoor_file: [u8] = embed "../examples/outdoor.csv"
-
 // A thorough run damages this file, so it's given a quoted cell too.
 test "the example shop is searched as README.md says" {
   run_as_written()
-  Fs.files["shop.csv"] = concat([outdoor_file, "\"Cap, \"\"9½\"\"\",S / M,Écru,\"€9,5\",1,,,,\r\n"])
+  Fs.files["shop.csv"] = concat([outdoor(), "\"Cap, \"\"9½\"\"\",S / M,Écru,\"€9,5\",1,,,,\r\n"])
   Stdin.after(1s, "blue rain jacket medium\t100\r\r\r")
   Stdin.after(2s, quit)
   expect main() == 0 and Stdout.out.contains("1001-RED-M")

@@ -1,9 +1,9 @@
 // Changes the file while the catalog is open, and presses F5.
 import io
 import system { FakeDisk }
-import extra/term_ui as ui
-import ./counter { Counter, edit_file, outdoor, squeezed, start, sun_hat }
+import ./counter { Counter, start }
 import ./keys { down, escape, open_basket, page_down, reload, reset, right, shift_tab }
+import ./shops { edit_file, outdoor, sun_hat }
 
 with Fs, Disk, FileInfo, FileControl = FakeDisk.new()
 
@@ -95,9 +95,9 @@ test "the cursors stay on their product and their choice, and Ctrl-R goes to the
   counter.press("{down}{right}{down}\t{down.repeat(10)}")
   edit_file("Description\n", "Description\n{sun_hat}")
   counter.press(reload)
-  expect squeezed(ui.highlighted_text(counter.frame)).starts_with("Puddle Rain Boots")
+  expect counter.highlighted().starts_with("Puddle Rain Boots")
   counter.press(shift_tab)
-  expect squeezed(ui.highlighted_text(counter.frame)) == "[ ] Blue 5"
+  expect counter.highlighted() == "[ ] Blue 5"
   counter.press(reset)
   expect counter.window("13 of 13 products").rows[1].starts_with("Sun Hat")
 }

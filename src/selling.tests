@@ -2,12 +2,11 @@
 import file_details
 import io
 import system { FakeDisk }
-import ./counter { Counter, edit_file, outdoor, start, sun_hat, with_boots_at, with_two_boots }
+import ./counter { Counter, start, with_two_boots }
 import ./keys { down, escape, open_basket, quit, reload, reset }
+import ./shops { edit_file, outdoor, saved_file, sun_hat, with_boots_at }
 
 with Fs, Disk, FileInfo, FileControl = FakeDisk.new()
-
-fn file() -> Text { io.read_text("shop.csv") }
 
 test "a sale lowers the stock of what was in the basket, and nothing else" {
   var counter = start()
@@ -16,9 +15,9 @@ test "a sale lowers the stock of what was in the basket, and nothing else" {
   counter.sell()
   expect counter.shows("Sold 3 items for 148.90") and not counter.shows("Basket")
   expect counter.query() == "puddle green 10" and counter.shows("Puddle Rain Boots 39.95 Green 10")
-  expect file() == with_boots_at("39.95,2").replace("M,Red,69.00,1", "M,Red,69.00,0")
+  expect saved_file() == with_boots_at("39.95,2").replace("M,Red,69.00,1", "M,Red,69.00,0")
 
-  var restarted = Counter(file(), (80, 24))
+  var restarted = Counter(saved_file(), (80, 24))
   restarted.open("puddle green 10")
   counter.press("\r")
   expect restarted.shows("✓ 39.95 ×2") and counter.frame.text() == restarted.frame.text()
@@ -32,7 +31,7 @@ test "a byte order mark, quotes, blank lines and line endings all stay" {
   counter.add("cap", 1)
   counter.sell()
   expect counter.shows("Sold 1 item for 10.50")
-  expect file() == top + `"9";Cap;M;Red;10,50;"Wool; 10 ply"`
+  expect saved_file() == top + `"9";Cap;M;Red;10,50;"Wool; 10 ply"`
 }
 
 test "a sale keeps what was changed from outside" {
@@ -41,7 +40,7 @@ test "a sale keeps what was changed from outside" {
   edit_file("Description\n", "Description\n{sun_hat}")
   counter.sell()
   expect counter.shows("Sold 2 items for 79.90")
-  expect file() == with_boots_at("39.95,7").replace("Description\n", "Description\n{sun_hat}")
+  expect saved_file() == with_boots_at("39.95,7").replace("Description\n", "Description\n{sun_hat}")
   counter.press(reset)
   expect counter.window("13 of 13 products").rows[1].starts_with("Sun Hat")
 }
@@ -58,16 +57,16 @@ test "a sale whose reload changes the basket sells nothing until the next Enter"
         + "Puddle Rain Boots, Green, 10 was cut from 2 to 1, all that's in stock."
     )
 
-  expect file() == with_boots_at("44.95,1")
+  expect saved_file() == with_boots_at("44.95,1")
   counter.press("\r")
-  expect counter.shows("Sold 1 item for 44.95") and file() == with_boots_at("44.95,0")
+  expect counter.shows("Sold 1 item for 44.95") and saved_file() == with_boots_at("44.95,0")
 }
 
 test "an Enter that was typed ahead doesn't sell at a price that she hasn't seen" {
   var counter = with_two_boots()
   io.save("shop.csv", with_boots_at("44.95,4"))
   counter.press(each("{open_basket}\r\r", "{open_basket}{reload}\r", "{reload}{open_basket}\r"))
-  expect counter.shows("has a new price: 44.95") and file() == with_boots_at("44.95,4")
+  expect counter.shows("has a new price: 44.95") and saved_file() == with_boots_at("44.95,4")
 }
 
 test "two counters don't both sell the last one" {
@@ -82,7 +81,7 @@ test "two counters don't both sell the last one" {
   expect second.shows("Harbor Rain Jacket, Red, M is sold out, and was taken out of the basket.")
   second.press("\r")
   expect second.shows("Sold 1 item for 19.00")
-  expect file()
+  expect saved_file()
     == outdoor().replace("M,Red,69.00,1", "M,Red,69.00,0").replace("Red,19.00,4", "Red,19.00,3")
 }
 
@@ -103,7 +102,7 @@ test "nothing but a sale writes the file" {
   counter.press(escape)
   counter.add("beanie", 2)
   counter.press("-{reload}{open_basket}+{reset}{quit}{quit}")
-  expect counter.has_quit() and Fs.changes_tried == changes and file() == outdoor()
+  expect counter.has_quit() and Fs.changes_tried == changes and saved_file() == outdoor()
 }
 
 type Obstacle = read_only | denied | full | missing | refused
@@ -145,7 +144,7 @@ test "if the file can't be read or saved, she's told why and can try again" {
   io.remove("shop.csv")
   io.save("shop.csv", outdoor())
   counter.press("\r")
-  expect counter.shows("Sold 2 items for 79.90") and file() == with_boots_at("39.95,2")
+  expect counter.shows("Sold 2 items for 79.90") and saved_file() == with_boots_at("39.95,2")
 }
 
 test "whichever call to the disk fails, the file has the sale just when she's told so" {
@@ -157,12 +156,12 @@ test "whichever call to the disk fails, the file has the sale just when she's to
   Fs.failing_calls = []
 
   if not counter.shows("Sold 2 items for 79.90") {
-    expect counter.shows("Nothing was sold.") and file() == outdoor()
+    expect counter.shows("Nothing was sold.") and saved_file() == outdoor()
     counter.press("\r")
   }
 
   expect counter.shows("Sold 2 items for 79.90") and not counter.shows("Basket")
-  expect file() == with_boots_at("39.95,2")
+  expect saved_file() == with_boots_at("39.95,2")
 }
 
 test "a sale that's in the file counts, though the disk failed afterward" {
@@ -170,7 +169,7 @@ test "a sale that's in the file counts, though the disk failed afterward" {
   Fs.syncs_before_failure = 1  // The new file's bytes are synced, and its name isn't.
   counter.sell()
   expect counter.shows("Sold 2 items for 79.90. F9 undoes it. The disk failed afterward")
-  expect file() == with_boots_at("39.95,2") and not counter.shows("Basket")
+  expect saved_file() == with_boots_at("39.95,2") and not counter.shows("Basket")
 }
 
 test "if the file can't be read back either, she's told to check its stock" {
@@ -184,7 +183,7 @@ test "if the file can't be read back either, she's told to check its stock" {
       expect counter.shows("Total: 2 items for 79.90")
       checks += 1
     } else {
-      expect counter.shows("Nothing was sold.") == (file() == outdoor())
+      expect counter.shows("Nothing was sold.") == (saved_file() == outdoor())
     }
   }
 

@@ -3,9 +3,9 @@ import sim
 import tasks
 import extra/tui
 import server/scenarios { HostProcess, becomes_true, read_file, start_command, wait, write_file }
-import ./counter { outdoor, with_boots_at }
 import ./keys
 import ./main
+import ./shops { outdoor, with_boots_at }
 
 fn shop(caps: Int, hats: Int) -> Text {
   "product,size,color,price,stock\nCap,M,Red,5,{caps}\nHat,M,Red,7,{hats}\n"
@@ -25,8 +25,9 @@ fn ready_to_sell(product: Str) -> HostProcess {
   counter
 }
 
-// It's `unknown` if the counter has crashed, or has warned her that the disk failed.
-type Verdict = sold | not_sold | unknown
+// How a sale or an undo ended. It's `unknown` if the counter has crashed, or has warned her that
+// the disk failed.
+type Verdict = done | refused | unknown
 
 // Presses Enter, and returns what she's told.
 fn sell(counter: HostProcess) -> Verdict {
@@ -38,8 +39,8 @@ fn sell(counter: HostProcess) -> Verdict {
     // A panic leaves the basket as it was, so she'd try again.
     if text.contains("A bug stopped the last change") { counter.type_text("\r") }
     if text.contains("a power cut could undo this") { return :unknown }
-    if text.contains("Sold 1 item") { return :sold }
-    if text.contains("Nothing was sold") { return :not_sold }
+    if text.contains("Sold 1 item") { return :done }
+    if text.contains("Nothing was sold") { return :refused }
     if text.contains("Check the file's stock") or counter.exit_code() is not none {
       return :unknown
     }
@@ -53,7 +54,7 @@ test "counters that sell at once never share the last one, or lose a sale" with 
     write_file("shop.csv", shop(1, 5))
     counters = ["cap", "cap", "hat"].map(product => ready_to_sell(product))
     verdicts = simulate(only: [], () => tasks.map(counters, counter => sell(counter)))
-    expect verdicts is [:sold, :not_sold, :sold] | [:not_sold, :sold, :sold]
+    expect verdicts is [:done, :refused, :done] | [:refused, :done, :done]
     expect read_file("shop.csv") == shop(0, 4)
   })
 }
@@ -75,10 +76,10 @@ test "another counter may sell between any two of a sale's file operations" with
 
     verdicts = [verdict, during else sell(second)]
     if other_product == "cap" {
-      expect verdicts is [:sold, :not_sold] | [:not_sold, :sold]
+      expect verdicts is [:done, :refused] | [:refused, :done]
       expect read_file("shop.csv") == shop(0, 5)
     } else {
-      expect verdicts == [:sold, :sold] and read_file("shop.csv") == shop(0, 4)
+      expect verdicts == [:done, :done] and read_file("shop.csv") == shop(0, 4)
     }
   })
 }
@@ -90,8 +91,8 @@ test "after a crash or a disk fault the file is whole, and she's told the truth"
     verdict = simulate(() => sell(counter))
     file = read_file("shop.csv")
     match verdict {
-      :sold => expect file == shop(9, 5)
-      :not_sold => expect file == shop(10, 5)
+      :done => expect file == shop(9, 5)
+      :refused => expect file == shop(10, 5)
       :unknown => expect file == shop(9, 5) or file == shop(10, 5)
     }
   })
@@ -99,23 +100,21 @@ test "after a crash or a disk fault the file is whole, and she's told the truth"
 
 fn after_selling(product: Str) -> HostProcess {
   counter = ready_to_sell(product)
-  expect sell(counter) == :sold
+  expect sell(counter) == :done
   counter
 }
 
-type UndoVerdict = undone | not_undone | unknown
-
-fn undo_verdict(text: Str) -> UndoVerdict? {
+fn undo_verdict(text: Str) -> Verdict? {
   if text.contains("a power cut could undo this") { return :unknown }
   if text.contains("Check the file's stock") { return :unknown }
-  if text.contains("Undid the sale of 1 item") { return :undone }
-  if text.contains("Nothing was undone") or text.contains("no sale to undo") { return :not_undone }
+  if text.contains("Undid the sale of 1 item") { return :done }
+  if text.contains("Nothing was undone") or text.contains("no sale to undo") { return :refused }
   none
 }
 
 // Presses F9, and returns what she's told. An earlier message is cleared first, or it could be
 // taken for the answer. After a panic she starts again.
-fn undo(counter: HostProcess) -> UndoVerdict {
+fn undo(counter: HostProcess) -> Verdict {
   var is_pressed = false
   for _ in 0..120 {
     text = screen(counter)
@@ -147,14 +146,13 @@ test "another counter may sell or undo between any two of an undo's file operati
       sim.pause_at_file_operation(operation, 3s, () => undo(first), _ => act(second, other_sells))
     if operation == last_operation { expect during is none }  // So no operation was left out.
 
-    expect verdict == :undone and (during else act(second, other_sells))
+    expect verdict == :done and (during else act(second, other_sells)) == :done
     expect read_file("shop.csv") == shop(if other_sells { 4 } else { 5 }, 5)
   })
 }
 
-// Sells or undoes, and returns whether that was done.
-fn act(counter: HostProcess, sells: Bool) -> Bool {
-  if sells { sell(counter) == :sold } else { undo(counter) == :undone }
+fn act(counter: HostProcess, sells: Bool) -> Verdict {
+  if sells { sell(counter) } else { undo(counter) }
 }
 
 test "through crashes and disk faults, a sale is undone once or not at all" with scenarios {
@@ -164,8 +162,8 @@ test "through crashes and disk faults, a sale is undone once or not at all" with
     verdicts = simulate(() => [undo(counter), undo(counter)])
     file = read_file("shop.csv")
     match verdicts {
-      [:undone, _] | [_, :undone] => expect file == shop(10, 5)
-      [:not_undone, :not_undone] => expect file == shop(9, 5)
+      [:done, _] | [_, :done] => expect file == shop(10, 5)
+      [:refused, :refused] => expect file == shop(9, 5)
       else => expect file == shop(9, 5) or file == shop(10, 5)
     }
   })
@@ -237,7 +235,7 @@ test "an undo that was refused, and then panicked before saving, can still be ma
       replay: "error(FileInfo.stat, 1, failed(other)), task_panic(Fs.read, 2)",
       () => [undo(counter), undo(counter)],
     )
-    expect verdicts is [:not_undone, :undone] and read_file("shop.csv") == shop(10, 5)
+    expect verdicts is [:refused, :done] and read_file("shop.csv") == shop(10, 5)
   })
 }
 

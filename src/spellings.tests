@@ -4,6 +4,7 @@ import ./app { App }
 import ./catalog { size_attribute }
 import ./load
 import ./sheet { Invalid }
+import ./shops { names_found }
 
 // Some of these differ only in punctuation, and are different sizes all the same.
 type Fit =
@@ -149,12 +150,6 @@ const outsizes = """
   Cape,L,Blue,70,1
   """
 
-fn names_found(file: Str, query: Str) -> Text {
-  var app = App.new(load.from_csv(file))
-  app.set_query(query)
-  listed(app).map(at => app.catalog.products[at].name).join(", ")
-}
-
 test "a size's X's may be written out or counted, in the file or in the search box" {
   (query, names) = each(
     ("xxs", "Tee, Parka"),
@@ -166,7 +161,7 @@ test "a size's X's may be written out or counted, in the file or in the search b
     ("large", "Cape"),
   )
 
-  expect names_found(outsizes, query) == names
+  expect names_found(outsizes, query).join(", ") == names
 }
 
 test "sizes with several X's are counted together, and are in order" {
@@ -187,5 +182,5 @@ test "3XL repeats a variant in 3X-Large" {
 
 test "2X alone is a size of its own" {
   file = "{outsizes}\nSmock,2X,Blue,80,1"
-  expect names_found(file, "2x") == "Smock" and names_found(file, "2x large") == "Coat, Hat"
+  expect names_found(file, "2x") == ["Smock"] and names_found(file, "2x large") == ["Coat", "Hat"]
 }

@@ -4,6 +4,7 @@ import io
 import system { FakeDisk }
 import ./counter { Counter, squeezed }
 import ./keys { down, home, open_basket, reload, reset, undo, up }
+import ./shops { saved_file }
 
 with Fs, Disk, FileInfo, FileControl = FakeDisk.new()
 
@@ -197,6 +198,6 @@ test "the file and both baskets agree with the model" (
     }
 
     if step is :write(_, _, _) | :remove(_) { io.save("shop.csv", file_of(rows)) }
-    expect io.read_text("shop.csv") == file_of(rows)
+    expect saved_file() == file_of(rows)
   }
 }

@@ -2,8 +2,9 @@
 import file_details
 import io
 import system { FakeDisk }
-import ./counter { Counter, edit_file, outdoor, start, with_two_boots }
+import ./counter { Counter, start, with_two_boots }
 import ./keys { down, open_basket, pasted, quit, reload, reset, undo }
+import ./shops { edit_file, outdoor, red_beanie, saved_file }
 
 with Fs, Disk, FileInfo, FileControl = FakeDisk.new()
 
@@ -59,7 +60,7 @@ fn Counter.run_into(edit self, trouble: Trouble, errand: Errand) {
     :nothing_to_do => @press(if errand is :sale { "-" } else { undo })
     :missing => io.remove("shop.csv")
     :refused => edit_file("Red,19.00,4", "Red,19.00,four")
-    :fewer_rows => edit_file("Wool Beanie,One size,Red,19.00,4,1012-RED-OS,,,\n", "")
+    :fewer_rows => edit_file(red_beanie, "")
     :goods_renamed => {
       edit_file("Puddle", "Pond")
       if errand is :undoing { @press(reload) }  // So the undo's own reload leaves the basket alone.
@@ -120,7 +121,7 @@ test "a tick that's dropped stops neither a sale nor the F9 that's typed with it
   counter.press("{open_basket}\r{undo}")
   expect counter.shows("Undid the sale of 2 items for 79.90")
   expect counter.shows("╭ 12 of 12 products ─") and not counter.shows("[x]")
-  expect io.read_text("shop.csv") == outdoor().replace(",XS,", ",XXS,")
+  expect saved_file() == outdoor().replace(",XS,", ",XXS,")
 }
 
 test "a key that was typed ahead of a failed F5 counts" {

@@ -2,18 +2,14 @@
 import file_details
 import io
 import system { FakeDisk }
-import extra/term_ui as ui
-import ./counter {
-  Counter, edit_file, outdoor, squeezed, start, sun_hat, with_boots_at, with_two_boots,
-}
+import ./counter { Counter, start, with_two_boots }
 import ./keys { down, open_basket, reload, reset, undo }
+import ./shops { edit_file, outdoor, saved_file, sun_hat, with_boots_at }
 
 with Fs, Disk, FileInfo, FileControl = FakeDisk.new()
 
 const no_sale = "There's no sale to undo."
 const undid_boots = "Undid the sale of 2 items for 79.90"
-
-fn file() -> Text { io.read_text("shop.csv") }
 
 fn after_selling_two_boots() -> Counter {
   var counter = with_two_boots()
@@ -34,7 +30,7 @@ test "an undo straight after a sale brings back every byte" {
   counter.sell_jacket_and_boots()
   expect counter.shows("Sold 3 items for 148.90. F9 undoes it.")
   counter.press(undo)
-  expect counter.shows("Undid the sale of 3 items for 148.90") and file() == outdoor()
+  expect counter.shows("Undid the sale of 3 items for 148.90") and saved_file() == outdoor()
 }
 
 test "the goods are back on the shelf at once, and not in the basket" {
@@ -57,7 +53,7 @@ test "only the last sale is undone, and only once" {
   counter.press(undo)
   expect counter.shows(undid_boots)
   counter.press(undo)
-  expect counter.shows(no_sale) and file() == outdoor().replace("Red,19.00,4", "Red,19.00,3")
+  expect counter.shows(no_sale) and saved_file() == outdoor().replace("Red,19.00,4", "Red,19.00,3")
 }
 
 test "an undo closes the product, and keeps the basket" {
@@ -65,7 +61,7 @@ test "an undo closes the product, and keeps the basket" {
   counter.add("puddle green 10", 1)
   counter.press(undo)
   expect counter.shows(undid_boots) and not counter.shows("Natural rubber")
-  expect counter.shows("Basket: 1 item for 39.95") and file() == outdoor()
+  expect counter.shows("Basket: 1 item for 39.95") and saved_file() == outdoor()
   counter.press("\r")
   expect counter.shows("✓ 39.95 ×3")
 }
@@ -76,28 +72,29 @@ test "an undo gives the total that was charged, and keeps what was changed from 
   edit_file("Description\n", "Description\n{sun_hat}")
   counter.press(undo)
   expect counter.shows(undid_boots)
-  expect file() == with_boots_at("44.95,4").replace("Description\n", "Description\n{sun_hat}")
+  expect saved_file() == with_boots_at("44.95,4").replace("Description\n", "Description\n{sun_hat}")
 }
 
 test "nothing is undone while the file is read-only or a variant is gone" {
   var counter = start()
   counter.sell_jacket_and_boots()
-  sold = file()
+  sold = saved_file()
   file_details.chmod("shop.csv", 0o444)
   counter.press(undo)
-  expect counter.shows("Nothing was undone. Can't save the file: it's read-only") and file() == sold
+  expect counter.shows("Nothing was undone. Can't save the file: it's read-only")
+    and saved_file() == sold
 
   file_details.chmod("shop.csv", 0o644)
   edit_file("Harbor Rain Jacket,M,Red,69.00,0,1001-RED-M,,,\n", "")
-  cut = file()
+  cut = saved_file()
   counter.press(undo)
   fewer = "The file has 1 fewer variant. Another program may be saving it."
   expect counter.shows("Nothing was undone. {fewer} Harbor Rain Jacket, Red, M is gone")
-  expect file() == cut
+  expect saved_file() == cut
 
   io.save("shop.csv", sold)
   counter.press(undo)
-  expect counter.shows("Undid the sale of 3 items for 148.90") and file() == outdoor()
+  expect counter.shows("Undid the sale of 3 items for 148.90") and saved_file() == outdoor()
 }
 
 test "if the file is missing, refused or can't take the goods, she's told why and can try again" {
@@ -115,7 +112,7 @@ test "if the file is missing, refused or can't take the goods, she's told why an
 
   io.save("shop.csv", with_boots_at("39.95,2"))
   counter.press(undo)
-  expect counter.shows(undid_boots) and file() == outdoor()
+  expect counter.shows(undid_boots) and saved_file() == outdoor()
 }
 
 test "an undo doesn't lose another counter's sale of the same variant" {
@@ -123,16 +120,16 @@ test "an undo doesn't lose another counter's sale of the same variant" {
   second.add("puddle green 10", 1)
   second.sell()
   first.press(undo)
-  expect first.shows(undid_boots) and file() == with_boots_at("39.95,3")
+  expect first.shows(undid_boots) and saved_file() == with_boots_at("39.95,3")
   second.press(undo)
-  expect second.shows("Undid the sale of 1 item for 39.95") and file() == outdoor()
+  expect second.shows("Undid the sale of 1 item for 39.95") and saved_file() == outdoor()
 }
 
 test "an undo doesn't lose a delivery" {
   var counter = after_selling_two_boots()
   io.save("shop.csv", with_boots_at("39.95,9"))
   counter.press(undo)
-  expect counter.shows(undid_boots) and file() == with_boots_at("39.95,11")
+  expect counter.shows(undid_boots) and saved_file() == with_boots_at("39.95,11")
 }
 
 test "an undo leaves the right stock where a spreadsheet wrote zero with a sign" {
@@ -143,7 +140,7 @@ test "an undo leaves the right stock where a spreadsheet wrote zero with a sign"
   io.save("shop.csv", with_boots_at("39.95,{zero}"))
   counter.press(undo)
   expect counter.shows("Undid the sale of 4 items for 159.80")
-  expect file() == with_boots_at("39.95,{four}")
+  expect saved_file() == with_boots_at("39.95,{four}")
   counter.press(reload)
   expect counter.shows("Reloaded the file.")
 }
@@ -165,13 +162,13 @@ test "an undo tells of what its reload changed, and an Enter that was typed ahea
   counter.press("{open_basket}{undo}\r")
   told = "{undid_boots} Puddle Rain Boots, Green, 10 has a new price: 44.95, not 39.95."
   expect counter.window("Basket").text().ends_with("Total: 1 item for 44.95 {told}")
-  expect file() == with_boots_at("44.95,4")
+  expect saved_file() == with_boots_at("44.95,4")
 }
 
 test "an F9 that's typed together with a sale's Enter undoes that sale" {
   var counter = with_two_boots()
   counter.press("{open_basket}\r{undo}")
-  expect counter.shows(undid_boots) and file() == outdoor()
+  expect counter.shows(undid_boots) and saved_file() == outdoor()
 }
 
 test "an Enter that sells nothing leaves the sale before it to be undone" {
@@ -182,7 +179,7 @@ test "an Enter that sells nothing leaves the sale before it to be undone" {
   expect counter.shows("Nothing was sold.")
   file_details.chmod("shop.csv", 0o644)
   counter.press(undo)
-  expect counter.shows(undid_boots) and file() == outdoor()
+  expect counter.shows(undid_boots) and saved_file() == outdoor()
 }
 
 test "the selection stays on its product when another comes back above it" {
@@ -191,7 +188,7 @@ test "the selection stays on its product when another comes back above it" {
   counter.sell()
   counter.press("{reset}\r{down}{undo}")
   expect counter.shows("3 of 3 products")
-  expect squeezed(ui.highlighted_text(counter.frame)).starts_with("Bag")
+  expect counter.highlighted().starts_with("Bag")
 }
 
 test "whichever call to the disk fails, the file has the undo just when she's told so" {
@@ -203,13 +200,13 @@ test "whichever call to the disk fails, the file has the undo just when she's to
   Fs.failing_calls = []
 
   if not counter.shows(undid_boots) {
-    expect counter.shows("Nothing was undone.") and file() == with_boots_at("39.95,2")
+    expect counter.shows("Nothing was undone.") and saved_file() == with_boots_at("39.95,2")
     counter.press(undo)
   }
 
-  expect counter.shows(undid_boots) and file() == outdoor()
+  expect counter.shows(undid_boots) and saved_file() == outdoor()
   counter.press(undo)
-  expect counter.shows(no_sale) and file() == outdoor()
+  expect counter.shows(no_sale) and saved_file() == outdoor()
 }
 
 test "an undo that's in the file counts, though the disk failed afterward" {
@@ -219,7 +216,7 @@ test "an undo that's in the file counts, though the disk failed afterward" {
   expect counter.shows("{undid_boots} The disk failed afterward")
   Fs.syncs_before_failure = none
   counter.press(undo)
-  expect counter.shows(no_sale) and file() == outdoor()
+  expect counter.shows(no_sale) and saved_file() == outdoor()
 }
 
 // Sells two boots, and then presses keys whose save reaches the file, but fails and can't be read
@@ -238,12 +235,13 @@ fn left_in_doubt_by(keys: Str) -> Counter {
 
 test "an undo that was left in doubt is finished by the next F9, and never made twice" {
   var counter = left_in_doubt_by("{undo}{undo}")  // The second was typed ahead.
-  expect counter.shows("before you press F9 again. It may have this undo") and file() == outdoor()
+  expect counter.shows("before you press F9 again. It may have this undo")
+    and saved_file() == outdoor()
   was_lost = each(false, true)
   if was_lost { io.save("shop.csv", with_boots_at("39.95,2")) }
 
   counter.press(undo)
-  expect counter.shows(undid_boots) and file() == outdoor()
+  expect counter.shows(undid_boots) and saved_file() == outdoor()
   expect counter.shows("The file already had it") == not was_lost
   expect counter.shows("a power cut could undo this") == not was_lost
   counter.press("\r{undo}")
@@ -257,7 +255,7 @@ test "an undo that was left in doubt isn't tried again once the stock has change
   for _ in 0..2 {
     counter.press(undo)
     expect counter.shows("Nothing was undone. The file may have the earlier try")
-    expect file() == changed
+    expect saved_file() == changed
   }
 }
 
@@ -267,37 +265,37 @@ test "an undo that was left in doubt is still made just once if the file has los
   if was_lost { io.save("shop.csv", with_boots_at("39.95,2")) }
   row = "Harbor Rain Jacket,M,Red,69.00,1,1001-RED-M,,,\n"
   edit_file(row, "")
-  cut = file()
+  cut = saved_file()
 
   counter.press(undo)
-  expect counter.shows("The file has 1 fewer variant.") and file() == cut
+  expect counter.shows("The file has 1 fewer variant.") and saved_file() == cut
   expect counter.shows(if was_lost { "Nothing was undone." } else { "The file already had it" })
   counter.press(undo)
   expect counter.shows(if was_lost { undid_boots } else { no_sale })
-  expect file() == outdoor().replace(row, "")
+  expect saved_file() == outdoor().replace(row, "")
 }
 
 test "after a sale that was left in doubt, F9 doesn't undo the one before it" {
   var counter = left_in_doubt_by("\r+{open_basket}\r")
   counter.press(undo)
-  expect counter.shows(no_sale) and file() == with_boots_at("39.95,1")
+  expect counter.shows(no_sale) and saved_file() == with_boots_at("39.95,1")
 }
 
 test "after a panic, F9 neither repeats an undo nor undoes a sale that isn't the last" {
   var counter = after_selling_two_boots()
   counter.press("\r+{open_basket}")
   counter.press_and_roll_back(each(undo, "\r"))
-  saved = file()
+  saved = saved_file()
   counter.press(each(undo, "\r"))
   expect counter.shows("It may have the last sale or undo, which was interrupted.")
   counter.press(undo)
-  expect counter.shows(no_sale) and file() == saved
+  expect counter.shows(no_sale) and saved_file() == saved
 }
 
 test "a sale and its undo go through a symbolic link, and leave it a link" {
   io.save("copy.csv", outdoor())
   file_details.make_symlink("copy.csv", "shop.csv")
-  var counter = Counter(file(), (80, 24))
+  var counter = Counter(saved_file(), (80, 24))
   counter.add("puddle green 10", 2)
   counter.sell()
   expect file_details.link_target("shop.csv") == "copy.csv".bytes
@@ -322,5 +320,5 @@ test "an undo finds its goods, the basket and a tick in rows that have moved and
   expect counter.shows("[x] 2X Large")
   expect counter.window("1 of 2 products · Size: 2X Large").text()
     == "Product Price In stock COAT 40.00 Blue 2X Large"
-  expect file() == "{header}Cape,L,Blue,70,1\nCOAT,2X Large,blue,40,3\n"
+  expect saved_file() == "{header}Cape,L,Blue,70,1\nCOAT,2X Large,blue,40,3\n"
 }

@@ -1,10 +1,11 @@
 // A Session runs the view with no terminal.
 import io
 import system { FakeDisk }
-import ./counter { Counter, outdoor, squeezed }
+import ./counter { Counter, squeezed }
 import ./keys { click_at, down, escape, left, open_basket, reload, reset, right, shift_tab, undo }
 import ./load
 import ./sheet
+import ./shops { outdoor }
 
 const shop = """
   product,size,color,price,stock,sku,Brand,description
@@ -325,7 +326,7 @@ test "the last suggestion of a list that has scrolled is followed" {
   counter.press("{query}\t100\r")
   expect not counter.frame.text().contains("Drop the max price")
   counter.press(down.repeat(9))
-  expect squeezed(ui.highlighted_text(counter.frame)) == "0 products Drop the max price"
+  expect counter.highlighted() == "0 products Drop the max price"
   counter.press("\r")
   expect counter.window("Max price").text() == "any" and counter.window("Search").text() == query
 }
