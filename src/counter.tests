@@ -68,6 +68,14 @@ pub fn with_two_boots() -> Counter {
   counter
 }
 
+pub fn after_selling_two_boots() -> Counter {
+  var counter = with_two_boots()
+  counter.sell()
+  counter
+}
+
+pub const undid_boots = "Undid the sale of 2 items for 79.90"
+
 // Returns whether this is on the screen, with each run of spaces as one.
 pub fn Counter.shows(self, text: Str) -> Bool { squeezed(@frame.text()).contains(text) }
 

@@ -2,7 +2,7 @@
 // another program's save.
 import io
 import system { FakeDisk }
-import ./counter { start, with_two_boots }
+import ./counter { after_selling_two_boots, start, undid_boots, with_two_boots }
 import ./keys { reload, undo }
 import ./shops { edit_file, outdoor, red_beanie, saved_file, with_boots_at }
 
@@ -42,8 +42,7 @@ test "a sale doesn't save a file that another program is still writing" {
 }
 
 test "an undo doesn't save a file that another program is still writing" {
-  var counter = with_two_boots()
-  counter.sell()
+  var counter = after_selling_two_boots()
   rewrite = Rewrite.paused_after(62)
   counter.press(undo)
   rewrite.finish()
@@ -51,7 +50,7 @@ test "an undo doesn't save a file that another program is still writing" {
   expect counter.shows("Nothing was undone. The file has 6 fewer variants. Another program may be")
 
   counter.press(undo)
-  expect counter.shows("Undid the sale of 2 items for 79.90") and saved_file() == outdoor()
+  expect counter.shows(undid_boots) and saved_file() == outdoor()
 }
 
 test "a row that's gone for good only stops the first Enter" {

@@ -62,13 +62,6 @@ test "a sale whose reload changes the basket sells nothing until the next Enter"
   expect counter.shows("Sold 1 item for 44.95") and saved_file() == with_boots_at("44.95,0")
 }
 
-test "an Enter that was typed ahead doesn't sell at a price that she hasn't seen" {
-  var counter = with_two_boots()
-  io.save("shop.csv", with_boots_at("44.95,4"))
-  counter.press(each("{open_basket}\r\r", "{open_basket}{reload}\r", "{reload}{open_basket}\r"))
-  expect counter.shows("has a new price: 44.95") and saved_file() == with_boots_at("44.95,4")
-}
-
 test "two counters don't both sell the last one" {
   var first = start(), second = start()
   first.add("harbor red m", 1)

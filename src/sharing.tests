@@ -3,6 +3,7 @@ import sim
 import tasks
 import extra/tui
 import server/scenarios { HostProcess, becomes_true, read_file, start_command, wait, write_file }
+import ./counter { undid_boots }
 import ./keys
 import ./main
 import ./shops { outdoor, with_boots_at }
@@ -219,7 +220,7 @@ test "an F9 that's pressed during a slow undo doesn't wipe its warning" with sce
         // A simulation ends with a power cut after a failed sync, so this looks before that.
         wait(5s)
         text = screen(counter)
-        expect text.contains("Undid the sale of 2 items for 79.90")
+        expect text.contains(undid_boots)
         expect text.contains("a power cut could undo this")
         expect read_file("shop.csv") == outdoor()
       },
@@ -259,7 +260,7 @@ test "an undo that waits in vain keeps its message and its sale" with scenarios 
       == with_boots_at("39.95,2").replace("M,Red,69.00,1", "M,Red,69.00,0")
 
     counter.type_text(keys.undo)
-    expect becomes_true(1s, () => screen(counter).contains("Undid the sale of 2 items for 79.90"))
+    expect becomes_true(1s, () => screen(counter).contains(undid_boots))
     expect read_file("shop.csv") == outdoor().replace("M,Red,69.00,1", "M,Red,69.00,0")
   })
 }

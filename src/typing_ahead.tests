@@ -1,10 +1,11 @@
-// Types more keys before a sale or an undo has ended, in each of the ways that it can end.
+// Types more keys before a sale, an undo or a reload has ended, in each of the ways that it can
+// end. Keys that are pressed while a real save is stuck are tested in sharing.tests.
 import file_details
 import io
 import system { FakeDisk }
-import ./counter { Counter, start, with_two_boots }
+import ./counter { Counter, after_selling_two_boots, start, undid_boots, with_two_boots }
 import ./keys { down, open_basket, pasted, quit, reload, reset, undo }
-import ./shops { edit_file, outdoor, red_beanie, saved_file }
+import ./shops { edit_file, outdoor, red_beanie, saved_file, with_boots_at }
 
 with Fs, Disk, FileInfo, FileControl = FakeDisk.new()
 
@@ -49,8 +50,7 @@ fn mid_shift() -> Counter {
   (Fs.syncs_before_failure, Fs.free_bytes) = (none, 1_000_000)
   file_details.chmod(".", 0o755)
   io.remove("shop.csv")
-  var counter = with_two_boots()
-  counter.sell()
+  var counter = after_selling_two_boots()
   counter.press("\r+{open_basket}")
   counter
 }
@@ -113,15 +113,38 @@ test "a key that was typed ahead of a sale or an undo that simply succeeds count
   expect hasty.screen_and_file() == expected and hasty.has_quit() == patient.has_quit()
 }
 
+test "an F9 that's typed together with a sale's Enter undoes that sale" {
+  var counter = with_two_boots()
+  counter.press("{open_basket}\r{undo}")
+  expect counter.shows(undid_boots) and saved_file() == outdoor()
+}
+
 test "a tick that's dropped stops neither a sale nor the F9 that's typed with it" {
   var counter = with_two_boots()
   counter.press("{reset}{down} ")
   expect counter.shows("[x] XS")
   edit_file(",XS,", ",XXS,")
   counter.press("{open_basket}\r{undo}")
-  expect counter.shows("Undid the sale of 2 items for 79.90")
+  expect counter.shows(undid_boots)
   expect counter.shows("╭ 12 of 12 products ─") and not counter.shows("[x]")
   expect saved_file() == outdoor().replace(",XS,", ",XXS,")
+}
+
+test "an Enter that was typed ahead doesn't sell at a price that she hasn't seen" {
+  var counter = with_two_boots()
+  io.save("shop.csv", with_boots_at("44.95,4"))
+  counter.press(each("{open_basket}\r\r", "{open_basket}{reload}\r", "{reload}{open_basket}\r"))
+  expect counter.shows("has a new price: 44.95") and saved_file() == with_boots_at("44.95,4")
+}
+
+test "an undo tells of what its reload changed, and an Enter that was typed ahead doesn't sell" {
+  var counter = after_selling_two_boots()
+  counter.add("puddle green 10", 1)
+  io.save("shop.csv", with_boots_at("44.95,2"))
+  counter.press("{open_basket}{undo}\r")
+  told = "{undid_boots} Puddle Rain Boots, Green, 10 has a new price: 44.95, not 39.95."
+  expect counter.window("Basket").text().ends_with("Total: 1 item for 44.95 {told}")
+  expect saved_file() == with_boots_at("44.95,4")
 }
 
 test "a key that was typed ahead of a failed F5 counts" {

@@ -2,20 +2,13 @@
 import file_details
 import io
 import system { FakeDisk }
-import ./counter { Counter, start, with_two_boots }
+import ./counter { Counter, after_selling_two_boots, start, undid_boots, with_two_boots }
 import ./keys { down, open_basket, reload, reset, undo }
 import ./shops { edit_file, outdoor, saved_file, sun_hat, with_boots_at }
 
 with Fs, Disk, FileInfo, FileControl = FakeDisk.new()
 
 const no_sale = "There's no sale to undo."
-const undid_boots = "Undid the sale of 2 items for 79.90"
-
-fn after_selling_two_boots() -> Counter {
-  var counter = with_two_boots()
-  counter.sell()
-  counter
-}
 
 fn Counter.sell_jacket_and_boots(edit self) {
   @add("harbor red m", 1)
@@ -153,22 +146,6 @@ test "with no sale to undo, F9 doesn't reload or close anything" {
   expect counter.window("Puddle Rain Boots").text().contains(no_sale)
   counter.press("x")
   expect counter.frame.text() == before and Fs.changes_tried == changes
-}
-
-test "an undo tells of what its reload changed, and an Enter that was typed ahead doesn't sell" {
-  var counter = after_selling_two_boots()
-  counter.add("puddle green 10", 1)
-  io.save("shop.csv", with_boots_at("44.95,2"))
-  counter.press("{open_basket}{undo}\r")
-  told = "{undid_boots} Puddle Rain Boots, Green, 10 has a new price: 44.95, not 39.95."
-  expect counter.window("Basket").text().ends_with("Total: 1 item for 44.95 {told}")
-  expect saved_file() == with_boots_at("44.95,4")
-}
-
-test "an F9 that's typed together with a sale's Enter undoes that sale" {
-  var counter = with_two_boots()
-  counter.press("{open_basket}\r{undo}")
-  expect counter.shows(undid_boots) and saved_file() == outdoor()
 }
 
 test "an Enter that sells nothing leaves the sale before it to be undone" {
