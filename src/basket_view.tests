@@ -3,7 +3,7 @@ import ./counter { Counter, squeezed }
 import ./keys { down, escape, left, open_basket, pasted, quit, reset, right, shift_tab, up }
 import ./shops { outdoor }
 
-fn new_counter() -> Counter { Counter(outdoor(), (80, 24)) }
+fn new_counter() -> Counter { Counter(outdoor()) }
 
 test "the last one goes off the shelf as soon as it's in the basket" {
   var counter = new_counter()
@@ -77,7 +77,7 @@ test "Ctrl-R keeps the basket, and + and - in a list are still typed" {
 }
 
 test "a long name doesn't push the basket's count off the line under the grid" {
-  var counter = Counter("product,size,color,price,stock\nCap,M,{"Navy ".repeat(20)},5,3", (80, 24))
+  var counter = Counter("product,size,color,price,stock\nCap,M,{"Navy ".repeat(20)},5,3")
   counter.press("\r\r++")
   expect counter.shows("… · 2 in the basket")
 }
@@ -140,7 +140,7 @@ test "Ctrl-R closes the basket's window for a new search" {
 test "a long basket scrolls, and its total stays in sight" {
   var file = "product,size,color,price,stock\n"
   for size in 1..=40 { file.add("Sock,{size},Red,0.10,1\n") }
-  var counter = Counter(file, (80, 24))
+  var counter = Counter(file)
   counter.press("\r\r{"+{down}".repeat(40)}{open_basket}{down.repeat(39)}")
   expect counter.highlighted() == "Sock, Red, 40 1 0.10 0.10"
   expect counter.shows("Total: 40 items for 4.00") and counter.shows("^Q quit")

@@ -14,7 +14,7 @@ const shop = """
   """
 
 test "a color that's sold out isn't made up for by a description" {
-  var counter = Counter(shop, (80, 24))
+  var counter = Counter(shop)
   counter.press("blue shell medium")
   expect counter.window("0 of 4 products").rows.map(row => squeezed(row)) == [
     "Nothing in stock fits. Sold out: Shell",
@@ -54,7 +54,7 @@ test "a word is only a color if it's whole, and joined words only if one color h
     ("none", 1, "Sock 5.00 Red M"),
   )
 
-  var counter = Counter(file, (80, 24))
+  var counter = Counter(file)
   counter.press(query)
   expect counter.shows("╭ {count} of 4 products") and counter.shows("│{row} │")
 }

@@ -15,7 +15,7 @@ pub type Counter {
   pub readonly frame: tui.Frame,
 }
 
-pub fn Counter.new(file: Str, size: (Int, Int)) -> Counter {
+pub fn Counter.new(file: Str, size: (Int, Int) = (80, 24)) -> Counter {
   var counter = Counter {
     screen: Screen.new(App.new(load.from_csv(file)), "shop.csv"),
     session: ui.Session.new(size),
@@ -29,7 +29,7 @@ pub fn Counter.new(file: Str, size: (Int, Int)) -> Counter {
 // Puts the file on the test's disk, and opens it.
 pub fn start(file: Str = outdoor()) -> Counter {
   io.save("shop.csv", file)
-  Counter(file, (80, 24))
+  Counter(file)
 }
 
 pub fn Counter.press(edit self, keys: Str) {
@@ -40,6 +40,19 @@ pub fn Counter.press(edit self, keys: Str) {
     }
   )
   _ = @session.take_hand_over()
+}
+
+// Returns the counter as it would be once these keys were pressed.
+pub fn Counter.after(take self, keys: Str) -> Counter {
+  @press(keys)
+  self
+}
+
+// Sends one of the keys or clicks that something on the screen is waiting for.
+pub fn Counter.send_active_event(edit self, pick: u8) {
+  events = @session.active_events()
+  @session.send_event(events[pick % events.size])
+  @press("")
 }
 
 // Puts the Screen back afterward, as the event loop does if a key's handling panics at its end.
@@ -76,8 +89,10 @@ pub fn after_selling_two_boots() -> Counter {
 
 pub const undid_boots = "Undid the sale of 2 items for 79.90"
 
-// Returns whether this is on the screen, with each run of spaces as one.
-pub fn Counter.shows(self, text: Str) -> Bool { squeezed(@frame.text()).contains(text) }
+// All that's on the screen, with each run of spaces as one.
+pub fn Counter.text(self) -> Text { squeezed(@frame.text()) }
+
+pub fn Counter.shows(self, text: Str) -> Bool { @text().contains(text) }
 
 // The selection or the cursor's cell, with each run of spaces as one.
 pub fn Counter.highlighted(self) -> Text { squeezed(ui.highlighted_text(@frame)) }
@@ -139,6 +154,11 @@ pub fn Counter.window(self, title: Str) -> Panel {
 
 // Returns the panel of products or suggestions.
 pub fn Counter.results(self) -> Panel { @panels().last() else panic("there are panels") }
+
+// What's in that panel, without the products' headings.
+pub fn Counter.result_text(self) -> Text {
+  @results().text().trim_prefix("Product Price In stock ")
+}
 
 // Returns what a row has from one column of the screen up to another, without spaces around it.
 pub fn between(row: Str, from: Int, to: Int) -> Text {

@@ -50,7 +50,7 @@ test "a paste in any list does what it would in the search box, as a new word" (
   place: Place,
   pieces: Pieces,
 ) {
-  var in_list = Counter(shop, (80, 24)), in_box = Counter(shop, (80, 24))
+  var in_list = Counter(shop), in_box = Counter(shop)
   in_list.press("{query.typed}{place.keys()}")
   expect not in_list.is_in_search_box()
   in_list.paste(text_of(pieces))
@@ -65,7 +65,7 @@ test "a paste in any list does what it would in the search box, as a new word" (
 }
 
 test "a paste is ignored while a product is open" (pieces: Pieces) {
-  var counter = Counter(shop, (80, 24))
+  var counter = Counter(shop)
   counter.press("blue\r")
   listed = counter.frame.text()
   counter.press("\r")
@@ -77,7 +77,7 @@ test "a paste is ignored while a product is open" (pieces: Pieces) {
 }
 
 test "a paste in the price box stays there" {
-  var counter = Counter(shop, (80, 24))
+  var counter = Counter(shop)
   counter.press("hat\t")
   counter.paste("15\n")
   expect counter.window("Max price").text() == "15" and counter.window("Search").text() == "hat"

@@ -17,7 +17,7 @@ test "a sale lowers the stock of what was in the basket, and nothing else" {
   expect counter.query() == "puddle green 10" and counter.shows("Puddle Rain Boots 39.95 Green 10")
   expect saved_file() == with_boots_at("39.95,2").replace("M,Red,69.00,1", "M,Red,69.00,0")
 
-  var restarted = Counter(saved_file(), (80, 24))
+  var restarted = Counter(saved_file())
   restarted.open("puddle green 10")
   counter.press("\r")
   expect restarted.shows("✓ 39.95 ×2") and counter.frame.text() == restarted.frame.text()

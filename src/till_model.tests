@@ -179,7 +179,7 @@ test "the file and both baskets agree with the model" (
   run_as_written()  // The tests of selling damage the file.
   var rows = Name.all.map(name => Row { name, price: :high, stock: 2 })
   io.save("shop.csv", file_of(rows))
-  var tills = List.filled_by(2, _ => Till { counter: Counter(file_of(rows), (80, 24)), seen: rows })
+  var tills = List.filled_by(2, _ => Till { counter: Counter(file_of(rows)), seen: rows })
   for at, names in picked {
     for name in names { tills[at].make(:add(name), edit rows) }
   }

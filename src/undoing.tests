@@ -272,7 +272,7 @@ test "after a panic, F9 neither repeats an undo nor undoes a sale that isn't the
 test "a sale and its undo go through a symbolic link, and leave it a link" {
   io.save("copy.csv", outdoor())
   file_details.make_symlink("copy.csv", "shop.csv")
-  var counter = Counter(saved_file(), (80, 24))
+  var counter = Counter(saved_file())
   counter.add("puddle green 10", 2)
   counter.sell()
   expect file_details.link_target("shop.csv") == "copy.csv".bytes

@@ -1,7 +1,6 @@
-// A Session runs the view with no terminal.
 import io
 import system { FakeDisk }
-import ./counter { Counter, squeezed }
+import ./counter { Counter }
 import ./keys { click_at, down, escape, left, open_basket, reload, reset, right, shift_tab, undo }
 import ./load
 import ./sheet
@@ -18,82 +17,60 @@ const shop = """
   Fleece,M,Blue,40,4,F1,Fjell,
   """
 
-// Sends each group of keys in turn, and returns the last frame.
-fn frame_after(groups: [Str], file: Str = shop, size: (Int, Int) = (80, 24)) -> tui.Frame {
-  var screen = Screen.new(App.new(load.from_csv(file)), "shop.csv"), session = ui.Session.new(size)
-  for keys in groups {
-    session.send_keys(keys)
-    _ = render(edit session, edit screen)
-  }
-
-  render(edit session, edit screen)
-}
-
-fn render(edit session: ui.Session, edit screen: Screen) -> tui.Frame {
-  session.render((edit provider) => with ui.View = edit provider { show(edit screen) })
-}
-
-// Returns the screen's text with each run of spaces as one.
-fn text_after(groups: [Str], file: Str = shop) -> Text {
-  squeezed(frame_after(groups, file).text())
-}
-
-fn selection_after(groups: [Str]) -> Text { squeezed(ui.highlighted_text(frame_after(groups))) }
-
 test "each product is shown with the prices and combinations that are in stock" {
-  text = text_after([])
-  expect text.contains("3 of 3 products")
-  expect text.contains("Harbor Rain Jacket 80.00–95.00 Blue S · Red M, L")
+  counter = Counter(shop)
+  expect counter.shows("3 of 3 products")
+  expect counter.shows("Harbor Rain Jacket 80.00–95.00 Blue S · Red M, L")
 }
 
 test "typing narrows the products and their prices" {
-  text = text_after(["blue rain jacket medium"])
-  expect text.contains("1 of 3 products") and text.contains("Summit Rain Jacket 160.00 Blue M")
+  counter = Counter(shop).after("blue rain jacket medium")
+  expect counter.shows("1 of 3 products") and counter.shows("Summit Rain Jacket 160.00 Blue M")
 }
 
 test "the limit narrows a price range" {
-  expect text_after(["\t90"]).contains("Harbor Rain Jacket 80.00–90.00 Blue S · Red M ")
+  expect Counter(shop).after("\t90").shows("Harbor Rain Jacket 80.00–90.00 Blue S · Red M ")
 }
 
 test "a limit that isn't a price is pointed out, and not applied" {
-  text = text_after(["\t9o"])
-  expect text.contains("Not a price") and text.contains("3 of 3 products")
+  counter = Counter(shop).after("\t9o")
+  expect counter.shows("Not a price") and counter.shows("3 of 3 products")
 }
 
 test "typing in a list adds a word to the search, and $ goes to the limit" {
-  expect text_after(["rain\r", "green"]).contains("│rain green │")
-  expect text_after(["\r$50"]).contains("1 of 3 products")
-  expect text_after(["ra\r", escape, "in"]).contains("│rain │")
+  expect Counter(shop).after("rain\rgreen").shows("│rain green │")
+  expect Counter(shop).after("\r$50").shows("1 of 3 products")
+  expect Counter(shop).after("ra\r{escape}").after("in").shows("│rain │")
 }
 
 test "the selection goes back to the top when the filters change" {
-  expect selection_after(["\r", down]).starts_with("Summit")
-  expect selection_after(["\r", down, "blue\r"]).starts_with("Harbor")
+  expect Counter(shop).after("\r{down}").highlighted().starts_with("Summit")
+  expect Counter(shop).after("\r{down}blue\r").highlighted().starts_with("Harbor")
 }
 
 test "Ctrl-R starts again for the next customer" {
-  expect text_after(["red\t90\r", reset]) == text_after([])
+  expect Counter(shop).after("red\t90\r{reset}").text() == Counter(shop).text()
 }
 
 test "a control character in the file isn't sent to the terminal" {
-  expect not text_after([], shop.replace("Fleece", "\x1b[2J")).has('\x1b')
+  expect not Counter(shop.replace("Fleece", "\x1b[2J")).text().has('\x1b')
 }
 
 test "each remaining choice has its count, and the rest are hidden" {
-  text = text_after(["blue"])
-  expect text.contains("[ ] S 1 ") and text.contains("[ ] M 2 ") and not text.contains("[ ] L")
+  counter = Counter(shop).after("blue")
+  expect counter.shows("[ ] S 1 ") and counter.shows("[ ] M 2 ") and not counter.shows("[ ] L")
 }
 
 test "ticking a size and a color lists the products that have that combination" {
-  text = text_after([down, down, " ", right, " "])
-  expect text.contains("[x] M") and text.contains("[x] Blue") and text.contains("2 of 3 products")
-  expect not text.contains("Harbor")
+  counter = Counter(shop).after("{down}{down} {right} ")
+  expect counter.shows("[x] M") and counter.shows("[x] Blue") and counter.shows("2 of 3 products")
+  expect not counter.shows("Harbor")
 }
 
 test "a second color shows the total that it gives, and what it adds" {
-  keys = [down, down, " ", right, " "]
-  expect text_after(keys).contains("[ ] Red (+1) 3 ")
-  expect text_after([down, down, " ", right, " ", down, " "]).contains("3 of 3 products")
+  counter = Counter(shop).after("{down}{down} {right} ")
+  expect counter.shows("[ ] Red (+1) 3 ")
+  expect counter.after("{down} ").shows("3 of 3 products")
 }
 
 test "a choice can still be read beside counts in the hundreds" {
@@ -102,15 +79,15 @@ test "a choice can still be read beside counts in the hundreds" {
     file.add("{number},M,{["Black", "Blue", "Brown"][number % 3]},5,1,,\n")
   }
 
-  text = text_after([down, right, " "], file)
-  expect text.contains("[ ] Blue") and text.contains("[ ] Brown") and text.count("(+300) 600") == 2
+  counter = Counter(file).after("{down}{right} ")
+  expect counter.shows("[ ] Blue")
+    and counter.shows("[ ] Brown")
+    and counter.text().count("(+300) 600") == 2
 }
 
 test "a click on counts that have a row of their own ticks the choice above them" {
-  file = outdoor()
-  click = click_at(54, 5)
-  expect text_after([down, right, right, down, down, " ", click], file)
-    .contains("6 of 12 products · Category: Jackets/Accessories")
+  counter = Counter(outdoor()).after("{down}{right}{right}{down}{down} {click_at(54, 5)}")
+  expect counter.shows("6 of 12 products · Category: Jackets/Accessories")
 }
 
 const look_alikes = """
@@ -121,7 +98,7 @@ const look_alikes = """
   """
 
 test "a long choice is shown whole, ticked or not, and a click on its second row ticks it" {
-  var counter = Counter(look_alikes, (80, 24))
+  var counter = Counter(look_alikes)
   colors = counter.window("Color")
   expect colors.text() == "[ ] Midnight Navy / Black 1 [ ] Midnight Navy / White 1"
 
@@ -141,66 +118,71 @@ test "a cell that says (none) is the same choice as a blank one" {
     Bag,M,Red,15.00,1,Fjell
     """
 
-  expect Counter(file, (80, 24)).window("brand").text() == "[ ] Fjell 1 [ ] (none) 2"
-  expect results_after("{down}{right}{right}{down} ", file) == "Cap 10.00 Red M Hat 12.00 Red M"
+  expect Counter(file).window("brand").text() == "[ ] Fjell 1 [ ] (none) 2"
+  expect Counter(file).after("{down}{right}{right}{down} ").result_text()
+    == "Cap 10.00 Red M Hat 12.00 Red M"
 }
 
 test "ticking again unticks" {
-  expect text_after([down, " ", "\r", escape]) == text_after([])
+  expect Counter(shop).after("{down} \r{escape}").text() == Counter(shop).text()
 }
 
 test "the cursor stays on its choice when others disappear" {
-  expect selection_after([down, right, down, down, left, down, " ", right]) == "[ ] Red 1"
+  expect Counter(shop).after("{down}{right}{down}{down}{left}{down} {right}").highlighted()
+    == "[ ] Red 1"
 }
 
-test "a click ticks a choice" { expect text_after([click_at(29, 5)]).contains("[x] Green") }
+test "a click ticks a choice" {
+  expect Counter(shop).after(click_at(29, 5)).shows("[x] Green")
+}
 
 test "attributes that don't fit across the screen are reached with Right" {
-  narrow = (40, 24)
-  expect not frame_after([down], size: narrow).text().contains("Fjell")
-  expect frame_after([down, right, right, " "], size: narrow).text().contains("[x] Fjell")
-  expect frame_after([down, right, right, left, left, " "], size: narrow).text().contains("[x] S")
+  first = Counter(shop, (40, 24)).after(down)
+  expect not first.shows("Fjell")
+  last = first.after("{right}{right}")
+  expect last.after(" ").shows("[x] Fjell")
+  expect last.after("{left}{left} ").shows("[x] S")
 }
 
 test "Tab goes from any column to the products, and Shift-Tab comes back" {
-  expect selection_after([down, "\t"]).starts_with("Harbor")
-  expect selection_after([down, right, "\t", shift_tab]) == "[ ] Blue 3"
+  expect Counter(shop).after("{down}\t").highlighted().starts_with("Harbor")
+  expect Counter(shop).after("{down}{right}\t{shift_tab}").highlighted() == "[ ] Blue 3"
 }
 
 test "when nothing fits, each filter is shown with what loosening it brings back" {
-  text = text_after(["rain blue medium\t100"])
-  expect text.contains("Nothing in stock fits. Sold out: Harbor Rain Jacket")
-  expect text.contains("1 product Raise the max price to 160.00 Summit Rain Jacket 160.00")
-  expect text.contains("1 product Drop “rain” Fleece 40.00")
-  expect text.contains("1 product Drop “blue” Harbor Rain Jacket 90.00")
-  expect text.contains("1 product Drop “medium” Harbor Rain Jacket 80.00")
-  expect text.contains("1 product Drop the max price Summit Rain Jacket 160.00")
+  counter = Counter(shop).after("rain blue medium\t100")
+  expect counter.shows("Nothing in stock fits. Sold out: Harbor Rain Jacket")
+  expect counter.shows("1 product Raise the max price to 160.00 Summit Rain Jacket 160.00")
+  expect counter.shows("1 product Drop “rain” Fleece 40.00")
+  expect counter.shows("1 product Drop “blue” Harbor Rain Jacket 90.00")
+  expect counter.shows("1 product Drop “medium” Harbor Rain Jacket 80.00")
+  expect counter.shows("1 product Drop the max price Summit Rain Jacket 160.00")
 }
 
 test "Enter follows a suggestion, and the boxes show the change" {
-  raised = text_after(["rain blue medium\t100\r\r"])
-  expect raised.contains("│160.00 │") and raised.contains("Summit Rain Jacket 160.00 Blue M")
-  dropped = text_after(["Rain blue Medium\t100\r", down, down, "\r"])
-  expect dropped.contains("│Rain Medium │") and dropped.contains("Harbor Rain Jacket 90.00 Red M")
+  raised = Counter(shop).after("rain blue medium\t100\r\r")
+  expect raised.shows("│160.00 │") and raised.shows("Summit Rain Jacket 160.00 Blue M")
+  dropped = Counter(shop).after("Rain blue Medium\t100\r{down}{down}\r")
+  expect dropped.shows("│Rain Medium │") and dropped.shows("Harbor Rain Jacket 90.00 Red M")
 }
 
 test "ticks are named, and filters are dropped together if no one is enough" {
-  keys = [down, " ", right, " ", "green fleece\r"]
-  expect text_after(keys).contains("Nothing fits.")
-  expect text_after(keys).contains("1 product Drop “green” and “fleece” Harbor")
-  expect text_after(keys).contains("0 products Drop Size: S")
+  counter = Counter(shop).after("{down} {right} green fleece\r")
+  expect counter.shows("Nothing fits.")
+  expect counter.shows("1 product Drop “green” and “fleece” Harbor")
+  expect counter.shows("0 products Drop Size: S")
 }
 
 test "an empty file, or one that's sold out, says so" {
   header = "product,size,color,price,stock\n"
-  keys = [down, " ", right, " \t\r\r"]
-  expect text_after(keys, header).contains("The file has no products.")
-  expect text_after(keys, "{header}Hat,M,Red,5,0").contains("Nothing in stock fits. Sold out: Hat")
+  keys = "{down} {right} \t\r\r"
+  expect Counter(header).after(keys).shows("The file has no products.")
+  expect Counter("{header}Hat,M,Red,5,0").after(keys).shows("Nothing in stock fits. Sold out: Hat")
 }
 
 test "lines that look empty are skipped, and a refusal still counts them" {
   file = ",,,,\nproduct,size,color,price,stock\n   \nCap,M,Red,10.00,1\n"
-  expect results_after("", file) == "Cap 10.00 Red M"
+  expect Counter(file).result_text() == "Cap 10.00 Red M"
   expect load.from_csv(file.replace("10.00", "ten")) fails sheet.Invalid {
     line: 4,
     problem: :bad_price("ten"),
@@ -208,23 +190,23 @@ test "lines that look empty are skipped, and a refusal still counts them" {
 }
 
 test "opening a product shows every size and color, and marks what matches" {
-  text = text_after(["red\t90\r\r"])
-  expect text.contains("Fjell · Taped seams") and text.contains("Price of what matches: 90.00 ")
-  expect text.contains("│ Blue Red │") and not text.contains("Space tick")
-  expect text.contains("│ S 80.00 ×1 – │")
-  expect text.contains("│ M sold out ✓ 90.00 ×2 │")
-  expect text.contains("│ L – 95.00 ×7 │")
+  counter = Counter(shop).after("red\t90\r\r")
+  expect counter.shows("Fjell · Taped seams") and counter.shows("Price of what matches: 90.00 ")
+  expect counter.shows("│ Blue Red │") and not counter.shows("Space tick")
+  expect counter.shows("│ S 80.00 ×1 – │")
+  expect counter.shows("│ M sold out ✓ 90.00 ×2 │")
+  expect counter.shows("│ L – 95.00 ×7 │")
 }
 
 test "the grid's cursor starts on a match, and describes each cell" {
-  expect text_after(["red\r\r"]).contains("Red, M: 90.00, 2 in stock, SKU H3")
-  expect text_after(["red\r\r", left, left]).contains("Blue, M: 85.00, sold out, SKU H2")
-  expect text_after(["red\r\r", left, down, down]).contains("Blue, L: not carried")
+  expect Counter(shop).after("red\r\r").shows("Red, M: 90.00, 2 in stock, SKU H3")
+  expect Counter(shop).after("red\r\r{left}{left}").shows("Blue, M: 85.00, sold out, SKU H2")
+  expect Counter(shop).after("red\r\r{left}{down}{down}").shows("Blue, L: not carried")
 }
 
 test "closing a product goes back to its row, and Ctrl-R to a new search" {
-  expect selection_after(["\r", down, "\r", escape]).starts_with("Summit")
-  expect text_after(["red\r\r", reset]) == text_after([])
+  expect Counter(shop).after("\r{down}\r{escape}").highlighted().starts_with("Summit")
+  expect Counter(shop).after("red\r\r{reset}").text() == Counter(shop).text()
 }
 
 test "a grid that's larger than the screen is paged" {
@@ -235,14 +217,14 @@ test "a grid that's larger than the screen is paged" {
     }
   }
 
-  first = text_after(["\r\r"], file)
-  expect first.contains("↓ → Shade 1 ") and first.contains("Shade 1, 1: 1.01, 1 in stock")
-  last = text_after(["\r\r", down.repeat(50), right.repeat(20)], file)
-  expect last.contains("↑ ←") and last.contains("✓ 40.12 ×1")
+  first = Counter(file).after("\r\r")
+  expect first.shows("↓ → Shade 1 ") and first.shows("Shade 1, 1: 1.01, 1 in stock")
+  last = Counter(file).after("\r\r{down.repeat(50)}{right.repeat(20)}")
+  expect last.shows("↑ ←") and last.shows("✓ 40.12 ×1")
 }
 
 test "long colors stand whole over their cells" {
-  var counter = Counter(look_alikes, (80, 24))
+  var counter = Counter(look_alikes)
   counter.press("{reset}\r\r")
   expect counter.window("Cap").rows[3..5] == [
     "         Midnight Navy / Black    Midnight Navy / White",
@@ -252,7 +234,7 @@ test "long colors stand whole over their cells" {
 
 test "a cell that's cut off doesn't pass for a smaller stock" {
   file = "product,size,color,price,stock\nSock,Extra wide and long,Red,189,125"
-  expect frame_after(["\r\r"], file, (24, 14)).text().contains("✓ 189.00 ×1… ")
+  expect Counter(file, (24, 14)).after("\r\r").frame.text().contains("✓ 189.00 ×1… ")
 
   // With more room, the size goes on to another row and neither is cut.
   var counter = Counter(file, (36, 14))
@@ -261,58 +243,51 @@ test "a cell that's cut off doesn't pass for a smaller stock" {
 }
 
 test "the title above the products names every tick" {
-  expect text_after([down, " ", down, " ", right, " "])
-    .contains("3 of 3 products · Size: S/M · Color: Blue ")
+  expect Counter(shop)
+    .after("{down} {down} {right} ")
+    .shows("3 of 3 products · Size: S/M · Color: Blue ")
 }
 
-// The example shop, on a screen that's wide enough to cut nothing off.
-fn outdoor_after(groups: [Str]) -> Text {
-  squeezed(frame_after(groups, outdoor(), (120, 30)).text())
-}
+// A screen that's wide enough to cut nothing off the example shop.
+const wide = (120, 30)
 
 test "a typed size lists, prices and counts that size alone" {
-  text = outdoor_after(["blue rain jacket s"])
-  expect text.contains(" 1 of 12 products") and text.contains("Harbor Rain Jacket 89.00 Blue S │")
-  expect text.contains("│[ ] S 1")
-    and not text.contains(each("[ ] XS", "[ ] M ", "[ ] L", "[ ] XL"))
+  counter = Counter(outdoor(), wide).after("blue rain jacket s")
+  expect counter.shows(" 1 of 12 products") and counter.shows("Harbor Rain Jacket 89.00 Blue S │")
+  expect counter.shows("│[ ] S 1")
+    and not counter.shows(each("[ ] XS", "[ ] M ", "[ ] L", "[ ] XL"))
 }
 
 test "a typed size is one filter in the suggestions and the sold-out line" {
-  text = outdoor_after(["black jacket s"])
-  expect text.contains(" 0 of 12 products")
-  expect text.contains("Sold out: Summit Rain Jacket, Ridge Down Jacket │")
-  expect text.contains(
+  counter = Counter(outdoor(), wide).after("black jacket s")
+  expect counter.shows(" 0 of 12 products")
+  expect counter.shows("Sold out: Summit Rain Jacket, Ridge Down Jacket │")
+  expect counter.shows(
     "2 products Drop “black” Harbor Rain Jacket 69.00–89.00, Alder Fleece Jacket 69.00 │"
   )
-  expect text.contains("2 products Drop “s” Summit Rain Jacket 189.00, Ridge Down Jacket 219.00 │")
-  expect text.contains("1 product Drop “jacket” Harbor Rain Pants 55.00 │")
-}
-
-// Returns the panel of products or suggestions.
-fn results_after(keys: Str, file: Str) -> Text {
-  var counter = Counter(file, (80, 24))
-  counter.press(keys)
-  results = counter.panels().last() else panic("there are panels")
-  results.text().trim_prefix("Product Price In stock ")
+  expect counter.shows("2 products Drop “s” Summit Rain Jacket 189.00, Ridge Down Jacket 219.00 │")
+  expect counter.shows("1 product Drop “jacket” Harbor Rain Pants 55.00 │")
 }
 
 test "a comma parts words, unless it's between two digits" {
-  expect results_after("blue,medium", outdoor())
+  expect Counter(outdoor()).after("blue,medium").result_text()
     == "Summit Rain Jacket 189.00 Blue M Alder Fleece Jacket 69.00 Blue M Merino T-Shirt 45.00 Blue M"
-  expect results_after("10,brown", outdoor()) == "Scree Hiking Boots 149.00 Brown 10"
-  expect results_after("boots,9,5", outdoor())
+  expect Counter(outdoor()).after("10,brown").result_text() == "Scree Hiking Boots 149.00 Brown 10"
+  expect Counter(outdoor())
+    .after("boots,9,5")
+    .result_text()
     .starts_with("Nothing in stock fits. Sold out: Scree Hiking Boots Loosening")
 }
 
 test "each word between commas has its own suggestion" {
-  keys = "blue,rain,jacket,medium\t100"
-  expect results_after(keys, outdoor()).contains("would bring back: 2 products Drop “blue,” ")
-  expect results_after("{keys}\r\r", outdoor())
+  counter = Counter(outdoor()).after("blue,rain,jacket,medium\t100")
+  expect counter.result_text().contains("would bring back: 2 products Drop “blue,” ")
+  expect counter.after("\r\r").result_text()
     == "Harbor Rain Jacket 69.00 Red M Drizzle Packable Rain Jacket 59.00 Yellow M"
 }
 
 test "a paste in a list is another word in the search box" {
-  var counter = Counter(outdoor(), (80, 24))
+  var counter = Counter(outdoor())
   counter.press("blue\r")
   counter.paste("1002-BLU-M")
   expect counter.is_in_search_box() and counter.window("Search").text() == "blue 1002-BLU-M"
@@ -322,7 +297,7 @@ test "a paste in a list is another word in the search box" {
 
 test "the last suggestion of a list that has scrolled is followed" {
   query = "harbor rain jacket blue medium fjell shell taped seams"
-  var counter = Counter(outdoor(), (80, 24))
+  var counter = Counter(outdoor())
   counter.press("{query}\t100\r")
   expect not counter.frame.text().contains("Drop the max price")
   counter.press(down.repeat(9))
@@ -332,21 +307,21 @@ test "the last suggestion of a list that has scrolled is followed" {
 }
 
 test "a typed size isn't looked for in SKUs" {
-  text = outdoor_after(["boots 10"])
-  expect text.contains(" 2 of 12 products")
-  expect text.contains("Scree Hiking Boots 149.00 Brown 10 │")
-  expect text.contains("Puddle Rain Boots 39.95 Green 10 · Yellow 10 │")
+  counter = Counter(outdoor(), wide).after("boots 10")
+  expect counter.shows(" 2 of 12 products")
+  expect counter.shows("Scree Hiking Boots 149.00 Brown 10 │")
+  expect counter.shows("Puddle Rain Boots 39.95 Green 10 · Yellow 10 │")
 }
 
 test "a size may be typed in any spelling, and only that size is marked in the grid" {
   query = each("red jacket l", "Red Jacket LARGE", "red jacket l,")
-  text = outdoor_after([query])
-  expect text.contains(" 2 of 12 products") and text.contains("Harbor Rain Jacket 69.00 Red L │")
-  expect text.contains("Ridge Down Jacket 219.00 Red L │")
+  counter = Counter(outdoor(), wide).after(query)
+  expect counter.shows(" 2 of 12 products") and counter.shows("Harbor Rain Jacket 69.00 Red L │")
+  expect counter.shows("Ridge Down Jacket 219.00 Red L │")
 
   // The other mark is in the grid's legend.
-  grid = outdoor_after([query, "\r\r"])
-  expect grid.contains("│ L 89.00 ×3 ✓ 69.00 ×8 │") and grid.count("✓") == 2
+  grid = counter.after("\r\r")
+  expect grid.shows("│ L 89.00 ×3 ✓ 69.00 ×8 │") and grid.text().count("✓") == 2
 }
 
 test "a word that isn't a whole size still finds the start of a name or a SKU" {
@@ -356,56 +331,56 @@ test "a word that isn't a whole size still finds the start of a name or a SKU" {
     ("1001-red-m", "Harbor Rain Jacket 69.00 Red M │"),
   )
 
-  text = outdoor_after([query])
-  expect text.contains(" 1 of 12 products") and text.contains(row)
+  counter = Counter(outdoor(), wide).after(query)
+  expect counter.shows(" 1 of 12 products") and counter.shows(row)
 }
 
 test "a size that's sold out doesn't find a longer one" {
   file = "product,size,color,price,stock\nTrail Shoe,9,Brown,80,0\nTrail Shoe,9.5,Brown,85,2"
-  expect text_after(["shoe 9"], file).contains("Nothing in stock fits. Sold out: Trail Shoe │")
-  expect text_after(["shoe 9.5"], file).contains("Trail Shoe 85.00 Brown 9.5 │")
+  expect Counter(file).after("shoe 9").shows("Nothing in stock fits. Sold out: Trail Shoe │")
+  expect Counter(file).after("shoe 9.5").shows("Trail Shoe 85.00 Brown 9.5 │")
 }
 
 test "a word in a product's name is a size if the file has that size" {
   pack_alone = "product,size,color,price,stock\nSmall Pack,One size,Red,30,1\n"
   file = "{pack_alone}Tee,S,Red,10,1"
-  small = text_after(["small"], file)
-  expect small.contains(" 1 of 2 products") and small.contains("Tee 10.00 Red S │")
+  small = Counter(file).after("small")
+  expect small.shows(" 1 of 2 products") and small.shows("Tee 10.00 Red S │")
 
-  both = text_after(["small pack"], file)
-  expect both.contains(" 0 of 2 products")
-  expect both.contains("1 product Drop “small” Small Pack 30.00 │")
-  expect text_after(["small pack"], pack_alone).contains("Small Pack 30.00 Red One size │")
+  both = Counter(file).after("small pack")
+  expect both.shows(" 0 of 2 products")
+  expect both.shows("1 product Drop “small” Small Pack 30.00 │")
+  expect Counter(pack_alone).after("small pack").shows("Small Pack 30.00 Red One size │")
 }
 
 test "dropping a word doesn't leave the box naming a size that isn't a filter" {
   file = "product,size,color,price,stock\nExtra Warm Hat,L,Blue,5,1\nCap,XL,Green,5,1"
-  text = text_after(["extra red large\r\r"], file)
-  expect text.contains("│extra · large │") and text.contains("Extra Warm Hat 5.00 Blue L │")
+  counter = Counter(file).after("extra red large\r\r")
+  expect counter.shows("│extra · large │") and counter.shows("Extra Warm Hat 5.00 Blue L │")
 }
 
 test "a size is found however the file writes it" {
   (typed, written) = each(("9.5", "9,5"), ("s/m", "S / M"), ("xl", "Extra-Large"))
   file = "product;size;color;price;stock\nClog;{typed};Red;10;0\nBoot;{written};Red;20;1"
-  expect text_after([typed], file).contains("Boot 20.00 Red {typed} │")
+  expect Counter(file).after(typed).shows("Boot 20.00 Red {typed} │")
 }
 
 test "sizes that differ in punctuation or a space are two, and each is found as it's written" {
   (first, second) = each(("S/M", "S-M"), ("EU 42", "EU42"))
   file = "product,size,color,price,stock\nCap,{first},Red,10,1\nCap,{second},Red,20,1"
   (size, price) = each((first, 10), (second, 20))
-  expect text_after([size.lower_ascii()], file).contains("Cap {price}.00 Red {size} │")
+  expect Counter(file).after(size.lower_ascii()).shows("Cap {price}.00 Red {size} │")
 }
 
 test "extra large isn't L in a file that has no XL, even before a comma" {
   file = "product,size,color,price,stock,description\nHat,L,Red,30,1,Extra warm"
-  expect text_after(["hat extra large{each("", ",")} red"], file).contains(" 0 of 1 product")
+  expect Counter(file).after("hat extra large{each("", ",")} red").shows(" 0 of 1 product")
 }
 
 test "extra large finds a name that has those words, in a file that has no XL" {
   file = "product,size,color,price,stock\nExtra Large Duffel,One size,Red,30,1\nCap,L/XL,Red,5,1"
-  expect text_after(["extra large duffel"], file).contains("Extra Large Duffel 30.00 Red One size")
-  expect text_after(["extra large cap"], file).contains("Cap 5.00 Red L/XL")
+  expect Counter(file).after("extra large duffel").shows("Extra Large Duffel 30.00 Red One size")
+  expect Counter(file).after("extra large cap").shows("Cap 5.00 Red L/XL")
 }
 
 type Extent = Int where 0 <= it <= 100
@@ -416,11 +391,8 @@ test "no keys or clicks cause a panic, on a screen of any size" (
   rows: Extent,
 ) with Fs, Disk, FileInfo, FileControl = FakeDisk.new() {
   io.save("shop.csv", shop)
-  var screen = Screen.new(App.new(load.from_csv(shop)), "shop.csv")
-  var session = ui.Session.new((columns, rows))
-  _ = render(edit session, edit screen)
+  var counter = Counter(shop, (columns, rows))
   for choice in choices.first_items(40) {
-    events = session.active_events()
     if choice % 8 == 7 {
       keys: List<Text> = [
         "r",
@@ -434,11 +406,9 @@ test "no keys or clicks cause a panic, on a screen of any size" (
         "\r\r+",
         "\r\r+{open_basket}\r",
       ]
-      session.send_keys(keys[choice / 8 % keys.size])
+      counter.press(keys[choice / 8 % keys.size])
     } else {
-      session.send_event(events[choice % events.size])
+      counter.send_active_event(choice)
     }
-
-    _ = render(edit session, edit screen)
   }
 }
