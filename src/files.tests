@@ -2,6 +2,7 @@
 // whole, and one with a bad row refused with that row's line. A sale may only change some digits.
 import ./basket { Basket }
 import ./catalog { Place }
+import ./counter { Counter }
 import ./load
 import ./sheet { Invalid, Problem }
 import ./shop_file
@@ -417,4 +418,13 @@ test "a row that clashes with an earlier one is refused with its line" (
   line = file.add_cells(cells)
   file.add(after)
   expect refusal(file) == Invalid { line, problem }
+}
+
+test "lines that look empty are skipped, and a refusal still counts them" {
+  file = ",,,,\nproduct,size,color,price,stock\n   \nCap,M,Red,10.00,1\n"
+  expect Counter(file).result_text() == "Cap 10.00 Red M"
+  expect load.from_csv(file.replace("10.00", "ten")) fails Invalid {
+    line: 4,
+    problem: :bad_price("ten"),
+  }
 }

@@ -1,6 +1,7 @@
 // Shops whose lists scroll and whose counts take up room, on screens of everyday sizes.
 import ./counter { Counter, between, squeezed }
 import ./keys { down, end, escape, home, page_down, page_up, right, up }
+import ./shops { outdoor }
 
 // In the order that they're shown.
 const colors: List<Text> = [
@@ -225,4 +226,15 @@ test "each of forty suggestions is shown in its place, and gives what it says" {
     counter.check_rows_in_sight(listed, position)
     counter.check_following(way)
   }
+}
+
+test "the last suggestion of a list that has scrolled is followed" {
+  query = "harbor rain jacket blue medium fjell shell taped seams"
+  var counter = Counter(outdoor())
+  counter.press("{query}\t100\r")
+  expect not counter.frame.text().contains("Drop the max price")
+  counter.press(down.repeat(9))
+  expect counter.highlighted() == "0 products Drop the max price"
+  counter.press("\r")
+  expect counter.window("Max price").text() == "any" and counter.window("Search").text() == query
 }

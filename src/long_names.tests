@@ -1,7 +1,7 @@
 // Sizes, colors and brands with names of any length. Each has to be whole if there's room for it.
 import extra/tui
 import ./counter { Counter }
-import ./keys { down, home, left, open_basket, right }
+import ./keys { down, home, left, open_basket, reset, right }
 
 type Width = Int where 40 <= it <= 100
 type Height = Int where 14 <= it <= 30
@@ -191,4 +191,33 @@ test "an entry in the basket is whole if there's room, and always has its figure
   shown = row.strip_suffix("212.5025.00") else panic("{row} lacks its figures")
   name = "{product}, {color}, {size}"
   expect is_shown(shown, name, may_be_cut: not has_room(name, width * 95 / 100 - 5, height - 8))
+}
+
+const look_alikes = """
+  product,size,color,price,stock,brand,category
+  Cap,M,Midnight Navy / Black,10.00,1,Fjell,Hats
+  Cap,M,Midnight Navy / White,10.00,0,Fjell,Hats
+  Hat,M,Midnight Navy / White,12.00,2,Fjell,Hats
+  """
+
+test "a long choice is shown whole, ticked or not, and a click on its second row ticks it" {
+  var counter = Counter(look_alikes)
+  colors = counter.window("Color")
+  expect colors.text() == "[ ] Midnight Navy / Black 1 [ ] Midnight Navy / White 1"
+
+  row = colors.rows.find_where(text => text.contains("White")) else panic("it's shown")
+  counter.click(colors.left + colors.rows[row].cut_text("White").0.size, colors.top + row)
+  expect counter.window("Color").text()
+    == "[ ] Midnight Navy / Black (+1) 2 [x] Midnight Navy / White"
+  expect counter.window("1 of 2 products · Color: Midnight Navy / White").text()
+    == "Product Price In stock Hat 12.00 Midnight Navy / White M"
+}
+
+test "long colors stand whole over their cells" {
+  var counter = Counter(look_alikes)
+  counter.press("{reset}\r\r")
+  expect counter.window("Cap").rows[3..5] == [
+    "         Midnight Navy / Black    Midnight Navy / White",
+    " M     ✓ 10.00 ×1                 sold out",
+  ]
 }

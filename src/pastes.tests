@@ -2,6 +2,7 @@
 // box.
 import ./counter { Counter }
 import ./keys { down, reset, right }
+import ./shops { outdoor }
 
 const shop = "product,size,color,price,stock,sku\nCap,M,Blue,10,1,C-1\nHat,L,Red,20,1,H-2"
 
@@ -81,4 +82,13 @@ test "a paste in the price box stays there" {
   counter.press("hat\t")
   counter.paste("15\n")
   expect counter.window("Max price").text() == "15" and counter.window("Search").text() == "hat"
+}
+
+test "a paste in a list is another word in the search box" {
+  var counter = Counter(outdoor())
+  counter.press("blue\r")
+  counter.paste("1002-BLU-M")
+  expect counter.is_in_search_box() and counter.window("Search").text() == "blue 1002-BLU-M"
+  expect counter.window("1 of 12 products").text()
+    == "Product Price In stock Summit Rain Jacket 189.00 Blue M"
 }

@@ -1,7 +1,18 @@
-// The example shop, the file on a test's disk, and what a search finds in a file.
+// The shops that tests share, the file on a test's disk, and what a search finds in a file.
 import io
 import ./app { App }
 import ./load
+
+pub const small_shop = """
+  product,size,color,price,stock,sku,Brand,description
+  Harbor Rain Jacket,S,Blue,80,1,H1,Fjell,Taped seams
+  Harbor Rain Jacket,M,Blue,85,0,H2,,
+  Harbor Rain Jacket,M,Red,90,2,H3,,
+  Harbor Rain Jacket,L,Red,95,7,H4,,
+  Summit Rain Jacket,M,Blue,160,3,S1,Northway,
+  Summit Rain Jacket,L,Green,99,1,S2,,
+  Fleece,M,Blue,40,4,F1,Fjell,
+  """
 
 const outdoor_file: [u8] = embed "../examples/outdoor.csv"
 

@@ -2,6 +2,7 @@
 // change what's found.
 import ./app { App }
 import ./catalog { size_attribute }
+import ./counter { Counter }
 import ./load
 import ./sheet { Invalid }
 import ./shops { names_found }
@@ -183,4 +184,17 @@ test "3XL repeats a variant in 3X-Large" {
 test "2X alone is a size of its own" {
   file = "{outsizes}\nSmock,2X,Blue,80,1"
   expect names_found(file, "2x") == ["Smock"] and names_found(file, "2x large") == ["Coat", "Hat"]
+}
+
+test "a size is found however the file writes it" {
+  (typed, written) = each(("9.5", "9,5"), ("s/m", "S / M"), ("xl", "Extra-Large"))
+  file = "product;size;color;price;stock\nClog;{typed};Red;10;0\nBoot;{written};Red;20;1"
+  expect Counter(file).after(typed).shows("Boot 20.00 Red {typed} │")
+}
+
+test "sizes that differ in punctuation or a space are two, and each is found as it's written" {
+  (first, second) = each(("S/M", "S-M"), ("EU 42", "EU42"))
+  file = "product,size,color,price,stock\nCap,{first},Red,10,1\nCap,{second},Red,20,1"
+  (size, price) = each((first, 10), (second, 20))
+  expect Counter(file).after(size.lower_ascii()).shows("Cap {price}.00 Red {size} │")
 }
