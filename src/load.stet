@@ -1,7 +1,9 @@
 // Turns a file's rows into a catalog.
-import unicode
-import ./catalog { Attribute, Catalog, Product, Variant, blank_label }
+import ./catalog {
+  Attribute, Catalog, Product, Variant, blank_label, color_attribute, size_attribute,
+}
 import ./color_names { ColorNames }
+import ./naming
 import ./sheet { Invalid, Row, Sheet }
 import ./size_names { SizeNames }
 import ./sizes
@@ -20,13 +22,14 @@ pub fn from_csv(file: [u8]) -> Catalog {
     clear_if_none(edit row.color)
   }
 
-  size_column = column("Size", rows.map(row => row.size), sizes.key, sizes.sort_key)
-  color_column = plain_column("Color", rows.map(row => row.color))
+  size_column = column(size_attribute, "Size", rows.map(row => row.size), sizes.sort_key)
+  color_column = column(color_attribute, "Color", rows.map(row => row.color), sizes.natural_key)
   groups = group_by_product(rows, detail_names)
 
   var columns: List<Column> = [size_column, color_column]
   for at, name in detail_names {
-    columns.push(plain_column(name, groups.map(group => group.details[at])))
+    cells = groups.map(group => group.details[at])
+    columns.push(column(columns.size, name, cells, sizes.natural_key))
   }
 
   Catalog {
@@ -40,7 +43,7 @@ pub fn from_csv(file: [u8]) -> Catalog {
 fn group_by_product(take rows: List<Row>, detail_names: [Text]) -> List<Group> {
   var groups = Map<Text, Group>()
   for row in take rows {
-    edit group = groups.get_or_insert_by(unicode.name_key(row.product), () => {
+    edit group = groups.get_or_insert_by(naming.key(row.product), () => {
       Group { name: row.product, details: row.details }
     })
 
@@ -61,9 +64,8 @@ fn group_by_product(take rows: List<Row>, detail_names: [Text]) -> List<Group> {
   merged
 }
 
-// A cell that says what a blank one is shown as is the same as a blank one.
 fn clear_if_none(edit cell: Text) {
-  if cell.equals_no_case_ascii(blank_label) { cell.clear() }
+  if naming.means_blank(cell) { cell.clear() }
 }
 
 // What describes a product need only be on one of its rows, but two rows can't disagree. If they
@@ -72,24 +74,22 @@ fn merge(edit known: Text, cell: Str, heading: Str, line: Size) {
   if cell.is_empty() or cell == known { return }
   if known.is_empty() {
     known = cell
-  } else if unicode.name_key(known) != unicode.name_key(cell) {
+  } else if naming.key(known) != naming.key(cell) {
     fail Invalid { line, problem: :differs_in_product(heading) }
   }
 }
 
-fn plain_column(name: Str, cells: [Text]) -> Column {
-  column(name, cells, unicode.name_key, sizes.natural_key)
-}
-
-// Cells that have the same `key` share a label, which is the first of their spellings.
+// Cells that are the same choice share a label, which is the first of their spellings.
 fn column<K: Ordered + Owned>(
+  attribute: Size,
   name: Str,
   cells: [Text],
-  key: fn(Str) -> Text,
   sort_key: fn(Str) -> K,
 ) -> Column {
   var spellings = Map<Text, List<Text>>()
-  for spelling in Set.of(cells) { spellings.get_or_insert(key(spelling), []).push(spelling) }
+  for spelling in Set.of(cells) {
+    spellings.get_or_insert(naming.label_key(attribute, spelling), []).push(spelling)
+  }
 
   var sorted = spellings.values().map(same => (same[0].is_empty(), sort_key(same[0]), same))
   sorted.sort()

@@ -1,21 +1,19 @@
 // Where a catalog's products, choices and variants stand once the file has been read again. They're
-// known by their names, compared as `load` compares them.
-import unicode
-import ./catalog { Catalog, Choice, Place, blank_label, color_attribute, size_attribute }
-import ./sizes
+// known by their names.
+import ./catalog { Catalog, Choice, Place, color_attribute, size_attribute }
+import ./naming
 
 // Each list has the new position for each old one, or none if it's gone. `values` has such a list
 // for each of the old attributes.
 pub type Renumbering { products: List<Size?>, attributes: List<Size?>, values: List<List<Size?>> }
 
 pub fn Renumbering.between(before: Catalog, after: Catalog) -> Renumbering {
-  attributes =
-    new_positions(before.attributes, after.attributes, each => unicode.name_key(each.name))
+  attributes = new_positions(before.attributes, after.attributes, each => naming.key(each.name))
   Renumbering {
-    products: new_positions(before.products, after.products, each => unicode.name_key(each.name)),
+    products: new_positions(before.products, after.products, each => naming.key(each.name)),
     values: List.filled_by(attributes.size, at => {
       labels: [Text] = if attributes[at] is some(now) { after.attributes[now].labels } else { [] }
-      new_positions(before.attributes[at].labels, labels, label => label_key(at, label))
+      new_positions(before.attributes[at].labels, labels, label => naming.label_key(at, label))
     }),
     attributes,
   }
@@ -25,11 +23,6 @@ fn new_positions<T>(before: [T], after: [T], key: fn(T) -> Text) -> List<Size?> 
   var positions = Map<Text, Size>()
   for at, item in after { positions[key(item)] = at }
   before.map(item => positions.get(key(item)))
-}
-
-fn label_key(attribute: Size, label: Str) -> Text {
-  cell = if label == blank_label { "" } else { label }
-  if attribute == size_attribute { sizes.key(cell) } else { unicode.name_key(cell) }
 }
 
 pub fn Renumbering.product(self, position: Size) -> Size? { @products[position] }

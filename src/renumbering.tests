@@ -43,3 +43,36 @@ test "a choice is known by its column's heading and its own name" {
 test "only a size has other spellings" {
   expect place_after("Hat,M,M,5,1,,", "Hat,M,Medium,5,1,,") is none
 }
+
+// Several of these are the same name in some columns, or in all, and others only look alike.
+table Cell   | text: Str {
+  blank      | ""
+  none_word  | "(None)"
+  wide_none  | "（none）"
+  m          | "M"
+  medium     | "medium"
+  accented   | "Écru"
+  decomposed | "e\u{301}cru"
+  plain      | "Ecru"
+  slash      | "S/M"
+  spaced     | "S / M"
+}
+
+// A reload and an undo panic if they find two variants at one place.
+test "two rows either repeat a variant, or are each found again at their own place" {
+  (one, other) = (each(Cell.all).text, each(Cell.all).text)
+  (upper, lower) = each(
+    ("Hat {one},M,Red", "Hat {other},M,Red"),
+    ("Hat,{one},Red", "Hat,{other},Red"),
+    ("Hat,M,{one}", "Hat,M,{other}"),
+  )
+
+  both = shop("{upper},5,1,,\n{lower},5,1,,") catch e {
+    expect e.problem is :repeated_variant(_)
+    expect place_after("{upper},5,1,,", "{lower},5,1,,") == first
+    return
+  }
+
+  expect place_after("{upper},5,1,,", "{lower},5,1,,") is none
+  expect Renumbering.between(both, both).place(first, both, both) == first
+}

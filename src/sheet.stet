@@ -3,6 +3,7 @@
 import csv
 import unicode
 import ./catalog { Money, parse_price }
+import ./naming
 
 // `detail_names` are the headings of the columns that describe a product, such as its brand.
 pub data Sheet { detail_names: List<Text>, rows: List<Row> }
@@ -210,7 +211,7 @@ fn cell(reader: csv.Reader, names: [Text], name: Str) -> Text {
 fn parse_stock(text: Str) -> Size? { Size.of(try text.to_int()) }
 
 fn column_key(heading: Str) -> Text {
-  key = unicode.name_key(tidy(heading))
+  key = naming.key(tidy(heading))
   if key == "colour" { "color" } else { key }
 }
 
