@@ -70,7 +70,7 @@ spec fn is_saved_or_ignores_keys() -> Bool {
 
 fn Screen.reload(edit self) {
   contents = shop_file.read(@path) catch e {
-    @notice = Notice(["Can't reload the file: {e.why}"])
+    @notice = Notice([wording.failed_reload(e)])
     return
   }
 
@@ -120,7 +120,7 @@ fn Screen.try_trade(edit self, trade: Trade, edit told: List<Text>) -> Verdict? 
       :undo => @try_undo(edit told)
     }
   } catch shop_file.Unusable(e) {
-    :trouble("{trade.nothing_done}. Can't reload the file: {e.why}")
+    :trouble("{trade.nothing_done}. {wording.failed_reload(e)}")
   }
 }
 

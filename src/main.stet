@@ -7,8 +7,6 @@ import screen_io { ScreenIo }
 import terminal
 import extra/term_ui as ui
 import ./app { App }
-import ./load
-import ./sheet
 import ./shop_file
 import ./view { Screen }
 
@@ -43,10 +41,10 @@ fn run_on_screen(edit state: Screen) -> ui.Ending {
 
 fn main() -> u8 {
   options = cli.read<Options>("catalog") catch e { return cli.report(e) }
-  loaded = load.from_csv(io.read(options.file.path())) catch e {
+  loaded = (shop_file.read(options.file.path()).catalog) catch e {
     return match e {
-      io.Error(problem) => io.report(1, "catalog: {problem}")
-      sheet.Invalid(invalid) => {
+      :unreadable(problem) => io.report(1, "catalog: {problem}")
+      :invalid(invalid) => {
         io.report(1, "catalog: {options.file}, line {invalid.line}: {invalid.problem.message()}")
       }
     }

@@ -11,15 +11,12 @@ const longest_wait = 10s
 
 pub data Contents { bytes: List<u8>, catalog: Catalog }
 
-// Why the file can't be used, in words.
-pub data Unusable { why: Text }
+// Why the file can't be used. `main` words this one way, and the screen another.
+pub type Unusable = unreadable(io.Error) | invalid(sheet.Invalid)
 
 pub fn read(path: Path) -> Contents {
-  bytes = io.read(path) catch e { fail Unusable { why: e.unquoted() } }
-  loaded = load.from_csv(bytes) catch sheet.Invalid(invalid) {
-    fail Unusable { why: "line {invalid.line}: {invalid.problem.message().unquoted()}" }
-  }
-
+  bytes = io.read(path) catch e { fail Unusable.unreadable(e) }
+  loaded = load.from_csv(bytes) catch e { fail Unusable.invalid(e) }
   Contents { bytes, catalog: loaded }
 }
 

@@ -5,6 +5,7 @@ import ./filters { Filter, Filters }
 import ./listing { Listing, PriceRange }
 import ./loosening { Change }
 import ./sale { Obstacle, Sale }
+import ./shop_file { Unusable }
 
 // No terminal is wide enough for a row that names more products than this.
 const max_names = 50
@@ -64,6 +65,15 @@ pub fn variant_name(catalog: Catalog, place: Place) -> Text {
   color = catalog.label(color_attribute, values[color_attribute])
   size = catalog.label(size_attribute, values[size_attribute])
   "{catalog.products[place.product].name}, {color}, {size}"
+}
+
+pub fn failed_reload(unusable: Unusable) -> Text {
+  why = match unusable {
+    :unreadable(error) => error.unquoted()
+    :invalid(invalid) => "line {invalid.line}: {invalid.problem.message().unquoted()}"
+  }
+
+  "Can't reload the file: {why}"
 }
 
 pub fn basket_change(catalog: Catalog, changed: basket.Change) -> Text {
