@@ -1,5 +1,7 @@
 // The search in progress: what has been typed and ticked, what's in the basket, and what that
 // finds. This module knows nothing about the screen.
+//
+// The file less the basket is the shelf, and the shelf with the filters gives the results.
 import unicode
 import ./basket { Basket, Change }
 import ./catalog { Catalog, Choice, Place, Product, parse_price, size_attribute }
@@ -100,42 +102,46 @@ pub type App {
   pub readonly in_file: Frozen<Catalog>,
   pub readonly basket: Basket = Basket.new(),
   // What's on the shelf, which is the file less the basket. This is what's searched and shown.
-  pub readonly catalog: Frozen<Catalog>,
+  pub readonly shelf: Frozen<Catalog>,
   pub readonly query: Text = "",
   pub readonly price_text: Text = "",
   pub readonly filters: Filters,
   pub readonly results: Frozen<Results>,
 }
-  claim @basket.fits(@in_file.value) and @basket.leaves(@catalog.value, @in_file.value)
+  claim @basket.fits(@in_file.value) and @basket.leaves(@shelf.value, @in_file.value)
 
   // What's shown is never left over from earlier filters, or from an earlier basket or file.
-  claim @results.value == search(@catalog.value, @filters)
-  claim @results.are_exact(@catalog.value, @filters)
-  claim @results.mislead_nobody(@catalog.products, @filters)
-  claim every method except [reload, record_sale, record_undo] { identical(@in_file, old @in_file) }
-  claim every method except [put_in, take_out, set_basket, reload, record_sale, record_undo] {
-    identical(@catalog, old @catalog) and identical(@basket, old @basket)
+  claim @results.value == search(@shelf.value, @filters)
+  claim @results.are_exact(@shelf.value, @filters)
+  claim @results.mislead_nobody(@shelf.products, @filters)
+  claim every method except [rebuild, reload, record_sale, record_undo] {
+    identical(@in_file, old @in_file)
+  }
+  claim every method except [put_in, take_out, rebuild, reload, record_sale, record_undo] {
+    identical(@shelf, old @shelf) and identical(@basket, old @basket)
   }
 
 pub fn App.new(take catalog: Catalog) -> App {
-  claim identical(result.catalog.value, catalog) and result.filters == Filters {}
+  claim identical(result.shelf.value, catalog) and result.filters == Filters {}
 
   filters = Filters {}
   results = search(catalog, filters)
   in_file = Frozen.of(catalog)
-  App { in_file, catalog: in_file, filters, results: Frozen.of(results) }
+  App { in_file, shelf: in_file, filters, results: Frozen.of(results) }
 }
 
-fn shelf(in_file: Frozen<Catalog>, basket: Basket) -> Frozen<Catalog> {
-  if basket.is_empty() { copy in_file } else { Frozen.of(basket.taken_from(in_file.value)) }
-}
+// Works out the shelf and the results afresh, for a new file or a new basket.
+fn App.rebuild(
+  edit self,
+  take in_file: Frozen<Catalog>,
+  take basket: Basket,
+  take filters: Filters,
+) {
+  proved require basket.fits(in_file.value)
 
-fn App.set_basket(edit self, take basket: Basket) {
-  proved require basket.fits(@in_file.value)
-
-  @catalog = shelf(@in_file, basket)
-  @results = Frozen.of(search(@catalog.value, @filters))
-  @basket = basket
+  @shelf = if basket.is_empty() { in_file } else { Frozen.of(basket.taken_from(in_file.value)) }
+  @results = Frozen.of(search(@shelf.value, filters))
+  (@in_file, @basket, @filters) = (in_file, basket, filters)
 }
 
 // The basket has `change` more of this variant, and the rest of it and the filters are as before.
@@ -151,10 +157,10 @@ pub fn App.put_in(edit self, place: Place) -> Bool {
   claim result == ((old @basket).quantity(place) < @in_file.variant(place).stock)
   claim @differs_by(old self, place, Int(result))
 
-  if @catalog.variant(place).stock == 0 { return false }
+  if @shelf.variant(place).stock == 0 { return false }
   var basket = copy @basket
   basket.set_quantity(place, basket.quantity(place) + 1)
-  @set_basket(basket)
+  @rebuild(@in_file, basket, @filters)
   true
 }
 
@@ -166,7 +172,7 @@ pub fn App.take_out(edit self, place: Place) -> Bool {
   if @basket.quantity(place) == 0 { return false }
   var basket = copy @basket
   basket.set_quantity(place, basket.quantity(place) - 1)
-  @set_basket(basket)
+  @rebuild(@in_file, basket, @filters)
   true
 }
 
@@ -176,7 +182,7 @@ pub fn App.record_sale(edit self) {
   claim (old @basket).leaves(@in_file.value, (old @in_file).value) and @basket.is_empty()
   claim @filters == old @filters
 
-  (@in_file, @basket) = (@catalog, Basket.new())
+  (@in_file, @basket) = (@shelf, Basket.new())
 }
 
 // Call this once the file has been saved with these goods back in stock.
@@ -184,9 +190,7 @@ pub fn App.record_undo(edit self, returned: Basket) {
   claim returned.leaves((old @in_file).value, @in_file.value)
   claim identical(@basket, old @basket) and @filters == old @filters
 
-  @in_file = Frozen.of(returned.returned_to(@in_file.value))
-  @catalog = shelf(@in_file, @basket)
-  @results = Frozen.of(search(@catalog.value, @filters))
+  @rebuild(Frozen.of(returned.returned_to(@in_file.value)), @basket, @filters)
 }
 
 // What a reload did. The ticks and the changes have their positions in the catalog from before it.
@@ -216,34 +220,31 @@ pub fn App.reload(edit self, take fresh: Catalog) -> Reload {
   renumbering = Renumbering.between(@in_file.value, fresh)
   (basket, changes) = @basket.carried_over(@in_file.value, fresh, renumbering)
   dropped_ticks = @filters.ticks.filter(tick => renumbering.choice(tick) is none)
-  @filters = Filters {
+  filters = Filters {
     // The file's sizes and colors decide which words name one.
     words: words.parse(@query, fresh.size_names, fresh.color_names),
     ticks: @filters.ticks.filter_map(tick => renumbering.choice(tick)),
     max_price: @filters.max_price,
   }
 
-  @in_file = Frozen.of(fresh)
-  @catalog = shelf(@in_file, basket)
-  @results = Frozen.of(search(@catalog.value, @filters))
-  @basket = basket
+  @rebuild(Frozen.of(fresh), basket, filters)
   Reload { renumbering, dropped_ticks, changes }
 }
 
 fn App.set_filters(edit self, take filters: Filters) {
-  @results = Frozen.of(search(@catalog.value, filters))
+  @results = Frozen.of(search(@shelf.value, filters))
   @filters = filters
 }
 
 pub fn App.set_query(edit self, query: Str) {
   claim @query == query
-    and @filters.words == words.parse(query, @catalog.size_names, @catalog.color_names)
+    and @filters.words == words.parse(query, @shelf.size_names, @shelf.color_names)
   claim @filters.ticks == (old @filters).ticks and @filters.max_price == (old @filters).max_price
 
   @query = query
   @set_filters(Filters {
     ..@filters,
-    words: words.parse(query, @catalog.size_names, @catalog.color_names),
+    words: words.parse(query, @shelf.size_names, @shelf.color_names),
   })
 }
 
@@ -285,11 +286,11 @@ pub fn App.loosen(edit self, position: Size) {
   require position < @results.suggestions.size
   claim @filters == (old @results).suggestions[position].filters
   claim @results.listings.size == (old @results).suggestions[position].listings.size
-  claim is_exact_list((old @results).suggestions[position].listings, @catalog.products, @filters)
+  claim is_exact_list((old @results).suggestions[position].listings, @shelf.products, @filters)
 
   loosened = @results.suggestions[position].filters
   if loosened.words != @filters.words {
-    @query = words.query_for(loosened.words, @catalog.size_names, @catalog.color_names)
+    @query = words.query_for(loosened.words, @shelf.size_names, @shelf.color_names)
   }
 
   if loosened.max_price != @filters.max_price {
@@ -307,5 +308,5 @@ pub fn App.clear(edit self) {
 }
 
 pub fn App.listed_product(self, position: Size) -> read Product {
-  @catalog.products[@results.listings[position].product]
+  @shelf.products[@results.listings[position].product]
 }

@@ -34,7 +34,7 @@ fn modeled(change: loosening.Change) -> model.Change {
 fn check_listings(app: App, listings: [Listing], expected: [Found]) {
   listed = listings.map(listing => {
     prices = (price_of(listing.prices.low), price_of(listing.prices.high))
-    (app.catalog.products[listing.product].name, prices)
+    (app.shelf.products[listing.product].name, prices)
   })
 
   expect listed == expected.map(found => (Text(found.name.label), found.prices()))
@@ -67,7 +67,7 @@ fn take_step(edit app: App, edit request: Request, edit shop: Shop, in_file: Sho
       if is_taken { shop.items[row].stock += 1 }
     }
     :tick(column, pick) => {
-      labels = app.catalog.attributes[Int(column)].labels
+      labels = app.shelf.attributes[Int(column)].labels
       if labels.is_empty() { return }
       value = pick % labels.size
       request = request.toggled(Tick { column, label: labels[value] })
@@ -92,12 +92,12 @@ fn take_step(edit app: App, edit request: Request, edit shop: Shop, in_file: Sho
 }
 
 fn check_choices(app: App, request: Request, shop: Shop) {
-  expect app.catalog.attributes.map(attribute => attribute.name)
+  expect app.shelf.attributes.map(attribute => attribute.name)
     == Column.all.map(column => Text(column.title))
   for attribute, column in Column.all {
     offered = app.results.offers[attribute].map(offer => {
       count: Int? = if app.filters.ticks.has(offer.choice) { none } else { offer.count }
-      (Text(app.catalog.label(attribute, offer.choice.value)), count)
+      (Text(app.shelf.label(attribute, offer.choice.value)), count)
     })
 
     expect offered == request.choices(shop, column)
@@ -118,13 +118,12 @@ fn check_search(app: App, request: Request, shop: Shop) {
   check_choices(app, request, shop)
   if app.results.listings.is_empty() {
     check_suggestions(app, request, shop)
-    expect app.results.sold_out.map(at => app.catalog.products[at].name)
+    expect app.results.sold_out.map(at => app.shelf.products[at].name)
       == request.sold_out(shop).map(name => Text(name.label))
   }
 
   // The boxes always say what the filters are.
-  expect words.parse(app.query, app.catalog.size_names, app.catalog.color_names)
-    == app.filters.words
+  expect words.parse(app.query, app.shelf.size_names, app.shelf.color_names) == app.filters.words
   expect parse_price(app.price_text) == app.filters.max_price
 }
 
@@ -293,7 +292,7 @@ test "a size that's typed as its column shows it finds that size alone" (
   for at, size in rows { file.add("Shoe {at},{size},Red,1,1\n") }
 
   var app = App.new(load.from_csv(file))
-  for value, label in copy app.catalog.attributes[0].labels {
+  for value, label in copy app.shelf.attributes[0].labels {
     if label == catalog.blank_label or label.trim_chars(ascii_set("./+' ")).is_empty() { continue }
     app.set_query("shoe {label} red")
     expect app.results.offers[0].map(offer => offer.choice.value) == [value]

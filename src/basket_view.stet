@@ -21,7 +21,7 @@ const strong = Style { bold: true }
 // The main screen's line about the basket.
 pub fn summary(app: App) {
   if app.basket.is_empty() { return }
-  ui.label(" Basket: {wording.contents(app.catalog.value, app.basket)}", style: strong)
+  ui.label(" Basket: {wording.contents(app.shelf.value, app.basket)}", style: strong)
 }
 
 // Handles + and - for the variant under a window's cursor, if there is one.
@@ -56,7 +56,7 @@ pub fn BasketView.show(edit self, edit app: App, edit notice: Notice, screen_row
       ui.with_size((width, height) => @entries(app, width - scrollbar, height - 1))
       ui.separator()
       ui.text(
-        "Total: {wording.contents(app.catalog.value, app.basket)}",
+        "Total: {wording.contents(app.shelf.value, app.basket)}",
         style: strong,
         align: :right,
       )
@@ -85,13 +85,13 @@ fn BasketView.entries(edit self, app: App, width: Int, height: Int) {
   })
 
   @selected = ui.list("entries", places.size, @selected, at => {
-    name = wording.variant_name(app.catalog.value, places[at])
+    name = wording.variant_name(app.shelf.value, places[at])
     entry_rows(name, in_columns(figures[at], widths), width, height)
   })
 }
 
 fn figures_of(app: App, place: Place) -> List<Text> {
-  (quantity, price) = (app.basket.quantity(place), app.catalog.variant(place).price)
+  (quantity, price) = (app.basket.quantity(place), app.shelf.variant(place).price)
   ["{quantity}", "{price}", wording.cents(basket.amount(price, quantity))]
 }
 

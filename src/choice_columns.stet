@@ -47,10 +47,10 @@ fn list_name(attribute: Size) -> Text { "attribute {attribute}" }
 
 // Shows as many columns as fit, always including the current one.
 pub fn ChoiceColumns.show(edit self, edit app: App) {
-  count = app.catalog.attributes.size
+  count = app.shelf.attributes.size
   ui.with_size(height: :percent(height_percent), (width, height) => {
     if @measured_for != (width, height) {
-      @widths = app.catalog.attributes.map(each => width_needed(each.labels, width, height))
+      @widths = app.shelf.attributes.map(each => width_needed(each.labels, width, height))
       @measured_for = (width, height)
     }
 
@@ -62,7 +62,7 @@ pub fn ChoiceColumns.show(edit self, edit app: App) {
       () => for attribute in first..end {
         before = if attribute == first and first > 0 { "‹ " } else { "" }
         after = if attribute == end - 1 and end < count { " ›" } else { "" }
-        title = "{before}{app.catalog.attributes[attribute].name}{after}"
+        title = "{before}{app.shelf.attributes[attribute].name}{after}"
         ui.component(list_name(attribute), () => {
           ui.panel(title, width: :weighted(u16(@widths[attribute])), height: :fill, () => {
             ui.with_size((columns, rows) => @column(edit app, attribute, columns - scrollbar, rows))
@@ -114,9 +114,7 @@ fn ChoiceColumns.column(edit self, edit app: App, attribute: Size, width: Int, h
   is_toggled = ui.is_pressed(:char(' ')) or ui.is_pressed(:enter)
   if is_toggled and offers.get(chosen) is some(offer) { app.toggle(offer.choice) }
   if ui.is_pressed(:left) and attribute > 0 { @move_to(attribute - 1) }
-  if ui.is_pressed(:right) and attribute + 1 < app.catalog.attributes.size {
-    @move_to(attribute + 1)
-  }
+  if ui.is_pressed(:right) and attribute + 1 < app.shelf.attributes.size { @move_to(attribute + 1) }
 
   // The columns are one stop for Tab, however many there are.
   if ui.is_pressed(:tab) { ui.focus("results") }
@@ -135,7 +133,7 @@ fn offer_rows(app: App, offer: Offer, width: Int, height: Size) {
   name_width = width - box_width
   last_width = if is_ticked { name_width } else { name_width - tui.row_width(counts) - 1 }
 
-  name = app.catalog.label(offer.choice.attribute, offer.choice.value)
+  name = app.shelf.label(offer.choice.attribute, offer.choice.value)
   rows = wrapping.leaving_room(name, name_width, height, last_width)
 
   (box, style) = if is_ticked { ("[x]", ticked) } else { ("[ ]", Style {}) }

@@ -139,7 +139,7 @@ fn Screen.try_sale(edit self, edit told: List<Text>) -> Verdict? {
     trade: :sale,
     goods: @app.basket,
     success: "Sold {wording.contents(@app.in_file.value, @app.basket)}. F9 undoes it.",
-    last_sale_if_saved: Sale { catalog: @app.catalog, basket: @app.basket },
+    last_sale_if_saved: Sale { file_after: @app.shelf, basket: @app.basket },
     last_sale_if_unknown: none,  // An F9 that's meant for this sale mustn't undo the one before it.
   }
 
@@ -158,7 +158,7 @@ fn Screen.try_undo(edit self, edit told: List<Text>) -> Verdict? {
   reading = @reload_for_trade(edit told)
   goods = sold.goods_in(@app.in_file.value) catch e {
     for obstacle in e.obstacles {
-      told.push(wording.undo_obstacle(sold.catalog.value, obstacle))
+      told.push(wording.undo_obstacle(sold.file_after.value, obstacle))
     }
 
     return :trouble("Nothing was undone.")

@@ -23,7 +23,7 @@ pub type ProductView { pub readonly product: Size, grid: Frozen<Grid>, row: Size
 
 // The cursor starts on a variant that matches.
 pub fn ProductView.open(app: App, position: Size) -> ProductView {
-  product = app.catalog.products[position]
+  product = app.shelf.products[position]
   first_match = product.variants.first_where(variant => app.filters.accepts(variant))
     else panic("a listed product has a variant that matches")
 
@@ -34,11 +34,11 @@ pub fn ProductView.open(app: App, position: Size) -> ProductView {
 
 // Returns false once the assistant has closed it.
 pub fn ProductView.show(edit self, edit app: App, edit notice: Notice) -> Bool {
-  name = copy app.catalog.products[@product].name
+  name = copy app.shelf.products[@product].name
   var is_open = true
   ui.dialog("product", name, width: :percent(95), () => {
-    product = app.catalog.products[@product]
-    about = wording.about(app.catalog.value, product)
+    product = app.shelf.products[@product]
+    about = wording.about(app.shelf.value, product)
     if not about.is_empty() { ui.label(about) }
     if listing.price_range(product, app.filters) is some(prices) {
       ui.label("Price of what matches: {wording.price_range(prices)}", style: matching)
@@ -74,11 +74,11 @@ fn ProductView.place_at(self, row: Size, column: Size) -> Place? {
 }
 
 fn ProductView.size_label(self, app: App, row: Size) -> Text {
-  app.catalog.label(size_attribute, @grid.sizes[row])
+  app.shelf.label(size_attribute, @grid.sizes[row])
 }
 
 fn ProductView.color_label(self, app: App, column: Size) -> Text {
-  app.catalog.label(color_attribute, @grid.colors[column])
+  app.shelf.label(color_attribute, @grid.colors[column])
 }
 
 // What's in the basket is kept in sight, however long the rest of the line is.
@@ -94,7 +94,7 @@ fn ProductView.cursor_line(self, app: App) {
 fn ProductView.cursor_text(self, app: App) -> Text {
   name = "{@color_label(app, @column)}, {@size_label(app, @row)}"
   place = @place_at(@row, @column) else return "{name}: not carried"
-  variant = app.catalog.variant(place)
+  variant = app.shelf.variant(place)
   stock = if variant.stock == 0 { "sold out" } else { "{variant.stock} in stock" }
   sku = if variant.sku.is_empty() { "" } else { ", SKU {variant.sku}" }
   "{name}: {variant.price}, {stock}{sku}"
@@ -114,7 +114,7 @@ fn ProductView.layout(self, app: App, room: Size) -> Layout {
   sizes = List.filled_by(@grid.sizes.size, row => @size_label(app, row))
   colors = List.filled_by(@grid.colors.size, column => @color_label(app, column))
   var cell_width = 0
-  for variant in app.catalog.products[@product].variants {
+  for variant in app.shelf.products[@product].variants {
     cell_width = max(cell_width, tui.display_width(cell(app, variant).0))
   }
 
@@ -174,7 +174,7 @@ fn ProductView.draw(self, app: App, layout: Layout, edit frame: Frame) {
     put_heading(edit frame, x + mark_width, 0, color)
     for row in top..bottom {
       (text, style) = if @place_at(row, column) is some(place) {
-        cell(app, app.catalog.variant(place))
+        cell(app, app.shelf.variant(place))
       } else {
         ("  –", unavailable)
       }

@@ -3,16 +3,16 @@ import ./basket { Basket }
 import ./catalog { Catalog, Place }
 import ./renumbering { Renumbering }
 
-// `catalog` is the file as the sale left it, and no reload replaces it. So it has the prices that
-// were charged, and the names of a variant that leaves the file and comes back.
+// `file_after` is the file as the sale left it, and no reload replaces it. So it has the prices
+// that were charged, and the names of a variant that leaves the file and comes back.
 pub data Sale {
-  catalog: Frozen<Catalog>,
+  file_after: Frozen<Catalog>,
   basket: Basket,
   // Each entry's stock just before an undo that may or may not have been saved.
   stock_before_doubt: List<Size>? = none,
 }
 
-// Why a variant can't go back in stock. `place` is where it is in the sale's own catalog.
+// Why a variant can't go back in stock. `place` is where it is in the sale's `file_after`.
 pub data Obstacle { place: Place, kind: ObstacleKind }
 
 pub type ObstacleKind = gone | too_many
@@ -22,36 +22,36 @@ pub data Blocked { obstacles: List<Obstacle> }
 // Returns all that was sold, at its places in the file as it is `now`, or fails if any of it can't
 // go back.
 pub fn Sale.goods_in(self, now: Catalog) -> Basket {
-  spec found = Renumbering.between(@catalog.value, now)
+  spec found = Renumbering.between(@file_after.value, now)
   claim succeeds == every place, quantity in @basket.entries {
-    found.place(place, @catalog.value, now) is some(at)
+    found.place(place, @file_after.value, now) is some(at)
       and now.variant(at).stock + quantity <= 1 << 56
   }
 
   // All of the sale goes back, and nothing else does.
   claim if succeeds {
     (every place, quantity in @basket.entries {
-      found.place(place, @catalog.value, now) is some(at) and result.quantity(at) == quantity
+      found.place(place, @file_after.value, now) is some(at) and result.quantity(at) == quantity
     })
       and every at, _ in result.entries {
-        any place, _ in @basket.entries { found.place(place, @catalog.value, now) == at }
+        any place, _ in @basket.entries { found.place(place, @file_after.value, now) == at }
       }
   }
 
-  renumbering = Renumbering.between(@catalog.value, now)
+  renumbering = Renumbering.between(@file_after.value, now)
   var goods = Basket.new(), obstacles = List<Obstacle>()
   for place, quantity in @basket.entries {
     invariant every done, sold in @basket.entries {
-      if not _rest.has(done) and renumbering.place(done, @catalog.value, now) is some(at) {
+      if not _rest.has(done) and renumbering.place(done, @file_after.value, now) is some(at) {
         goods.quantity(at) == sold
       }
     }
 
     invariant every at, _ in goods.entries {
-      any done, _ in @basket.entries { renumbering.place(done, @catalog.value, now) == at }
+      any done, _ in @basket.entries { renumbering.place(done, @file_after.value, now) == at }
     }
 
-    new_place = renumbering.place(place, @catalog.value, now) else {
+    new_place = renumbering.place(place, @file_after.value, now) else {
       obstacles.push(Obstacle { place, kind: :gone })
       continue
     }

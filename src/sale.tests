@@ -9,7 +9,7 @@ fn a_cap_and_two_hats() -> Sale {
   var basket = Basket.new()
   basket.set_quantity(first, 1)
   basket.set_quantity(second, 2)
-  Sale { catalog: Frozen.of(shop("Cap,M,Red,5,0\nHat,M,Red,7,1")), basket }
+  Sale { file_after: Frozen.of(shop("Cap,M,Red,5,0\nHat,M,Red,7,1")), basket }
 }
 
 test "the goods are found by name, wherever their rows stand and however they're spelled" {

@@ -39,5 +39,5 @@ pub fn edit_file(before: Str, after: Str) {
 pub fn names_found(file: Str, query: Str) -> List<Text> {
   var app = App.new(load.from_csv(file))
   app.set_query(query)
-  app.results.listings.map(listing => app.catalog.products[listing.product].name)
+  app.results.listings.map(listing => app.shelf.products[listing.product].name)
 }

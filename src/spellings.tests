@@ -120,7 +120,7 @@ test "a size in two words is never read as its second, whether or not the file h
 test "lettered sizes go from small to large however they're written, and before the rest" (
   rows: List<Written>,
 ) {
-  catalog = shop_of(rows).catalog
+  catalog = shop_of(rows).shelf
   ranks = rows.map(row => lettered.find(row.fit) else lettered.size)
   positions = catalog.products.map(product => product.variants[0].values[size_attribute])
   for a, rank in ranks {
@@ -168,7 +168,7 @@ test "a size's X's may be written out or counted, in the file or in the search b
 test "sizes with several X's are counted together, and are in order" {
   app = App.new(load.from_csv(outsizes))
   choices = app.results.offers[size_attribute].map(offer => {
-    "{app.catalog.label(size_attribute, offer.choice.value)} {offer.count}"
+    "{app.shelf.label(size_attribute, offer.choice.value)} {offer.count}"
   })
 
   expect choices == ["XXS 2", "L 1", "XXL 2", "3X-Large 1", "5XL 1"]

@@ -216,8 +216,8 @@ fn on_one_line(pasted: Str) -> Text {
 
 fn results_panel(edit screen: Screen) {
   count = screen.app.results.listings.size
-  var title = "{count.with_commas()} of {wording.product_count(screen.app.catalog.products.size)}"
-  for ticks in wording.ticks_summary(screen.app.catalog.value, screen.app.filters) {
+  var title = "{count.with_commas()} of {wording.product_count(screen.app.shelf.products.size)}"
+  for ticks in wording.ticks_summary(screen.app.shelf.value, screen.app.filters) {
     title.add(" · {ticks}")
   }
 
@@ -240,7 +240,7 @@ fn product_list(edit screen: Screen) {
       match column {
         0 => ui.label(product.name)
         1 => ui.label(wording.price_range(listings[row].prices), align: :right)
-        else => ui.label(" {wording.matching_variants(app.catalog.value, product, app.filters)}")
+        else => ui.label(" {wording.matching_variants(app.shelf.value, product, app.filters)}")
       }
     },
   )
@@ -276,11 +276,8 @@ fn suggestion_row(app: App, suggestion: Suggestion, is_best: Bool) {
     ui.label(wording.product_count(listings.size), align: :right, width: :fixed(16))
     ui.styled_text(
       runs: [
-        tui.Run { text: "  {wording.change(app.catalog.value, app.filters, change)}" },
-        tui.Run {
-          text: "  {wording.names_with_prices(app.catalog.value, listings)}",
-          style: muted,
-        },
+        tui.Run { text: "  {wording.change(app.shelf.value, app.filters, change)}" },
+        tui.Run { text: "  {wording.names_with_prices(app.shelf.value, listings)}", style: muted },
       ],
       wraps: false,
       width: :fill,
@@ -289,7 +286,7 @@ fn suggestion_row(app: App, suggestion: Suggestion, is_best: Bool) {
 }
 
 fn why_nothing_fits(app: App) -> Text {
-  if app.catalog.products.is_empty() { return "The file has no products." }
+  if app.shelf.products.is_empty() { return "The file has no products." }
   if app.results.sold_out.is_empty() { return "Nothing fits." }
-  "Nothing in stock fits. Sold out: {wording.product_names(app.catalog.value, app.results.sold_out)}"
+  "Nothing in stock fits. Sold out: {wording.product_names(app.shelf.value, app.results.sold_out)}"
 }

@@ -91,7 +91,7 @@ pub fn missing_variants(count: Int) -> Text {
 }
 
 pub fn undone(sold: Sale) -> Text {
-  "Undid the sale of {contents(sold.catalog.value, sold.basket)}"
+  "Undid the sale of {contents(sold.file_after.value, sold.basket)}"
 }
 
 pub fn undo_obstacle(catalog: Catalog, obstacle: Obstacle) -> Text {
