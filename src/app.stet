@@ -222,7 +222,7 @@ pub fn App.reload(edit self, take fresh: Catalog) -> Reload {
   dropped_ticks = @filters.ticks.filter(tick => renumbering.choice(tick) is none)
   filters = Filters {
     // The file's sizes and colors decide which words name one.
-    words: words.parse(@query, fresh.size_names, fresh.color_names),
+    words: words.parse(@query, fresh.vocabulary),
     ticks: @filters.ticks.filter_map(tick => renumbering.choice(tick)),
     max_price: @filters.max_price,
   }
@@ -237,15 +237,11 @@ fn App.set_filters(edit self, take filters: Filters) {
 }
 
 pub fn App.set_query(edit self, query: Str) {
-  claim @query == query
-    and @filters.words == words.parse(query, @shelf.size_names, @shelf.color_names)
+  claim @query == query and @filters.words == words.parse(query, @shelf.vocabulary)
   claim @filters.ticks == (old @filters).ticks and @filters.max_price == (old @filters).max_price
 
   @query = query
-  @set_filters(Filters {
-    ..@filters,
-    words: words.parse(query, @shelf.size_names, @shelf.color_names),
-  })
+  @set_filters(Filters { ..@filters, words: words.parse(query, @shelf.vocabulary) })
 }
 
 // Text that isn't a price sets no limit, and `has_bad_price` reports it.
@@ -290,7 +286,7 @@ pub fn App.loosen(edit self, position: Size) {
 
   loosened = @results.suggestions[position].filters
   if loosened.words != @filters.words {
-    @query = words.query_for(loosened.words, @shelf.size_names, @shelf.color_names)
+    @query = words.query_for(loosened.words, @shelf.vocabulary)
   }
 
   if loosened.max_price != @filters.max_price {

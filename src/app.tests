@@ -123,7 +123,7 @@ fn check_search(app: App, request: Request, shop: Shop) {
   }
 
   // The boxes always say what the filters are.
-  expect words.parse(app.query, app.shelf.size_names, app.shelf.color_names) == app.filters.words
+  expect words.parse(app.query, app.shelf.vocabulary) == app.filters.words
   expect parse_price(app.price_text) == app.filters.max_price
 }
 

@@ -1,6 +1,5 @@
 // What the shop sells: products, their variants, and the attributes that tell variants apart.
-import ./color_names { ColorNames }
-import ./size_names { SizeNames }
+import ./words { Vocabulary }
 
 pub type Money = Decimal(2)
 
@@ -11,12 +10,7 @@ pub const color_attribute = 1
 // The label for a blank cell, as for the size of something that has none.
 pub const blank_label = "(none)"
 
-pub data Catalog {
-  attributes: List<Attribute>,
-  products: List<Product>,
-  size_names: SizeNames,
-  color_names: ColorNames,
-}
+pub data Catalog { attributes: List<Attribute>, products: List<Product>, vocabulary: Vocabulary }
 
 // Something to tick, such as size, color or brand. Its `labels` are in the order that they're
 // shown.

@@ -7,7 +7,7 @@ import ./naming
 import ./sheet { Invalid, Row, Sheet }
 import ./size_names { SizeNames }
 import ./sizes
-import ./words
+import ./words { Vocabulary }
 
 // The rows of one product, and what they say about it as a whole.
 type Group { name: Text, description: Text = "", details: List<Text>, rows: List<Row> = [] }
@@ -35,8 +35,10 @@ pub fn from_csv(file: [u8]) -> Catalog {
   Catalog {
     attributes: columns.map(each_column => each_column.attribute),
     products: groups.map(group => product(group, columns)),
-    size_names: SizeNames.of(size_column.attribute.labels),
-    color_names: ColorNames.of(color_column.positions.keys()),
+    vocabulary: Vocabulary {
+      sizes: SizeNames.of(size_column.attribute.labels),
+      colors: ColorNames.of(color_column.positions.keys()),
+    },
   }
 }
 

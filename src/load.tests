@@ -12,7 +12,7 @@ const shop = """
 
 fn found(query: Str) -> List<Text> {
   loaded = from_csv(header + shop)
-  filters = Filters { words: words.parse(query, loaded.size_names, loaded.color_names) }
+  filters = Filters { words: words.parse(query, loaded.vocabulary) }
   listing.list_matches(loaded.products, filters).map(each_listing => {
     "{loaded.products[each_listing.product].name} {each_listing.prices.low}"
   })

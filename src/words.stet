@@ -8,14 +8,17 @@ import ./filters { Meaning, Word }
 import ./size_names { SizeNames }
 import ./sizes
 
+// What a file's sizes and colors are called, which decides what a typed word means.
+pub data Vocabulary { sizes: SizeNames, colors: ColorNames }
+
 // These are read as one word even if the file lacks them, or "extra large" would name the size L.
 const lettered = SizeNames.of(sizes.abbreviations)
 
 // Splits what's in the search box. Repeats and bare punctuation aren't filters, and are left out.
-pub fn parse(query: Str, names: SizeNames, colors: ColorNames) -> List<Word> {
+pub fn parse(query: Str, vocabulary: Vocabulary) -> List<Word> {
   var words = List<Word>(), seen = Set<Meaning>()
-  for typed in split(query, names) {
-    meaning = meaning_of(typed, names, colors) else continue
+  for typed in split(query, vocabulary.sizes) {
+    meaning = meaning_of(typed, vocabulary) else continue
     if seen.add(meaning) { words.push(Word { typed, meaning }) }
   }
 
@@ -24,13 +27,13 @@ pub fn parse(query: Str, names: SizeNames, colors: ColorNames) -> List<Word> {
 
 // Writes words for the search box. They're set apart if they would otherwise be read as one size,
 // as "extra" and "large" would once a word between them has been dropped.
-pub fn query_for(words: List<Word>, names: SizeNames, colors: ColorNames) -> Text {
+pub fn query_for(words: List<Word>, vocabulary: Vocabulary) -> Text {
   typed = words.map(word => word.typed)
-  typed.join(if parse(typed.join(" "), names, colors) == words { " " } else { " · " })
+  typed.join(if parse(typed.join(" "), vocabulary) == words { " " } else { " · " })
 }
 
-fn meaning_of(typed: Str, names: SizeNames, colors: ColorNames) -> Meaning? {
-  if names.find(typed) is some(value) { return :size(value) }
+fn meaning_of(typed: Str, vocabulary: Vocabulary) -> Meaning? {
+  if vocabulary.sizes.find(typed) is some(value) { return :size(value) }
   key = searchable(typed)
   if key.is_empty() { return none }
   keys: List<Text> = if abbreviation(typed) is some(short) {
@@ -39,7 +42,7 @@ fn meaning_of(typed: Str, names: SizeNames, colors: ColorNames) -> Meaning? {
     [key]
   }
 
-  if colors.has(typed) { :color(keys) } else { :text(keys) }
+  if vocabulary.colors.has(typed) { :color(keys) } else { :text(keys) }
 }
 
 // Returns the one word for a size that's typed in two, such as "xl" for "Extra Large".

@@ -1,14 +1,16 @@
-const no_colors = ColorNames.of([])
+fn with_sizes(labels: [Text]) -> Vocabulary {
+  Vocabulary { sizes: SizeNames.of(labels), colors: ColorNames.of([]) }
+}
 
 fn finds(query: Str, fields: [Text]) -> Bool {
-  parse(query, SizeNames.of([]), no_colors).all(word => {
+  parse(query, with_sizes([])).all(word => {
     word.meaning is :text(keys) and keys.any(key => search_text(fields).contains(key))
   })
 }
 
 // Returns the words of a query, in a catalog that has these sizes.
 fn typed_words(query: Str, labels: [Text] = []) -> List<Text> {
-  parse(query, SizeNames.of(labels), no_colors).map(word => word.typed)
+  parse(query, with_sizes(labels)).map(word => word.typed)
 }
 
 test "a word finds the words that begin with it" {
@@ -63,14 +65,14 @@ type Part = extra | large | eu | nine | red
 test "words that are written back read the same, whichever were dropped" (
   parts: List<(Part, Bool)>,
 ) {
-  names = SizeNames.of(["L", "XL", "EU nine", "nine", "nine/large", "nine,eu"])
-  all = parse(parts.map(((part, _)) => part.name).join(each(" ", ",")), names, no_colors)
+  vocabulary = with_sizes(["L", "XL", "EU nine", "nine", "nine/large", "nine,eu"])
+  all = parse(parts.map(((part, _)) => part.name).join(each(" ", ",")), vocabulary)
   var kept = List<Word>()
   for at, word in all {
     if parts[at].1 { kept.push(word) }
   }
 
-  expect parse(query_for(kept, names, no_colors), names, no_colors) == kept
+  expect parse(query_for(kept, vocabulary), vocabulary) == kept
 }
 
 table Item    | text: Str {
@@ -98,7 +100,7 @@ table Comma | text: Str {
 test "a comma parts words as a comma and a space do, unless it's between two digits" (
   items: List<(Item, Comma)>,
 ) {
-  names = SizeNames.of(["S", "M", "L", "XL", "S/M", "9", "9.5", "42", "EU 42"])
+  vocabulary = with_sizes(["S", "M", "L", "XL", "S/M", "9", "9.5", "42", "EU 42"])
   var tight = "", spaced = ""
   for at, (item, comma) in items {
     is_in_number = item is :number | :decimal and items.get(at + 1) is some((:number | :decimal, _))
@@ -106,7 +108,7 @@ test "a comma parts words as a comma and a space do, unless it's between two dig
     spaced.add("{item.text}{comma.text}{if is_in_number { "" } else { " " }}")
   }
 
-  expect parse(tight, names, no_colors) == parse(spaced, names, no_colors)
+  expect parse(tight, vocabulary) == parse(spaced, vocabulary)
 }
 
 // Each of these is a different size, though most differ only in their punctuation.
@@ -130,7 +132,7 @@ test "a size keeps its own commas, and other commas still part words" (
 ) {
   labels = Set.of(others + [size]).keys().map(listed => Text(listed.text))
   typed = ["shoes", "merino", size.text, "lined"].join(if is_spaced { ", " } else { "," })
-  expect parse(typed, SizeNames.of(labels), no_colors).map(word => word.meaning) == [
+  expect parse(typed, with_sizes(labels)).map(word => word.meaning) == [
     :text([" shoes"]),
     :text([" merino"]),
     :size(labels.find(size.text) else panic("it's one of them")),
