@@ -3,7 +3,7 @@
 //
 // The file less the basket is the shelf, and the shelf with the filters gives the results.
 import unicode
-import ./basket { Basket, Change }
+import ./basket { Basket, BasketChange }
 import ./catalog { Catalog, Choice, Place, Product, parse_price, size_attribute }
 import ./facets { Offer, are_exact_offers }
 import ./filters { Filters }
@@ -194,7 +194,11 @@ pub fn App.record_undo(edit self, returned: Basket) {
 }
 
 // What a reload did. The ticks and the changes have their positions in the catalog from before it.
-pub data Reload { renumbering: Renumbering, dropped_ticks: List<Choice>, changes: List<Change> }
+pub data Reload {
+  renumbering: Renumbering,
+  dropped_ticks: List<Choice>,
+  changes: List<BasketChange>,
+}
 
 // Takes the file as it is now, and keeps the boxes, the ticks and the basket as far as it can.
 pub fn App.reload(edit self, take fresh: Catalog) -> Reload {

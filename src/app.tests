@@ -20,7 +20,7 @@ fn price_of(money: catalog.Money) -> Price {
     else panic("no row has the price {money}")
 }
 
-fn modeled(change: loosening.Change) -> model.Change {
+fn modeled(change: loosening.FilterChange) -> model.Change {
   match change {
     :raise_limit(price) => :raise_limit(price_of(price))
     :drop(dropped) => :drop(dropped.map(filter => match filter {

@@ -118,16 +118,20 @@ pub proof fn returning_restores_every_stock(sold: Basket, before: Catalog, place
 }
 
 // What a reload did to an entry. `place` is where its variant was before.
-pub data Change { place: Place, kind: ChangeKind }
+pub data BasketChange { place: Place, kind: BasketChangeKind }
 
-pub type ChangeKind = gone | sold_out | cut(was: Size, now: Size) | repriced(was: Money, now: Money)
+pub type BasketChangeKind =
+  | gone
+  | sold_out
+  | cut(was: Size, now: Size)
+  | repriced(was: Money, now: Money)
 
 // Each entry is kept at its variant's new place, with as many as there are. If there are no
 // `changes`, the two baskets have the same items at the same prices.
 pub spec fn Basket.carries_over_to(
   self,
   carried: Basket,
-  changes: [Change],
+  changes: [BasketChange],
   before: Catalog,
   after: Catalog,
   renumbering: Renumbering,
@@ -154,28 +158,31 @@ pub fn Basket.carried_over(
   before: Catalog,
   after: Catalog,
   renumbering: Renumbering,
-) -> (Basket, List<Change>) {
+) -> (Basket, List<BasketChange>) {
   claim @carries_over_to(result.0, result.1, before, after, renumbering)
 
-  var carried = Basket {}, changes = List<Change>()
+  var carried = Basket {}, changes = List<BasketChange>()
   for place, quantity in @entries {
     new_place = renumbering.place(place, before, after) else {
-      changes.push(Change { place, kind: :gone })
+      changes.push(BasketChange { place, kind: :gone })
       continue
     }
 
     Variant { price, stock, .. } = after.variant(new_place)
     if stock == 0 {
-      changes.push(Change { place, kind: :sold_out })
+      changes.push(BasketChange { place, kind: :sold_out })
       continue
     }
 
     old_price = before.variant(place).price
     if price != old_price {
-      changes.push(Change { place, kind: :repriced(old_price, price) })
+      changes.push(BasketChange { place, kind: :repriced(old_price, price) })
     }
 
-    if stock < quantity { changes.push(Change { place, kind: :cut(quantity, stock) }) }
+    if stock < quantity {
+      changes.push(BasketChange { place, kind: :cut(quantity, stock) })
+    }
+
     if carried.entries.has(new_place) { panic("no two variants have the same names") }
     carried.entries[new_place] = min(quantity, stock)
   }

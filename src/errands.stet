@@ -5,7 +5,7 @@
 // Trade. All else is shared.
 part of view
 
-import ./basket { Basket }
+import ./basket { Basket, BasketChange }
 import ./shop_file
 
 // If a key's handling panics, the event loop puts the Screen back as it was, basket and all, but it
@@ -285,14 +285,14 @@ fn Screen.tell(edit self, verdict: Verdict, told: [Text]) {
 
 // Shows the file as it is now, and adds what she has to be `told`. Returns what that did to the
 // basket.
-fn Screen.take_up(edit self, take fresh: Catalog, edit told: List<Text>) -> List<basket.Change> {
+fn Screen.take_up(edit self, take fresh: Catalog, edit told: List<Text>) -> List<BasketChange> {
   before = copy @app.in_file
   selected = @selected_product()
   Reload { renumbering, dropped_ticks, changes } = @app.reload(fresh)
   for change in changes { told.push(wording.basket_change(before.value, change)) }
   for tick in dropped_ticks { told.push(wording.dropped_tick(before.value, tick)) }
 
-  @opened = none
+  @open_product = none
   @columns.follow(before.value, @app.in_file.value, renumbering)
   @select(if selected is some(position) { renumbering.product(position) } else { none })
 

@@ -8,6 +8,7 @@ import ./sheet { Invalid, Row, Sheet }
 import ./size_names { SizeNames }
 import ./sizes
 import ./words { Vocabulary }
+import ./natural_order
 
 // The rows of one product, and what they say about it as a whole.
 type Group { name: Text, description: Text = "", details: List<Text>, rows: List<Row> = [] }
@@ -23,13 +24,14 @@ pub fn from_csv(file: [u8]) -> Catalog {
   }
 
   size_column = column(size_attribute, "Size", rows.map(row => row.size), sizes.sort_key)
-  color_column = column(color_attribute, "Color", rows.map(row => row.color), sizes.natural_key)
+  color_column =
+    column(color_attribute, "Color", rows.map(row => row.color), natural_order.sort_key)
   groups = group_by_product(rows, detail_names)
 
   var columns: List<Column> = [size_column, color_column]
   for at, name in detail_names {
     cells = groups.map(group => group.details[at])
-    columns.push(column(columns.size, name, cells, sizes.natural_key))
+    columns.push(column(columns.size, name, cells, natural_order.sort_key))
   }
 
   Catalog {

@@ -8,12 +8,13 @@ import ./listing { Listing, is_exact_list, list_matches, match_count }
 // How many ways of dropping several filters at once are suggested.
 const max_combinations = 5
 
-pub type Change = drop(List<Filter>) | raise_limit(Money)
+// What a suggestion does to the filters.
+pub type FilterChange = drop(List<Filter>) | raise_limit(Money)
 
 // `filters` are the filters after the change, and `listings` is what they bring back.
-pub data Suggestion { change: Change, filters: Filters, listings: List<Listing> }
+pub data Suggestion { change: FilterChange, filters: Filters, listings: List<Listing> }
 
-fn Change.applied_to(self, filters: Filters) -> Filters {
+fn FilterChange.applied_to(self, filters: Filters) -> Filters {
   claim @leads_to(filters, result)
 
   match self {
@@ -23,7 +24,7 @@ fn Change.applied_to(self, filters: Filters) -> Filters {
 }
 
 // `after` differs from `before` by this change, and in no other way.
-spec fn Change.leads_to(self, before: Filters, after: Filters) -> Bool {
+spec fn FilterChange.leads_to(self, before: Filters, after: Filters) -> Bool {
   match self {
     :drop(dropped) => {
       (every word: Word {
@@ -43,7 +44,7 @@ spec fn Change.leads_to(self, before: Filters, after: Filters) -> Bool {
 
 // The limit is raised no further, and no more filters are dropped together, than it takes to bring
 // something back.
-spec fn Change.is_least(self, products: [Product], filters: Filters) -> Bool {
+spec fn FilterChange.is_least(self, products: [Product], filters: Filters) -> Bool {
   match self {
     :raise_limit(price) => is_lowest_over_limit(price, products, filters)
     :drop(dropped) => {
@@ -138,7 +139,7 @@ pub fn sold_out(products: [Product], filters: Filters) -> List<Size> {
   positions
 }
 
-fn changes_to_try(products: [Product], filters: Filters) -> List<Change> {
+fn changes_to_try(products: [Product], filters: Filters) -> List<FilterChange> {
   claim every change in result { change.is_least(products, filters) }
   claim if has_over_limit(products, filters) {
     any change in result { change is :raise_limit(_) }
@@ -156,16 +157,16 @@ fn changes_to_try(products: [Product], filters: Filters) -> List<Change> {
     }
   }
 
-  var changes = List<Change>()
+  var changes = List<FilterChange>()
   if lowest_price_over_limit(products, filters) is some(price) { changes.push(:raise_limit(price)) }
-  changes.append(filters.active().map(filter => Change.drop([filter])))
+  changes.append(filters.active().map(filter => FilterChange.drop([filter])))
 
   // A set of one is among the single filters already.
   combinations = fewest_to_drop(products, filters).filter(dropped => dropped.size != 1)
-  changes + combinations.map(dropped => Change.drop(dropped))
+  changes + combinations.map(dropped => FilterChange.drop(dropped))
 }
 
-fn rank(products: [Product], filters: Filters, changes: [Change]) -> List<Suggestion> {
+fn rank(products: [Product], filters: Filters, changes: [FilterChange]) -> List<Suggestion> {
   claim every change in changes {
     any suggestion in result { suggestion.change == change }
   }

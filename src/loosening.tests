@@ -4,7 +4,7 @@ const size = Filter.ticks(small.attribute)
 const color = Filter.ticks(blue.attribute)
 
 // Returns each change with the number of products that it brings back.
-fn suggested(filters: Filters) -> List<(Change, Int)> {
+fn suggested(filters: Filters) -> List<(FilterChange, Int)> {
   suggestions(shop(), filters).map(suggestion => (suggestion.change, suggestion.listings.size))
 }
 

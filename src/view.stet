@@ -20,7 +20,7 @@ pub type Screen {
   path: Path,
   columns: ChoiceColumns = ChoiceColumns.new(),
   selected: Size = 0,
-  opened: ProductView? = none,
+  open_product: ProductView? = none,
   // If a product is open too, this is on top of it.
   open_basket: BasketView? = none,
   notice: Notice = Notice(),
@@ -91,12 +91,12 @@ fn on_top(edit screen: Screen, height: Size, edit errand: Errand?) {
       :close => screen.open_basket = none
       :sell => errand = :sell
     }
-  } else if edit screen.opened is some(opened) {
+  } else if edit screen.open_product is some(window) {
     // The product may leave the list and come back, as its last match goes in and out of the
     // basket.
-    row = screen.app.results.listings.find_where(listing => listing.product == opened.product)
+    row = screen.app.results.listings.find_where(listing => listing.product == window.product)
     screen.selected = row else screen.selected
-    if not opened.show(edit screen.app, edit screen.notice) { screen.opened = none }
+    if not window.show(edit screen.app, edit screen.notice) { screen.open_product = none }
   } else {
     screen.notice.show(max_rows: height - height * choice_columns.height_percent / 100 - other_rows)
   }
@@ -123,7 +123,7 @@ fn global_key(edit screen: Screen, event: tui.Event, edit errand: Errand?) -> Bo
     :key(:function(9), :plain) => errand = :undo
     :key(:char('r'), :ctrl) => {
       screen.app.clear()
-      (screen.selected, screen.opened, screen.open_basket) = (0, none, none)
+      (screen.selected, screen.open_product, screen.open_basket) = (0, none, none)
       ui.focus("search")
     }
     else => return false
@@ -147,7 +147,7 @@ fn help(screen: Screen, width: Size) -> Text {
 fn local_hints(screen: Screen) -> List<Text> {
   if screen.open_basket is not none {
     ["Enter sell", "+/- quantity", "Esc close", "Arrows move"]
-  } else if screen.opened is not none {
+  } else if screen.open_product is not none {
     ["+/- to basket", "Esc close", "Arrows move"]
   } else if ui.has_focus("search") or ui.has_focus("price") {
     ["Tab next", "↓ choices", "Enter results"]
@@ -246,7 +246,7 @@ fn product_list(edit screen: Screen) {
   )
 
   if ui.is_pressed(:enter) {
-    screen.opened = ProductView.open(app, listings[screen.selected].product)
+    screen.open_product = ProductView.open(app, listings[screen.selected].product)
   }
 }
 
@@ -276,7 +276,7 @@ fn suggestion_row(app: App, suggestion: Suggestion, is_best: Bool) {
     ui.label(wording.product_count(listings.size), align: :right, width: :fixed(16))
     ui.styled_text(
       runs: [
-        tui.Run { text: "  {wording.change(app.shelf.value, app.filters, change)}" },
+        tui.Run { text: "  {wording.filter_change(app.shelf.value, app.filters, change)}" },
         tui.Run { text: "  {wording.names_with_prices(app.shelf.value, listings)}", style: muted },
       ],
       wraps: false,

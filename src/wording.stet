@@ -1,9 +1,9 @@
 // How the catalog's values are put into words.
-import ./basket { Basket, Cents }
+import ./basket { Basket, BasketChange, Cents }
 import ./catalog { Catalog, Choice, Place, Product, blank_label, color_attribute, size_attribute }
 import ./filters { Filter, Filters }
 import ./listing { Listing, PriceRange }
-import ./loosening { Change }
+import ./loosening { FilterChange }
 import ./sale { Obstacle, Sale }
 import ./shop_file { Unusable }
 
@@ -76,7 +76,7 @@ pub fn failed_reload(unusable: Unusable) -> Text {
   "Can't reload the file: {why}"
 }
 
-pub fn basket_change(catalog: Catalog, changed: basket.Change) -> Text {
+pub fn basket_change(catalog: Catalog, changed: BasketChange) -> Text {
   name = variant_name(catalog, changed.place)
   match changed.kind {
     :gone => "{name} is gone, and was taken out of the basket."
@@ -119,7 +119,7 @@ pub fn names_with_prices(catalog: Catalog, listings: [Listing]) -> Text {
   named.join(", ")
 }
 
-pub fn change(catalog: Catalog, filters: Filters, suggested: Change) -> Text {
+pub fn filter_change(catalog: Catalog, filters: Filters, suggested: FilterChange) -> Text {
   match suggested {
     :raise_limit(price) => "Raise the max price to {price}"
     :drop(dropped) => {

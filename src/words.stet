@@ -12,7 +12,7 @@ import ./sizes
 pub data Vocabulary { sizes: SizeNames, colors: ColorNames }
 
 // These are read as one word even if the file lacks them, or "extra large" would name the size L.
-const lettered = SizeNames.of(sizes.abbreviations)
+const built_in_sizes = SizeNames.of(sizes.abbreviations)
 
 // Splits what's in the search box. Repeats and bare punctuation aren't filters, and are left out.
 pub fn parse(query: Str, vocabulary: Vocabulary) -> List<Word> {
@@ -48,7 +48,7 @@ fn meaning_of(typed: Str, vocabulary: Vocabulary) -> Meaning? {
 // Returns the one word for a size that's typed in two, such as "xl" for "Extra Large".
 fn abbreviation(typed: Str) -> Text? {
   if searchable(typed).words().count() < 2 { return none }
-  sizes.abbreviations[try lettered.find(typed)]
+  sizes.abbreviations[try built_in_sizes.find(typed)]
 }
 
 // Splits at spaces and after commas, except inside a size such as "extra large", "EU 42" or "S,M".
@@ -58,7 +58,7 @@ fn split(query: Str, names: SizeNames) -> List<Text> {
   parts = spans.map(((from, to)) => query[from..to])
   var found = List<Text>(), start = 0
   while start < parts.size {
-    var count = min(parts.size - start, max(names.max_parts, lettered.max_parts))
+    var count = min(parts.size - start, max(names.max_parts, built_in_sizes.max_parts))
     while count > 1 and not is_one_size(parts[start..start + count], names) { count -= 1 }
 
     // A comma reads as if a space followed it, unless the file writes the size without one.
@@ -96,7 +96,7 @@ fn part_spans(query: Str) -> List<(Size, Size)> {
 fn is_comma(char: Char) -> Bool { char is ',' | '，' | '、' | '،' }
 
 fn is_one_size(parts: [Str], names: SizeNames) -> Bool {
-  names.has_in_parts(parts) or lettered.has_in_parts(parts)
+  names.has_in_parts(parts) or built_in_sizes.has_in_parts(parts)
 }
 
 // The line breaks keep a word such as "t-shirt" from being found across two fields.

@@ -1,7 +1,7 @@
 // The lemmas that loosening.stet's proofs use.
 part of loosening
 
-proof fn dropping_helps(products: [Product], filters: Filters, change: Change) {
+proof fn dropping_helps(products: [Product], filters: Filters, change: FilterChange) {
   claim if change is :drop(dropped) and lets_in(products, filters, dropped) {
     match_count(products, change.applied_to(filters)) > 0
   }
