@@ -10,6 +10,9 @@ pub const color_attribute = 1
 // The label for a blank cell, as for the size of something that has none.
 pub const blank_label = "(none)"
 
+// A stock is a Size, and this is the largest that one can hold. A file with more doesn't load.
+pub const max_stock = 1 << 56
+
 pub data Catalog { attributes: List<Attribute>, products: List<Product>, vocabulary: Vocabulary }
 
 // Something to tick, such as size, color or brand. Its `labels` are in the order that they're
@@ -26,7 +29,9 @@ pub data Variant {
   sku: Text = "",
   // All that typed words are looked for in, including what comes from the product.
   search_text: Text = "",
-  // The product's description comes last in that, from this byte on.
+  // The product's description comes last in that, from this byte on, and a color's search stops
+  // there. With a second text for the description, every other word would take two scans, which
+  // made a search of 120,000 variants up to 45% slower.
   description_start: Size = 0,
   // The line of the file that its row starts on.
   line: Size = 0,

@@ -1,6 +1,6 @@
 // A sale that has been made, and what it takes to undo it.
 import ./basket { Basket }
-import ./catalog { Catalog, Place }
+import ./catalog { Catalog, Place, max_stock }
 import ./renumbering { Renumbering }
 
 // `file_after` is the file as the sale left it, and no reload replaces it. So it has the prices
@@ -25,7 +25,7 @@ pub fn Sale.goods_in(self, now: Catalog) -> Basket {
   spec found = Renumbering.between(@file_after.value, now)
   claim succeeds == every place, quantity in @basket.entries {
     found.place(place, @file_after.value, now) is some(at)
-      and now.variant(at).stock + quantity <= 1 << 56
+      and now.variant(at).stock + quantity <= max_stock
   }
 
   // All of the sale goes back, and nothing else does.

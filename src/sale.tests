@@ -25,10 +25,9 @@ test "each variant that's gone is named" {
 }
 
 test "no stock may go above the largest that a file can have" {
-  largest = 1 << 56
   sale = a_cap_and_two_hats()
-  expect sale.goods_in(shop("Cap,M,Red,5,0\nHat,M,Red,7,{largest - 2}")).item_count() == 3
-  expect sale.goods_in(shop("Cap,M,Red,5,0\nHat,M,Red,7,{largest - each(0, 1)}")) fails Blocked {
+  expect sale.goods_in(shop("Cap,M,Red,5,0\nHat,M,Red,7,{max_stock - 2}")).item_count() == 3
+  expect sale.goods_in(shop("Cap,M,Red,5,0\nHat,M,Red,7,{max_stock - each(0, 1)}")) fails Blocked {
     obstacles: [Obstacle { kind: :too_many, .. }],
   }
 }

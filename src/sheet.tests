@@ -123,12 +123,20 @@ fn cells_of(limit: Int) -> List<Text> {
 }
 
 test "however a stock that loads is written, the file loads with the one that replaces it" {
-  (quote, stock) = (each("", "\""), each(0, 4, 1 << 56))
+  (quote, stock) = (each("", "\""), each(0, 4, catalog.max_stock))
   for cell in cells_of(4) {
     file = "{header}Hat,M,Red,5,{quote}{cell}{quote}\nHat,L,Red,5,1\n"
     var expected = read(file) catch _ { continue }
     expected.rows[0].stock = stock
     expect read(with_stock(file, Map.of_pairs([(2, stock)]))) == expected
+  }
+}
+
+test "the largest stock loads, and one more doesn't" {
+  expect read("{header}Hat,M,Red,5,{catalog.max_stock}").rows[0].stock == catalog.max_stock
+  expect read("{header}Hat,M,Red,5,{catalog.max_stock + 1}") fails Invalid {
+    line: 2,
+    problem: :bad_stock(_),
   }
 }
 

@@ -2,6 +2,7 @@
 import file_details
 import io
 import system { FakeDisk }
+import ./catalog { max_stock }
 import ./counter { Counter, after_selling_two_boots, start, undid_boots, with_two_boots }
 import ./keys { down, open_basket, reload, reset, undo }
 import ./shops { edit_file, outdoor, saved_file, sun_hat, with_boots_at }
@@ -95,7 +96,7 @@ test "if the file is missing, refused or can't take the goods, she's told why an
   (contents, why) = each(
     (none, "Can't reload the file: shop.csv: no such file"),
     (some(with_boots_at("39.95,two")), "Can't reload the file: line 62: the stock should be"),
-    (some(with_boots_at("39.95,{1 << 56}")), "Puddle Rain Boots, Green, 10 would have too large"),
+    (some(with_boots_at("39.95,{max_stock}")), "Puddle Rain Boots, Green, 10 would have too large"),
   )
 
   if contents is some(text) { io.save("shop.csv", text) } else { io.remove("shop.csv") }
