@@ -1,8 +1,8 @@
 // The keys that go to the file: F5, the sale and the undo.
 //
 // A sale and an undo are both trades. Each reloads the file, checks what it found and makes a Plan,
-// which is then saved. They differ in `try_sale` and `try_undo`, and in the tables and matches on a
-// Trade. All else is shared.
+// which is then saved. They differ in `try_sale` and `try_undo`, and in the table and the matches
+// on a Trade. All else is shared.
 part of view
 
 import ./basket { Basket, BasketChange }

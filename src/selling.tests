@@ -3,7 +3,7 @@ import file_details
 import io
 import system { FakeDisk }
 import ./counter { Counter, start, with_two_boots }
-import ./keys { down, escape, open_basket, quit, reload, reset }
+import ./keys { down, escape, open_basket, quit, reload, reset, undo }
 import ./shops { edit_file, outdoor, saved_file, sun_hat, with_boots_at }
 
 with Fs, Disk, FileInfo, FileControl = FakeDisk.new()
@@ -181,4 +181,19 @@ test "if the file can't be read back either, she's told to check its stock" {
   }
 
   expect checks > 0
+}
+
+test "README.md's example runs as shown" {
+  var counter = start()
+  counter.press("blue rain jacket medium\t100")
+  expect counter.shows(" 0 of 12 products")
+  counter.press("\r\r")
+  expect counter.query() == "rain jacket medium" and counter.shows(" 2 of 12 products")
+  counter.press("\r+{open_basket}\r")
+  expect counter.shows("Sold 1 item for 69.00")
+  expect saved_file().lines()[6].starts_with("Harbor Rain Jacket,M,Red,69.00,0,")
+  counter.press(undo)
+  expect counter.shows("Undid the sale of 1 item for 69.00") and saved_file() == outdoor()
+  counter.press(quit)
+  expect counter.has_quit()
 }
